@@ -1,0 +1,82 @@
+// Reads a controller program. Every name has to be declared before it's used.
+import scan
+import ./expressions { Expression, Length, Operator, Place, Variable, Word }
+import ./memory { Memory }
+import ./program { Action, Board, Costs, Declared, Energy, Operation, Program, Sensor }
+
+part parser/declarations, parser/expressions
+
+const digits = ascii_set("0123456789")
+const word_bytes = ascii_set_where(c => c is 'a'..='z' | 'A'..='Z' | '0'..='9' | '_')
+
+const keywords: List<Text> = [
+  "action", "break", "budget", "const", "cost", "else", "false", "fn", "for", "if", "in", "read",
+  "repeatable", "sensor", "stored", "true", "var", "while",
+]
+
+type Meaning = constant(Word) | variable(Size) | sensor(Size) | action(Size)
+
+type Parser {
+  input: scan.Scanner,
+  names: Map<Text, Meaning> = Map(),
+  budget: Energy? = none,
+  costs: Map<Operation, Energy> = Map(),
+  sensors: List<Sensor> = [],
+  actions: List<Action> = [],
+  variables: List<Declared> = [],
+  operator_count: Int = 0,  // in the expression that's being read
+}
+
+pub fn parse(source: Str) -> Program fails scan.ParseError {
+  var parser = Parser { input: scan.new(source, scan.Comments { line: "//" }) }
+  parser.top_level() catch TooDeep(_) { fail parser.input.error("this is nested too deeply") }
+  Program { board: parser.board() }
+}
+
+fn Parser.top_level(edit self) {
+  while @input.skip_to_token() is not none {
+    if @input.eat_token(";") or @declaration() { continue }
+    fail @input.error("expected a declaration")
+  }
+}
+
+fn Parser.eat_keyword(edit self, keyword: Str) -> Bool { @input.eat_keyword(keyword, word_bytes) }
+
+// Returns where the next token starts, for a message about it.
+fn Parser.token_start(edit self) -> Size {
+  _ = @input.skip_to_token()
+  @input.offset()
+}
+
+fn Parser.name(edit self) -> Text {
+  start = @token_start()
+  word: Text = @input.eat_word(word_bytes)
+  if word.is_empty() or word[0].is_digit() { fail @input.error_at(start, "expected a name") }
+  if keywords.has(word) {
+    fail @input.error_at(start, "expected a name, but `{word}` is a keyword")
+  }
+
+  word
+}
+
+fn Parser.new_name(edit self) -> Text {
+  start = @token_start()
+  name = @name()
+  if @names.has(name) { fail @input.error_at(start, "`{name}` is already declared") }
+  name
+}
+
+fn Parser.known_name(edit self) -> (Text, Meaning) {
+  start = @token_start()
+  name = @name()
+  meaning = @names.get(name) else fail @input.error_at(start, "`{name}` isn't declared")
+  (name, meaning)
+}
+
+// Drives a loop over the items between parentheses, given how many have been read.
+fn Parser.has_another_item(edit self, count: Size) -> Bool {
+  if count == 0 { @input.expect_token("(") }
+  if @input.eat_token(")") { return false }
+  if count > 0 and not @input.eat_token(",") { fail @input.error("expected `,` or `)`") }
+  true
+}

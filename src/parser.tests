@@ -1,0 +1,82 @@
+import ./helpers { with_costs }
+
+fn problem(source: Str) -> Text {
+  _ = parse(source) catch e { return "{e.line}:{e.column}: {e.message}" }
+  "none"
+}
+
+// The source starts on line 2, after the costs.
+fn problem_in(source: Str) -> Text { problem(with_costs("\n{source}")) }
+
+fn value_of(expression: Str) -> Word {
+  parse(with_costs("stored x = {expression}")).board.variables[0].initial
+}
+
+test "declarations describe the board" {
+  source = """
+    const hours = 24  // a comment
+    sensor probe cost 12
+    action pay(farmer, litres) cost 40
+    action chill() cost 2 * 10 repeatable
+    stored litres = -5; stored hourly[hours]
+    """
+  board = parse(with_costs(source, budget: 90)).board
+  expect board.budget == 90
+  expect Operation.all.map(operation => board.costs.of(operation))
+    == [1, 2, 1, 4, 8, 1, 1, 1, 10, 3, 4, 5]
+  expect board.sensors == [Sensor { name: "probe", cost: 12 }]
+  expect board.actions == [
+    Action { name: "pay", parameters: ["farmer", "litres"], cost: 40, is_repeatable: false },
+    Action { name: "chill", parameters: [], cost: 20, is_repeatable: true },
+  ]
+  expect board.variables == [
+    Declared { name: "litres", variable: Variable { id: 0 }, is_stored: true, initial: -5 },
+    Declared {
+      name: "hourly",
+      variable: Variable { id: 1, length: 24 },
+      is_array: true,
+      is_stored: true,
+    },
+  ]
+}
+
+test "operators bind as they do in C" {
+  expect value_of("1 + 2 * 3") == 7
+  expect value_of("(1 + 2) * 3") == 9
+  expect value_of("10 - 3 -2") == 5
+  expect value_of("100 / 10 / 5") == 2
+  expect value_of("1 < 2 == 3 <= 4") == 1
+  expect value_of("true || false && false") == 1
+  expect value_of("!0 + -(2 + 1)") == -2
+  expect value_of("-2147483648") == -2_147_483_648
+}
+
+test "every cost has to be given, once" {
+  expect problem("") == "1:1: the energy in one charge is missing, as in `budget 500`"
+  expect problem("budget 9 cost load 1, store 1, add 1, multiply 1, divide 1, compare 1, logic 1")
+    == "1:79: no cost is given for branch, wake, save, restore, commit"
+  expect problem_in("budget 5") == "2:1: the budget is given twice"
+  expect problem_in("cost add 5") == "2:6: the cost of add is given twice"
+  expect problem_in("cost jump 5").starts_with("2:6: expected one of load, store, ")
+  expect problem_in("sensor probe cost -1") == "2:19: energy can't be negative"
+  expect problem_in("action beep() repeatable") == "2:15: expected `cost` and an amount of energy"
+}
+
+test "a mistake in a declaration is pointed out" {
+  expect problem_in("stored x stored x") == "2:17: `x` is already declared"
+  expect problem_in("stored if") == "2:8: expected a name, but `if` is a keyword"
+  expect problem_in("stored x = y") == "2:12: `y` isn't declared"
+  expect problem_in("stored x stored y = x") == "2:21: expected a constant"
+  expect problem_in("stored x[0]") == "2:10: an array needs at least one element"
+  expect problem_in("stored x = 1 / 0") == "2:12: division by zero"
+  expect problem_in("stored x = 2147483648") == "2:12: this number doesn't fit in 32 bits"
+  expect problem_in("stored x = 0x10") == "2:12: expected a whole number in decimal"
+  expect problem_in("stored x = ") == "2:12: expected a value"
+  expect problem_in("action pay(a b) cost 1") == "2:14: expected `,` or `)`"
+}
+
+test "an expression that would overflow the stack is refused" {
+  expect value_of("0" + " + 1".repeat(1000)) == 1000
+  expect problem_in("const x = 0" + " + 1".repeat(1001)).ends_with("at most 1000 operators")
+  expect problem_in("const x = " + "(".repeat(5000)).ends_with("this is nested too deeply")
+}

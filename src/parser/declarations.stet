@@ -1,0 +1,101 @@
+part of parser
+
+// Reads a declaration if one comes next, and returns whether it did.
+fn Parser.declaration(edit self) -> Bool {
+  start = @token_start()
+  if @eat_keyword("budget") {
+    if @budget is not none { fail @input.error_at(start, "the budget is given twice") }
+    @budget = @energy()
+  } else if @eat_keyword("cost") {
+    @operation_cost()
+    while @input.eat_token(",") { @operation_cost() }
+  } else if @eat_keyword("sensor") {
+    @sensor()
+  } else if @eat_keyword("action") {
+    @action()
+  } else if @eat_keyword("const") {
+    name = @new_name()
+    @input.expect_token("=")
+    value = @constant()
+    @names[name] = :constant(value)
+  } else if @eat_keyword("stored") {
+    @stored()
+  } else {
+    return false
+  }
+
+  true
+}
+
+fn Parser.energy(edit self) -> Energy {
+  start = @token_start()
+  Energy.of(@constant()) else fail @input.error_at(start, "energy can't be negative")
+}
+
+fn Parser.operation_cost(edit self) {
+  start = @token_start()
+  operation = Operation.from_name(@input.eat_word(word_bytes))
+    else fail @input.error_at(start, "expected one of {operation_names(Operation.all)}")
+  if @costs.has(operation) {
+    fail @input.error_at(start, "the cost of {operation.name} is given twice")
+  }
+
+  energy = @energy()
+  @costs[operation] = energy
+}
+
+fn operation_names(operations: [Operation]) -> Text {
+  operations.map(operation => operation.name).join(", ")
+}
+
+fn Parser.device_cost(edit self) -> Energy {
+  if not @eat_keyword("cost") { fail @input.error("expected `cost` and an amount of energy") }
+  @energy()
+}
+
+fn Parser.sensor(edit self) {
+  name = @new_name()
+  cost = @device_cost()
+  @names[name] = :sensor(@sensors.size)
+  @sensors.push(Sensor { name, cost })
+}
+
+fn Parser.action(edit self) {
+  name = @new_name()
+  var parameters = List<Text>()
+  while @has_another_item(parameters.size) { parameters.push(@name()) }
+  cost = @device_cost()
+  is_repeatable = @eat_keyword("repeatable")
+  @names[name] = :action(@actions.size)
+  @actions.push(Action { name, parameters, cost, is_repeatable })
+}
+
+fn Parser.stored(edit self) {
+  name = @new_name()
+  var declared = Declared { name, variable: Variable { id: @variables.size }, is_stored: true }
+  if @input.eat_token("[") {
+    start = @token_start()
+    declared.is_array = true
+    declared.variable.length =
+      Length.of(@constant()) else fail @input.error_at(start, "an array needs at least one element")
+    @input.expect_token("]")
+  } else if @input.eat_token("=") {
+    declared.initial = @constant()
+  }
+
+  @names[name] = :variable(@variables.size)
+  @variables.push(declared)
+}
+
+// No cost has a default, since a guess that's too low would void the budget.
+fn Parser.board(self) -> Board {
+  budget = @budget else fail @input.error("the energy in one charge is missing, as in `budget 500`")
+  missing = Operation.all.filter(operation => not @costs.has(operation))
+  if not missing.is_empty() {
+    fail @input.error("no cost is given for {operation_names(missing)}")
+  }
+
+  var costs = Costs { by_operation: [0; 12] }
+  for operation, energy in @costs { costs.by_operation[Int(operation)] = energy }
+  Board { budget, costs, sensors: @sensors, actions: @actions, variables: @variables }
+}

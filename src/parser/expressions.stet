@@ -1,0 +1,101 @@
+part of parser
+
+// Later passes walk an expression by recursion, so this keeps them within the stack.
+const max_operators = 1000
+
+fn Parser.expression(edit self) -> Expression {
+  @operator_count = 0
+  @operands_above(0)
+}
+
+// Reads an expression whose value is known now.
+fn Parser.constant(edit self) -> Word {
+  start = @token_start()
+  expression = @expression()
+  if not is_constant(expression) { fail @input.error_at(start, "expected a constant") }
+  Memory.new().evaluate(expression) catch fault { fail @input.error_at(start, fault.message) }
+}
+
+fn is_constant(expression: Expression) -> Bool {
+  match expression {
+    :number(_) => true
+    :load(_) => false
+    :binary(_, left, right) => is_constant(left) and is_constant(right)
+  }
+}
+
+// Reads operands for as long as they're joined by operators above this level.
+fn Parser.operands_above(edit self, level: Int) -> Expression {
+  var left = @operand()
+  while @next_operator() is some(operator) and operator.level > level {
+    @input.expect_token(operator.symbol)
+    @operator_count += 1
+    if @operator_count > max_operators {
+      fail @input.error("an expression can have at most {max_operators} operators")
+    }
+
+    left = :binary(operator, left, @operands_above(operator.level))
+  }
+
+  left
+}
+
+fn Parser.next_operator(edit self) -> Operator? {
+  _ = @input.skip_to_token()
+  Operator.all.first_where(operator => @input.rest.starts_with(operator.symbol))
+}
+
+fn Parser.operand(edit self) -> Expression {
+  max_depth 1000
+
+  start = @token_start()
+  if @input.eat("(") {
+    inner = @operands_above(0)
+    @input.expect_token(")")
+    return inner
+  }
+
+  if @input.rest.trim_prefix("-").get(0) is some('0'..='9') { return :number(@number()) }
+  if @input.eat("-") { return :binary(:subtract, :number(0), @operand()) }
+  if @input.eat("!") { return :binary(:equal, @operand(), :number(0)) }
+  if @eat_keyword("true") { return :number(1) }
+  if @eat_keyword("false") { return :number(0) }
+  if not (@input.peek_byte() is some(byte) and word_bytes.has(byte)) {
+    fail @input.error("expected a value")
+  }
+
+  (name, meaning) = @known_name()
+  match meaning {
+    :constant(value) => :number(value)
+    :variable(id) => :load(@place(id, start))
+    :sensor(_) | :action(_) => fail @input.error_at(start, "`{name}` isn't a variable")
+  }
+}
+
+fn Parser.number(edit self) -> Word {
+  start = @input.offset()
+  _ = @input.eat("-")
+  if not @input.eat_while(word_bytes).bytes.all(byte => digits.has(byte)) {
+    fail @input.error_at(start, "expected a whole number in decimal")
+  }
+
+  if @input.text_since(start).to_int() is some(number) and i32.of(number) is some(word) {
+    return word
+  }
+
+  fail @input.error_at(start, "this number doesn't fit in 32 bits")
+}
+
+// Reads what follows the name of a variable, which began at `start`.
+fn Parser.place(edit self, id: Size, start: Size) -> Place {
+  declared = copy @variables[id]
+  if @input.eat_token("[") != declared.is_array {
+    problem = if declared.is_array { "is an array, and needs an index" } else { "isn't an array" }
+    fail @input.error_at(start, "`{declared.name}` {problem}")
+  }
+
+  if not declared.is_array { return Place { variable: declared.variable } }
+  index = @operands_above(0)
+  @input.expect_token("]")
+  Place { variable: declared.variable, index }
+}

@@ -1,0 +1,47 @@
+// A controller program as the engineer wrote it, with its names resolved.
+import ./expressions { Variable, Word }
+
+// An amount of energy, in whatever unit the engineer chose.
+pub type Energy = Int where 0 <= it <= 2_147_483_647
+
+// What the processor spends energy on. Sensors and actions have costs of their own.
+pub type Operation =
+  | load
+  | store
+  | add
+  | multiply
+  | divide
+  | compare
+  | logic
+  | branch
+  | wake
+  | save
+  | restore
+  | commit
+
+pub data Costs { by_operation: [Energy; 12] }
+
+pub fn Costs.of(self, operation: Operation) -> Energy { @by_operation[Int(operation)] }
+
+pub data Sensor { name: Text, cost: Energy }
+
+pub data Action { name: Text, parameters: List<Text>, cost: Energy, is_repeatable: Bool }
+
+pub data Declared {
+  name: Text,
+  variable: Variable,
+  is_array: Bool = false,
+  is_stored: Bool = false,  // It's one of the totals that the program exists to keep.
+  initial: Word = 0,
+}
+
+// Everything that a program declares. An id is a position in one of these lists.
+pub data Board {
+  budget: Energy,
+  costs: Costs,
+  sensors: List<Sensor>,
+  actions: List<Action>,
+  variables: List<Declared>,
+}
+
+pub data Program { board: Board }
