@@ -2,9 +2,11 @@
 import scan
 import ./expressions { Expression, Length, Operator, Place, Variable, Word }
 import ./memory { Memory }
-import ./program { Action, Board, Costs, Declared, Energy, Operation, Program, Sensor }
+import ./program {
+  Action, Board, Costs, Declared, Energy, Operation, Program, Sensor, Statement, StatementKind,
+}
 
-part parser/declarations, parser/expressions
+part parser/declarations, parser/expressions, parser/statements
 
 const digits = ascii_set("0123456789")
 const word_bytes = ascii_set_where(c => c is 'a'..='z' | 'A'..='Z' | '0'..='9' | '_')
@@ -18,26 +20,34 @@ type Meaning = constant(Word) | variable(Size) | sensor(Size) | action(Size)
 
 type Parser {
   input: scan.Scanner,
-  names: Map<Text, Meaning> = Map(),
+  lines: scan.LineIndex,
+  names: Map<Text, Meaning> = Map(),  // those in scope, with the innermost last
   budget: Energy? = none,
   costs: Map<Operation, Energy> = Map(),
   sensors: List<Sensor> = [],
   actions: List<Action> = [],
   variables: List<Declared> = [],
   operator_count: Int = 0,  // in the expression that's being read
+  loop_depth: Int = 0,
 }
 
 pub fn parse(source: Str) -> Program fails scan.ParseError {
-  var parser = Parser { input: scan.new(source, scan.Comments { line: "//" }) }
-  parser.top_level() catch TooDeep(_) { fail parser.input.error("this is nested too deeply") }
-  Program { board: parser.board() }
+  input = scan.new(source, scan.Comments { line: "//" })
+  var parser = Parser { input, lines: scan.LineIndex.new(source) }
+  body = parser.top_level() catch TooDeep(_) {
+    fail parser.input.error("this is nested too deeply")
+  }
+
+  Program { board: parser.board(), body }
 }
 
-fn Parser.top_level(edit self) {
+fn Parser.top_level(edit self) -> List<Statement> {
+  var body = List<Statement>()
   while @input.skip_to_token() is not none {
-    if @input.eat_token(";") or @declaration() { continue }
-    fail @input.error("expected a declaration")
+    if not @declaration() { @statement(edit body) }
   }
+
+  body
 }
 
 fn Parser.eat_keyword(edit self, keyword: Str) -> Bool { @input.eat_keyword(keyword, word_bytes) }

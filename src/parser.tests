@@ -80,3 +80,64 @@ test "an expression that would overflow the stack is refused" {
   expect problem_in("const x = 0" + " + 1".repeat(1001)).ends_with("at most 1000 operators")
   expect problem_in("const x = " + "(".repeat(5000)).ends_with("this is nested too deeply")
 }
+
+fn body_of(source: Str) -> List<Statement> { parse(with_costs(source)).body }
+
+test "statements know their lines" {
+  x = Place { variable: Variable { id: 0 } }
+  source = `
+    sensor probe cost 1 action chill(on) cost 1
+    var x = read(probe)
+    while x {
+      if 1 { chill(2) }
+      else if 3 { break }
+    }
+    `
+  last_branch = Statement {
+    line: 5,
+    kind: :branch(:number(3), [Statement { line: 5, kind: :leave_loop }], []),
+  }
+
+  chill = Statement { line: 4, kind: :act(0, [:number(2)]) }
+  branch = Statement { line: 4, kind: :branch(:number(1), [chill], [last_branch]) }
+  expect body_of(source) == [
+    Statement { line: 2, kind: :sense(x, 0) },
+    Statement { line: 3, kind: :repeat(:load(x), [branch]) },
+  ]
+}
+
+test "an update is short for an assignment" {
+  symbol = each("+", "-", "*", "/", "%")
+  expect body_of("stored a[2] a[1] {symbol}= 2 + 3")
+    == body_of("stored a[2] a[1] = a[1] {symbol} (2 + 3)")
+}
+
+test "a variable lasts until the end of its block" {
+  expect problem_in("if 1 \{ var t = 1 } else \{ var t = 2 } var t = 3") == "none"
+  expect problem_in("if 1 \{ var t = 1 } t = 2") == "2:20: `t` isn't declared"
+  expect problem_in("var t = 1 if 1 \{ var t = 2 }") == "2:22: `t` is already declared"
+  expect problem_in("var t = t") == "2:9: `t` isn't declared"
+}
+
+test "a mistake in a statement is pointed out" {
+  expect problem_in("break") == "2:1: `break` is only for inside a loop"
+  expect problem_in("while 1 \{") == "2:10: expected `}`"
+  expect problem_in("}") == "2:1: expected a statement"
+  expect problem_in("if 1 \{ stored x }") == "2:8: expected a statement"
+  expect problem_in("const n = 1 n = 2") == "2:13: `n` is a constant"
+  expect problem_in("stored a[2] a = 1") == "2:13: `a` is an array, and needs an index"
+  expect problem_in("stored x x[0] = 1") == "2:10: `x` isn't an array"
+  expect problem_in("stored x x = read(x)") == "2:19: `x` isn't a sensor"
+  expect problem_in("action pay(a) cost 1 pay()") == "2:22: `pay` takes 1 argument"
+  expect problem_in("sensor s cost 1 var x = s") == "2:25: `s` isn't a variable"
+}
+
+test "a reading can't be part of an expression" {
+  statement = each("x += read(s)", "x = read(s) + 1", "if read(s) \{}", "s()")
+  expect problem_in("sensor s cost 1 stored x {statement}").ends_with(reading_stands_alone)
+}
+
+test "blocks that would overflow the stack are refused" {
+  source = each("while 1 \{", "if 1 \{} else ").repeat(5000)
+  expect problem_in(source).ends_with("this is nested too deeply")
+}

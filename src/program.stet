@@ -1,5 +1,5 @@
 // A controller program as the engineer wrote it, with its names resolved.
-import ./expressions { Variable, Word }
+import ./expressions { Expression, Place, Variable, Word }
 
 // An amount of energy, in whatever unit the engineer chose.
 pub type Energy = Int where 0 <= it <= 2_147_483_647
@@ -44,4 +44,14 @@ pub data Board {
   variables: List<Declared>,
 }
 
-pub data Program { board: Board }
+pub data Statement { line: Int, kind: StatementKind }
+
+pub type StatementKind =
+  | assign(Place, Expression)
+  | sense(Place, sensor: Size)
+  | act(action: Size, List<Expression>)
+  | branch(Expression, List<Statement>, otherwise: List<Statement>)
+  | repeat(Expression, List<Statement>)
+  | leave_loop
+
+pub data Program { board: Board, body: List<Statement> }

@@ -60,6 +60,7 @@ fn Parser.operand(edit self) -> Expression {
   if @input.eat("!") { return :binary(:equal, @operand(), :number(0)) }
   if @eat_keyword("true") { return :number(1) }
   if @eat_keyword("false") { return :number(0) }
+  if @eat_keyword("read") { fail @input.error_at(start, reading_stands_alone) }
   if not (@input.peek_byte() is some(byte) and word_bytes.has(byte)) {
     fail @input.error("expected a value")
   }

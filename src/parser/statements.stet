@@ -1,0 +1,134 @@
+part of parser
+
+const reading_stands_alone = "a reading needs a statement of its own, as in `x = read(sensor)`"
+
+// Reads one statement, and adds what it stands for to `body`.
+fn Parser.statement(edit self, edit body: List<Statement>) {
+  start = @token_start()
+  if @input.eat(";") { return }
+
+  line = @lines.line_at(start)
+  kind: StatementKind = if @eat_keyword("if") {
+    @branch()
+  } else if @eat_keyword("while") {
+    condition = @expression()
+    :repeat(condition, @loop_body())
+  } else if @eat_keyword("break") {
+    if @loop_depth == 0 {
+      fail @input.error_at(start, "`break` is only for inside a loop")
+    }
+
+    :leave_loop
+  } else if @eat_keyword("var") {
+    @working_variable()
+  } else {
+    @named_statement(start)
+  }
+
+  body.push(Statement { line, kind })
+}
+
+fn Parser.block(edit self) -> List<Statement> {
+  max_depth 1000
+
+  @input.expect_token("\{")
+  outer_names = @names.size
+  var body = List<Statement>()
+  while not @input.eat_token("}") {
+    if @input.is_at_end() { fail @input.error("expected `}`") }
+    @statement(edit body)
+  }
+
+  @forget_names_after(outer_names)
+  body
+}
+
+fn Parser.forget_names_after(edit self, count: Size) {
+  while @names.size > count { _ = @names.swap_remove(copy @names.key_at(@names.size - 1)) }
+}
+
+fn Parser.loop_body(edit self) -> List<Statement> {
+  @loop_depth += 1
+  body = @block()
+  @loop_depth -= 1
+  body
+}
+
+fn Parser.branch(edit self) -> StatementKind {
+  max_depth 1000
+
+  condition = @expression()
+  then = @block()
+  if not @eat_keyword("else") { return :branch(condition, then, []) }
+
+  line = @lines.line_at(@token_start())
+  if @eat_keyword("if") {
+    return :branch(condition, then, [Statement { line, kind: @branch() }])
+  }
+
+  :branch(condition, then, @block())
+}
+
+fn Parser.working_variable(edit self) -> StatementKind {
+  name = @new_name()
+  @input.expect_token("=")
+  place = @add_variable(name)
+  kind = @assignment(place)
+
+  // The name comes into scope only now, so that the first value can't depend on it.
+  @names[name] = :variable(place.variable.id)
+  kind
+}
+
+fn Parser.add_variable(edit self, name: Str) -> Place {
+  variable = Variable { id: @variables.size }
+  @variables.push(Declared { name, variable })
+  Place { variable }
+}
+
+fn Parser.named_statement(edit self, start: Size) -> StatementKind {
+  next_word = copy @input.rest[..@input.rest.skip(0, word_bytes)]
+  if next_word.is_empty() or keywords.has(next_word) { fail @input.error("expected a statement") }
+
+  (name, meaning) = @known_name()
+  match meaning {
+    :variable(id) => @update(@place(id, start))
+    :action(id) => :act(id, @arguments(name, @actions[id].parameters.size, start))
+    :sensor(_) => fail @input.error_at(start, reading_stands_alone)
+    :constant(_) => fail @input.error_at(start, "`{name}` is a constant")
+  }
+}
+
+// Reads the rest of `x = …`, `x += …` or the like.
+fn Parser.update(edit self, place: Place) -> StatementKind {
+  for operator in [Operator.add, :subtract, :multiply, :divide, :remainder] {
+    if @input.eat_token("{operator.symbol}=") {
+      return :assign(place, :binary(operator, :load(place), @expression()))
+    }
+  }
+
+  @input.expect_token("=")
+  @assignment(place)
+}
+
+fn Parser.assignment(edit self, place: Place) -> StatementKind {
+  if not @eat_keyword("read") { return :assign(place, @expression()) }
+
+  @input.expect_token("(")
+  start = @token_start()
+  (name, meaning) = @known_name()
+  :sensor(id) = meaning else fail @input.error_at(start, "`{name}` isn't a sensor")
+  @input.expect_token(")")
+  if @next_operator() is not none { fail @input.error(reading_stands_alone) }
+  :sense(place, id)
+}
+
+fn Parser.arguments(edit self, name: Str, count: Size, start: Size) -> List<Expression> {
+  var arguments = List<Expression>()
+  while @has_another_item(arguments.size) { arguments.push(@expression()) }
+  if arguments.size != count {
+    fail @input.error_at(start, "`{name}` takes {count.with_noun("argument")}")
+  }
+
+  arguments
+}
