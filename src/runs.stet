@@ -1,0 +1,25 @@
+// What the uninterrupted run and the interrupted one have in common.
+import ./expressions { Fault, Word }
+import ./memory { Cell, Memory }
+import ./program { Board }
+
+pub type Ending = finished | out_of_readings(sensor: Size) | fault(line: Int, Fault)
+
+pub data Outcome { memory: Memory, ending: Ending }
+
+pub data ActionCall { action: Size, arguments: List<Word> }
+
+// A run reached its limit on operations, and may never end.
+pub data TooLong {}
+
+// Returns memory as it is when the program has just been flashed.
+pub fn initial_memory(board: Board) -> Memory {
+  var memory = Memory.new()
+  for declared in board.variables {
+    if declared.initial != 0 {
+      memory.set(Cell { variable: declared.variable }, declared.initial)
+    }
+  }
+
+  memory
+}
