@@ -1,0 +1,188 @@
+// Cuts a program into steps. It adds statements to the current step until the next one wouldn't
+// fit. A step also ends at a reading or an action, at the top of a loop, and where paths from
+// different steps meet.
+import ./energy
+import ./expressions { Expression }
+import ./program { Board, Program, Statement }
+import ./steps { Instruction, Kind, Outside, Step }
+
+// Even a step with just the statement on this line, or with none at all, exceeds the budget.
+pub data TooCostly { line: Int?, needs: Int }
+
+// A step that can take more code. `used` is for the costliest path to that point, and always leaves
+// room for a commit.
+type OpenStep { step: Size, used: Int }
+
+// An exit whose next step isn't known yet.
+type LooseExit { step: Size, at: Size }
+
+// All the ways to reach the next statement.
+type Ends { open: OpenStep? = none, exits: List<LooseExit> = [] }
+
+type Cutter {
+  board: read Board,
+  steps: List<Step> = [],
+  breaks: List<LooseExit> = [],  // out of the loops that are being cut
+}
+
+pub fn cut(program: Program) -> List<Step> fails TooCostly {
+  costs = program.board.costs
+  needs = costs.of(:wake) + costs.of(:commit)
+  if needs > program.board.budget { fail TooCostly { line: none, needs } }
+
+  var cutter = Cutter { board: program.board }
+  start = Ends { open: cutter.start_step(Ends {}) }
+
+  // An exit that's left loose ends the program.
+  _ = cutter.close(cutter.block(program.body, start))
+  cutter.steps
+}
+
+fn Cutter.block(edit self, body: [Statement], take ends: Ends) -> Ends {
+  for statement in body {
+    if ends.open is none and ends.exits.is_empty() { break }  // The rest can never run.
+    ends = @statement(statement, ends)
+  }
+
+  ends
+}
+
+fn Cutter.statement(edit self, statement: Statement, take ends: Ends) -> Ends {
+  line = statement.line
+  match statement.kind {
+    :assign(place, value) => Ends { open: @add(:assign(place, value), line, ends) }
+    :sense(place, sensor) => @add_exit(:sense(place, sensor), line, ends)
+    :act(action, arguments) => @add_exit(:act(action, arguments), line, ends)
+    :branch(condition, then, otherwise) => @branch(condition, then, otherwise, line, ends)
+    :repeat(condition, body) => @repeat(condition, body, line, ends)
+    :leave_loop => {
+      @breaks.append(@close(ends))
+      Ends {}
+    }
+  }
+}
+
+// Adds an instruction to the open step, or else to a new one.
+fn Cutter.add(edit self, kind: Kind, line: Int, take ends: Ends) -> OpenStep {
+  instruction = Instruction { kind, line, energy: energy.of_statement(kind, @board) }
+  has_room = ends.open is some(current) and @needs(current, instruction) <= @board.budget
+  var open = if has_room and ends.exits.is_empty() {
+    ends.open else panic("a step with room is open")
+  } else {
+    @start_step(ends)
+  }
+
+  needs = @needs(open, instruction)
+  if needs > @board.budget { fail TooCostly { line, needs } }
+  open.used += instruction.energy
+  @steps[open.step].code.push(instruction)
+  open
+}
+
+// Returns what the step would cost if it ended with this instruction.
+fn Cutter.needs(self, open: OpenStep, instruction: Instruction) -> Int {
+  open.used + instruction.energy + @board.costs.of(:commit)
+}
+
+fn Cutter.add_exit(edit self, outside: Outside, line: Int, take ends: Ends) -> Ends {
+  step = @add(:exit(outside, none), line, ends).step
+  Ends { exits: [LooseExit { step, at: @steps[step].code.size - 1 }] }
+}
+
+// Adds an instruction that stands for no statement, and returns its position.
+fn Cutter.add_free(edit self, step: Size, kind: Kind) -> Size {
+  @steps[step].code.push(Instruction { kind, line: 0, energy: 0 })
+  @steps[step].code.size - 1
+}
+
+// Makes the jump at this position land on the next instruction that's added.
+fn Cutter.land_jump(edit self, step: Size, at: Size) {
+  edit code = @steps[step].code
+  distance = code.size - at - 1
+  match edit code[at].kind {
+    :branch(_, skip) | :otherwise(skip) => skip = distance
+    else => panic("only a jump can land")
+  }
+}
+
+fn Cutter.close(edit self, take ends: Ends) -> List<LooseExit> {
+  if ends.open is some(open) {
+    ends.exits.push(LooseExit { step: open.step, at: @add_free(open.step, :exit(:nothing, none)) })
+  }
+
+  ends.exits
+}
+
+fn Cutter.connect(edit self, take ends: Ends, step: Size) {
+  for exit in @close(ends) {
+    :exit(_, next) = edit @steps[exit.step].code[exit.at].kind else panic("only an exit is loose")
+    next = step
+  }
+}
+
+// Returns an empty step that all of the ends lead to.
+fn Cutter.start_step(edit self, take ends: Ends) -> OpenStep {
+  if ends.open is some(open) and ends.exits.is_empty() and @steps[open.step].code.is_empty() {
+    return open
+  }
+
+  step = @steps.size
+  @connect(ends, step)
+  @steps.push(Step {})
+  OpenStep { step, used: @board.costs.of(:wake) }
+}
+
+fn Cutter.branch(
+  edit self,
+  condition: Expression,
+  then: [Statement],
+  otherwise: [Statement],
+  line: Int,
+  take ends: Ends,
+) -> Ends {
+  open = @add(:branch(condition, 0), line, ends)
+  var jump: Size = @steps[open.step].code.size - 1
+  first = @block(then, Ends { open })
+  if not otherwise.is_empty() {
+    over_second = @add_free(open.step, :otherwise(0))
+    @land_jump(open.step, jump)
+    jump = over_second
+  }
+
+  second = @block(otherwise, Ends { open })
+  @land_jump(open.step, jump)
+  _ = @add_free(open.step, :end_branch)
+  @join(first, second)
+}
+
+fn Cutter.join(edit self, take first: Ends, take second: Ends) -> Ends {
+  (some(a), some(b)) = (first.open, second.open)
+    else return Ends { open: first.open else second.open, exits: first.exits + second.exits }
+
+  if a.step != b.step { return Ends { exits: @close(first) + @close(second) } }
+  Ends {
+    open: OpenStep { step: a.step, used: max(a.used, b.used) },
+    exits: first.exits + second.exits,
+  }
+}
+
+fn Cutter.repeat(
+  edit self,
+  condition: Expression,
+  body: [Statement],
+  line: Int,
+  take ends: Ends,
+) -> Ends {
+  outer_breaks = @breaks.size
+  top = @start_step(ends)
+  if condition is :number(value) and value != 0 {
+    @connect(@block(body, Ends { open: top }), top.step)
+    return Ends { exits: @breaks.split_off(outer_breaks) }
+  }
+
+  open = @add(:branch(condition, 0), line, Ends { open: top })
+  @connect(@block(body, Ends { open }), top.step)
+  @land_jump(top.step, 0)
+  _ = @add_free(top.step, :end_branch)
+  Ends { open, exits: @breaks.split_off(outer_breaks) }
+}

@@ -1,0 +1,78 @@
+import ./helpers { with_costs }
+import ./parser
+
+// Shows each step as its worst case, and then the source line of each statement, with `>2` for an
+// exit to the step at position 2.
+fn outline(source: Str, budget: Int) -> Text {
+  program = parser.parse(with_costs(source, budget))
+  outlines = cut(program).map(step => {
+    "{energy.worst_case(step.code, program.board.costs)}: {step.code.map(sketch).join(" ")}"
+  })
+
+  outlines.join(" | ")
+}
+
+fn sketch(instruction: Instruction) -> Text {
+  match instruction.kind {
+    :assign(_, _) => "{instruction.line}"
+    :branch(_, _) => "{instruction.line}("
+    :otherwise(_) => "/"
+    :end_branch => ")"
+    :exit(outside, next) => {
+      statement = if outside is :nothing { "" } else { "{instruction.line}" }
+      if next is some(step) { "{statement}>{step}" } else { "{statement}>end" }
+    }
+  }
+}
+
+test "a step takes statements until it's exactly full" {
+  source = "var a = 1\nvar b = 2\nvar c = 3"
+  expect outline(source, 21) == "21: 1 2 3 >end"
+  expect outline(source, 20) == "19: 1 2 >1 | 17: 3 >end"
+  expect outline(source, 17) == "17: 1 >1 | 17: 2 >2 | 17: 3 >end"
+}
+
+test "every operation in a statement is counted" {
+  source = "stored a[4] stored i\na[i % 4] = (i * 2 - a[i / 2] < 3) && i"
+  expect outline(source, 99) == "45: 2 >end"
+}
+
+test "what can't fit in one charge is refused" {
+  expect outline("\nvar a = 2 * 3", 20) fails TooCostly { line: 2, needs: 21 }
+  expect outline("", 14) fails TooCostly { line: none, needs: 15 }
+  expect outline("", 15) == "15: >end"
+}
+
+test "a branch costs as much as its costlier arm" {
+  source = `
+    if 1 {
+      var a = 1 / 1
+    } else { var b = 2 }
+    var c = 3
+    `
+  expect outline(source, 28) == "28: 1( 2 / 3 ) 4 >end"
+  expect outline(source, 27) == "26: 1( 2 / 3 ) >1 | 17: 4 >end"
+  expect outline(source, 25) == "18: 1( >1 / 3 ) >2 | 25: 2 >2 | 17: 4 >end"
+}
+
+test "a reading or an action ends its step" {
+  source = "sensor probe cost 20 action chill(on) cost 30\nvar t = read(probe)\nchill(t > 4)"
+  expect outline(source, 999) == "37: 2>1 | 47: 3>end"
+}
+
+test "each time round a loop is a step of its own" {
+  source = `
+    stored n var a = 0
+    while n < 3 {
+      if n { break }
+      a = 1
+    }
+    a = 2
+    `
+  expect outline(source, 999) == "17: 1 >1 | 22: 2( 3( >2 ) 4 >1 ) >2 | 17: 6 >end"
+}
+
+test "code that can never run is left out" {
+  expect outline("while true \{ var a = 1 }\nvar b = 2", 99) == "17: 1 >0"
+  expect outline("while true \{ break\nvar a = 1 }", 99) == "15: >end"
+}

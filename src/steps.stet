@@ -1,0 +1,23 @@
+// The compiled program. A step has no loops, and every path through it ends with an exit, which
+// commits the step's work and names the step that comes next.
+import ./expressions { Expression, Place }
+
+pub data Step { code: List<Instruction> = [] }
+
+pub data Instruction {
+  kind: Kind,
+  line: Int,     // in the source
+  energy: Size,  // for the statement itself, without committing
+}
+
+// Each instruction is one line of the listing. `skip` counts the instructions that are jumped over.
+pub type Kind =
+  | assign(Place, Expression)
+  | branch(Expression, skip: Size)  // jumps if the condition is false
+  | otherwise(skip: Size)           // ends the first arm, and jumps over the second
+  | end_branch
+  | exit(Outside, next: Size?)  // the program is over if `next` is none
+
+// The outside world can only be reached just before a commit. So a restarted step never meets a
+// reading that could send it down another path, and it never redoes more than one action.
+pub type Outside = nothing | sense(Place, sensor: Size) | act(action: Size, List<Expression>)
