@@ -4,6 +4,7 @@
 import ./energy
 import ./expressions { Expression }
 import ./program { Board, Program, Statement }
+import ./saving { Usage }
 import ./steps { Instruction, Kind, Outside, Step }
 
 // Even a step with just the statement on this line, or with none at all, exceeds the budget.
@@ -11,7 +12,7 @@ pub data TooCostly { line: Int?, needs: Int }
 
 // A step that can take more code. `used` is for the costliest path to that point, and always leaves
 // room for a commit.
-type OpenStep { step: Size, used: Int }
+type OpenStep { step: Size, used: Int, usage: Usage }
 
 // An exit whose next step isn't known yet.
 type LooseExit { step: Size, at: Size }
@@ -64,24 +65,28 @@ fn Cutter.statement(edit self, statement: Statement, take ends: Ends) -> Ends {
 
 // Adds an instruction to the open step, or else to a new one.
 fn Cutter.add(edit self, kind: Kind, line: Int, take ends: Ends) -> OpenStep {
-  instruction = Instruction { kind, line, energy: energy.of_statement(kind, @board) }
+  var instruction = Instruction { kind, line, energy: energy.of_statement(kind, @board) }
   has_room = ends.open is some(current) and @needs(current, instruction) <= @board.budget
   var open = if has_room and ends.exits.is_empty() {
-    ends.open else panic("a step with room is open")
+    (take ends.open) else panic("a step with room is open")
   } else {
     @start_step(ends)
   }
 
   needs = @needs(open, instruction)
   if needs > @board.budget { fail TooCostly { line, needs } }
-  open.used += instruction.energy
+  instruction.saves = open.usage.must_save(kind)
+  open.usage.record(kind)
+  open.used += energy.with_saving(instruction, @board.costs)
   @steps[open.step].code.push(instruction)
   open
 }
 
-// Returns what the step would cost if it ended with this instruction.
+// Returns what the step would cost if it ended with this instruction, which it may have to save
+// for.
 fn Cutter.needs(self, open: OpenStep, instruction: Instruction) -> Int {
-  open.used + instruction.energy + @board.costs.of(:commit)
+  as_placed = Instruction { ..instruction, saves: open.usage.must_save(instruction.kind) }
+  open.used + energy.with_saving(as_placed, @board.costs) + @board.costs.of(:commit)
 }
 
 fn Cutter.add_exit(edit self, outside: Outside, line: Int, take ends: Ends) -> Ends {
@@ -129,7 +134,7 @@ fn Cutter.start_step(edit self, take ends: Ends) -> OpenStep {
   step = @steps.size
   @connect(ends, step)
   @steps.push(Step {})
-  OpenStep { step, used: @board.costs.of(:wake) }
+  OpenStep { step, used: @board.costs.of(:wake), usage: Usage.new() }
 }
 
 fn Cutter.branch(
@@ -156,14 +161,13 @@ fn Cutter.branch(
 }
 
 fn Cutter.join(edit self, take first: Ends, take second: Ends) -> Ends {
-  (some(a), some(b)) = (first.open, second.open)
-    else return Ends { open: first.open else second.open, exits: first.exits + second.exits }
-
-  if a.step != b.step { return Ends { exits: @close(first) + @close(second) } }
-  Ends {
-    open: OpenStep { step: a.step, used: max(a.used, b.used) },
-    exits: first.exits + second.exits,
+  if edit first.open is some(a) and second.open is some(b) {
+    if a.step != b.step { return Ends { exits: @close(first) + @close(second) } }
+    a.used = max(a.used, b.used)
+    a.usage.merge(b.usage)
   }
+
+  Ends { open: first.open else second.open, exits: first.exits + second.exits }
 }
 
 fn Cutter.repeat(

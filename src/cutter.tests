@@ -34,7 +34,7 @@ test "a step takes statements until it's exactly full" {
 
 test "every operation in a statement is counted" {
   source = "stored a[4] stored i\na[i % 4] = (i * 2 - a[i / 2] < 3) && i"
-  expect outline(source, 99) == "45: 2 >end"
+  expect outline(source, 99) == "52: 2 >end"  // 7 of that is for saving the element.
 }
 
 test "what can't fit in one charge is refused" {

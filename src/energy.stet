@@ -38,6 +38,12 @@ pub fn of_statement(kind: Kind, board: Board) -> Size {
   }
 }
 
+// A path pays for restoring whatever it saves, since the attempt before it took the same path and
+// may have been cut off.
+pub fn with_saving(instruction: Instruction, costs: Costs) -> Int {
+  instruction.energy + if instruction.saves { costs.of(:save) + costs.of(:restore) } else { 0 }
+}
+
 // Returns the energy for the costliest path through a step, from waking up to committing.
 pub fn worst_case(code: [Instruction], costs: Costs) -> Int {
   var from = List.filled(code.size + 1, 0)
@@ -49,7 +55,7 @@ pub fn worst_case(code: [Instruction], costs: Costs) -> Int {
       :exit(_, _) => costs.of(:commit)
     }
 
-    from[at] = code[at].energy + rest
+    from[at] = with_saving(code[at], costs) + rest
   }
 
   costs.of(:wake) + from[0]

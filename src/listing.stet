@@ -67,6 +67,7 @@ pub fn render(board: Board, steps: [Step]) -> Text {
       "\nstep {index + 1} \{  // needs at most {energy.worst_case(step.code, board.costs)}\n"
     )
     var writer = Writer { names }
+    writer.restore(step.code)
     for instruction in step.code { writer.instruction(instruction) }
     text.add("{writer.text}}\n")
   }
@@ -104,7 +105,17 @@ type Writer { names: read Names, text: Text = "", depth: Size = 1 }
 
 fn Writer.line(edit self, line: Str) { @text.add("{"  ".repeat(@depth)}{line}\n") }
 
+fn Writer.restore(edit self, code: [Instruction]) {
+  var saved = Set<Text>()
+  for instruction in code {
+    if instruction.saved_place() is some(place) { saved.add(@names.variable(place.variable)) }
+  }
+
+  if not saved.is_empty() { @line("restore {saved.keys().join(", ")}") }
+}
+
 fn Writer.instruction(edit self, instruction: Instruction) {
+  if instruction.saved_place() is some(place) { @line("save {@names.place(place)}") }
   source = "  // line {instruction.line}"
   match instruction.kind {
     :assign(place, value) => @line("{@names.place(place)} = {@names.expression(value)}{source}")

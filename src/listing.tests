@@ -49,3 +49,17 @@ test "variables that share a name are told apart" {
   text = listed(`if 1 { var n = 1; var m = 1 } var m = 2 stored n`)
   expect text.contains("var n.2 = 0\nvar m = 0\nvar m.2 = 0\nstored n = 0\n")
 }
+
+test "a step restores what it may have saved" {
+  expect listed("stored n stored log[4]\nlog[n] += 1\nn += 1").ends_with(`
+    step 1 {  // needs at most 39
+      restore log, n
+      save log[n]
+      log[n] = log[n] + 1  // line 2
+      save n
+      n = n + 1  // line 3
+      halt
+    }
+
+    `)
+}

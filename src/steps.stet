@@ -6,8 +6,9 @@ pub data Step { code: List<Instruction> = [] }
 
 pub data Instruction {
   kind: Kind,
-  line: Int,     // in the source
-  energy: Size,  // for the statement itself, without committing
+  line: Int,            // in the source
+  energy: Size,         // for the statement itself, without saving or committing
+  saves: Bool = false,  // The word that it overwrites is first added to the undo log.
 }
 
 // Each instruction is one line of the listing. `skip` counts the instructions that are jumped over.
@@ -21,3 +22,15 @@ pub type Kind =
 // The outside world can only be reached just before a commit. So a restarted step never meets a
 // reading that could send it down another path, and it never redoes more than one action.
 pub type Outside = nothing | sense(Place, sensor: Size) | act(action: Size, List<Expression>)
+
+// Returns what the instruction writes to.
+pub fn Kind.target(self) -> read Place? {
+  match self {
+    :assign(place, _) | :exit(:sense(place, _), _) => place
+    :branch(_, _) | :otherwise(_) | :end_branch | :exit(:nothing | :act(_, _), _) => none
+  }
+}
+
+pub fn Instruction.saved_place(self) -> read Place? {
+  if @saves { @kind.target() } else { none }
+}
