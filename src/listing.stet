@@ -1,6 +1,7 @@
 // Prints the compiled program.
 import ./energy
 import ./expressions { Expression, Place, Variable }
+import ./flags
 import ./program { Board, Operation }
 import ./steps { Instruction, Outside, Step }
 
@@ -133,7 +134,9 @@ fn Writer.instruction(edit self, instruction: Instruction) {
       @line("}")
     }
     :exit(outside, next) => {
-      if @names.outside(outside) is some(statement) { @line("{statement}{source}") }
+      is_flagged = flags.flag_for(instruction, @names.board.actions) is not none
+      warning = if is_flagged { ", NOT SAFE TO REPEAT" } else { "" }
+      if @names.outside(outside) is some(statement) { @line("{statement}{source}{warning}") }
       @line(exit_text(next))
     }
   }

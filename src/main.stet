@@ -3,6 +3,7 @@ import cli
 import io
 import system
 import ./cutter
+import ./flags
 import ./listing
 import ./parser
 import ./program { Energy, Program }
@@ -41,6 +42,12 @@ fn load(file: cli.File, budget: Energy?) -> Compiled {
     fail Refused {
       message: "{place}: error: {what} needs {e.needs}, but the budget is {program.board.budget}",
     }
+  }
+
+  for flag in flags.find(steps, program.board.actions) {
+    name = program.board.actions[flag.action].name
+    warning = "`{name}` isn't declared repeatable, and a power cut just after it would repeat it"
+    Log.line(system.unquoted_line("{file.text()}:{flag.line}: warning: {warning}"))
   }
 
   Compiled { program, steps }

@@ -43,3 +43,19 @@ test "a file that can't be read is reported" with scenarios {
   expect run_on("", "compile x")
     == CommandResult { exit_code: 2, stderr: "blackout: \"x\": no such file or folder\n" }
 }
+
+test "an action that isn't declared repeatable is flagged" with scenarios {
+  source = `
+    action pay() cost 1 action chill() cost 1 repeatable action unused() cost 1
+    if 1 { pay() }
+    chill()
+    pay()
+    `
+  result = run_on(source, "compile in")
+  warning =
+    "warning: `pay` isn't declared repeatable, and a power cut just after it would repeat it"
+  expect result.exit_code == 0
+  expect result.stderr == "in:2: {warning}\nin:4: {warning}\n"
+  expect result.stdout.contains("pay()  // line 2, NOT SAFE TO REPEAT\n")
+  expect result.stdout.contains("chill()  // line 3\n")
+}
