@@ -8,7 +8,7 @@ import ./runs { initial_memory }
 fn first_step(source: Str, refused: [Int]) -> (Text, List<Word>) {
   program = parser.parse(with_costs(source))
   var memory = initial_memory(program.board), history = ""
-  _ = run_step(cutter.cut(program)[0].code, edit memory, Readings.parse("", []), event => {
+  _ = run_step(cutter.cut(program)[0].code, edit memory, Readings.empty([]), event => {
     is_refused = refused.has(history.size)
     history.add(if is_refused { "!" } else { "{event}".first_bytes(1) })
     not is_refused

@@ -2,22 +2,42 @@
 import cli
 import io
 import system
+import ./comparison
 import ./cutter
 import ./flags
 import ./listing
 import ./parser
 import ./program { Energy, Program }
+import ./readings { Readings }
+import ./replay { Weather }
+import ./runs { TooLong }
 import ./steps { Step }
 
 // Cuts a controller program into steps that survive power cuts.
 type Command =
   | compile(program: cli.File, CompileOptions)  // print the program as restartable steps
+  // run the steps with power cuts, and compare the totals
+  | replay(program: cli.File, ReplayOptions)
 
 data CompileOptions {
   budget: Energy?,  // the energy in one charge, in place of the program's own
 }
 
+data ReplayOptions {
+  readings: cli.File?,  // each sensor's values, as lines like `probe 41 39`
+  cut: List<Text>,  // cut the power after these numbers of operations, as in 12,40
+  dark: Bool,  // also cut the power whenever one charge is used up
+  without_saves: Bool,  // leave out saving and restoring, to see what they prevent
+  budget: Energy?,  // the energy in one charge, in place of the program's own
+  max_operations: Size = 100_000_000,  // give up on a run that's longer than this
+}
+
 Command is cli.Cli
+
+ReplayOptions is cli.Cli {
+  readings as "--readings FILE", cut as "--cut MOMENTS", budget as "--budget ENERGY"
+}
+
 CompileOptions is cli.Cli { budget as "--budget ENERGY" }
 
 // A mistake in one of the user's files.
@@ -53,16 +73,69 @@ fn load(file: cli.File, budget: Energy?) -> Compiled {
   Compiled { program, steps }
 }
 
-fn compile(file: cli.File, options: CompileOptions) -> u8 {
+fn compile_command(file: cli.File, options: CompileOptions) -> u8 {
   compiled = load(file, options.budget)
   io.with_stdout(print => print(listing.render(compiled.program.board, compiled.steps)))
   0
 }
 
+fn load_readings(file: cli.File?, program: Program) -> Readings {
+  named = file else return Readings.empty(program.board.sensors)
+  text = io.read_text(named.path())
+  Readings.parse(text, program.board.sensors) catch e {
+    fail Refused { message: "{named.text()}:{e.line}: error: {e.message}" }
+  }
+}
+
+fn parse_moments(lists: [Text]) -> List<Int>? {
+  var moments = List<Int>()
+  for list in lists {
+    for item in list.split(',') {
+      moment = try item.trim().to_int()
+      if moment < 1 { return none }
+      moments.push(moment)
+    }
+  }
+
+  moments
+}
+
+fn replay_command(file: cli.File, options: ReplayOptions) -> u8 {
+  cuts = parse_moments(options.cut)
+    else return cli.report(cli.invalid("blackout", "--cut takes numbers from 1 up, as in 12,40"))
+  var compiled = load(file, options.budget)
+  if options.without_saves {
+    for edit step in compiled.steps { step.remove_saves() }
+  }
+
+  program = compiled.program
+  readings = load_readings(options.readings, program)
+  weather = Weather { cuts, is_dark: options.dark }
+  limit = options.max_operations
+  result = comparison.compare(
+    program,
+    compiled.steps,
+    readings,
+    weather,
+    limit,
+    _ => {},
+  ) catch TooLong(_) {
+    advice = "raise --max-operations if it does end"
+    fail Refused {
+      message: "{file.text()}: error: still running after {limit} operations; {advice}",
+    }
+  }
+
+  io.with_stdout(print => print(result.report(program.board)))
+  if not result.runs_agree(program.board) { return 3 }
+  if result.interrupted.ending is :fault(_, _) { 1 } else { 0 }
+}
+
 fn main() -> u8 {
   command = cli.read<Command>("blackout") catch e { return cli.report(e) }
   match command {
-    :compile(file, options) => compile(file, options)
+    :compile(file, options) => compile_command(file, options)
+    :replay(file, options) => replay_command(file, options)
   } catch failure {
     match failure {
       Refused(refused) => io.report(1, system.unquoted_line(refused.message))

@@ -2,13 +2,16 @@
 import server/scenarios { CommandResult, run_command }
 import ./helpers { with_costs }
 
-// Runs a command on a machine that has this source, after the usual costs, in the file `in`.
-fn run_on(source: Str, arguments: Str) -> CommandResult {
+// Runs a command on a machine where the file `in` has this source, after the usual costs, and the
+// file `day` has these readings.
+fn run_on(source: Str, arguments: Str, readings: Str = "") -> CommandResult {
   var result = CommandResult {}
-  scenarios.run(main, autostart: false, files: [("in", with_costs(source))], () => {
-    result = run_command(arguments)
-  })
-
+  scenarios.run(
+    main,
+    autostart: false,
+    files: [("in", with_costs(source)), ("day", readings)],
+    () => { result = run_command(arguments) },
+  )
   result
 }
 
@@ -58,4 +61,68 @@ test "an action that isn't declared repeatable is flagged" with scenarios {
   expect result.stderr == "in:2: {warning}\nin:4: {warning}\n"
   expect result.stdout.contains("pay()  // line 2, NOT SAFE TO REPEAT\n")
   expect result.stdout.contains("chill()  // line 3\n")
+}
+
+const weighing = `
+  stored total stored loads[9] stored unused[2] sensor scale cost 5
+  while true { var litres = read(scale); total += litres; loads[litres] += 1 }
+  `
+
+test "replay sets the two runs side by side" with scenarios {
+  stdout = """
+                 uninterrupted  interrupted
+    total                   11           11
+    loads[3]                 1            1
+    loads[4]                 2            2
+    unused[all]              0            0
+
+    2 power cuts in 27 operations.
+    The run was over before a cut at 500.
+    Both runs ended when `scale` had no more readings.
+    The stored totals are the same.
+
+    """
+  expect run_on(weighing, "replay in --readings day --cut 5,500 --cut 12", "scale 4 3 4")
+    == CommandResult { stdout }
+}
+
+test "without the saves, the same kind of cut corrupts a total" with scenarios {
+  result = run_on(weighing, "replay in --readings day --cut 4 --without-saves", "scale 4 3 4")
+  expect result.exit_code == 3
+  expect result.stdout.contains("total                   11           15  CORRUPTED\n")
+  expect result.stdout.ends_with("THE RUNS DIFFER.\n")
+}
+
+test "--dark runs on one charge at a time" with scenarios {
+  result = run_on(weighing, "replay in --readings day --dark --budget 30", "scale 4 3 4")
+  expect result.exit_code == 0 and result.stdout.contains("\n8 power cuts in ")
+}
+
+test "replay says when a flagged action was repeated" with scenarios {
+  source = "action chill() cost 1 repeatable action pay() cost 1\nchill()\npay()"
+  report = run_on(source, "replay in --cut 2,6,8").stdout
+  expect report.contains("chill() calls              1            2\n")
+  expect report.contains("pay() calls                1            3\n")
+  expect report.contains("`pay` on line 3 isn't safe to repeat, but had 2 repeats.\n")
+  expect not report.contains("`chill`")
+  expect not run_on(source, "replay in --cut 2,5,9").stdout.contains("safe to repeat")
+}
+
+test "a fault ends both runs" with scenarios {
+  result = run_on("stored x\nx = 1 / x", "replay in")
+  expect result.exit_code == 1
+  expect result.stdout.contains("Both runs failed on line 2: division by zero.\n")
+}
+
+test "a program that never ends is given up on" with scenarios {
+  stderr = "in: error: still running after 50 operations; raise --max-operations if it does end\n"
+  expect run_on(`while true {}`, "replay in --max-operations 50")
+    == CommandResult { exit_code: 1, stderr }
+}
+
+test "bad readings and bad moments are refused" with scenarios {
+  stderr = "day:1: error: the program has no sensor named `probe`\n"
+  expect run_on(weighing, "replay in --readings day", "probe 1")
+    == CommandResult { exit_code: 1, stderr }
+  expect run_on(weighing, "replay in --cut {each("0", "1,,2", "soon")}").exit_code == 2
 }

@@ -13,6 +13,10 @@ pub fn Memory.get(self, cell: Cell) -> Word { @cells.get(cell) else 0 }
 
 pub fn Memory.set(edit self, cell: Cell, value: Word) { @cells[cell] = value }
 
+pub fn Memory.nonzero_cells(self) -> List<Cell> {
+  @cells.filter_map((cell, value) => if value != 0 { cell } else { none })
+}
+
 pub fn Memory.locate(self, place: Place) -> Cell fails Fault {
   variable = place.variable
   index = if place.index is some(expression) { @evaluate(expression) } else { 0 }

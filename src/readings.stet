@@ -6,9 +6,13 @@ pub type Readings { waiting: List<Deque<Word>> }
 
 pub data BadReadings { line: Int, message: Text }
 
+pub fn Readings.empty(sensors: [Sensor]) -> Readings {
+  Readings { waiting: sensors.map(_ => Deque<Word>()) }
+}
+
 // Each line has a sensor's name and some of its values. A later line adds to an earlier one.
 pub fn Readings.parse(text: Str, sensors: [Sensor]) -> Readings fails BadReadings {
-  var waiting = sensors.map(_ => Deque<Word>())
+  var readings = Readings.empty(sensors)
   for index, whole_line in text.lines() {
     line = index + 1
     words = whole_line.cut_text("//").0.words().list()
@@ -21,11 +25,11 @@ pub fn Readings.parse(text: Str, sensors: [Sensor]) -> Readings fails BadReading
         message: "`{word}` isn't a whole number that fits in 32 bits",
       }
 
-      waiting[sensor].push_back(value)
+      readings.waiting[sensor].push_back(value)
     }
   }
 
-  Readings { waiting }
+  readings
 }
 
 fn parse_word(text: Str) -> Word? { i32.of(try text.to_int()) }

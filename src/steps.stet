@@ -4,6 +4,10 @@ import ./expressions { Expression, Place }
 
 pub data Step { code: List<Instruction> = [] }
 
+pub fn Step.remove_saves(edit self) {
+  for edit instruction in @code { instruction.saves = false }
+}
+
 pub data Instruction {
   kind: Kind,
   line: Int,            // in the source

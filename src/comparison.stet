@@ -1,0 +1,152 @@
+// Sets an interrupted run of the compiled program beside an uninterrupted run of the source.
+import unicode
+import ./flags { Flag }
+import ./memory { Cell }
+import ./plain
+import ./program { Board, Program }
+import ./readings { Readings }
+import ./replay { Entry, Weather }
+import ./runs { Ending, Outcome }
+import ./steps { Step }
+
+// One number from each run.
+pub data Pair { uninterrupted: Int = 0, interrupted: Int = 0 }
+
+pub data Comparison {
+  uninterrupted: Outcome,
+  interrupted: Outcome,
+  tally: Tally,
+  late_cuts: List<Int>,  // The run was over before these.
+}
+
+pub data Tally {
+  calls: List<Pair>,                // of each action
+  repeats: Map<Flag, Int> = Map(),  // of the actions that aren't repeatable
+  cut_count: Int = 0,
+  operation_count: Int = 0,
+  uncommitted_action: Size? = none,  // its position in the current step
+}
+
+pub fn compare(
+  program: Program,
+  steps: [Step],
+  readings: Readings,
+  weather: Weather,
+  max_operations: Size,
+  observe: fn(Entry),
+) -> Comparison {
+  board = program.board
+  var tally = Tally { calls: List.filled(board.actions.size, Pair {}) }
+  var waiting = Set.of(weather.cuts)
+  uninterrupted = plain.run(program, readings, max_operations, call => {
+    tally.calls[call.action].uninterrupted += 1
+  })
+
+  interrupted = replay.run(board, steps, readings, weather, max_operations, entry => {
+    tally.count(entry, board, steps)
+    if entry.happening is :power_cut { waiting.swap_remove(entry.moment) }
+    observe(entry)
+  })
+
+  Comparison { uninterrupted, interrupted, tally, late_cuts: waiting.keys().sorted() }
+}
+
+fn Tally.count(edit self, entry: Entry, board: Board, steps: [Step]) {
+  @operation_count = entry.moment
+  match entry.happening {
+    :power_cut => @cut_count += 1
+    :operation(:commit(_)) => @uncommitted_action = none
+    :operation(:perform(at, :act(call))) => {
+      @calls[call.action].interrupted += 1
+      flag = flags.flag_for(steps[entry.step].code[at], board.actions)
+      if @uncommitted_action == at and flag is some(unsafe) { @repeats.increment(unsafe) }
+      @uncommitted_action = at
+    }
+    else => {}
+  }
+}
+
+// Lists every stored variable, and the elements of arrays that aren't 0 in both runs.
+pub fn Comparison.totals(self, board: Board) -> List<(Text, Pair)> {
+  var in_use = Set.of(@uninterrupted.memory.nonzero_cells())
+  in_use.extend(@interrupted.memory.nonzero_cells())
+  cells_of = in_use.keys().sorted_by(cell => cell.index).group_by(cell => cell.variable)
+
+  var totals = List<(Text, Pair)>()
+  for declared in board.variables {
+    if not declared.is_stored { continue }
+    cells = cells_of.get(declared.variable) else {
+      totals.push((if declared.is_array { "{declared.name}[all]" } else { declared.name }, Pair {}))
+      continue
+    }
+
+    for cell in cells {
+      name = if declared.is_array { "{declared.name}[{cell.index}]" } else { declared.name }
+      totals.push((name, @values(cell)))
+    }
+  }
+
+  totals
+}
+
+fn Comparison.values(self, cell: Cell) -> Pair {
+  Pair {
+    uninterrupted: @uninterrupted.memory.get(cell),
+    interrupted: @interrupted.memory.get(cell),
+  }
+}
+
+pub fn Comparison.runs_agree(self, board: Board) -> Bool {
+  @uninterrupted.ending == @interrupted.ending
+    and @totals(board).all(((_, pair)) => pair.uninterrupted == pair.interrupted)
+}
+
+pub fn Comparison.report(self, board: Board) -> Text {
+  var rows: List<List<Text>> = [["", "uninterrupted", "interrupted"]]
+  for (name, pair) in @totals(board) { rows.push(row(name, pair, "CORRUPTED")) }
+  for id, action in board.actions {
+    rows.push(row("{action.name}() calls", @tally.calls[id], ""))
+  }
+
+  var text = unicode.format_table(rows, [:left, :right, :right])
+  cuts = @tally.cut_count.with_noun("power cut")
+  text.add("\n{cuts} in {@tally.operation_count.with_noun("operation")}.\n")
+  if not @late_cuts.is_empty() {
+    text.add(
+      "The run was over before a cut at {@late_cuts.map(moment => "{moment}").join(", ")}.\n"
+    )
+  }
+
+  if @uninterrupted.ending == @interrupted.ending {
+    text.add("Both runs {describe(@interrupted.ending, board)}.\n")
+  } else {
+    text.add("The uninterrupted run {describe(@uninterrupted.ending, board)}.\n")
+    text.add("The interrupted run {describe(@interrupted.ending, board)}.\n")
+  }
+
+  for flag, count in @tally.repeats {
+    name = board.actions[flag.action].name
+    text.add(
+      "`{name}` on line {flag.line} isn't safe to repeat, but had {count.with_noun("repeat")}.\n"
+    )
+  }
+
+  text + if @runs_agree(board) { "The stored totals are the same.\n" } else { "THE RUNS DIFFER.\n" }
+}
+
+fn row(name: Str, pair: Pair, if_different: Str) -> List<Text> {
+  var cells: List<Text> = [name, "{pair.uninterrupted}", "{pair.interrupted}"]
+  if pair.uninterrupted != pair.interrupted and not if_different.is_empty() {
+    cells.push(if_different)
+  }
+
+  cells
+}
+
+fn describe(ending: Ending, board: Board) -> Text {
+  match ending {
+    :finished => "reached the end of the program"
+    :out_of_readings(sensor) => "ended when `{board.sensors[sensor].name}` had no more readings"
+    :fault(line, fault) => "failed on line {line}: {fault.message}"
+  }
+}
