@@ -6,7 +6,7 @@ import ./program { Board, Operation }
 import ./steps { Instruction, Outside, Step }
 
 // Turns ids back into names.
-pub type Names { board: read Board, variables: List<Text> }
+pub type Names { pub board: read Board, variables: List<Text> }
 
 // Variables in different blocks may share a name, so the later ones become `i.2` and so on. A
 // stored variable always keeps its own.

@@ -12,6 +12,7 @@ import ./readings { Readings }
 import ./replay { Weather }
 import ./runs { TooLong }
 import ./steps { Step }
+import ./timeline
 
 // Cuts a controller program into steps that survive power cuts.
 type Command =
@@ -27,6 +28,7 @@ data ReplayOptions {
   readings: cli.File?,  // each sensor's values, as lines like `probe 41 39`
   cut: List<Text>,  // cut the power after these numbers of operations, as in 12,40
   dark: Bool,  // also cut the power whenever one charge is used up
+  trace: Bool,  // print each operation with its number
   without_saves: Bool,  // leave out saving and restoring, to see what they prevent
   budget: Energy?,  // the energy in one charge, in place of the program's own
   max_operations: Size = 100_000_000,  // give up on a run that's longer than this
@@ -108,24 +110,19 @@ fn replay_command(file: cli.File, options: ReplayOptions) -> u8 {
     for edit step in compiled.steps { step.remove_saves() }
   }
 
-  program = compiled.program
+  Compiled { program, steps } = take compiled
   readings = load_readings(options.readings, program)
   weather = Weather { cuts, is_dark: options.dark }
+  names = listing.Names.new(program.board)
   limit = options.max_operations
-  result = comparison.compare(
-    program,
-    compiled.steps,
-    readings,
-    weather,
-    limit,
-    _ => {},
-  ) catch TooLong(_) {
-    advice = "raise --max-operations if it does end"
-    fail Refused {
-      message: "{file.text()}: error: still running after {limit} operations; {advice}",
-    }
+  result = comparison.compare(program, steps, readings, weather, limit, entry => {
+    if options.trace { Console.print(timeline.describe(entry, steps, names)) }
+  }) catch TooLong(_) {
+    problem = "still running after {limit} operations; raise --max-operations if it does end"
+    fail Refused { message: "{file.text()}: error: {problem}" }
   }
 
+  if options.trace { Console.print("") }
   io.with_stdout(print => print(result.report(program.board)))
   if not result.runs_agree(program.board) { return 3 }
   if result.interrupted.ending is :fault(_, _) { 1 } else { 0 }

@@ -126,3 +126,24 @@ test "bad readings and bad moments are refused" with scenarios {
     == CommandResult { exit_code: 1, stderr }
   expect run_on(weighing, "replay in --cut {each("0", "1,,2", "soon")}").exit_code == 2
 }
+
+test "--trace numbers the moments that --cut takes" with scenarios {
+  source =
+    "stored log[2] action show(a, b) cost 1 repeatable\nif 1 \{ log[1] += 5 }\nshow(log[1], 2)"
+  expect run_on(source, "replay in --trace --cut 4").stdout.starts_with("""
+         1  step 1: wake
+         2  step 1: if true  // line 2
+         3  step 1: save log[1], which is 0
+         4  step 1: log[1] = 5  // line 2
+            POWER CUT
+         5  step 1: wake
+         6  step 1: restore log[1] to 0
+         7  step 1: if true  // line 2
+         8  step 1: save log[1], which is 0
+         9  step 1: log[1] = 5  // line 2
+        10  step 1: show(5, 2)  // line 3
+        11  step 1: halt
+
+
+    """)
+}

@@ -1,0 +1,44 @@
+// Words each thing that happens in a replay, so that the engineer can choose moments to cut at.
+import ./listing { Names, exit_text }
+import ./machine { Effect, Event }
+import ./memory { Cell }
+import ./replay { Entry }
+import ./steps { Instruction, Step }
+
+pub fn describe(entry: Entry, steps: [Step], names: Names) -> Text {
+  what = match entry.happening {
+    :power_cut => return "        POWER CUT"
+    :wake => "wake"
+    :operation(event) => describe_event(event, steps[entry.step].code, names)
+  }
+
+  "{"{entry.moment}".pad_start(6)}  step {entry.step + 1}: {what}"
+}
+
+fn describe_event(event: Event, code: [Instruction], names: Names) -> Text {
+  match event {
+    :restore(cell, value) => "restore {cell_name(cell, names)} to {value}"
+    :save(_, cell, value) => "save {cell_name(cell, names)}, which is {value}"
+    :perform(at, effect) => "{describe_effect(effect, names)}  // line {code[at].line}"
+    :commit(at) => {
+      :exit(_, next) = code[at].kind else panic("only an exit commits")
+      exit_text(next)
+    }
+  }
+}
+
+fn describe_effect(effect: Effect, names: Names) -> Text {
+  match effect {
+    :write(cell, value) => "{cell_name(cell, names)} = {value}"
+    :test(holds) => "if {holds}"
+    :act(call) => {
+      arguments = call.arguments.map(argument => "{argument}")
+      "{names.board.actions[call.action].name}({arguments.join(", ")})"
+    }
+  }
+}
+
+fn cell_name(cell: Cell, names: Names) -> Text {
+  name = names.variable(cell.variable)
+  if names.board.variables[cell.variable.id].is_array { "{name}[{cell.index}]" } else { name }
+}
