@@ -22,16 +22,17 @@ type Ends { open: OpenStep? = none, exits: List<LooseExit> = [] }
 
 type Cutter {
   board: read Board,
+  procedures: [List<Statement>],
   steps: List<Step> = [],
   breaks: List<LooseExit> = [],  // out of the loops that are being cut
 }
 
-pub fn cut(program: Program) -> List<Step> fails TooCostly {
+pub fn cut(program: Program) -> List<Step> fails TooCostly | TooDeep {
   costs = program.board.costs
   needs = costs.of(:wake) + costs.of(:commit)
   if needs > program.board.budget { fail TooCostly { line: none, needs } }
 
-  var cutter = Cutter { board: program.board }
+  var cutter = Cutter { board: program.board, procedures: program.procedures }
   start = Ends { open: cutter.start_step(Ends {}) }
 
   // An exit that's left loose ends the program.
@@ -40,6 +41,8 @@ pub fn cut(program: Program) -> List<Step> fails TooCostly {
 }
 
 fn Cutter.block(edit self, body: [Statement], take ends: Ends) -> Ends {
+  max_depth 2500  // The parser limits the nesting of blocks, but not of calls.
+
   for statement in body {
     if ends.open is none and ends.exits.is_empty() { break }  // The rest can never run.
     ends = @statement(statement, ends)
@@ -56,6 +59,7 @@ fn Cutter.statement(edit self, statement: Statement, take ends: Ends) -> Ends {
     :act(action, arguments) => @add_exit(:act(action, arguments), line, ends)
     :branch(condition, then, otherwise) => @branch(condition, then, otherwise, line, ends)
     :repeat(condition, body) => @repeat(condition, body, line, ends)
+    :call(procedure) => @block(@procedures[procedure], ends)
     :leave_loop => {
       @breaks.append(@close(ends))
       Ends {}

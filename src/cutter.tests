@@ -76,3 +76,14 @@ test "code that can never run is left out" {
   expect outline("while true \{ var a = 1 }\nvar b = 2", 99) == "17: 1 >0"
   expect outline("while true \{ break\nvar a = 1 }", 99) == "15: >end"
 }
+
+test "a procedure is copied to each call" {
+  expect outline("fn f(a) \{\na = 1 }\nf(1)\nf(2)", 99) == "23: 3 2 4 2 >end"
+}
+
+test "calls that would overflow the stack are refused" {
+  var source = `fn f0() {}`
+  for level in 1..3000 { source.add(" fn f{level}() \{ f{level - 1}() }") }
+  expect outline("{source} f2400()", 99) == "15: >end"
+  expect outline("{source} f2999()", 99) fails TooDeep {}
+}

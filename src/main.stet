@@ -3,7 +3,7 @@ import cli
 import io
 import system
 import ./comparison
-import ./cutter
+import ./cutter { TooCostly }
 import ./flags
 import ./listing
 import ./parser
@@ -55,14 +55,11 @@ fn load(file: cli.File, budget: Energy?) -> Compiled {
 
   if budget is some(energy) { program.board.budget = energy }
   steps = cutter.cut(program) catch e {
-    (place, what) = if e.line is some(line) {
-      ("{file.text()}:{line}", "a step with just this statement")
-    } else {
-      ("{file.text()}", "waking up and committing")
-    }
-
     fail Refused {
-      message: "{place}: error: {what} needs {e.needs}, but the budget is {program.board.budget}",
+      message: match e {
+        TooCostly(problem) => too_costly(file.text(), problem, program.board.budget)
+        TooDeep(_) => "{file.text()}: error: the calls are nested too deeply"
+      },
     }
   }
 
@@ -73,6 +70,12 @@ fn load(file: cli.File, budget: Energy?) -> Compiled {
   }
 
   Compiled { program, steps }
+}
+
+fn too_costly(file: Str, problem: TooCostly, budget: Energy) -> Text {
+  shortfall = "needs {problem.needs}, but the budget is {budget}"
+  line = problem.line else return "{file}: error: waking up and committing {shortfall}"
+  "{file}:{line}: error: a step with just this statement {shortfall}"
 }
 
 fn compile_command(file: cli.File, options: CompileOptions) -> u8 {

@@ -16,7 +16,12 @@ const keywords: List<Text> = [
   "repeatable", "sensor", "stored", "true", "var", "while",
 ]
 
-type Meaning = constant(Word) | variable(Size) | sensor(Size) | action(Size)
+type Meaning =
+  | constant(Word)
+  | variable(Size)
+  | sensor(Size)
+  | action(Size)
+  | procedure(Size, parameters: List<Place>)
 
 type Parser {
   input: scan.Scanner,
@@ -27,6 +32,7 @@ type Parser {
   sensors: List<Sensor> = [],
   actions: List<Action> = [],
   variables: List<Declared> = [],
+  procedures: List<List<Statement>> = [],
   operator_count: Int = 0,  // in the expression that's being read
   loop_depth: Int = 0,
 }
@@ -38,7 +44,7 @@ pub fn parse(source: Str) -> Program fails scan.ParseError {
     fail parser.input.error("this is nested too deeply")
   }
 
-  Program { board: parser.board(), body }
+  Program { board: parser.board(), procedures: parser.procedures, body }
 }
 
 fn Parser.top_level(edit self) -> List<Statement> {

@@ -141,3 +141,10 @@ test "blocks that would overflow the stack are refused" {
   source = each("while 1 \{", "if 1 \{} else ").repeat(5000)
   expect problem_in(source).ends_with("this is nested too deeply")
 }
+
+test "a procedure can't call itself, or reach into its caller" {
+  expect problem_in(`fn f() { f() }`) == "2:10: `f` isn't declared"
+  expect problem_in(`fn f() { break } while 1 { f() }`) == "2:10: `break` is only for inside a loop"
+  expect problem_in(`fn f(a) {} a = 1`) == "2:12: `a` isn't declared"
+  expect problem_in(`fn f(a, b) {} f(1)`) == "2:15: `f` takes 2 arguments"
+}

@@ -6,7 +6,7 @@ import ./program { Program, Statement }
 import ./readings { Readings }
 import ./runs { ActionCall, Ending, Outcome, TooLong, initial_memory }
 
-type Run { memory: Memory, readings: Readings, operations_left: Size }
+type Run { program: read Program, memory: Memory, readings: Readings, operations_left: Size }
 
 type Flow = carry_on | leave_loop
 
@@ -17,6 +17,7 @@ pub fn run(
   on_action: fn(ActionCall),
 ) -> Outcome fails TooLong {
   var state = Run {
+    program,
     memory: initial_memory(program.board),
     readings,
     operations_left: max_operations,
@@ -65,6 +66,7 @@ fn Run.statement(edit self, statement: Statement, on_action: fn(ActionCall)) -> 
       }
     }
     :leave_loop => return :leave_loop
+    :call(procedure) => return @block(@program.procedures[procedure], on_action)
   }
 
   :carry_on

@@ -39,3 +39,18 @@ test "a fault ends the run, and names the innermost line" {
 }
 
 expect summary(`stored x while true {}`) fails TooLong {}
+
+test "a for loop stops before its end" {
+  expect summary(`stored x for i in 2..5 { x = x * 10 + i } for i in 3..3 { x = 0 }`)
+    == "234  finished"
+}
+
+test "a procedure gets copies of its arguments" {
+  source = `
+    stored x
+    fn add(a, b) { a *= 10; x += a + b }
+    fn twice(a) { add(a, 1); add(a, 2) }
+    twice(3)
+    `
+  expect summary(source) == "63  finished"
+}

@@ -53,5 +53,6 @@ pub type StatementKind =
   | branch(Expression, List<Statement>, otherwise: List<Statement>)
   | repeat(Expression, List<Statement>)
   | leave_loop
+  | call(procedure: Size)  // Its parameters have already been assigned.
 
-pub data Program { board: Board, body: List<Statement> }
+pub data Program { board: Board, procedures: List<List<Statement>>, body: List<Statement> }

@@ -20,6 +20,8 @@ fn Parser.declaration(edit self) -> Bool {
     @names[name] = :constant(value)
   } else if @eat_keyword("stored") {
     @stored()
+  } else if @eat_keyword("fn") {
+    @procedure()
   } else {
     return false
   }
@@ -85,6 +87,25 @@ fn Parser.stored(edit self) {
 
   @names[name] = :variable(@variables.size)
   @variables.push(declared)
+}
+
+// A procedure's name is declared only after its body. So it can't call itself, and its parameters
+// can be ordinary variables.
+fn Parser.procedure(edit self) {
+  name = @new_name()
+  outer_names = @names.size
+  var parameters = List<Place>()
+  while @has_another_item(parameters.size) {
+    parameter = @new_name()
+    place = @add_variable(parameter)
+    @names[parameter] = :variable(place.variable.id)
+    parameters.push(place)
+  }
+
+  body = @block()
+  @forget_names_after(outer_names)
+  @names[name] = :procedure(@procedures.size, parameters)
+  @procedures.push(body)
 }
 
 // No cost has a default, since a guess that's too low would void the budget.

@@ -69,7 +69,8 @@ fn Parser.operand(edit self) -> Expression {
   match meaning {
     :constant(value) => :number(value)
     :variable(id) => :load(@place(id, start))
-    :sensor(_) | :action(_) => fail @input.error_at(start, "`{name}` isn't a variable")
+    :sensor(_) | :action(_) | :procedure(_, _) =>
+      fail @input.error_at(start, "`{name}` isn't a variable")
   }
 }
 

@@ -13,6 +13,8 @@ fn Parser.statement(edit self, edit body: List<Statement>) {
   } else if @eat_keyword("while") {
     condition = @expression()
     :repeat(condition, @loop_body())
+  } else if @eat_keyword("for") {
+    @counting_loop(line, edit body)
   } else if @eat_keyword("break") {
     if @loop_depth == 0 {
       fail @input.error_at(start, "`break` is only for inside a loop")
@@ -22,7 +24,7 @@ fn Parser.statement(edit self, edit body: List<Statement>) {
   } else if @eat_keyword("var") {
     @working_variable()
   } else {
-    @named_statement(start)
+    @named_statement(start, edit body)
   }
 
   body.push(Statement { line, kind })
@@ -52,6 +54,27 @@ fn Parser.loop_body(edit self) -> List<Statement> {
   body = @block()
   @loop_depth -= 1
   body
+}
+
+// `for i in a..b` stands for `var i = a`, and then `while i < b` with `i += 1` after the body.
+fn Parser.counting_loop(edit self, line: Int, edit body: List<Statement>) -> StatementKind {
+  name = @new_name()
+  if not @eat_keyword("in") { fail @input.error("expected `in`") }
+  counter = @add_variable(name)
+  body.push(Statement { line, kind: :assign(counter, @expression()) })
+  @input.expect_token("..")
+  condition = Expression.binary(:less, :load(counter), @expression())
+
+  outer_names = @names.size
+  @names[name] = :variable(counter.variable.id)
+  var repeated = @loop_body()
+  @forget_names_after(outer_names)
+  repeated.push(Statement {
+    line,
+    kind: :assign(counter, :binary(:add, :load(counter), :number(1))),
+  })
+
+  :repeat(condition, repeated)
 }
 
 fn Parser.branch(edit self) -> StatementKind {
@@ -86,7 +109,7 @@ fn Parser.add_variable(edit self, name: Str) -> Place {
   Place { variable }
 }
 
-fn Parser.named_statement(edit self, start: Size) -> StatementKind {
+fn Parser.named_statement(edit self, start: Size, edit body: List<Statement>) -> StatementKind {
   next_word = copy @input.rest[..@input.rest.skip(0, word_bytes)]
   if next_word.is_empty() or keywords.has(next_word) { fail @input.error("expected a statement") }
 
@@ -94,6 +117,14 @@ fn Parser.named_statement(edit self, start: Size) -> StatementKind {
   match meaning {
     :variable(id) => @update(@place(id, start))
     :action(id) => :act(id, @arguments(name, @actions[id].parameters.size, start))
+    :procedure(id, parameters) => {
+      line = @lines.line_at(start)
+      for index, argument in @arguments(name, parameters.size, start) {
+        body.push(Statement { line, kind: :assign(parameters[index], argument) })
+      }
+
+      :call(id)
+    }
     :sensor(_) => fail @input.error_at(start, reading_stands_alone)
     :constant(_) => fail @input.error_at(start, "`{name}` is a constant")
   }
