@@ -1,0 +1,87 @@
+// Checks the whole compiler on made-up programs, against a run of their source.
+import ./cutter { TooCostly }
+import ./helpers { with_costs }
+import ./parser
+import ./random_programs { Author }
+import ./runs { ActionCall }
+
+const limit = 1_000_000
+
+type Case { program: Program, steps: List<Step>, readings: Readings }
+
+// Starts from a tight budget, and raises it only as far as the program needs.
+fn make_case(edit author: Author) -> Case {
+  var program = parser.parse(with_costs(author.source(), budget: 20 + author.below(200)))
+  readings = Readings.parse(author.readings(), program.board.sensors)
+  loop {
+    steps = cutter.cut(program) catch TooCostly(problem) {
+      expect problem.needs > program.board.budget
+      program.board.budget = problem.needs
+      continue
+    }
+
+    return Case { program, steps, readings }
+  }
+}
+
+// Checks one interrupted run, and returns how many operations it took.
+fn Case.check(self, weather: Weather) -> Int {
+  var expected_calls = List<ActionCall>()
+  expected = plain.run(@program, @readings, limit, call => expected_calls.push(call))
+
+  // An action may be done again before its commit, but only with the same arguments.
+  var calls = List<ActionCall>(), is_pending = false, operations = 0
+  outcome = replay.run(@program.board, @steps, @readings, weather, limit, entry => {
+    operations = entry.moment
+    if entry.happening is :operation(:commit(_)) { is_pending = false }
+    if entry.happening is :operation(:perform(_, :act(call))) {
+      if is_pending { expect calls.last() == call } else { calls.push(call) }
+      is_pending = true
+    }
+  })
+
+  expect calls == expected_calls
+  expect outcome.ending == expected.ending
+  expect Set.of(outcome.memory.nonzero_cells()) == Set.of(expected.memory.nonzero_cells())
+  for cell in expected.memory.nonzero_cells() {
+    expect outcome.memory.get(cell) == expected.memory.get(cell)
+  }
+
+  operations
+}
+
+test "one cut, wherever it falls, changes no variable and no action" (seed: Int) {
+  set_time_limit(120s)
+  var author = Author.new(seed)
+  case = make_case(edit author)
+  for moment in 1..=case.check(Weather {}) { _ = case.check(Weather { cuts: [moment] }) }
+}
+
+test "nor do many cuts, or running on one charge at a time" (seed: Int) {
+  var author = Author.new(seed)
+  case = make_case(edit author)
+  _ = case.check(Weather { is_dark: true })
+  for gap in [2, 5, 20] {
+    var cuts = List<Int>()
+    for _ in 0..200 { cuts.push((cuts.last() else 0) + 1 + author.below(gap)) }
+    _ = case.check(Weather { cuts, is_dark: author.below(2) == 0 })
+  }
+}
+
+test "the made-up programs do need their saves, and the comparison notices" {
+  var corrupted = 0
+  for seed in 0..100 {
+    var author = Author.new(seed)
+    var case = make_case(edit author)
+    weather = Weather { is_dark: true }
+    board = case.program.board
+    expect compare(case.program, case.steps, case.readings, weather, limit, _ => {})
+      .runs_agree(board)
+
+    for edit step in case.steps { step.remove_saves() }
+    result = compare(case.program, case.steps, case.readings, weather, limit, _ => {})
+    if not result.runs_agree(board) { corrupted += 1 }
+  }
+
+  expect corrupted >= 20
+}

@@ -1,0 +1,91 @@
+// Makes up programs that use every kind of statement on a few variables, so that reads and writes
+// often collide.
+import random
+
+const declarations = `
+  stored x = 1 stored y = 2 stored z stored a[3] stored one[1]
+  sensor probe cost 9 sensor scale cost 4
+  action chill(on) cost 7 repeatable action pay(who, cents) cost 12
+  var w = 3
+  `
+
+pub type Author { rng: random.Rng, name_count: Int = 0, procedures: List<Text> = [] }
+
+pub fn Author.new(seed: Int) -> Author { Author { rng: random.new(seed) } }
+
+pub fn Author.below(edit self, limit: Int) -> Int { @rng.below(limit) }
+
+pub fn Author.source(edit self) -> Text {
+  var source = "{declarations}\n"
+  for _ in 0..@below(3) {
+    name = @new_name()
+    source.add("fn {name}(p) \{ z += p\n{@statements(1, false)}}\n")
+    @procedures.push(name)
+  }
+
+  for _ in 0..4 { source.add(@statements(3, false)) }
+  source
+}
+
+pub fn Author.readings(edit self) -> Text {
+  var text = ""
+  for _ in 0..@below(25) { text.add("probe {@below(7) - 2}\nscale {@below(5)}\n") }
+  text
+}
+
+fn Author.new_name(edit self) -> Text {
+  @name_count += 1
+  "n{@name_count}"
+}
+
+fn Author.pick(edit self, choices: [Str]) -> Text { choices[@below(choices.size)] }
+
+fn Author.place(edit self) -> Text {
+  match @below(40) {
+    0 => "a[{@pick(["x", "y"])}]"  // This may be out of range.
+    1..=5 => "a[{@below(3)}]"
+    6..=12 => "a[({@expression(1)} % 3 + 3) % 3]"
+    else => @pick(["x", "y", "z", "w", "one[0]"])
+  }
+}
+
+fn Author.expression(edit self, depth: Int) -> Text {
+  match @below(if depth == 0 { 3 } else { 7 }) {
+    0 => "{@below(5)}"
+    1 | 2 => @place()
+    3 => "({@expression(depth - 1)} {@pick(["/", "%"])} {@pick(["2", "3", "3", "2", "y"])})"
+    else => {
+      symbol = @pick(["+", "+", "-", "*", "<", ">=", "==", "!=", "&&", "||"])
+      "({@expression(depth - 1)} {symbol} {@expression(depth - 1)})"
+    }
+  }
+}
+
+fn Author.statements(edit self, depth: Int, is_in_loop: Bool) -> Text {
+  var text = ""
+  for _ in 0..@below(6) { text.add("{@statement(depth, is_in_loop)}\n") }
+  text
+}
+
+fn Author.block(edit self, depth: Int, is_in_loop: Bool) -> Text {
+  "\{\n{@statements(depth - 1, is_in_loop)}}"
+}
+
+fn Author.statement(edit self, depth: Int, is_in_loop: Bool) -> Text {
+  match @below(if depth == 0 { 16 } else { 25 }) {
+    0 => "{@place()} = read({@pick(["probe", "scale"])})"
+    1 => if @below(2) == 0 { "chill({@expression(1)})" } else { "pay({@place()}, {@place()})" }
+    2 if is_in_loop => "break"
+    3 if not @procedures.is_empty() => {
+      index = @below(@procedures.size)
+      "{copy @procedures[index]}({@expression(1)})"
+    }
+    16..=18 => "if {@expression(1)} {@block(depth, is_in_loop)}"
+    19..=22 => "if {@expression(1)} {@block(depth, is_in_loop)} else {@block(depth, is_in_loop)}"
+    23 => "for {@new_name()} in 0..{@below(4)} {@block(depth, true)}"
+    // Each time round takes a reading, so the loop ends when they run out, if not before.
+    24 =>
+      "while {@pick(["true", "x < y", "w"])} \{ w = read(probe)\n{@statements(depth - 1, true)}}"
+    else => "{@place()} {@pick(["=", "=", "+=", "-="])} {@expression(2)}"
+  }
+}
