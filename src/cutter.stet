@@ -28,6 +28,25 @@ type Cutter {
 }
 
 pub fn cut(program: Program) -> List<Step> fails TooCostly | TooDeep {
+  claim if succeeds {
+    every step in result {
+      energy.no_path_exceeds(step.code, program.board.costs, program.board.budget)
+    }
+  }
+
+  steps = propose_steps(program)
+
+  // The cutter isn't proved, so its work is checked by functions that are.
+  for step in steps {
+    if energy.worst_case(step.code, program.board.costs) > program.board.budget {
+      panic("the cutter made a step that exceeds the budget")
+    }
+  }
+
+  steps
+}
+
+fn propose_steps(program: Program) -> List<Step> {
   costs = program.board.costs
   needs = costs.of(:wake) + costs.of(:commit)
   if needs > program.board.budget { fail TooCostly { line: none, needs } }

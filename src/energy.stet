@@ -44,10 +44,40 @@ pub fn with_saving(instruction: Instruction, costs: Costs) -> Int {
   instruction.energy + if instruction.saves { costs.of(:save) + costs.of(:restore) } else { 0 }
 }
 
+// The energy for the rest of one path. `jumps` has the positions of the branches that are false.
+spec fn path_energy(code: [Instruction], at: Int, jumps: [Int], costs: Costs) -> Int {
+  decreases code.size - at
+
+  instruction = code.get(at) else return 0
+  saving = if instruction.saves { costs.of(:save) + costs.of(:restore) } else { 0 }
+  rest = match instruction.kind {
+    :assign(_, _) | :end_branch => path_energy(code, at + 1, jumps, costs)
+    :branch(_, skip) =>
+      path_energy(code, if jumps.has(at) { at + 1 + skip } else { at + 1 }, jumps, costs)
+    :otherwise(skip) => path_energy(code, at + 1 + skip, jumps, costs)
+    :exit(_, _) => costs.of(:commit)
+  }
+
+  instruction.energy + saving + rest
+}
+
+pub spec fn no_path_exceeds(code: [Instruction], costs: Costs, limit: Int) -> Bool {
+  every jumps: List<Int> {
+    costs.of(:wake) + path_energy(code, 0, jumps, costs) <= limit
+  }
+}
+
 // Returns the energy for the costliest path through a step, from waking up to committing.
 pub fn worst_case(code: [Instruction], costs: Costs) -> Int {
+  claim no_path_exceeds(code, costs, result)
+
   var from = List.filled(code.size + 1, 0)
   for at in reverse 0..code.size {
+    invariant from.size == code.size + 1
+    invariant every later in at..=code.size {
+      every jumps: List<Int> { path_energy(code, later, jumps, costs) <= from[later] }
+    }
+
     rest = match code[at].kind {
       :assign(_, _) | :end_branch => from[at + 1]
       :branch(_, skip) => max(from[at + 1], from[at + 1 + skip])
