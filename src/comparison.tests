@@ -1,5 +1,6 @@
 // Checks the whole compiler on made-up programs, against a run of their source.
 import ./cutter { TooCostly }
+import ./hazards
 import ./helpers { with_costs }
 import ./parser
 import ./random_programs { Author }
@@ -84,4 +85,16 @@ test "the made-up programs do need their saves, and the comparison notices" {
   }
 
   expect corrupted >= 20
+}
+
+test "without any one save, some path would read a value and then lose it" (seed: Int) {
+  var author = Author.new(seed)
+  for step in make_case(edit author).steps {
+    for at, instruction in step.code {
+      if not instruction.saves { continue }
+      var code = copy step.code
+      code[at].saves = false
+      expect not hazards.saves_enough(code)
+    }
+  }
 }

@@ -3,6 +3,7 @@
 // different steps meet.
 import ./energy
 import ./expressions { Expression }
+import ./hazards
 import ./program { Board, Program, Statement }
 import ./saving { Usage }
 import ./steps { Instruction, Kind, Outside, Step }
@@ -34,6 +35,10 @@ pub fn cut(program: Program) -> List<Step> fails TooCostly | TooDeep {
     }
   }
 
+  claim if succeeds {
+    every step in result { hazards.is_restartable(step.code) }
+  }
+
   steps = propose_steps(program)
 
   // The cutter isn't proved, so its work is checked by functions that are.
@@ -41,6 +46,8 @@ pub fn cut(program: Program) -> List<Step> fails TooCostly | TooDeep {
     if energy.worst_case(step.code, program.board.costs) > program.board.budget {
       panic("the cutter made a step that exceeds the budget")
     }
+
+    if not hazards.saves_enough(step.code) { panic("the cutter left out a save") }
   }
 
   steps
