@@ -47,6 +47,8 @@ pub table short_circuit(operator: Operator, left: Word) -> Word? {
 }
 
 pub fn apply(operator: Operator, left: Word, right: Word) -> Word {
+  claim never panics
+
   if right == 0 and operator is :divide | :remainder { fail Fault.zero_divisor }
 
   exact: Int = match operator {

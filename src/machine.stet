@@ -1,9 +1,13 @@
 // Runs one step the way the controller would, starting it again whenever the power fails.
-import ./expressions { Fault, Word }
-import ./memory { Cell, Memory }
+import ./expressions { Expression, Fault, Word }
+import ./hazards { has_hazard, is_restartable, mentions, reads }
+import ./memory { Cell, Memory, Words, value_of, word_at }
 import ./readings { Readings }
 import ./runs { ActionCall, Ending }
+import ./steady { Finish, are_alike, finish, is_stuck, next_position, words_after, written }
 import ./steps { Instruction, Kind }
+
+part machine/proof
 
 // What a statement does, given the values in memory.
 pub type Effect = write(Cell, Word) | test(Bool) | act(ActionCall)
@@ -20,6 +24,10 @@ pub type StepEnd = committed(at: Size) | stopped(Ending)
 // An entry in the undo log, which survives a power cut as the rest of memory does.
 data Saved { cell: Cell, value: Word }
 
+spec fn as_finish(end: StepEnd, memory: Memory) -> Finish {
+  Finish { words: memory.words(), exit: if end is :committed(at) { at } else { none } }
+}
+
 // `is_powered` is asked before each operation, and returns false if the power fails first.
 pub fn run_step(
   code: [Instruction],
@@ -27,16 +35,38 @@ pub fn run_step(
   readings: Readings,
   is_powered: fn(Event) -> Bool,
 ) -> StepEnd {
+  // Whenever and however often the power fails, a step that saves enough leaves every word of
+  // memory as steady power would, and takes the same exit.
+  claim if is_restartable(code) {
+    are_alike(as_finish(result, memory), finish(code, 0, (old memory).words(), readings))
+  }
+
+  spec start = memory.words()
   var log = List<Saved>()  // A commit empties it.
   loop {
+    invariant if is_restartable(code) { can_recover(code, start, readings, log, memory.words()) }
+
     if not restore(edit memory, edit log, is_powered) { continue }
+    proof {
+      if is_restartable(code) { finish_alike(code, 0, start, memory.words(), readings) }
+    }
+
     if attempt(code, edit memory, edit log, readings, is_powered) is some(end) { return end }
   }
 }
 
 // Undoes the log, newest first, and returns whether the power lasted.
 fn restore(edit memory: Memory, edit log: List<Saved>, is_powered: fn(Event) -> Bool) -> Bool {
+  claim if result { log.is_empty() }
+  claim every cell: Cell {
+    restored(log, memory.words(), cell) == restored(old log, (old memory).words(), cell)
+  }
+
   while log.last() is some(saved) {
+    invariant every cell: Cell {
+      restored(log, memory.words(), cell) == restored(old log, (old memory).words(), cell)
+    }
+
     if not is_powered(:restore(saved.cell, saved.value)) { return false }
     memory.set(saved.cell, saved.value)
     _ = log.pop()
@@ -53,8 +83,30 @@ fn attempt(
   readings: Readings,
   is_powered: fn(Event) -> Bool,
 ) -> StepEnd? {
+  require log.is_empty()
+
+  spec start = (old memory).words()
+  claim if result is some(end) {
+    are_alike(as_finish(end, memory), finish(code, 0, start, readings))
+  }
+
+  claim if is_restartable(code) { can_recover(code, start, readings, log, memory.words()) }
+
   var at: Size = 0
   loop {
+    invariant are_alike(
+      finish(code, at, memory.words(), readings),
+      finish(code, 0, start, readings),
+    )
+    invariant if is_restartable(code) { can_recover(code, start, readings, log, memory.words()) }
+    invariant if is_restartable(code) {
+      every cell: Cell {
+        if matters(code, 0, start, readings, cell) and oldest_saved(log, cell) is none {
+          is_protected(code, at, memory.words(), readings, cell)
+        }
+      }
+    }
+
     instruction = code[at]
     effect = effect_of(instruction.kind, memory, readings) catch e {
       return match e {
@@ -82,6 +134,16 @@ fn attempt(
 }
 
 fn effect_of(kind: Kind, memory: Memory, readings: Readings) -> Effect? {
+  claim fails == is_stuck(kind, memory.words(), readings)
+  claim if succeeds {
+    written(kind, memory.words(), readings)
+      == if result is some(:write(cell, value)) { (cell, value) } else { none }
+  }
+
+  claim if succeeds and kind is :branch(condition, _) {
+    (result is some(:test(true))) == (value_of(memory.words(), condition) != 0)
+  }
+
   match kind {
     :assign(place, value) => :write(memory.locate(place), memory.evaluate(value))
     :branch(condition, _) => :test(memory.evaluate(condition) != 0)

@@ -9,15 +9,57 @@ pub type Memory { cells: Map<Cell, Word> }
 
 pub fn Memory.new() -> Memory { Memory { cells: Map() } }
 
-pub fn Memory.get(self, cell: Cell) -> Word { @cells.get(cell) else 0 }
+// Memory as proofs see it.
+pub type Words = SpecMap<Cell, Word>
 
-pub fn Memory.set(edit self, cell: Cell, value: Word) { @cells[cell] = value }
+pub spec fn Memory.words(self) -> Words { SpecMap.of(@cells) }
+
+pub spec fn word_at(words: Words, cell: Cell) -> Word { words.get(cell) else 0 }
+
+pub fn Memory.get(self, cell: Cell) -> Word {
+  claim result == word_at(@words(), cell)
+
+  @cells.get(cell) else 0
+}
+
+pub fn Memory.set(edit self, cell: Cell, value: Word) {
+  claim identical(@words(), (old self).words().with_entry(cell, value))
+
+  @cells[cell] = value
+}
 
 pub fn Memory.nonzero_cells(self) -> List<Cell> {
   @cells.filter_map((cell, value) => if value != 0 { cell } else { none })
 }
 
+// This and the next two are none if there's a fault.
+spec fn element_of(variable: Variable, index: Word?) -> Cell? {
+  if index is some(n) and 0 <= n < variable.length { Cell { variable, index: n } } else { none }
+}
+
+pub spec fn cell_of(words: Words, place: Place) -> Cell? {
+  element_of(place.variable, if place.index is some(index) { value_of(words, index) } else { 0 })
+}
+
+pub spec fn value_of(words: Words, expression: Expression) -> Word? {
+  match expression {
+    :number(value) => value
+    :load(place) => {
+      offset = if place.index is some(index) { value_of(words, index) } else { 0 }
+      word_at(words, try element_of(place.variable, offset))
+    }
+    :binary(operator, left, right) => {
+      first = try value_of(words, left)
+      if short_circuit(operator, first) is some(answer) { return answer }
+      second = try value_of(words, right)
+      apply(operator, first, second) catch _ { none }
+    }
+  }
+}
+
 pub fn Memory.locate(self, place: Place) -> Cell fails Fault {
+  claim if succeeds { cell_of(@words(), place) == result } else { cell_of(@words(), place) is none }
+
   variable = place.variable
   index = if place.index is some(expression) { @evaluate(expression) } else { 0 }
   if not 0 <= index < variable.length { fail Fault.bad_index }
@@ -25,6 +67,12 @@ pub fn Memory.locate(self, place: Place) -> Cell fails Fault {
 }
 
 pub fn Memory.evaluate(self, expression: Expression) -> Word fails Fault {
+  claim if succeeds {
+    value_of(@words(), expression) == result
+  } else {
+    value_of(@words(), expression) is none
+  }
+
   match expression {
     :number(value) => value
     :load(place) => @get(@locate(place))

@@ -34,8 +34,14 @@ pub fn Readings.parse(text: Str, sensors: [Sensor]) -> Readings fails BadReading
 
 fn parse_word(text: Str) -> Word? { i32.of(try text.to_int()) }
 
+pub spec fn Readings.next_of(self, sensor: Size) -> Word? { (try @waiting.get(sensor)).first() }
+
 // Returns the sensor's next value, and keeps returning it until it's consumed.
-pub fn Readings.peek(self, sensor: Size) -> Word? { @waiting[sensor].first() }
+pub fn Readings.peek(self, sensor: Size) -> Word? {
+  claim result == @next_of(sensor)
+
+  @waiting[sensor].first()
+}
 
 pub fn Readings.consume(edit self, sensor: Size) {
   _ = @waiting[sensor].pop_front() else panic("only a reading that was taken is consumed")
