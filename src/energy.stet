@@ -73,7 +73,6 @@ pub fn worst_case(code: [Instruction], costs: Costs) -> Int {
 
   var from = List.filled(code.size + 1, 0)
   for at in reverse 0..code.size {
-    invariant from.size == code.size + 1
     invariant every later in at..=code.size {
       every jumps: List<Int> { path_energy(code, later, jumps, costs) <= from[later] }
     }

@@ -84,7 +84,6 @@ fn is_endangered(code: [Instruction], variable: Variable) -> Bool {
 
   var from = List.filled(code.size + 1, Outlook {})
   for at in reverse 0..code.size {
-    invariant from.size == code.size + 1
     invariant every later in at..=code.size {
       from[later].if_unread == has_hazard(code, later, variable, false)
         and from[later].if_read == has_hazard(code, later, variable, true)

@@ -63,10 +63,6 @@ fn restore(edit memory: Memory, edit log: List<Saved>, is_powered: fn(Event) -> 
   }
 
   while log.last() is some(saved) {
-    invariant every cell: Cell {
-      restored(log, memory.words(), cell) == restored(old log, (old memory).words(), cell)
-    }
-
     if not is_powered(:restore(saved.cell, saved.value)) { return false }
     memory.set(saved.cell, saved.value)
     _ = log.pop()
