@@ -4,7 +4,7 @@ import ./hazards
 import ./helpers { with_costs }
 import ./parser
 import ./random_programs { Author }
-import ./runs { ActionCall }
+import ./runs { ActionCall, TooLong }
 
 const limit = 1_000_000
 
@@ -97,4 +97,27 @@ test "without any one save, some path would read a value and then lose it" (seed
       expect not hazards.saves_enough(code)
     }
   }
+}
+
+test "damaged source is either refused or compiled correctly" (seed: Int, new_byte: u8?) {
+  var author = Author.new(seed)
+  var source = with_costs(author.source(), budget: 150).into_bytes()
+  at = author.below(source.size)
+  if new_byte is some(byte) { source[at] = byte } else { source.truncate(at) }
+
+  program = parser.parse(source.utf8_lossy()) catch _ { return }
+  steps = cutter.cut(program) catch TooCostly(_) { return }
+  readings = Readings.parse(author.readings(), program.board.sensors) catch _ { return }
+  result = compare(
+    program,
+    steps,
+    readings,
+    Weather { is_dark: true },
+    10_000,
+    _ => {},
+  ) catch TooLong(_) {
+    return
+  }
+
+  expect result.runs_agree(program.board)
 }

@@ -71,6 +71,7 @@ test "a mistake in a declaration is pointed out" {
   expect problem_in("stored x = 1 / 0") == "2:12: division by zero"
   expect problem_in("stored x = 2147483648") == "2:12: this number doesn't fit in 32 bits"
   expect problem_in("stored x = 0x10") == "2:12: expected a whole number in decimal"
+  expect problem_in("sensor probe cost 0.5") == "2:19: expected a whole number in decimal"
   expect problem_in("stored x = ") == "2:12: expected a value"
   expect problem_in("action pay(a b) cost 1") == "2:14: expected `,` or `)`"
 }

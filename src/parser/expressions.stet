@@ -77,7 +77,9 @@ fn Parser.operand(edit self) -> Expression {
 fn Parser.number(edit self) -> Word {
   start = @input.offset()
   _ = @input.eat("-")
-  if not @input.eat_while(word_bytes).bytes.all(byte => digits.has(byte)) {
+  is_decimal = @input.eat_while(word_bytes).bytes.all(byte => digits.has(byte))
+  has_fraction = @input.rest.starts_with(".") and not @input.rest.starts_with("..")
+  if has_fraction or not is_decimal {
     fail @input.error_at(start, "expected a whole number in decimal")
   }
 
