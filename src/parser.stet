@@ -37,7 +37,8 @@ type Parser {
   loop_depth: Int = 0,
 }
 
-pub fn parse(source: Str) -> Program fails scan.ParseError {
+pub fn parse(text: Str) -> Program fails scan.ParseError {
+  source = text.trim_prefix("\u{feff}")  // Some editors begin a file with a byte-order mark.
   input = scan.new(source, scan.Comments { line: "//" })
   var parser = Parser { input, lines: scan.LineIndex.new(source) }
   body = parser.top_level() catch TooDeep(_) {

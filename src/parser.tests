@@ -149,3 +149,7 @@ test "a procedure can't call itself, or reach into its caller" {
   expect problem_in(`fn f(a) {} a = 1`) == "2:12: `a` isn't declared"
   expect problem_in(`fn f(a, b) {} f(1)`) == "2:15: `f` takes 2 arguments"
 }
+
+test "a file from a Windows editor is read" {
+  expect problem("\u{feff}{with_costs("\r\nstored x\r\nx = 1\r\n")}") == "none"
+}
