@@ -18,17 +18,49 @@ expect_text() {
   grep -qF -- "$2" "$1" || { echo "expected '$2' in $1, but got: $(cat "$1")"; exit 1; }
 }
 
-cat > in <<'END'
-budget 99
-cost load 1, store 1, add 1, multiply 1, divide 1, compare 1, logic 1, branch 1
-cost wake 1, save 1, restore 1, commit 1
-var x = 1
-END
-expect_exit 0 "$PROGRAM" compile in
-expect_text out 'step 1 {'
+examples=$(dirname "$0")/../examples
+replay_morning() {
+  "$PROGRAM" replay "$examples/chiller.ctl" --readings "$examples/morning.txt" "$@"
+}
+
+# The examples in README.md.
+expect_exit 0 "$PROGRAM" compile "$examples/chiller.ctl"
+expect_text out 'restore litres, owed, deliveries'
+expect_text err 'chiller.ctl:31: warning: `print_receipt`'
+
+expect_exit 0 replay_morning --cut 13,28
+expect_text out 'The stored totals are the same.'
+expect_text out '`print_receipt` on line 31'
+
+expect_exit 3 replay_morning --cut 13 --without-saves
+expect_text out '28           40  CORRUPTED'
+
+expect_exit 0 replay_morning --dark --trace
+expect_text out 'POWER CUT'
 
 expect_exit 2 "$PROGRAM" compile missing
 expect_text err 'no such file or folder'
 
 expect_exit 0 "$PROGRAM" --help
 expect_text out usage
+
+# A program of 100,000 lines.
+grep -E '^(budget|cost)' "$examples/chiller.ctl" > costs
+{
+  cat costs
+  echo 'stored total'
+  seq 100000 | sed 's/.*/var v& = total % 2; if v& { total += 3 } else { total += 1 }/'
+} > long
+expect_exit 0 "$PROGRAM" replay long --dark
+expect_text out 'total         200000       200000'
+
+# A million readings, into the largest array there can be.
+{
+  cat costs
+  echo 'sensor probe cost 5; stored sum; stored seen[2147483647]'
+  echo 'while true { var x = read(probe); sum += x % 10; seen[2147483646 - x % 2] += 1 }'
+} > busy
+seq 1000000 | sed 's/^/probe /' > readings
+expect_exit 0 "$PROGRAM" replay busy --readings readings --dark
+expect_text out '4500000      4500000'
+expect_text out 'seen[2147483646]         500000       500000'
