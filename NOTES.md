@@ -19,3 +19,25 @@
 5. A power cut never skips an action, changes its arguments or reorders it. At worst, the action
    that had just been done is done again.
 6. The program that's printed is the one that's replayed.
+
+## Other rules
+- A step ends when the next statement wouldn't fit, just after a reading or an action, at the top of
+  every loop, and where paths from different steps meet. So each time round a loop costs a commit.
+- A statement is never split. One that can't fit in a step of its own is refused, with what it needs.
+- Every branch is taken to go either way, except `while` on a nonzero constant. Code after such a
+  loop with no `break`, or after a `break`, is left out, as is a procedure that's never called. An
+  action there isn't flagged.
+- Reading any element of an array counts as reading all of it. Only the elements that are then
+  overwritten are saved, each time that they're written.
+- A statement is charged for both sides of `&&` and `||`. A constant is free. `-x` is compiled as
+  `0 - x`, `!x` as `x == 0`, and `a[i] += 1` as `a[i] = a[i] + 1`, so its index is charged twice. A
+  save reuses the index of its write for free.
+- A `for` loop's end is worked out again each time round, as in C.
+- A reading needs a statement of its own. Only a stored variable can be an array. A name can't hide
+  another that's in scope.
+- An expression has at most 1,000 operators. Blocks and parentheses nest at most 1,000 deep, and
+  blocks and calls together 2,500, so that the compiler's stack can't overflow.
+- In a replay, waking up is an operation, and the first one. So is each save, each restored word,
+  each statement and each commit.
+- A replay lists only the elements of an array that aren't 0 in both runs, or `name[all]` if there
+  are none. Repeating a flagged action is reported, and doesn't change the exit code.
