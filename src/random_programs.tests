@@ -9,7 +9,14 @@ const declarations = `
   var w = 3
   `
 
-pub type Author { rng: random.Rng, name_count: Int = 0, procedures: List<Text> = [] }
+type Procedure { name: Text, parameter_count: Int }
+
+pub type Author {
+  rng: random.Rng,
+  name_count: Int = 0,
+  procedures: List<Procedure> = [],
+  locals: List<Text> = [],  // the parameters and working variables that are in scope
+}
 
 pub fn Author.new(seed: Int) -> Author { Author { rng: random.new(seed) } }
 
@@ -19,8 +26,13 @@ pub fn Author.source(edit self) -> Text {
   var source = "{declarations}\n"
   for _ in 0..@below(3) {
     name = @new_name()
-    source.add("fn {name}(p) \{ z += p\n{@statements(1, false)}}\n")
-    @procedures.push(name)
+    parameters = List.filled_by(@below(4), index => "p{index}")
+    @locals = parameters
+    source.add("fn {name}({parameters.join(", ")}) \{\n")
+    for parameter in parameters { source.add("z = {parameter} - z\n") }
+    source.add("{@statements(1, false)}}\n")
+    @locals.clear()
+    @procedures.push(Procedure { name, parameter_count: parameters.size })
   }
 
   for _ in 0..4 { source.add(@statements(3, false)) }
@@ -45,25 +57,32 @@ fn Author.place(edit self) -> Text {
     0 => "a[{@pick(["x", "y"])}]"  // This may be out of range.
     1..=5 => "a[{@below(3)}]"
     6..=12 => "a[({@expression(1)} % 3 + 3) % 3]"
+    13..=20 if not @locals.is_empty() => {
+      index = @below(@locals.size)
+      @locals[index]
+    }
     else => @pick(["x", "y", "z", "w", "one[0]"])
   }
 }
 
 fn Author.expression(edit self, depth: Int) -> Text {
-  match @below(if depth == 0 { 3 } else { 7 }) {
+  match @below(if depth == 0 { 3 } else { 8 }) {
     0 => "{@below(5)}"
     1 | 2 => @place()
     3 => "({@expression(depth - 1)} {@pick(["/", "%"])} {@pick(["2", "3", "3", "2", "y"])})"
+    4 => "{@pick(["-", "!"])}{@expression(depth - 1)}"
     else => {
-      symbol = @pick(["+", "+", "-", "*", "<", ">=", "==", "!=", "&&", "||"])
+      symbol = @pick(["+", "+", "+", "-", "*", "<", "<=", ">", ">=", "==", "!=", "&&", "||"])
       "({@expression(depth - 1)} {symbol} {@expression(depth - 1)})"
     }
   }
 }
 
 fn Author.statements(edit self, depth: Int, is_in_loop: Bool) -> Text {
+  outer_count = @locals.size
   var text = ""
   for _ in 0..@below(6) { text.add("{@statement(depth, is_in_loop)}\n") }
+  @locals.truncate(outer_count)
   text
 }
 
@@ -78,8 +97,17 @@ fn Author.statement(edit self, depth: Int, is_in_loop: Bool) -> Text {
     2 if is_in_loop => "break"
     3 if not @procedures.is_empty() => {
       index = @below(@procedures.size)
-      "{copy @procedures[index]}({@expression(1)})"
+      procedure = copy @procedures[index]
+      arguments = List.filled_by(procedure.parameter_count, _ => @expression(1))
+      "{procedure.name}({arguments.join(", ")})"
     }
+    4 | 5 => {
+      name = @new_name()
+      value = if @below(5) == 0 { "read(scale)" } else { @expression(2) }
+      @locals.push(name)
+      "var {name} = {value}"
+    }
+    6 => "{@place()} {@pick(["*=", "/=", "%="])} {@pick(["2", "3", "-2", "3", "y"])}"
     16..=18 => "if {@expression(1)} {@block(depth, is_in_loop)}"
     19..=22 => "if {@expression(1)} {@block(depth, is_in_loop)} else {@block(depth, is_in_loop)}"
     23 => "for {@new_name()} in 0..{@below(4)} {@block(depth, true)}"
