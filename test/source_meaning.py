@@ -1,0 +1,85 @@
+#!/usr/bin/env python3
+"""Checks the built program against what made-up source should do, worked out by made_up.py.
+
+Both columns of a replay share the parser and the arithmetic, so only this can see a slip in those.
+"""
+import collections
+import os
+import pathlib
+import re
+import subprocess
+
+from made_up import ACTIONS, Author, Run, TooLong
+
+
+def blackout(*arguments):
+    return subprocess.run([os.environ["PROGRAM"], *map(str, arguments)], capture_output=True, text=True)
+
+
+def compile_tightly(slack):
+    """Returns `slack` more than the least budget that's accepted, and what `compile` does with it."""
+    budget = 0
+    while (compiled := blackout("compile", "in", "--budget", budget)).returncode != 0:
+        needs = int(re.fullmatch(r"in.*: error: .* needs (\d+), but the budget is \d+\n", compiled.stderr)[1])
+        assert needs > budget
+        budget = needs
+    return budget + slack, blackout("compile", "in", "--budget", budget + slack)
+
+
+def calls_in(trace):
+    """Leaves out each call that repeats the one before it, with no commit between them."""
+    calls, pending = [], None
+    for event in re.findall(r"^ *\d+  step \d+: (.*?)(?:  //.*)?$", trace, re.MULTILINE):
+        if match := re.fullmatch(r"(\w+)\((.*)\)", event):
+            call = match[1], [int(each) for each in match[2].split(", ") if each]
+            if call != pending:
+                calls.append(pending := call)
+        elif re.fullmatch(r"next \d+|halt", event):
+            pending = None
+    return calls
+
+
+def check_replay(expected, *options):
+    replayed = blackout("replay", "in", "--readings", "day", "--trace", *options)
+    report = replayed.stdout
+    assert replayed.returncode == (1 if expected.ending.startswith("failed") else 0), replayed
+    assert f"\nBoth runs {expected.ending}.\n" in report, (expected.ending, report)
+    assert calls_in(report) == expected.calls, (expected.calls, report)
+
+    rows = re.findall(r"^(\S+|\S+ calls) +(-?\d+) +(-?\d+)$", report, re.MULTILINE)
+    columns = {name: (int(left), int(right)) for name, left, right in rows}
+    for name, value in expected.totals.items():
+        is_listed = value != 0 or "[" not in name
+        assert columns.get(name) == ((value, value) if is_listed else None), (name, value, report)
+    for action in ACTIONS:
+        assert columns[f"{action}() calls"][0] == sum(name == action for name, _ in expected.calls), report
+
+
+def check(seed):
+    """Returns a word for how the program's run ended."""
+    author = Author(seed)
+    pathlib.Path("in").write_text(author.source())
+    pathlib.Path("day").write_text("".join(f"{name} {value}\n" for name, values in author.readings.items() for value in values))
+    budget, compiled = compile_tightly(author.rng.choice([0, 0, 30, 1000]))
+    assert compiled.returncode == 0, compiled
+    try:
+        expected = Run(author)
+    except TooLong:
+        return "endless"
+
+    cuts = ",".join(str(moment) for moment in range(1, 400) if author.rng.randrange(6) == 0)
+    check_replay(expected, "--budget", budget, "--dark")
+    check_replay(expected, "--budget", budget, "--cut", cuts)
+    return expected.ending.split()[-1]
+
+
+endings = collections.Counter()
+for seed in range(int(os.environ.get("SEEDS", 600))):
+    try:
+        endings[check(seed)] += 1
+    except Exception as error:
+        raise AssertionError(f"seed {seed}:\n{Author(seed).source()}") from error
+
+# The programs have to end in every way that there is, and most of them without a fault.
+assert all(endings[word] >= 5 for word in ("program", "readings", "zero", "bits", "array")), endings
+assert endings["program"] + endings["readings"] > endings.total() / 2, endings
