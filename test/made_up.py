@@ -62,7 +62,8 @@ class Author:
         if roll == 4:
             symbol = self.rng.choice("-!")
             operand, text = self.expression(scope, depth - 1, len(LEVELS))
-            return (symbol, operand), symbol + text
+            is_number = symbol == "-" and text.isdigit()
+            return -operand if is_number else (symbol, operand), symbol + text
         symbol = self.rng.choice([*LEVEL_OF, *"++--*"])
         left, left_text = self.expression(scope, depth - 1, LEVEL_OF[symbol])
         right, right_text = self.operand_for(symbol, scope, depth - 1, LEVEL_OF[symbol] + 1)
@@ -262,3 +263,32 @@ class Run:
         frame[name] = first
         while frame[name] < self.value(end, frame) and self.run_round(frame, body):
             frame[name] = self.calculate("+", frame[name], 1)
+
+
+def reachable_actions(author):
+    """Returns the line and name of each action that can run, by the rule in NOTES.md."""
+    found = set()
+
+    def exits_of(body):
+        """Returns the ways in which the statements can be left, of "end" and "break"."""
+        exits = set()
+        for word, line, *parts in body:
+            ways = {"end"}
+            if word == "act":
+                found.add((line, parts[0]))
+            elif word == "break":
+                ways = {"break"}
+            elif word == "call":
+                ways = exits_of(author.procedures[parts[0]][1])
+            elif word == "if":
+                ways = exits_of(parts[1]) | exits_of(parts[2])
+            elif word in ("while", "for") and "break" not in exits_of(parts[-1]):
+                if word == "while" and isinstance(parts[0], int) and parts[0] != 0:
+                    ways = set()
+            exits |= ways - {"end"}
+            if "end" not in ways:
+                return exits
+        return exits | {"end"}
+
+    exits_of(author.body)
+    return found

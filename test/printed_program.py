@@ -9,6 +9,8 @@ import pathlib
 import re
 import subprocess
 
+from listing import Listing
+
 EXAMPLES = pathlib.Path(__file__).resolve().parent.parent / "examples"
 SORTER = """
 budget 99
@@ -31,159 +33,15 @@ while true {
 show(sample[0] - (score - swaps))
 """
 
-# Each operator's level, the name of its cost, and what it does.
-OPERATORS = {
-    "||": (1, "logic", lambda a, b: bool(a or b)), "&&": (2, "logic", lambda a, b: bool(a and b)),
-    "==": (3, "compare", int.__eq__), "!=": (3, "compare", int.__ne__),
-    "<": (4, "compare", int.__lt__), "<=": (4, "compare", int.__le__),
-    ">": (4, "compare", int.__gt__), ">=": (4, "compare", int.__ge__),
-    "+": (5, "add", int.__add__), "-": (5, "add", int.__sub__), "*": (6, "multiply", int.__mul__),
-    "/": (6, "divide", lambda a, b: int(a / b)), "%": (6, "divide", lambda a, b: a - int(a / b) * b),
-}
-
 
 def blackout(*arguments):
     command = [os.environ["PROGRAM"], *map(str, arguments)]
     return subprocess.run(command, check=True, capture_output=True, text=True).stdout
 
 
-def expression(text):
-    """Returns a number, a (name, index) pair or an (operator, left, right) triple."""
-    tokens = re.findall(r"-?\d+|[\w.]+|[=!<>]=|&&|\|\||\S", text)
-
-    def above(level):
-        token = tokens.pop(0)
-        if token == "(":
-            left, _ = above(0), tokens.pop(0)
-        elif re.fullmatch(r"-?\d+", token):
-            left = int(token)
-        elif tokens[:1] == ["["]:
-            _, left, _ = tokens.pop(0), (token, above(0)), tokens.pop(0)
-        else:
-            left = (token, 0)
-        while tokens and tokens[0] in OPERATORS and OPERATORS[tokens[0]][0] > level:
-            symbol = tokens.pop(0)
-            left = (symbol, left, above(OPERATORS[symbol][0]))
-        return left
-
-    return above(0)
-
-
-def block(lines):
-    """Reads statements up to a closing brace, and returns them with that line."""
-    body = []
-    while not (line := next(lines)).startswith("}"):
-        if match := re.fullmatch(r"if (.*) \{", line):
-            then, closing = block(lines)
-            otherwise = block(lines)[0] if "else" in closing else []
-            body.append(("if", expression(match[1]), then, otherwise))
-        elif match := re.fullmatch(r"(.*) = read\((\w+)\)", line):
-            body.append(("read", expression(match[1]), match[2]))
-        elif match := re.fullmatch(r"(.*) = (.*)", line):
-            body.append(("set", expression(match[1]), expression(match[2])))
-        elif match := re.fullmatch(r"(\w+)\((.*)\)", line):
-            body.append(("act", match[1], [expression(each) for each in match[2].split(", ") if each]))
-        else:
-            word, _, rest = line.partition(" ")
-            body.append((word, expression(rest) if word == "save" else rest))
-    return body, line
-
-
-class PowerCut(Exception):
-    pass
-
-
-class Listing:
-    def __init__(self, text):
-        head = text[:text.index("\nstep ")]
-        self.costs = {name: int(n) for name, n in re.findall(r"(\w+)(?:\(.*\))?(?: cost)? (\d+)", head)}
-        self.initial = {(name, 0): int(n) for name, n in re.findall(r"([\w.]+) = (-?\d+)", head)}
-        self.stated = [int(n) for n in re.findall(r"needs at most (\d+)", text)]
-        lines = (line.split("//")[0].strip() for line in text.splitlines())
-        self.steps = [block(lines)[0] for line in lines if line.startswith("step ")]
-
-    def price(self, node):
-        if isinstance(node, int):
-            return 0
-        own = self.costs["load"] if len(node) == 2 else self.costs[OPERATORS[node[0]][1]]
-        return own + sum(map(self.price, node[1:]))
-
-    def paths(self, body):
-        """Returns the energy of every path from here to a commit."""
-        (word, *parts), rest, costs = body[0], body[1:], self.costs
-        if word in ("next", "halt"):
-            return [costs["commit"]]
-        if word == "if":
-            own = self.price(parts[0]) + costs["branch"]
-            return [own + path for arm in parts[1:] for path in self.paths(arm + rest)]
-        own = {
-            "restore": lambda: 0,
-            "save": lambda: costs["save"] + costs["restore"],
-            "set": lambda: self.price(parts[0][1]) + self.price(parts[1]) + costs["store"],
-            "read": lambda: self.price(parts[0][1]) + costs[parts[1]] + costs["store"],
-            "act": lambda: costs[parts[0]] + sum(map(self.price, parts[1])),
-        }[word]()
-        return [own + path for path in self.paths(rest)]
-
-    def run(self, readings, cut):
-        """Returns the memory at the end, and the number of operations."""
-        memory, log, step, moment = dict(self.initial), [], 1, 1
-        waiting = {name: list(map(int, values)) for name, *values in map(str.split, readings)}
-
-        def cell(place):
-            return place[0], value(place[1])
-
-        def value(node):
-            if isinstance(node, int):
-                return node
-            if len(node) == 2:
-                return memory.get(cell(node), 0)
-            return int(OPERATORS[node[0]][2](value(node[1]), value(node[2])))
-
-        def operate():
-            nonlocal moment
-            moment += 1
-            if moment - 1 == cut:
-                raise PowerCut  # The moment that was just counted goes to waking up.
-
-        while True:
-            rest, sensor = list(self.steps[step - 1]), None
-            try:
-                while True:
-                    word, *parts = rest.pop(0)
-                    if word == "restore":
-                        while log:
-                            operate()
-                            assert log[-1][0][0] in parts[0].split(", ")
-                            memory.update([log.pop()])
-                        continue
-                    if word == "read" and not waiting[parts[1]]:
-                        return memory, moment
-                    operate()
-                    if word == "if":
-                        rest = parts[1 if value(parts[0]) else 2] + rest
-                    elif word == "save":
-                        log.append((cell(parts[0]), value(parts[0])))
-                    elif word == "set":
-                        memory[cell(parts[0])] = value(parts[1])
-                    elif word == "read":
-                        sensor = parts[1]
-                        memory[cell(parts[0])] = waiting[sensor][0]
-                    elif word == "halt":
-                        return memory, moment
-                    elif word == "next":
-                        step, log = int(parts[0]), []
-                        if sensor:
-                            waiting[sensor].pop(0)
-                        break
-            except PowerCut:
-                pass
-
-
 def check(source, readings_file, budget):
     listing = Listing(blackout("compile", source, "--budget", budget))
-    for body, stated in zip(listing.steps, listing.stated, strict=True):
-        assert listing.costs["wake"] + max(listing.paths(body)) == stated <= budget, body
+    listing.check_prices(budget)
 
     readings = [line for line in readings_file.read_text().splitlines() if not line.startswith("//")]
     steady, length = listing.run(readings, cut=None)

@@ -9,7 +9,8 @@ import pathlib
 import re
 import subprocess
 
-from made_up import ACTIONS, Author, Run, TooLong
+from listing import Listing
+from made_up import ACTIONS, Author, Run, TooLong, reachable_actions
 
 
 def blackout(*arguments):
@@ -55,13 +56,35 @@ def check_replay(expected, *options):
         assert columns[f"{action}() calls"][0] == sum(name == action for name, _ in expected.calls), report
 
 
+def check_flags(author, compiled):
+    expected = sorted((line, name) for line, name in reachable_actions(author) if name != "chill")
+    warning = "isn't declared repeatable, and a power cut just after it would repeat it"
+    assert compiled.stderr == "".join(f"in:{line}: warning: `{name}` {warning}\n" for line, name in expected), compiled
+    for name, line, mark in re.findall(r"^ *(\w+)\(.*// line (\d+)(.*)$", compiled.stdout, re.MULTILINE):
+        assert mark == (", NOT SAFE TO REPEAT" if (int(line), name) in expected else ""), compiled.stdout
+
+
+def check_printed_run(listing, author, readings, expected):
+    """Runs the printed text with steady power, and with a cut at each of a few moments."""
+    length = listing.run(readings, cut=None)[1]
+    for cut in [None, *(author.rng.randint(1, length) for _ in range(10))]:
+        memory = listing.run(readings, cut)[0]
+        for total, value in expected.totals.items():
+            name, _, index = total.rstrip("]").partition("[")
+            assert memory.get((name, int(index or 0)), 0) == value, (total, cut)
+
+
 def check(seed):
     """Returns a word for how the program's run ended."""
     author = Author(seed)
     pathlib.Path("in").write_text(author.source())
-    pathlib.Path("day").write_text("".join(f"{name} {value}\n" for name, values in author.readings.items() for value in values))
+    readings = [" ".join(map(str, [name, *values])) for name, values in author.readings.items()]
+    pathlib.Path("day").write_text("\n".join(readings))
     budget, compiled = compile_tightly(author.rng.choice([0, 0, 30, 1000]))
     assert compiled.returncode == 0, compiled
+    check_flags(author, compiled)
+    listing = Listing(compiled.stdout)
+    listing.check_prices(budget)
     try:
         expected = Run(author)
     except TooLong:
@@ -70,6 +93,8 @@ def check(seed):
     cuts = ",".join(str(moment) for moment in range(1, 400) if author.rng.randrange(6) == 0)
     check_replay(expected, "--budget", budget, "--dark")
     check_replay(expected, "--budget", budget, "--cut", cuts)
+    if not expected.ending.startswith("failed"):  # The listing's interpreter knows no faults.
+        check_printed_run(listing, author, readings, expected)
     return expected.ending.split()[-1]
 
 
