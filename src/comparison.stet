@@ -1,7 +1,8 @@
 // Sets an interrupted run of the compiled program beside an uninterrupted run of the source.
 import unicode
+import ./expressions { Variable }
 import ./flags { Flag }
-import ./memory { Cell }
+import ./memory { Cell, word_at }
 import ./plain
 import ./program { Board, Program }
 import ./readings { Readings }
@@ -96,12 +97,54 @@ fn Comparison.values(self, cell: Cell) -> Pair {
   }
 }
 
+// True if both runs ended for the same reason, with the same value in every word of every total.
+pub spec fn is_same_result(a: Outcome, b: Outcome, board: Board) -> Bool {
+  a.ending == b.ending and every cell: Cell {
+    if is_total(cell.variable, board) {
+      word_at(a.memory.words(), cell) == word_at(b.memory.words(), cell)
+    }
+  }
+}
+
+spec fn is_total(variable: Variable, board: Board) -> Bool {
+  any declared in board.variables { declared.is_stored and declared.variable == variable }
+}
+
 pub fn Comparison.runs_agree(self, board: Board) -> Bool {
+  claim result == is_same_result(@uninterrupted, @interrupted, board)
+
+  changed = @uninterrupted.memory.variables_unlike(@interrupted.memory)
   @uninterrupted.ending == @interrupted.ending
-    and @totals(board).all(((_, pair)) => pair.uninterrupted == pair.interrupted)
+    and not board.variables.any(declared => declared.is_stored and changed.has(declared.variable))
+}
+
+pub fn Comparison.exit_code(self, board: Board) -> u8 {
+  claim (result == 3) == not is_same_result(@uninterrupted, @interrupted, board)
+  claim if result != 3 {
+    result == if @uninterrupted.ending is :fault(_, _) { 1 } else { 0 }
+  }
+
+  if not @runs_agree(board) { return 3 }
+  if @interrupted.ending is :fault(_, _) { 1 } else { 0 }
 }
 
 pub fn Comparison.report(self, board: Board) -> Text {
+  claim if is_same_result(@uninterrupted, @interrupted, board) {
+    result.ends_with("The stored totals are the same.\n")
+  } else {
+    result.ends_with("THE RUNS DIFFER.\n")
+  }
+
+  verdict = if @runs_agree(board) {
+    "The stored totals are the same.\n"
+  } else {
+    "THE RUNS DIFFER.\n"
+  }
+
+  @details(board) + verdict
+}
+
+fn Comparison.details(self, board: Board) -> Text {
   var rows: List<List<Text>> = [["", "uninterrupted", "interrupted"]]
   for (name, pair) in @totals(board) { rows.push(row(name, pair, "CORRUPTED")) }
   for id, action in board.actions {
@@ -131,7 +174,7 @@ pub fn Comparison.report(self, board: Board) -> Text {
     )
   }
 
-  text + if @runs_agree(board) { "The stored totals are the same.\n" } else { "THE RUNS DIFFER.\n" }
+  text
 }
 
 fn row(name: Str, pair: Pair, if_different: Str) -> List<Text> {

@@ -121,3 +121,29 @@ test "damaged source is either refused or compiled correctly" (seed: Int, new_by
 
   expect result.runs_agree(program.board)
 }
+
+// Sets the results of two different programs side by side, as if they were the two runs.
+fn verdict(first: Str, second: Str) -> (u8, Text) {
+  programs =
+    [first, second].map(body => parser.parse(with_costs("stored x stored a[9] var w = 0\n{body}")))
+  outcomes = programs.map(program => plain.run(program, Readings.empty([]), limit, _ => {}))
+  result = Comparison {
+    uninterrupted: outcomes[0],
+    interrupted: outcomes[1],
+    tally: Tally { calls: [] },
+    late_cuts: [],
+  }
+
+  report = result.report(programs[0].board)
+  (result.exit_code(programs[0].board), report.lines().last() else "")
+}
+
+test "the runs differ if any stored word does, or the ending" {
+  other = each("x = 1", "a[8] = -1", "w = 1 / 0")
+  expect verdict("", other) == (3, "THE RUNS DIFFER.")
+  expect verdict(other, "") == (3, "THE RUNS DIFFER.")
+}
+
+test "a working variable isn't a total, and a word that was set to 0 is like any other 0" {
+  expect verdict("w = 5", "a[2] = 0") == (0, "The stored totals are the same.")
+}

@@ -127,8 +127,7 @@ fn replay_command(file: cli.File, options: ReplayOptions) -> u8 {
 
   if options.trace { Console.print("") }
   io.with_stdout(print => print(result.report(program.board)))
-  if not result.runs_agree(program.board) { return 3 }
-  if result.interrupted.ending is :fault(_, _) { 1 } else { 0 }
+  result.exit_code(program.board)
 }
 
 fn main() -> u8 {

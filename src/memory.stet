@@ -32,6 +32,31 @@ pub fn Memory.nonzero_cells(self) -> List<Cell> {
   @cells.filter_map((cell, value) => if value != 0 { cell } else { none })
 }
 
+// Returns the variables that have a different value in any of their words.
+pub fn Memory.variables_unlike(self, other: Memory) -> Set<Variable> {
+  claim every cell: Cell {
+    if word_at(@words(), cell) != word_at(other.words(), cell) { result.has(cell.variable) }
+  }
+
+  claim every variable in result {
+    any cell: Cell {
+      cell.variable == variable and word_at(@words(), cell) != word_at(other.words(), cell)
+    }
+  }
+
+  var variables = Set<Variable>()
+  cells = @cells.keys() + other.cells.keys()
+  for at, cell in cells {
+    invariant every each in cells[..at] {
+      if word_at(@words(), each) != word_at(other.words(), each) { variables.has(each.variable) }
+    }
+
+    if @get(cell) != other.get(cell) { variables.add(cell.variable) }
+  }
+
+  variables
+}
+
 // This and the next two are none if there's a fault.
 spec fn element_of(variable: Variable, index: Word?) -> Cell? {
   if index is some(n) and 0 <= n < variable.length { Cell { variable, index: n } } else { none }
