@@ -30,9 +30,7 @@ type Cutter {
 
 pub fn cut(program: Program) -> List<Step> fails TooCostly | TooDeep {
   claim if succeeds {
-    every step in result {
-      energy.no_path_exceeds(step.code, program.board.costs, program.board.budget)
-    }
+    every step in result { energy.fits_one_charge(step.code, program.board) }
   }
 
   claim if succeeds {
@@ -43,7 +41,7 @@ pub fn cut(program: Program) -> List<Step> fails TooCostly | TooDeep {
 
   // The cutter isn't proved, so its work is checked by functions that are.
   for step in steps {
-    if energy.worst_case(step.code, program.board.costs) > program.board.budget {
+    if not energy.is_within_budget(step.code, program.board) {
       panic("the cutter made a step that exceeds the budget")
     }
 

@@ -6,7 +6,8 @@ import ./parser
 fn outline(source: Str, budget: Int) -> Text {
   program = parser.parse(with_costs(source, budget))
   outlines = cut(program).map(step => {
-    "{energy.worst_case(step.code, program.board.costs)}: {step.code.map(sketch).join(" ")}"
+    needs = energy.worst_case(step.code, program.board) else panic("every path commits")
+    "{needs}: {step.code.map(sketch).join(" ")}"
   })
 
   outlines.join(" | ")

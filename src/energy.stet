@@ -13,6 +13,8 @@ table operation_for(operator: Operator) -> Operation {
 
 // Both sides of && and || are counted, though the second may be skipped.
 fn of_expression(expression: Expression, costs: Costs) -> Size {
+  claim result == expression_price(expression, costs)
+
   match expression {
     :number(_) => 0
     :load(place) => of_index(place, costs) + costs.of(:load)
@@ -26,6 +28,8 @@ fn of_index(place: Place, costs: Costs) -> Size {
 }
 
 pub fn of_statement(kind: Kind, board: Board) -> Size {
+  claim result == price(kind, board)
+
   costs = board.costs
   match kind {
     :assign(place, value) => of_index(place, costs) + of_expression(value, costs) + costs.of(:store)
@@ -40,52 +44,113 @@ pub fn of_statement(kind: Kind, board: Board) -> Size {
 
 // A path pays for restoring whatever it saves, since the attempt before it took the same path and
 // may have been cut off.
-pub fn with_saving(instruction: Instruction, costs: Costs) -> Int {
-  instruction.energy + if instruction.saves { costs.of(:save) + costs.of(:restore) } else { 0 }
+fn for_saving(instruction: Instruction, costs: Costs) -> Int {
+  if instruction.saves { costs.of(:save) + costs.of(:restore) } else { 0 }
 }
 
-// The energy for the rest of one path. `jumps` has the positions of the branches that are false.
-spec fn path_energy(code: [Instruction], at: Int, jumps: [Int], costs: Costs) -> Int {
+pub fn with_saving(instruction: Instruction, costs: Costs) -> Int {
+  instruction.energy + for_saving(instruction, costs)
+}
+
+// What README.md says a statement costs. This is the standard for the functions above, so it calls
+// none of them.
+pub spec fn price(kind: Kind, board: Board) -> Int {
+  costs = board.costs
+  match kind {
+    :assign(place, value) => store_price(place, costs) + expression_price(value, costs)
+    :branch(condition, _) => costs.of(:branch) + expression_price(condition, costs)
+    :exit(:sense(place, sensor), _) =>
+      store_price(place, costs) + (board.sensors.get(sensor)?.cost else 0)
+    :exit(:act(action, arguments), _) => arguments.sum(
+      argument => expression_price(argument, costs)
+    ) + (board.actions.get(action)?.cost else 0)
+    :otherwise(_) | :end_branch | :exit(:nothing, _) => 0
+  }
+}
+
+spec fn store_price(place: Place, costs: Costs) -> Int {
+  costs.of(:store) + if place.index is some(index) { expression_price(index, costs) } else { 0 }
+}
+
+spec fn expression_price(expression: Expression, costs: Costs) -> Int {
+  match expression {
+    :number(_) => 0
+    :load(place) => costs.of(:load)
+      + if place.index is some(index) { expression_price(index, costs) } else { 0 }
+    :binary(operator, left, right) => {
+      own = match operator {
+        :add | :subtract => costs.of(:add)
+        :multiply => costs.of(:multiply)
+        :divide | :remainder => costs.of(:divide)
+        :equal | :not_equal | :less | :at_most | :greater | :at_least => costs.of(:compare)
+        :both | :either => costs.of(:logic)
+      }
+
+      own + expression_price(left, costs) + expression_price(right, costs)
+    }
+  }
+}
+
+// The most that any path from `at` costs, up to and including its commit. It's none if some path
+// runs off the end of the step, and so never commits.
+pub spec fn costliest_path(code: [Instruction], at: Int, board: Board) -> Int? {
   decreases code.size - at
 
-  instruction = code.get(at) else return 0
-  saving = if instruction.saves { costs.of(:save) + costs.of(:restore) } else { 0 }
+  instruction = try code.get(at)
+  saving = if instruction.saves { board.costs.of(:save) + board.costs.of(:restore) } else { 0 }
   rest = match instruction.kind {
-    :assign(_, _) | :end_branch => path_energy(code, at + 1, jumps, costs)
+    :assign(_, _) | :end_branch => try costliest_path(code, at + 1, board)
     :branch(_, skip) =>
-      path_energy(code, if jumps.has(at) { at + 1 + skip } else { at + 1 }, jumps, costs)
-    :otherwise(skip) => path_energy(code, at + 1 + skip, jumps, costs)
-    :exit(_, _) => costs.of(:commit)
+      max(try costliest_path(code, at + 1, board), try costliest_path(code, at + 1 + skip, board))
+    :otherwise(skip) => try costliest_path(code, at + 1 + skip, board)
+    :exit(_, _) => board.costs.of(:commit)
   }
 
-  instruction.energy + saving + rest
+  price(instruction.kind, board) + saving + rest
 }
 
-pub spec fn no_path_exceeds(code: [Instruction], costs: Costs, limit: Int) -> Bool {
-  every jumps: List<Int> {
-    costs.of(:wake) + path_energy(code, 0, jumps, costs) <= limit
+// True if each instruction carries its true price, and every path commits within one charge.
+pub spec fn fits_one_charge(code: [Instruction], board: Board) -> Bool {
+  (every instruction in code { instruction.energy == price(instruction.kind, board) })
+    and costliest_path(code, 0, board) is some(energy)
+    and board.costs.of(:wake) + energy <= board.budget
+}
+
+pub fn is_within_budget(code: [Instruction], board: Board) -> Bool {
+  claim result == fits_one_charge(code, board)
+
+  code.all(instruction => instruction.energy == of_statement(instruction.kind, board))
+    and worst_case(code, board) is some(energy)
+    and energy <= board.budget
+}
+
+// Returns the energy for the costliest path through a step, from waking up to committing, or none
+// if some path never commits.
+pub fn worst_case(code: [Instruction], board: Board) -> Int? {
+  claim if costliest_path(code, 0, board) is some(energy) {
+    result is some(total) and total == board.costs.of(:wake) + energy
+  } else {
+    result is none
   }
-}
 
-// Returns the energy for the costliest path through a step, from waking up to committing.
-pub fn worst_case(code: [Instruction], costs: Costs) -> Int {
-  claim no_path_exceeds(code, costs, result)
-
-  var from = List.filled(code.size + 1, 0)
+  var from = List<Int?>.filled(code.size + 1, none)
   for at in reverse 0..code.size {
-    invariant every later in at..=code.size {
-      every jumps: List<Int> { path_energy(code, later, jumps, costs) <= from[later] }
-    }
+    invariant every later in at..=code.size { from[later] == costliest_path(code, later, board) }
+    invariant every earlier in 0..at { from[earlier] is none }
 
-    rest = match code[at].kind {
+    rest: Int? = match code[at].kind {
       :assign(_, _) | :end_branch => from[at + 1]
-      :branch(_, skip) => max(from[at + 1], from[at + 1 + skip])
-      :otherwise(skip) => from[at + 1 + skip]
-      :exit(_, _) => costs.of(:commit)
+      :branch(_, skip) => costlier(from[at + 1], from.get(at + 1 + skip) else none)
+      :otherwise(skip) => from.get(at + 1 + skip) else none
+      :exit(_, _) => board.costs.of(:commit)
     }
 
-    from[at] = with_saving(code[at], costs) + rest
+    if rest is some(energy) {
+      from[at] = of_statement(code[at].kind, board) + for_saving(code[at], board.costs) + energy
+    }
   }
 
-  costs.of(:wake) + from[0]
+  board.costs.of(:wake) + try from[0]
 }
+
+fn costlier(a: Int?, b: Int?) -> Int? { max(try a, try b) }

@@ -64,9 +64,8 @@ pub fn render(board: Board, steps: [Step]) -> Text {
   names = Names.new(board)
   var text = declarations(board, names)
   for index, step in steps {
-    text.add(
-      "\nstep {index + 1} \{  // needs at most {energy.worst_case(step.code, board.costs)}\n"
-    )
+    needs = energy.worst_case(step.code, board) else panic("every path through a step commits")
+    text.add("\nstep {index + 1} \{  // needs at most {needs}\n")
     var writer = Writer { names }
     writer.restore(step.code)
     for instruction in step.code { writer.instruction(instruction) }
