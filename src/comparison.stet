@@ -6,9 +6,10 @@ import ./memory { Cell, word_at }
 import ./plain
 import ./program { Board, Program }
 import ./readings { Readings }
-import ./replay { Entry, Weather }
+import ./replay
 import ./runs { Ending, Outcome }
 import ./steps { Step }
+import ./supply { Entry, Weather }
 
 // One number from each run.
 pub data Pair { uninterrupted: Int = 0, interrupted: Int = 0 }

@@ -6,18 +6,9 @@ import ./readings { Readings }
 import ./runs { ActionCall, Ending }
 import ./steady { Finish, are_alike, finish, is_stuck, next_position, words_after, written }
 import ./steps { Instruction, Kind }
+import ./supply { Effect, Entry, Supply }
 
 part machine/proof
-
-// What a statement does, given the values in memory.
-pub type Effect = write(Cell, Word) | test(Bool) | act(ActionCall)
-
-// One operation, which either happens whole or doesn't happen. `at` is a position in the step.
-pub type Event =
-  | restore(Cell, Word)
-  | save(at: Size, Cell, Word)
-  | perform(at: Size, Effect)
-  | commit(at: Size)
 
 pub type StepEnd = committed(at: Size) | stopped(Ending)
 
@@ -28,12 +19,12 @@ spec fn as_finish(end: StepEnd, memory: Memory) -> Finish {
   Finish { words: memory.words(), exit: if end is :committed(at) { at } else { none } }
 }
 
-// `is_powered` is asked before each operation, and returns false if the power fails first.
 pub fn run_step(
   code: [Instruction],
   edit memory: Memory,
   readings: Readings,
-  is_powered: fn(Event) -> Bool,
+  edit supply: Supply,
+  observe: fn(Entry),
 ) -> StepEnd {
   // Whenever and however often the power fails, a step that saves enough leaves every word of
   // memory as steady power would, and takes the same exit.
@@ -46,24 +37,32 @@ pub fn run_step(
   loop {
     invariant if is_restartable(code) { can_recover(code, start, readings, log, memory.words()) }
 
-    if not restore(edit memory, edit log, is_powered) { continue }
+    if not restore(code, edit memory, edit log, edit supply, observe) { continue }
     proof {
       if is_restartable(code) { finish_alike(code, 0, start, memory.words(), readings) }
     }
 
-    if attempt(code, edit memory, edit log, readings, is_powered) is some(end) { return end }
+    if attempt(code, edit memory, edit log, readings, edit supply, observe) is some(end) {
+      return end
+    }
   }
 }
 
 // Undoes the log, newest first, and returns whether the power lasted.
-fn restore(edit memory: Memory, edit log: List<Saved>, is_powered: fn(Event) -> Bool) -> Bool {
+fn restore(
+  code: [Instruction],
+  edit memory: Memory,
+  edit log: List<Saved>,
+  edit supply: Supply,
+  observe: fn(Entry),
+) -> Bool {
   claim if result { log.is_empty() }
   claim every cell: Cell {
     restored(log, memory.words(), cell) == restored(old log, (old memory).words(), cell)
   }
 
   while log.last() is some(saved) {
-    if not is_powered(:restore(saved.cell, saved.value)) { return false }
+    if not supply.power(:restore(saved.cell, saved.value), code, observe) { return false }
     memory.set(saved.cell, saved.value)
     _ = log.pop()
   }
@@ -77,7 +76,8 @@ fn attempt(
   edit memory: Memory,
   edit log: List<Saved>,
   readings: Readings,
-  is_powered: fn(Event) -> Bool,
+  edit supply: Supply,
+  observe: fn(Entry),
 ) -> StepEnd? {
   require log.is_empty()
 
@@ -113,18 +113,22 @@ fn attempt(
 
     if instruction.saves and effect is some(:write(cell, _)) {
       saved = Saved { cell, value: memory.get(cell) }
-      if not is_powered(:save(at, cell, saved.value)) { return none }
+      if not supply.power(:save(at, cell, saved.value), code, observe) { return none }
       log.push(saved)
     }
 
-    if effect is some(due) and not is_powered(:perform(at, due)) { return none }
+    if effect is some(due) and not supply.power(:perform(at, due), code, observe) { return none }
     if effect is some(:write(cell, value)) { memory.set(cell, value) }
 
     match instruction.kind {
       :assign(_, _) | :end_branch => at += 1
       :branch(_, skip) => at += if effect is some(:test(true)) { 1 } else { 1 + skip }
       :otherwise(skip) => at += 1 + skip
-      :exit(_, _) => return if is_powered(:commit(at)) { :committed(at) } else { none }
+      :exit(_, _) => return if supply.power(:commit(at), code, observe) {
+        :committed(at)
+      } else {
+        none
+      }
     }
   }
 }

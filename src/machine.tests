@@ -2,16 +2,17 @@ import ./cutter
 import ./helpers { with_costs }
 import ./parser
 import ./runs { initial_memory }
+import ./supply { Weather }
 
 // Runs a program's first step, and refuses the operations whose positions are in `refused`. Returns
 // the first letter of each operation, with `!` for a power cut, and the first variable's values.
 fn first_step(source: Str, refused: [Int]) -> (Text, List<Word>) {
   program = parser.parse(with_costs(source))
   var memory = initial_memory(program.board), history = ""
-  _ = run_step(cutter.cut(program)[0].code, edit memory, Readings.empty([]), event => {
-    is_refused = refused.has(history.size)
-    history.add(if is_refused { "!" } else { "{event}".first_bytes(1) })
-    not is_refused
+  var supply = Supply.start(program.board, Weather { cuts: refused.map(at => at + 1) }, _ => {})
+  _ = run_step(cutter.cut(program)[0].code, edit memory, Readings.empty([]), edit supply, entry => {
+    if entry.happening is :operation(event) { history.add("{event}".first_bytes(1)) }
+    if entry.happening is :power_cut { history.add("!") }
   })
 
   variable = program.board.variables[0].variable

@@ -9,9 +9,9 @@ import ./listing
 import ./parser
 import ./program { Energy, Program }
 import ./readings { Readings }
-import ./replay { Weather }
 import ./runs { TooLong }
 import ./steps { Step }
+import ./supply { Weather }
 import ./timeline
 
 // Cuts a controller program into steps that survive power cuts.

@@ -1,9 +1,8 @@
 // Words each thing that happens in a replay, so that the engineer can choose moments to cut at.
 import ./listing { Names, exit_text }
-import ./machine { Effect, Event }
 import ./memory { Cell }
-import ./replay { Entry }
 import ./steps { Instruction, Step }
+import ./supply { Effect, Entry, Event }
 
 pub fn describe(entry: Entry, steps: [Step], names: Names) -> Text {
   what = match entry.happening {

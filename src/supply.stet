@@ -1,0 +1,79 @@
+// The controller's power during a replay. A moment is a count of operations, including those that
+// are done again after a cut.
+import ./expressions { Word }
+import ./memory { Cell }
+import ./program { Board, Costs }
+import ./runs { ActionCall }
+import ./steps { Instruction }
+
+pub data Weather {
+  cuts: List<Int> = [],   // The power fails just after each of these moments.
+  is_dark: Bool = false,  // It also fails whenever a charge has been used up.
+}
+
+// What a statement does, given the values in memory.
+pub type Effect = write(Cell, Word) | test(Bool) | act(ActionCall)
+
+// One operation, which either happens whole or doesn't happen. `at` is a position in the step.
+pub type Event =
+  | restore(Cell, Word)
+  | save(at: Size, Cell, Word)
+  | perform(at: Size, Effect)
+  | commit(at: Size)
+
+pub type Happening = wake | operation(Event) | power_cut
+
+// Something that happened. For a power cut, `moment` is that of the operation before it.
+pub data Entry { moment: Int, step: Size, happening: Happening }
+
+pub type Supply {
+  pub readonly board: read Board,
+  is_dark: Bool,
+  pub readonly cuts: Set<Int>,  // those that are still to come
+  pub readonly moment: Int = 0,
+  pub step: Size = 0,  // the one that's running
+  pub readonly charge: Int = 0,  // what would be left if nothing had come in since waking up
+  pub readonly has_committed: Bool = false,  // since waking up
+}
+
+// Wakes the controller for the first time.
+pub fn Supply.start(board: Board, weather: Weather, observe: fn(Entry)) -> Supply {
+  var supply = Supply { board, is_dark: weather.is_dark, cuts: Set.of(weather.cuts) }
+  supply.wake(observe)
+  supply
+}
+
+// Powers one operation and returns true, or else cuts the power, brings it back and returns false.
+pub fn Supply.power(edit self, event: Event, code: [Instruction], observe: fn(Entry)) -> Bool {
+  energy = energy_for(event, code, @board.costs)
+  is_drained = @is_dark and energy > @charge
+  if is_drained and not @has_committed { panic("a step needs more than one charge") }
+
+  if @cuts.swap_remove(@moment) or is_drained {
+    observe(Entry { moment: @moment, step: @step, happening: :power_cut })
+    @wake(observe)
+    return false
+  }
+
+  @charge = max(@charge - energy, 0)
+  if event is :commit(_) { @has_committed = true }
+  @moment += 1
+  observe(Entry { moment: @moment, step: @step, happening: :operation(event) })
+  true
+}
+
+fn Supply.wake(edit self, observe: fn(Entry)) {
+  @charge = @board.budget - @board.costs.of(:wake)
+  @has_committed = false
+  @moment += 1
+  observe(Entry { moment: @moment, step: @step, happening: :wake })
+}
+
+fn energy_for(event: Event, code: [Instruction], costs: Costs) -> Int {
+  match event {
+    :restore(_, _) => costs.of(:restore)
+    :save(_, _, _) => costs.of(:save)
+    :perform(at, _) => code[at].energy
+    :commit(_) => costs.of(:commit)
+  }
+}
