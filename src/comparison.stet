@@ -2,6 +2,7 @@
 import unicode
 import ./expressions { Variable }
 import ./flags { Flag }
+import ./machine
 import ./memory { Cell, word_at }
 import ./plain
 import ./program { Board, Program }
@@ -37,6 +38,8 @@ pub fn compare(
   max_operations: Size,
   observe: fn(Entry),
 ) -> Comparison {
+  proved require every step in steps { machine.can_run(step.code, program.board) }
+
   board = program.board
   var tally = Tally { calls: List.filled(board.actions.size, Pair {}) }
   var waiting = Set.of(weather.cuts)

@@ -1,7 +1,7 @@
 // What instructions and steps cost.
 import ./expressions { Expression, Operator, Place }
 import ./program { Board, Costs, Operation }
-import ./steps { Instruction, Kind }
+import ./steps { Instruction, Kind, is_unsaved_copy }
 
 table operation_for(operator: Operator) -> Operation {
   :either or :both      => :logic
@@ -55,6 +55,8 @@ pub fn with_saving(instruction: Instruction, costs: Costs) -> Int {
 // What README.md says a statement costs. This is the standard for the functions above, so it calls
 // none of them.
 pub spec fn price(kind: Kind, board: Board) -> Int {
+  claim result >= 0
+
   costs = board.costs
   match kind {
     :assign(place, value) => store_price(place, costs) + expression_price(value, costs)
@@ -73,6 +75,8 @@ spec fn store_price(place: Place, costs: Costs) -> Int {
 }
 
 spec fn expression_price(expression: Expression, costs: Costs) -> Int {
+  claim result >= 0
+
   match expression {
     :number(_) => 0
     :load(place) => costs.of(:load)
@@ -154,3 +158,24 @@ pub fn worst_case(code: [Instruction], board: Board) -> Int? {
 }
 
 fn costlier(a: Int?, b: Int?) -> Int? { max(try a, try b) }
+
+pub proof fn no_dearer_without_saves(
+  code: [Instruction],
+  bare: [Instruction],
+  at: Int,
+  board: Board,
+) {
+  require is_unsaved_copy(bare, code)
+  decreases code.size - at
+
+  claim if costliest_path(code, at, board) is some(before) {
+    costliest_path(bare, at, board) is some(after) and after <= before
+  }
+
+  if code.get(at) is some(instruction) {
+    no_dearer_without_saves(code, bare, at + 1, board)
+    if instruction.kind is :branch(_, skip) | :otherwise(skip) {
+      no_dearer_without_saves(code, bare, at + 1 + skip, board)
+    }
+  }
+}

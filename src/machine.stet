@@ -1,14 +1,16 @@
 // Runs one step the way the controller would, starting it again whenever the power fails.
+import ./energy { costliest_path, fits_one_charge }
 import ./expressions { Expression, Fault, Word }
 import ./hazards { has_hazard, is_restartable, mentions, reads }
 import ./memory { Cell, Memory, Words, value_of, word_at }
+import ./program { Board }
 import ./readings { Readings }
 import ./runs { ActionCall, Ending }
 import ./steady { Finish, are_alike, finish, is_stuck, next_position, words_after, written }
 import ./steps { Instruction, Kind }
 import ./supply { Effect, Entry, Supply }
 
-part machine/proof
+part machine/proof, machine/spending
 
 pub type StepEnd = committed(at: Size) | stopped(Ending)
 
@@ -19,6 +21,15 @@ spec fn as_finish(end: StepEnd, memory: Memory) -> Finish {
   Finish { words: memory.words(), exit: if end is :committed(at) { at } else { none } }
 }
 
+// A step without its saves may go wrong, but it still has to keep to the budget.
+pub spec fn can_run(code: [Instruction], board: Board) -> Bool {
+  fits_one_charge(code, board) and (is_restartable(code) or saves_nothing(code))
+}
+
+pub spec fn saves_nothing(code: [Instruction]) -> Bool {
+  every instruction in code { not instruction.saves }
+}
+
 pub fn run_step(
   code: [Instruction],
   edit memory: Memory,
@@ -26,6 +37,11 @@ pub fn run_step(
   edit supply: Supply,
   observe: fn(Entry),
 ) -> StepEnd {
+  proved require can_run(code, supply.board)
+  proved require supply.has_committed or supply.is_full()
+
+  claim if result is :committed(_) { supply.has_committed }
+
   // Whenever and however often the power fails, a step that saves enough leaves every word of
   // memory as steady power would, and takes the same exit.
   claim if is_restartable(code) {
@@ -36,7 +52,11 @@ pub fn run_step(
   var log = List<Saved>()  // A commit empties it.
   loop {
     invariant if is_restartable(code) { can_recover(code, start, readings, log, memory.words()) }
+    invariant supply.has_committed or supply.is_full()
+    invariant log.size <= saves_on_path(code, 0, start, readings)
+    decreases supply.cuts_to_come()  // So the step gets done, even on one charge at a time.
 
+    proof path_pays_for_restoring(code, 0, start, readings, supply.board)
     if not restore(code, edit memory, edit log, edit supply, observe) { continue }
     proof {
       if is_restartable(code) { finish_alike(code, 0, start, memory.words(), readings) }
@@ -56,12 +76,27 @@ fn restore(
   edit supply: Supply,
   observe: fn(Entry),
 ) -> Bool {
-  claim if result { log.is_empty() }
+  spec cost = (old supply).board.costs.of(:restore)
+  proved require fits_one_charge(code, supply.board) and supply.can_pay(log.size * cost)
+
+  claim if result {
+    log.is_empty()
+      and supply.can_pay(old supply.charge - old log.size * cost)
+      and supply.has_committed == old supply.has_committed
+      and supply.cuts_to_come() == (old supply).cuts_to_come()
+  } else {
+    log.size <= old log.size and was_cut(old supply, supply)
+  }
+
   claim every cell: Cell {
     restored(log, memory.words(), cell) == restored(old log, (old memory).words(), cell)
   }
 
   while log.last() is some(saved) {
+    invariant supply.can_pay(old supply.charge - (old log.size - log.size) * cost)
+    invariant log.size <= old log.size and supply.has_committed == old supply.has_committed
+    invariant supply.cuts.size == old supply.cuts.size
+
     if not supply.power(:restore(saved.cell, saved.value), code, observe) { return false }
     memory.set(saved.cell, saved.value)
     _ = log.pop()
@@ -80,6 +115,8 @@ fn attempt(
   observe: fn(Entry),
 ) -> StepEnd? {
   require log.is_empty()
+  proved require fits_one_charge(code, supply.board)
+  proved require can_finish(code, 0, memory.words(), readings, supply)
 
   spec start = (old memory).words()
   claim if result is some(end) {
@@ -87,6 +124,10 @@ fn attempt(
   }
 
   claim if is_restartable(code) { can_recover(code, start, readings, log, memory.words()) }
+  claim if result is some(:committed(_)) { supply.has_committed }
+  claim if result is none {
+    log.size <= saves_on_path(code, 0, start, readings) and was_cut(old supply, supply)
+  }
 
   var at: Size = 0
   loop {
@@ -103,6 +144,12 @@ fn attempt(
       }
     }
 
+    invariant can_finish(code, at, memory.words(), readings, supply)
+    invariant supply.cuts_to_come() == (old supply).cuts_to_come()
+    invariant log.size + saves_on_path(code, at, memory.words(), readings)
+      <= saves_on_path(code, 0, start, readings)
+
+    proof pays_for_one_instruction(code, at, memory.words(), readings, supply.board)
     instruction = code[at]
     effect = effect_of(instruction.kind, memory, readings) catch e {
       return match e {
@@ -138,6 +185,10 @@ fn effect_of(kind: Kind, memory: Memory, readings: Readings) -> Effect? {
   claim if succeeds {
     written(kind, memory.words(), readings)
       == if result is some(:write(cell, value)) { (cell, value) } else { none }
+  }
+
+  claim if succeeds {
+    (result is none) == (kind is :otherwise(_) | :end_branch | :exit(:nothing, _))
   }
 
   claim if succeeds and kind is :branch(condition, _) {

@@ -9,6 +9,7 @@ import ./listing
 import ./parser
 import ./program { Energy, Program }
 import ./readings { Readings }
+import ./replay
 import ./runs { TooLong }
 import ./steps { Step }
 import ./supply { Weather }
@@ -110,7 +111,7 @@ fn replay_command(file: cli.File, options: ReplayOptions) -> u8 {
     else return cli.report(cli.invalid("blackout", "--cut takes numbers from 1 up, as in 12,40"))
   var compiled = load(file, options.budget)
   if options.without_saves {
-    for edit step in compiled.steps { step.remove_saves() }
+    replay.remove_saves(edit compiled.steps, compiled.program.board)
   }
 
   Compiled { program, steps } = take compiled

@@ -4,7 +4,14 @@ import ./expressions { Expression, Place }
 
 pub data Step { code: List<Instruction> = [] }
 
+pub spec fn is_unsaved_copy(bare: [Instruction], code: [Instruction]) -> Bool {
+  bare.size == code.size
+    and every at, instruction in code { bare[at] == Instruction { ..instruction, saves: false } }
+}
+
 pub fn Step.remove_saves(edit self) {
+  claim is_unsaved_copy(@code, old @code)
+
   for edit instruction in @code { instruction.saves = false }
 }
 

@@ -1,5 +1,6 @@
 // The controller's power during a replay. A moment is a count of operations, including those that
 // are done again after a cut.
+import ./energy { price }
 import ./expressions { Word }
 import ./memory { Cell }
 import ./program { Board, Costs }
@@ -36,8 +37,35 @@ pub type Supply {
   pub readonly has_committed: Bool = false,  // since waking up
 }
 
+pub spec fn Supply.is_full(self) -> Bool {
+  not @has_committed and @charge == @board.budget - @board.costs.of(:wake)
+}
+
+// Once a charge has paid for a commit, it has done its job, and it may run out at any point.
+pub spec fn Supply.can_pay(self, energy: Int) -> Bool { @has_committed or energy <= @charge }
+
+// The most times that the power can fail before the next commit.
+pub spec fn Supply.cuts_to_come(self) -> Int {
+  @cuts.size + if @has_committed { 1 } else { 0 }
+}
+
+pub spec fn cost_of(event: Event, code: [Instruction], board: Board) -> Int {
+  match event {
+    :restore(_, _) => board.costs.of(:restore)
+    :save(_, _, _) => board.costs.of(:save)
+    :perform(at, _) => if code.get(at) is some(instruction) {
+      price(instruction.kind, board)
+    } else {
+      0
+    }
+    :commit(_) => board.costs.of(:commit)
+  }
+}
+
 // Wakes the controller for the first time.
 pub fn Supply.start(board: Board, weather: Weather, observe: fn(Entry)) -> Supply {
+  claim result.is_full() and result.step == 0 and result.board == board
+
   var supply = Supply { board, is_dark: weather.is_dark, cuts: Set.of(weather.cuts) }
   supply.wake(observe)
   supply
@@ -45,6 +73,18 @@ pub fn Supply.start(board: Board, weather: Weather, observe: fn(Entry)) -> Suppl
 
 // Powers one operation and returns true, or else cuts the power, brings it back and returns false.
 pub fn Supply.power(edit self, event: Event, code: [Instruction], observe: fn(Entry)) -> Bool {
+  // From waking up to the first commit, nobody asks for more than is left of one charge.
+  proved require @can_pay(cost_of(event, code, @board))
+  proved require every instruction in code { instruction.energy == price(instruction.kind, @board) }
+
+  claim if result {
+    @charge == max(old @charge - cost_of(event, code, @board), 0)
+      and @has_committed == (old @has_committed or event is :commit(_))
+      and @cuts.size == old @cuts.size
+  } else {
+    @is_full() and @cuts_to_come() < (old self).cuts_to_come()
+  }
+
   energy = energy_for(event, code, @board.costs)
   is_drained = @is_dark and energy > @charge
   if is_drained and not @has_committed { panic("a step needs more than one charge") }

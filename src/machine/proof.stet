@@ -93,6 +93,7 @@ proof fn finish_alike(code: [Instruction], at: Int, a: Words, b: Words, readings
   decreases code.size - at
 
   claim are_alike(finish(code, at, a, readings), finish(code, at, b, readings))
+  claim saves_on_path(code, at, a, readings) == saves_on_path(code, at, b, readings)
   claim every cell: Cell {
     matters(code, at, a, readings, cell) == matters(code, at, b, readings, cell)
   }
