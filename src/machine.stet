@@ -2,11 +2,13 @@
 import ./energy { costliest_path, fits_one_charge }
 import ./expressions { Expression, Fault, Word }
 import ./hazards { has_hazard, is_restartable, mentions, reads }
-import ./memory { Cell, Memory, Words, value_of, word_at }
+import ./memory { Cell, Memory, Words, arguments_fault, fault_in, value_of, word_at }
 import ./program { Board }
-import ./readings { Readings }
+import ./readings { Queues, Readings }
 import ./runs { ActionCall, Ending }
-import ./steady { Finish, are_alike, finish, is_stuck, next_position, words_after, written }
+import ./steady {
+  Finish, are_alike, ending_at, finish, is_stuck, next_position, words_after, written,
+}
 import ./steps { Instruction, Kind }
 import ./supply { Effect, Entry, Supply }
 
@@ -18,7 +20,13 @@ pub type StepEnd = committed(at: Size) | stopped(Ending)
 data Saved { cell: Cell, value: Word }
 
 spec fn as_finish(end: StepEnd, memory: Memory) -> Finish {
-  Finish { words: memory.words(), exit: if end is :committed(at) { at } else { none } }
+  Finish {
+    words: memory.words(),
+    close: match end {
+      :committed(at) => :committed(at)
+      :stopped(ending) => :stopped(ending)
+    },
+  }
 }
 
 // A step without its saves may go wrong, but it still has to keep to the budget.
@@ -43,23 +51,28 @@ pub fn run_step(
   claim if result is :committed(_) { supply.has_committed }
 
   // Whenever and however often the power fails, a step that saves enough leaves every word of
-  // memory as steady power would, and takes the same exit.
+  // memory as steady power would, and takes the same exit or stops for the same reason.
   claim if is_restartable(code) {
-    are_alike(as_finish(result, memory), finish(code, 0, (old memory).words(), readings))
+    are_alike(as_finish(result, memory), finish(code, 0, (old memory).words(), readings.queues()))
   }
 
   spec start = memory.words()
   var log = List<Saved>()  // A commit empties it.
   loop {
-    invariant if is_restartable(code) { can_recover(code, start, readings, log, memory.words()) }
+    invariant if is_restartable(code) {
+      can_recover(code, start, readings.queues(), log, memory.words())
+    }
+
     invariant supply.has_committed or supply.is_full()
-    invariant log.size <= saves_on_path(code, 0, start, readings)
+    invariant log.size <= saves_on_path(code, 0, start, readings.queues())
     decreases supply.cuts_to_come()  // So the step gets done, even on one charge at a time.
 
-    proof path_pays_for_restoring(code, 0, start, readings, supply.board)
+    proof path_pays_for_restoring(code, 0, start, readings.queues(), supply.board)
     if not restore(code, edit memory, edit log, edit supply, observe) { continue }
     proof {
-      if is_restartable(code) { finish_alike(code, 0, start, memory.words(), readings) }
+      if is_restartable(code) {
+        finish_alike(code, 0, start, memory.words(), readings.queues())
+      }
     }
 
     if attempt(code, edit memory, edit log, readings, edit supply, observe) is some(end) {
@@ -116,47 +129,48 @@ fn attempt(
 ) -> StepEnd? {
   require log.is_empty()
   proved require fits_one_charge(code, supply.board)
-  proved require can_finish(code, 0, memory.words(), readings, supply)
+  proved require can_finish(code, 0, memory.words(), readings.queues(), supply)
 
   spec start = (old memory).words()
   claim if result is some(end) {
-    are_alike(as_finish(end, memory), finish(code, 0, start, readings))
+    are_alike(as_finish(end, memory), finish(code, 0, start, readings.queues()))
   }
 
-  claim if is_restartable(code) { can_recover(code, start, readings, log, memory.words()) }
+  claim if is_restartable(code) {
+    can_recover(code, start, readings.queues(), log, memory.words())
+  }
+
   claim if result is some(:committed(_)) { supply.has_committed }
   claim if result is none {
-    log.size <= saves_on_path(code, 0, start, readings) and was_cut(old supply, supply)
+    log.size <= saves_on_path(code, 0, start, readings.queues()) and was_cut(old supply, supply)
   }
 
   var at: Size = 0
   loop {
     invariant are_alike(
-      finish(code, at, memory.words(), readings),
-      finish(code, 0, start, readings),
+      finish(code, at, memory.words(), readings.queues()),
+      finish(code, 0, start, readings.queues()),
     )
-    invariant if is_restartable(code) { can_recover(code, start, readings, log, memory.words()) }
+    invariant if is_restartable(code) {
+      can_recover(code, start, readings.queues(), log, memory.words())
+    }
+
     invariant if is_restartable(code) {
       every cell: Cell {
-        if matters(code, 0, start, readings, cell) and oldest_saved(log, cell) is none {
-          is_protected(code, at, memory.words(), readings, cell)
+        if matters(code, 0, start, readings.queues(), cell) and oldest_saved(log, cell) is none {
+          is_protected(code, at, memory.words(), readings.queues(), cell)
         }
       }
     }
 
-    invariant can_finish(code, at, memory.words(), readings, supply)
+    invariant can_finish(code, at, memory.words(), readings.queues(), supply)
     invariant supply.cuts_to_come() == (old supply).cuts_to_come()
-    invariant log.size + saves_on_path(code, at, memory.words(), readings)
-      <= saves_on_path(code, 0, start, readings)
+    invariant log.size + saves_on_path(code, at, memory.words(), readings.queues())
+      <= saves_on_path(code, 0, start, readings.queues())
 
-    proof pays_for_one_instruction(code, at, memory.words(), readings, supply.board)
+    proof pays_for_one_instruction(code, at, memory.words(), readings.queues(), supply.board)
     instruction = code[at]
-    effect = effect_of(instruction.kind, memory, readings) catch e {
-      return match e {
-        Fault(fault) => :stopped(:fault(instruction.line, fault))
-        Ending(ending) => :stopped(ending)
-      }
-    }
+    effect = effect_of(instruction, memory, readings) catch ending { return :stopped(ending) }
 
     if instruction.saves and effect is some(:write(cell, _)) {
       saved = Saved { cell, value: memory.get(cell) }
@@ -180,10 +194,12 @@ fn attempt(
   }
 }
 
-fn effect_of(kind: Kind, memory: Memory, readings: Readings) -> Effect? {
-  claim fails == is_stuck(kind, memory.words(), readings)
+fn effect_of(instruction: Instruction, memory: Memory, readings: Readings) -> Effect? fails Ending {
+  spec kind = instruction.kind
+  claim if fails ending { ending == ending_at(instruction, memory.words()) }
+  claim fails == is_stuck(kind, memory.words(), readings.queues())
   claim if succeeds {
-    written(kind, memory.words(), readings)
+    written(kind, memory.words(), readings.queues())
       == if result is some(:write(cell, value)) { (cell, value) } else { none }
   }
 
@@ -195,13 +211,15 @@ fn effect_of(kind: Kind, memory: Memory, readings: Readings) -> Effect? {
     (result is some(:test(true))) == (value_of(memory.words(), condition) != 0)
   }
 
-  match kind {
+  match instruction.kind {
     :assign(place, value) => :write(memory.locate(place), memory.evaluate(value))
     :branch(condition, _) => :test(memory.evaluate(condition) != 0)
     :exit(:sense(place, sensor), _) =>
       :write(memory.locate(place), readings.peek(sensor) else fail Ending.out_of_readings(sensor))
     :exit(:act(action, arguments), _) =>
-      :act(ActionCall { action, arguments: arguments.map(each => memory.evaluate(each)) })
+      :act(ActionCall { action, arguments: memory.evaluate_all(arguments) })
     :otherwise(_) | :end_branch | :exit(:nothing, _) => none
+  } catch Fault(fault) {
+    fail Ending.fault(instruction.line, fault)
   }
 }

@@ -82,8 +82,41 @@ pub spec fn value_of(words: Words, expression: Expression) -> Word? {
   }
 }
 
+// This and the next two name the fault that comes first, where there is one.
+pub spec fn fault_in(words: Words, expression: Expression) -> Fault {
+  match expression {
+    :number(_) => :overflow
+    :load(place) => if place.index is some(index) and value_of(words, index) is none {
+      fault_in(words, index)
+    } else {
+      :bad_index
+    }
+    :binary(operator, left, right) => {
+      if value_of(words, left) is none { return fault_in(words, left) }
+      second = value_of(words, right) else return fault_in(words, right)
+      if second == 0 and operator is :divide | :remainder { :zero_divisor } else { :overflow }
+    }
+  }
+}
+
+pub spec fn place_fault(words: Words, place: Place) -> Fault { fault_in(words, :load(place)) }
+
+pub spec fn arguments_fault(words: Words, arguments: [Expression]) -> Fault {
+  first = arguments.first() else return :overflow
+  if value_of(words, first) is none {
+    fault_in(words, first)
+  } else {
+    arguments_fault(words, arguments[1..])
+  }
+}
+
+pub spec fn values_of(words: Words, arguments: [Expression]) -> [Word] {
+  arguments.map(argument => value_of(words, argument) else 0)
+}
+
 pub fn Memory.locate(self, place: Place) -> Cell fails Fault {
   claim if succeeds { cell_of(@words(), place) == result } else { cell_of(@words(), place) is none }
+  claim if fails fault { fault == place_fault(@words(), place) }
 
   variable = place.variable
   index = if place.index is some(expression) { @evaluate(expression) } else { 0 }
@@ -98,6 +131,8 @@ pub fn Memory.evaluate(self, expression: Expression) -> Word fails Fault {
     value_of(@words(), expression) is none
   }
 
+  claim if fails fault { fault == fault_in(@words(), expression) }
+
   match expression {
     :number(value) => value
     :load(place) => @get(@locate(place))
@@ -106,6 +141,23 @@ pub fn Memory.evaluate(self, expression: Expression) -> Word fails Fault {
       short_circuit(operator, first) else apply(operator, first, @evaluate(right))
     }
   }
+}
+
+pub fn Memory.evaluate_all(self, arguments: [Expression]) -> List<Word> fails Fault {
+  claim fails == any argument in arguments { value_of(@words(), argument) is none }
+  claim if succeeds { result == values_of(@words(), arguments) }
+  claim if fails fault { fault == arguments_fault(@words(), arguments) }
+
+  var values = List<Word>()
+  for at, argument in arguments {
+    invariant values == values_of(@words(), arguments[..at])
+    invariant every each in arguments[..at] { value_of(@words(), each) is not none }
+    invariant arguments_fault(@words(), arguments[at..]) == arguments_fault(@words(), arguments)
+
+    values.push(@evaluate(argument))
+  }
+
+  values
 }
 
 fn element(index: Word) -> Expression {

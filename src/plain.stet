@@ -55,7 +55,7 @@ fn Run.statement(edit self, statement: Statement, on_action: fn(ActionCall)) -> 
       @readings.consume(sensor)
     }
     :act(action, arguments) => {
-      on_action(ActionCall { action, arguments: arguments.map(each => @memory.evaluate(each)) })
+      on_action(ActionCall { action, arguments: @memory.evaluate_all(arguments) })
     }
     :branch(condition, then, otherwise) => {
       return @block(if @memory.evaluate(condition) != 0 { then } else { otherwise }, on_action)

@@ -34,16 +34,31 @@ pub fn Readings.parse(text: Str, sensors: [Sensor]) -> Readings fails BadReading
 
 fn parse_word(text: Str) -> Word? { i32.of(try text.to_int()) }
 
-pub spec fn Readings.next_of(self, sensor: Size) -> Word? { (try @waiting.get(sensor)).first() }
+// Readings as proofs see them.
+pub type Queues = [[Word]]
+
+pub spec fn Readings.queues(self) -> Queues { @waiting.map(queue => queue.items()) }
+
+pub spec fn next_of(queues: Queues, sensor: Size) -> Word? { (try queues.get(sensor)).first() }
+
+pub spec fn without_next(queues: Queues, sensor: Size) -> Queues {
+  if next_of(queues, sensor) is none {
+    queues
+  } else {
+    queues.with_item_at(sensor, queues[sensor][1..])
+  }
+}
 
 // Returns the sensor's next value, and keeps returning it until it's consumed.
 pub fn Readings.peek(self, sensor: Size) -> Word? {
-  claim result == @next_of(sensor)
+  claim result == next_of(@queues(), sensor)
 
   @waiting[sensor].first()
 }
 
 pub fn Readings.consume(edit self, sensor: Size) {
+  claim @queues() == without_next((old self).queues(), sensor)
+
   _ = @waiting[sensor].pop_front() else panic("only a reading that was taken is consumed")
 }
 

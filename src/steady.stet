@@ -1,12 +1,13 @@
 // What a step does if the power stays on. This is the standard that the machine is proved to meet,
 // so it has no log and ignores saves. None of it is compiled.
 import ./expressions { Word }
-import ./memory { Cell, Words, cell_of, value_of, word_at }
-import ./readings { Readings }
+import ./memory { Cell, Words, arguments_fault, cell_of, fault_in, place_fault, value_of, word_at }
+import ./readings { Queues, next_of }
+import ./runs { Ending }
 import ./steps { Instruction, Kind }
 
 // True if the instruction has a fault, or needs a reading that isn't there.
-pub spec fn is_stuck(kind: Kind, words: Words, readings: Readings) -> Bool {
+pub spec fn is_stuck(kind: Kind, words: Words, readings: Queues) -> Bool {
   match kind {
     :assign(_, _) | :exit(:sense(_, _), _) => written(kind, words, readings) is none
     :branch(condition, _) => value_of(words, condition) is none
@@ -15,15 +16,28 @@ pub spec fn is_stuck(kind: Kind, words: Words, readings: Readings) -> Bool {
   }
 }
 
-pub spec fn written(kind: Kind, words: Words, readings: Readings) -> (Cell, Word)? {
+// How the run ends at an instruction that's stuck.
+pub spec fn ending_at(instruction: Instruction, words: Words) -> Ending {
+  line = instruction.line
+  match instruction.kind {
+    :assign(place, _) | :exit(:sense(place, _), _) if cell_of(words, place) is none =>
+      :fault(line, place_fault(words, place))
+    :assign(_, value) | :branch(value, _) => :fault(line, fault_in(words, value))
+    :exit(:sense(_, sensor), _) => :out_of_readings(sensor)
+    :exit(:act(_, arguments), _) => :fault(line, arguments_fault(words, arguments))
+    :otherwise(_) | :end_branch | :exit(:nothing, _) => :finished
+  }
+}
+
+pub spec fn written(kind: Kind, words: Words, readings: Queues) -> (Cell, Word)? {
   match kind {
     :assign(place, value) => (try cell_of(words, place), try value_of(words, value))
-    :exit(:sense(place, sensor), _) => (try cell_of(words, place), try readings.next_of(sensor))
+    :exit(:sense(place, sensor), _) => (try cell_of(words, place), try next_of(readings, sensor))
     else => none
   }
 }
 
-pub spec fn words_after(kind: Kind, words: Words, readings: Readings) -> Words {
+pub spec fn words_after(kind: Kind, words: Words, readings: Queues) -> Words {
   if written(kind, words, readings) is some((cell, value)) {
     words.with_entry(cell, value)
   } else {
@@ -41,21 +55,25 @@ pub spec fn next_position(kind: Kind, at: Int, words: Words) -> Int {
   }
 }
 
-// `exit` is the position of the exit that commits, or none if the step gets stuck.
-pub spec data Finish { words: Words, exit: Int? }
+// A step commits at one of its exits, gets stuck, or else runs off its end.
+pub spec type Close = committed(at: Int) | stopped(Ending) | lost
 
-pub spec fn finish(code: [Instruction], at: Int, words: Words, readings: Readings) -> Finish {
+pub spec data Finish { words: Words, close: Close }
+
+pub spec fn finish(code: [Instruction], at: Int, words: Words, readings: Queues) -> Finish {
   decreases code.size - at
 
-  instruction = code.get(at) else return Finish { words, exit: none }
+  instruction = code.get(at) else return Finish { words, close: :lost }
   kind = instruction.kind
-  if is_stuck(kind, words, readings) { return Finish { words, exit: none } }
+  if is_stuck(kind, words, readings) {
+    return Finish { words, close: :stopped(ending_at(instruction, words)) }
+  }
 
   changed = words_after(kind, words, readings)
-  if kind is :exit(_, _) { return Finish { words: changed, exit: at } }
+  if kind is :exit(_, _) { return Finish { words: changed, close: :committed(at) } }
   finish(code, next_position(kind, at, words), changed, readings)
 }
 
 pub spec fn are_alike(a: Finish, b: Finish) -> Bool {
-  a.exit == b.exit and every cell: Cell { word_at(a.words, cell) == word_at(b.words, cell) }
+  a.close == b.close and every cell: Cell { word_at(a.words, cell) == word_at(b.words, cell) }
 }

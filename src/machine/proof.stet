@@ -4,13 +4,7 @@ part of machine
 // Two memories that agree on the cells that matter finish alike. And a step that saves enough logs
 // each cell that matters before changing it, so restoring gives back such a memory.
 
-spec fn matters(
-  code: [Instruction],
-  at: Int,
-  words: Words,
-  readings: Readings,
-  cell: Cell,
-) -> Bool {
+spec fn matters(code: [Instruction], at: Int, words: Words, readings: Queues, cell: Cell) -> Bool {
   decreases code.size - at
 
   instruction = code.get(at) else return true
@@ -36,7 +30,7 @@ spec fn is_protected(
   code: [Instruction],
   at: Int,
   words: Words,
-  readings: Readings,
+  readings: Queues,
   cell: Cell,
 ) -> Bool {
   not has_hazard(code, at, cell.variable, true)
@@ -49,6 +43,7 @@ proof fn same_value(expression: Expression, a: Words, b: Words) {
   }
 
   claim value_of(a, expression) == value_of(b, expression)
+  claim fault_in(a, expression) == fault_in(b, expression)
 
   match expression {
     :number(_) => {}
@@ -60,12 +55,26 @@ proof fn same_value(expression: Expression, a: Words, b: Words) {
   }
 }
 
-proof fn same_effect(kind: Kind, at: Int, a: Words, b: Words, readings: Readings) {
+proof fn same_arguments(arguments: [Expression], a: Words, b: Words) {
+  require every argument in arguments {
+    value_of(a, argument) == value_of(b, argument)
+      and fault_in(a, argument) == fault_in(b, argument)
+  }
+
+  claim arguments_fault(a, arguments) == arguments_fault(b, arguments)
+
+  if not arguments.is_empty() { same_arguments(arguments[1..], a, b) }
+}
+
+proof fn same_effect(instruction: Instruction, at: Int, a: Words, b: Words, readings: Queues) {
+  spec kind = instruction.kind
+
   require every cell: Cell {
     if reads(kind, cell.variable) { word_at(a, cell) == word_at(b, cell) }
   }
 
   claim is_stuck(kind, a, readings) == is_stuck(kind, b, readings)
+  claim ending_at(instruction, a) == ending_at(instruction, b)
   claim written(kind, a, readings) == written(kind, b, readings)
   claim next_position(kind, at, a) == next_position(kind, at, b)
 
@@ -77,15 +86,20 @@ proof fn same_effect(kind: Kind, at: Int, a: Words, b: Words, readings: Readings
     :branch(condition, _) => same_value(condition, a, b)
     :exit(:sense(place, _), _) => if place.index is some(index) { same_value(index, a, b) }
     :exit(:act(_, arguments), _) => {
-      prove every argument in arguments { value_of(a, argument) == value_of(b, argument) } by {
+      prove every argument in arguments {
+        value_of(a, argument) == value_of(b, argument)
+          and fault_in(a, argument) == fault_in(b, argument)
+      } by {
         same_value(argument, a, b)
       }
+
+      same_arguments(arguments, a, b)
     }
     else => {}
   }
 }
 
-proof fn finish_alike(code: [Instruction], at: Int, a: Words, b: Words, readings: Readings) {
+proof fn finish_alike(code: [Instruction], at: Int, a: Words, b: Words, readings: Queues) {
   require every cell: Cell {
     if matters(code, at, a, readings, cell) { word_at(a, cell) == word_at(b, cell) }
   }
@@ -100,7 +114,7 @@ proof fn finish_alike(code: [Instruction], at: Int, a: Words, b: Words, readings
 
   if code.get(at) is some(instruction) {
     kind = instruction.kind
-    same_effect(kind, at, a, b, readings)
+    same_effect(instruction, at, a, b, readings)
     if not is_stuck(kind, a, readings) and kind is not :exit(_, _) {
       next = next_position(kind, at, a)
       finish_alike(
@@ -114,13 +128,7 @@ proof fn finish_alike(code: [Instruction], at: Int, a: Words, b: Words, readings
   }
 }
 
-proof fn stays_protected(
-  code: [Instruction],
-  at: Int,
-  words: Words,
-  readings: Readings,
-  cell: Cell,
-) {
+proof fn stays_protected(code: [Instruction], at: Int, words: Words, readings: Queues, cell: Cell) {
   about is_protected(code, at, words, readings, cell)
 
   require 0 <= at < code.size and not is_stuck(code[at].kind, words, readings)
@@ -145,7 +153,7 @@ proof fn stays_protected(
 spec fn can_recover(
   code: [Instruction],
   start: Words,
-  readings: Readings,
+  readings: Queues,
   log: [Saved],
   words: Words,
 ) -> Bool {

@@ -3,7 +3,7 @@ part of machine
 // Why one charge is enough. Every attempt at a step takes the same path, so the log never holds
 // more words than that path saves. And the path's price includes restoring each of them.
 
-spec fn saves_on_path(code: [Instruction], at: Int, words: Words, readings: Readings) -> Int {
+spec fn saves_on_path(code: [Instruction], at: Int, words: Words, readings: Queues) -> Int {
   decreases code.size - at
   claim result >= 0
   claim if saves_nothing(code) { result == 0 }
@@ -27,7 +27,7 @@ spec fn still_needs(
   code: [Instruction],
   at: Int,
   words: Words,
-  readings: Readings,
+  readings: Queues,
   board: Board,
 ) -> Int {
   (costliest_path(code, at, board) else 0)
@@ -38,7 +38,7 @@ spec fn can_finish(
   code: [Instruction],
   at: Int,
   words: Words,
-  readings: Readings,
+  readings: Queues,
   supply: Supply,
 ) -> Bool {
   costliest_path(code, at, supply.board) is not none
@@ -53,7 +53,7 @@ proof fn path_pays_for_restoring(
   code: [Instruction],
   at: Int,
   words: Words,
-  readings: Readings,
+  readings: Queues,
   board: Board,
 ) {
   require costliest_path(code, at, board) is not none
@@ -77,7 +77,7 @@ proof fn pays_for_one_instruction(
   code: [Instruction],
   at: Int,
   words: Words,
-  readings: Readings,
+  readings: Queues,
   board: Board,
 ) {
   require costliest_path(code, at, board) is not none
