@@ -2,15 +2,18 @@
 import ./energy { costliest_path, fits_one_charge }
 import ./expressions { Expression, Fault, Word }
 import ./hazards { has_hazard, is_restartable, mentions, reads }
-import ./memory { Cell, Memory, Words, arguments_fault, fault_in, value_of, word_at }
+import ./memory {
+  Cell, Memory, Words, arguments_fault, fault_in, hold_the_same, value_of, values_of, word_at,
+}
 import ./program { Board }
 import ./readings { Queues, Readings }
 import ./runs { ActionCall, Ending }
 import ./steady {
-  Finish, are_alike, ending_at, finish, is_stuck, next_position, words_after, written,
+  Close, Finish, are_alike, call_made, ending_at, finish, is_stuck, next_position, words_after,
+  written,
 }
 import ./steps { Instruction, Kind }
-import ./supply { Effect, Entry, Supply }
+import ./supply { Effect, Entry, Supply, with_call }
 
 part machine/proof, machine/spending
 
@@ -19,14 +22,13 @@ pub type StepEnd = committed(at: Size) | stopped(Ending)
 // An entry in the undo log, which survives a power cut as the rest of memory does.
 data Saved { cell: Cell, value: Word }
 
-spec fn as_finish(end: StepEnd, memory: Memory) -> Finish {
-  Finish {
-    words: memory.words(),
-    close: match end {
-      :committed(at) => :committed(at)
-      :stopped(ending) => :stopped(ending)
-    },
+pub spec fn is_as_steady(end: StepEnd, memory: Memory, steady: Finish) -> Bool {
+  close: Close = match end {
+    :committed(at) => :committed(at)
+    :stopped(ending) => :stopped(ending)
   }
+
+  close == steady.close and hold_the_same(memory.words(), steady.words)
 }
 
 // A step without its saves may go wrong, but it still has to keep to the budget.
@@ -48,12 +50,16 @@ pub fn run_step(
   proved require can_run(code, supply.board)
   proved require supply.has_committed or supply.is_full()
 
-  claim if result is :committed(_) { supply.has_committed }
+  spec steady = finish(code, 0, (old memory).words(), readings.queues())
+  claim if result is :committed(_) { supply.has_committed and supply.record.uncommitted is none }
 
   // Whenever and however often the power fails, a step that saves enough leaves every word of
   // memory as steady power would, and takes the same exit or stops for the same reason.
+  claim if is_restartable(code) { is_as_steady(result, memory, steady) }
+
+  // It also does the action that steady power would, with the same arguments, and no other.
   claim if is_restartable(code) {
-    are_alike(as_finish(result, memory), finish(code, 0, (old memory).words(), readings.queues()))
+    supply.record.calls == with_call(old supply.record, steady.call).calls
   }
 
   spec start = memory.words()
@@ -61,6 +67,11 @@ pub fn run_step(
   loop {
     invariant if is_restartable(code) {
       can_recover(code, start, readings.queues(), log, memory.words())
+    }
+
+    invariant if is_restartable(code) {
+      supply.record == old supply.record
+        or supply.record == with_call(old supply.record, steady.call)
     }
 
     invariant supply.has_committed or supply.is_full()
@@ -101,6 +112,7 @@ fn restore(
     log.size <= old log.size and was_cut(old supply, supply)
   }
 
+  claim supply.record == old supply.record
   claim every cell: Cell {
     restored(log, memory.words(), cell) == restored(old log, (old memory).words(), cell)
   }
@@ -108,7 +120,7 @@ fn restore(
   while log.last() is some(saved) {
     invariant supply.can_pay(old supply.charge - (old log.size - log.size) * cost)
     invariant log.size <= old log.size and supply.has_committed == old supply.has_committed
-    invariant supply.cuts.size == old supply.cuts.size
+    invariant supply.cuts.size == old supply.cuts.size and supply.record == old supply.record
 
     if not supply.power(:restore(saved.cell, saved.value), code, observe) { return false }
     memory.set(saved.cell, saved.value)
@@ -132,25 +144,30 @@ fn attempt(
   proved require can_finish(code, 0, memory.words(), readings.queues(), supply)
 
   spec start = (old memory).words()
+  spec steady = finish(code, 0, start, readings.queues())
+  spec with_action = with_call(old supply.record, steady.call)
   claim if result is some(end) {
-    are_alike(as_finish(end, memory), finish(code, 0, start, readings.queues()))
+    is_as_steady(end, memory, steady) and supply.record.calls == with_action.calls
+  } else {
+    supply.record == old supply.record or supply.record == with_action
   }
 
   claim if is_restartable(code) {
     can_recover(code, start, readings.queues(), log, memory.words())
   }
 
-  claim if result is some(:committed(_)) { supply.has_committed }
+  claim if result is some(:committed(_)) {
+    supply.has_committed and supply.record.uncommitted is none
+  }
+
   claim if result is none {
     log.size <= saves_on_path(code, 0, start, readings.queues()) and was_cut(old supply, supply)
   }
 
   var at: Size = 0
   loop {
-    invariant are_alike(
-      finish(code, at, memory.words(), readings.queues()),
-      finish(code, 0, start, readings.queues()),
-    )
+    invariant are_alike(finish(code, at, memory.words(), readings.queues()), steady)
+    invariant supply.record == old supply.record
     invariant if is_restartable(code) {
       can_recover(code, start, readings.queues(), log, memory.words())
     }
@@ -205,6 +222,14 @@ fn effect_of(instruction: Instruction, memory: Memory, readings: Readings) -> Ef
 
   claim if succeeds {
     (result is none) == (kind is :otherwise(_) | :end_branch | :exit(:nothing, _))
+  }
+
+  claim if succeeds {
+    if call_made(instruction, memory.words()) is some(due) {
+      result is some(:act(call)) and call.action == due.action and call.arguments == due.arguments
+    } else {
+      result is not some(:act(_))
+    }
   }
 
   claim if succeeds and kind is :branch(condition, _) {

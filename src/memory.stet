@@ -16,6 +16,10 @@ pub spec fn Memory.words(self) -> Words { SpecMap.of(@cells) }
 
 pub spec fn word_at(words: Words, cell: Cell) -> Word { words.get(cell) else 0 }
 
+pub spec fn hold_the_same(a: Words, b: Words) -> Bool {
+  every cell: Cell { word_at(a, cell) == word_at(b, cell) }
+}
+
 pub fn Memory.get(self, cell: Cell) -> Word {
   claim result == word_at(@words(), cell)
 

@@ -9,6 +9,9 @@ pub data Outcome { memory: Memory, ending: Ending }
 
 pub data ActionCall { action: Size, arguments: List<Word> }
 
+// An action that was done, as proofs see it.
+pub spec data Call { line: Int, action: Size, arguments: [Word] }
+
 // A run reached its limit on operations, and may never end.
 pub data TooLong {}
 

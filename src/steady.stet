@@ -1,9 +1,11 @@
 // What a step does if the power stays on. This is the standard that the machine is proved to meet,
 // so it has no log and ignores saves. None of it is compiled.
 import ./expressions { Word }
-import ./memory { Cell, Words, arguments_fault, cell_of, fault_in, place_fault, value_of, word_at }
+import ./memory {
+  Cell, Words, arguments_fault, cell_of, fault_in, place_fault, value_of, hold_the_same, values_of,
+}
 import ./readings { Queues, next_of }
-import ./runs { Ending }
+import ./runs { Call, Ending }
 import ./steps { Instruction, Kind }
 
 // True if the instruction has a fault, or needs a reading that isn't there.
@@ -45,6 +47,11 @@ pub spec fn words_after(kind: Kind, words: Words, readings: Queues) -> Words {
   }
 }
 
+pub spec fn call_made(instruction: Instruction, words: Words) -> Call? {
+  :exit(:act(action, arguments), _) = instruction.kind else return none
+  Call { line: instruction.line, action, arguments: values_of(words, arguments) }
+}
+
 pub spec fn next_position(kind: Kind, at: Int, words: Words) -> Int {
   claim result > at
 
@@ -58,7 +65,7 @@ pub spec fn next_position(kind: Kind, at: Int, words: Words) -> Int {
 // A step commits at one of its exits, gets stuck, or else runs off its end.
 pub spec type Close = committed(at: Int) | stopped(Ending) | lost
 
-pub spec data Finish { words: Words, close: Close }
+pub spec data Finish { words: Words, close: Close, call: Call? = none }
 
 pub spec fn finish(code: [Instruction], at: Int, words: Words, readings: Queues) -> Finish {
   decreases code.size - at
@@ -70,10 +77,13 @@ pub spec fn finish(code: [Instruction], at: Int, words: Words, readings: Queues)
   }
 
   changed = words_after(kind, words, readings)
-  if kind is :exit(_, _) { return Finish { words: changed, close: :committed(at) } }
+  if kind is :exit(_, _) {
+    return Finish { words: changed, close: :committed(at), call: call_made(instruction, words) }
+  }
+
   finish(code, next_position(kind, at, words), changed, readings)
 }
 
 pub spec fn are_alike(a: Finish, b: Finish) -> Bool {
-  a.close == b.close and every cell: Cell { word_at(a.words, cell) == word_at(b.words, cell) }
+  a.close == b.close and a.call == b.call and hold_the_same(a.words, b.words)
 }

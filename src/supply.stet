@@ -4,7 +4,7 @@ import ./energy { price }
 import ./expressions { Word }
 import ./memory { Cell }
 import ./program { Board, Costs }
-import ./runs { ActionCall }
+import ./runs { ActionCall, Call }
 import ./steps { Instruction }
 
 pub data Weather {
@@ -27,6 +27,31 @@ pub type Happening = wake | operation(Event) | power_cut
 // Something that happened. For a power cut, `moment` is that of the operation before it.
 pub data Entry { moment: Int, step: Size, happening: Happening }
 
+// The actions that have had power. One that's the same as the last, with no commit between them, is
+// a repeat, and isn't listed again.
+pub spec data Record { calls: [Call] = [], uncommitted: Call? = none }
+
+pub spec fn with_call(record: Record, made: Call?) -> Record {
+  call = made else return record
+  if record.uncommitted == call {
+    record
+  } else {
+    Record { calls: record.calls + [call], uncommitted: call }
+  }
+}
+
+spec fn with_event(record: Record, event: Event, code: [Instruction]) -> Record {
+  match event {
+    :perform(at, :act(call)) => with_call(record, Call {
+      line: code.get(at)?.line else 0,
+      action: call.action,
+      arguments: call.arguments,
+    })
+    :commit(_) => Record { calls: record.calls }
+    else => record
+  }
+}
+
 pub type Supply {
   pub readonly board: read Board,
   is_dark: Bool,
@@ -35,6 +60,7 @@ pub type Supply {
   pub step: Size = 0,  // the one that's running
   pub readonly charge: Int = 0,  // what would be left if nothing had come in since waking up
   pub readonly has_committed: Bool = false,  // since waking up
+  pub readonly record: ProofOnly<Record> = proof_only(Record {}),
 }
 
 pub spec fn Supply.is_full(self) -> Bool {
@@ -65,6 +91,7 @@ pub spec fn cost_of(event: Event, code: [Instruction], board: Board) -> Int {
 // Wakes the controller for the first time.
 pub fn Supply.start(board: Board, weather: Weather, observe: fn(Entry)) -> Supply {
   claim result.is_full() and result.step == 0 and result.board == board
+  claim result.record == Record {}
 
   var supply = Supply { board, is_dark: weather.is_dark, cuts: Set.of(weather.cuts) }
   supply.wake(observe)
@@ -85,6 +112,8 @@ pub fn Supply.power(edit self, event: Event, code: [Instruction], observe: fn(En
     @is_full() and @cuts_to_come() < (old self).cuts_to_come()
   }
 
+  claim @record == if result { with_event(old @record, event, code) } else { old @record }
+
   energy = energy_for(event, code, @board.costs)
   is_drained = @is_dark and energy > @charge
   if is_drained and not @has_committed { panic("a step needs more than one charge") }
@@ -97,6 +126,7 @@ pub fn Supply.power(edit self, event: Event, code: [Instruction], observe: fn(En
 
   @charge = max(@charge - energy, 0)
   if event is :commit(_) { @has_committed = true }
+  @record = proof_only(with_event(@record, event, code))
   @moment += 1
   observe(Entry { moment: @moment, step: @step, happening: :operation(event) })
   true

@@ -61,6 +61,7 @@ proof fn same_arguments(arguments: [Expression], a: Words, b: Words) {
       and fault_in(a, argument) == fault_in(b, argument)
   }
 
+  claim values_of(a, arguments) == values_of(b, arguments)
   claim arguments_fault(a, arguments) == arguments_fault(b, arguments)
 
   if not arguments.is_empty() { same_arguments(arguments[1..], a, b) }
@@ -75,6 +76,7 @@ proof fn same_effect(instruction: Instruction, at: Int, a: Words, b: Words, read
 
   claim is_stuck(kind, a, readings) == is_stuck(kind, b, readings)
   claim ending_at(instruction, a) == ending_at(instruction, b)
+  claim call_made(instruction, a) == call_made(instruction, b)
   claim written(kind, a, readings) == written(kind, b, readings)
   claim next_position(kind, at, a) == next_position(kind, at, b)
 
