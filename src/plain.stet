@@ -24,10 +24,10 @@ pub fn run(
   }
 
   _ = state.block(program.body, on_action) catch Ending(ending) {
-    return Outcome { memory: state.memory, ending }
+    return Outcome { memory: state.memory, ending, unused: state.readings, calls: proof_only([]) }
   }
 
-  Outcome { memory: state.memory, ending: :finished }
+  Outcome { memory: state.memory, ending: :finished, unused: state.readings, calls: proof_only([]) }
 }
 
 fn Run.block(edit self, body: [Statement], on_action: fn(ActionCall)) -> Flow {

@@ -1,11 +1,27 @@
 // Runs the compiled program, one step after another, with power cuts at chosen moments.
+import ./chain { State, first_state, leads_to }
 import ./energy
+import ./hazards
 import ./machine
+import ./memory { hold_the_same }
 import ./program { Board }
 import ./readings { Readings }
-import ./runs { Ending, Outcome, TooLong, initial_memory }
+import ./runs { Call, Ending, Outcome, TooLong, World, initial_memory }
 import ./steps { Step }
-import ./supply { Entry, Supply, Weather }
+import ./supply { Entry, Record, Supply, Weather }
+
+// True if steady power would take the steps from `start` to this outcome.
+pub spec fn is_steady_outcome(outcome: Outcome, steps: [Step], start: World) -> Bool {
+  any last: State {
+    leads_to(steps, first_state(start), last)
+      and last.point == :ended(outcome.ending)
+      and outcome.matches(last.world)
+  }
+}
+
+pub spec fn are_restartable(steps: [Step]) -> Bool {
+  every step in steps { hazards.is_restartable(step.code) }
+}
 
 pub fn run(
   board: Board,
@@ -17,20 +33,52 @@ pub fn run(
 ) -> Outcome fails TooLong {
   proved require every step in steps { machine.can_run(step.code, board) }
 
+  // Wherever the cuts fall, the whole run uses the same readings, does the same actions and ends in
+  // the same way as with steady power, with the same value in every word of memory.
+  spec start = World { words: initial_memory(board).words(), readings: (old readings).queues() }
+  claim if succeeds and are_restartable(steps) { is_steady_outcome(result, steps, start) }
+
   var memory = initial_memory(board)
   var supply = Supply.start(board, weather, observe)
+  spec var world = start
+  proof chain.leads_to_itself(steps, first_state(start))
   loop {
     invariant supply.board == board and (supply.has_committed or supply.is_full())
+    invariant if are_restartable(steps) {
+      leads_to(steps, first_state(start), State { world, point: :running(supply.step, 0) })
+        and hold_the_same(memory.words(), world.words)
+        and readings.queues() == world.readings
+        and supply.record == Record { calls: world.calls }
+    }
 
     code = steps[supply.step].code
-    at = match machine.run_step(code, edit memory, readings, edit supply, observe) {
+    spec before = State { world, point: :running(supply.step, 0) }
+    spec after = chain.after_step(steps, supply.step, 0, world)
+    proof {
+      if are_restartable(steps) {
+        machine.finish_alike(code, 0, memory.words(), world.words, world.readings)
+      }
+    }
+
+    end = machine.run_step(code, edit memory, readings, edit supply, observe)
+    proof {
+      if are_restartable(steps) {
+        chain.leads_through_step(steps, supply.step, 0, world)
+        chain.leads_through(steps, first_state(start), before, after)
+      }
+    }
+
+    spec world = after.world
+    calls: ProofOnly<[Call]> = proof_only(supply.record.calls)
+    at = match end {
       :committed(position) => position
-      :stopped(ending) => return Outcome { memory, ending }
+      :stopped(ending) => return Outcome { memory, ending, unused: readings, calls }
     }
 
     :exit(outside, next) = code[at].kind else panic("only an exit commits")
     if outside is :sense(_, sensor) { readings.consume(sensor) }
-    supply.step = next else return Outcome { memory, ending: Ending.finished }
+    supply.step = next
+      else return Outcome { memory, ending: Ending.finished, unused: readings, calls }
     if supply.moment >= max_operations { fail TooLong {} }
   }
 }

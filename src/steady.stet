@@ -69,6 +69,7 @@ pub spec data Finish { words: Words, close: Close, call: Call? = none }
 
 pub spec fn finish(code: [Instruction], at: Int, words: Words, readings: Queues) -> Finish {
   decreases code.size - at
+  claim if result.close is :committed(exit) { code.get(exit)?.kind is some(:exit(_, _)) }
 
   instruction = code.get(at) else return Finish { words, close: :lost }
   kind = instruction.kind

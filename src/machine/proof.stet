@@ -101,7 +101,7 @@ proof fn same_effect(instruction: Instruction, at: Int, a: Words, b: Words, read
   }
 }
 
-proof fn finish_alike(code: [Instruction], at: Int, a: Words, b: Words, readings: Queues) {
+pub proof fn finish_alike(code: [Instruction], at: Int, a: Words, b: Words, readings: Queues) {
   require every cell: Cell {
     if matters(code, at, a, readings, cell) { word_at(a, cell) == word_at(b, cell) }
   }
