@@ -3,6 +3,7 @@
 // different steps meet.
 import ./energy
 import ./expressions { Expression }
+import ./fidelity
 import ./hazards
 import ./program { Board, Program, Statement }
 import ./saving { Usage }
@@ -46,6 +47,10 @@ pub fn cut(program: Program) -> List<Step> fails TooCostly | TooDeep {
     }
 
     if not hazards.saves_enough(step.code) { panic("the cutter left out a save") }
+  }
+
+  if not fidelity.follows_source(steps, program) {
+    panic("the cutter changed what the program does")
   }
 
   steps
