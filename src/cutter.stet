@@ -38,6 +38,8 @@ pub fn cut(program: Program) -> List<Step> fails TooCostly | TooDeep {
     every step in result { hazards.is_restartable(step.code) }
   }
 
+  claim if succeeds { fidelity.is_faithful(result, program) }
+
   steps = propose_steps(program)
 
   // The cutter isn't proved, so its work is checked by functions that are.

@@ -1,8 +1,36 @@
 // Checks that the steps do what the source does. It walks the source and the steps side by side,
 // and shares nothing with the cutter.
+import ./chain {
+  Point, State, first_state, instruction_at, leads_on, leads_through, leads_to, leads_to_itself,
+  tick,
+}
 import ./expressions { Expression }
+import ./meaning { Progress, after_block, after_program, after_statement, rest_is_skipped }
+import ./memory { fault_in, value_of }
 import ./program { Program, Statement }
-import ./steps { Instruction, Kind, Step }
+import ./runs { World }
+import ./steps { Instruction, Step }
+
+part fidelity/proof
+
+// True if, from any memory and with any readings, the steps do all that the source does. If the
+// source ends, they end in the same way. If it's still running after some operations, they get as
+// far.
+pub spec fn is_faithful(steps: [Step], program: Program) -> Bool {
+  every start: World {
+    every limit: Int { reaches(steps, start, after_program(program, start, limit)) }
+  }
+}
+
+pub spec fn reaches(steps: [Step], start: World, source: Progress) -> Bool {
+  if source.flow is :ended(ending) {
+    leads_to(steps, first_state(start), State { world: source.world, point: :ended(ending) })
+  } else {
+    any point: Point {
+      leads_to(steps, first_state(start), State { world: source.world, point })
+    }
+  }
+}
 
 type Position = at(step: Size, at: Size) | halted
 
@@ -17,39 +45,72 @@ type Mismatch {}
 type Walk { steps: [Step], procedures: [List<Statement>] }
 
 pub fn follows_source(steps: [Step], program: Program) -> Bool {
+  claim if result { is_faithful(steps, program) }
+
   walk = Walk { steps, procedures: program.procedures }
-  ends = walk.block(program.body, walk.land(:at(0, 0))) catch _ { return false }
-  ends.on_break is none and (ends.next else :halted) is :halted
+  first = walk.land(:at(0, 0))
+  ends = walk.block(program.body, first) catch _ { return false }
+  if ends.on_break is not none or ends.next is some(:at(_, _)) { return false }
+  proof program_is_done(walk, program, first, ends)
+  true
 }
 
 fn Walk.block(self, body: [Statement], from: Position) -> Ends fails Mismatch {
+  claim if succeeds { @does_block(body, from, result) }
+
   var ends = Ends { next: from }
-  for statement in body {
-    position = ends.next else break  // The rest can never run.
+  proof empty_block_is_done(self, body, from)
+  for count, statement in body {
+    invariant @does_block(body[..count], from, ends)
+
+    position = ends.next else {
+      proof rest_never_runs(self, body, count, from, ends)
+      return ends
+    }
+
     last = @statement(statement, position)
-    ends = Ends { next: last.next, on_break: meet(ends.on_break, last.on_break) }
+    whole = Ends { next: last.next, on_break: meet(ends.on_break, last.on_break) }
+    proof block_grows(self, body[..count + 1], from, ends, last, whole)
+    ends = whole
   }
 
   ends
 }
 
 fn Walk.statement(self, statement: Statement, from: Position) -> Ends fails Mismatch {
+  claim if succeeds { @does_statement(statement, from, result) }
+
   match statement.kind {
     :assign(_, _) | :sense(_, _) | :act(_, _) => Ends { next: @plain_statement(statement, from) }
     :branch(condition, then, otherwise) => {
       arms = @condition(condition, statement.line, from)
       first = @block(then, arms.if_true)
       second = @block(otherwise, arms.if_false else fail Mismatch {})
-      Ends { next: meet(first.next, second.next), on_break: meet(first.on_break, second.on_break) }
+      ends = Ends {
+        next: meet(first.next, second.next),
+        on_break: meet(first.on_break, second.on_break),
+      }
+
+      proof branch_is_done(self, statement, from, arms, first, second, ends)
+      ends
     }
     :repeat(condition, body) => {
       arms = @loop_condition(condition, statement.line, from)
       round = @block(body, arms.if_true)
       if round.next is some(back) and @land(back) != from { fail Mismatch {} }
-      Ends { next: meet(arms.if_false, round.on_break) }
+      ends = Ends { next: meet(arms.if_false, round.on_break) }
+      proof loop_is_done(self, statement, from, arms, round, ends)
+      ends
     }
-    :leave_loop => Ends { on_break: from }
-    :call(procedure) => @block(@procedures[procedure], from)
+    :leave_loop => {
+      proof break_is_done(self, statement, from)
+      Ends { on_break: from }
+    }
+    :call(procedure) => {
+      ends = @block(@procedures[procedure], from)
+      proof call_is_done(self, statement, from, ends)
+      ends
+    }
   }
 }
 
@@ -61,10 +122,21 @@ fn meet(a: Position?, b: Position?) -> Position? fails Mismatch {
 
 // Checks an assignment, a reading or an action, and returns what comes after it.
 fn Walk.plain_statement(self, statement: Statement, from: Position) -> Position fails Mismatch {
+  claim if succeeds { @does_statement(statement, from, Ends { next: result }) }
+
   :at(step, at) = from else fail Mismatch {}
   instruction = @instruction(step, at) else fail Mismatch {}
   if not stands_for(instruction, statement) { fail Mismatch {} }
-  if instruction.kind is :exit(_, next) { @land_from(step, next) } else { @land(:at(step, at + 1)) }
+  next: Position = if instruction.kind is :exit(_, following) {
+    top_of(following)
+  } else {
+    :at(step, at + 1)
+  }
+
+  to = if goes_back(instruction, step) { next } else { @land(next) }
+  proof stays(self, next)
+  proof plain_statement_is_done(self, statement, step, at, next, to)
+  to
 }
 
 fn stands_for(instruction: Instruction, statement: Statement) -> Bool {
@@ -81,16 +153,30 @@ fn stands_for(instruction: Instruction, statement: Statement) -> Bool {
 }
 
 fn Walk.condition(self, condition: Expression, line: Int, from: Position) -> Arms fails Mismatch {
+  claim if succeeds { @tests(condition, line, from, result) }
+
   :at(step, at) = from else fail Mismatch {}
   instruction = @instruction(step, at) else fail Mismatch {}
   :branch(tested, skip) = instruction.kind else fail Mismatch {}
   if tested != condition or instruction.line != line { fail Mismatch {} }
-  Arms { if_true: @land(:at(step, at + 1)), if_false: @land(:at(step, at + 1 + skip)) }
+  if_true = @land(:at(step, at + 1))
+  if_false = @land(:at(step, at + 1 + skip))
+  prove every world: World {
+    @tests_in(world, condition, line, from, Arms { if_true, if_false })
+  } by {
+    ticks_and_slides(self, state_at(from, world), :at(step, at + 1), if_true)
+    ticks_and_slides(self, state_at(from, world), :at(step, at + 1 + skip), if_false)
+  }
+
+  Arms { if_true, if_false }
 }
 
 // `while true` has no test in the steps.
 fn Walk.loop_condition(self, condition: Expression, line: Int, from: Position) -> Arms
     fails Mismatch {
+  claim if succeeds { @tests(condition, line, from, result) }
+
+  proof stays(self, from)
   if condition is :number(value) and value != 0 { return Arms { if_true: from, if_false: none } }
   @condition(condition, line, from)
 }
@@ -98,28 +184,31 @@ fn Walk.loop_condition(self, condition: Expression, line: Int, from: Position) -
 // Goes past the instructions that stand for no statement. It stops after a jump back to the top of
 // a loop, since the loop may have nothing else in it.
 fn Walk.land(self, from: Position) -> Position {
+  claim @slides(from, result)
+
   var position = from
+  proof stays(self, from)
   while position is :at(step, at) and @instruction(step, at) is some(instruction) {
-    match instruction.kind {
-      :end_branch => position = :at(step, at + 1)
-      :otherwise(skip) => position = :at(step, at + 1 + skip)
-      :exit(:nothing, next) => {
-        is_back = goes_back(step, next)
-        position = top_of(next)
-        if is_back { break }
-      }
+    invariant @slides(from, position)
+
+    next: Position = match instruction.kind {
+      :end_branch => :at(step, at + 1)
+      :otherwise(skip) => :at(step, at + 1 + skip)
+      :exit(:nothing, following) => top_of(following)
       else => break
     }
+
+    proof slides_on(self, from, position, next)
+    if goes_back(instruction, step) { return next }
+    position = next
   }
 
   position
 }
 
-fn Walk.land_from(self, step: Size, next: Size?) -> Position {
-  if goes_back(step, next) { top_of(next) } else { @land(top_of(next)) }
+fn goes_back(instruction: Instruction, step: Size) -> Bool {
+  instruction.kind is :exit(_, some(next)) and next <= step
 }
-
-fn goes_back(step: Size, next: Size?) -> Bool { next is some(following) and following <= step }
 
 fn top_of(next: Size?) -> Position {
   if next is some(step) { :at(step, 0) } else { :halted }
