@@ -116,6 +116,33 @@ pub proof fn leads_through(steps: [Step], a: State, b: State, c: State) {
   }
 }
 
+proof fn stays_ended(steps: [Step], state: State, first: Int, second: Int) {
+  require 0 <= first <= second and after(steps, state, first).point is :ended(_)
+  decreases second
+  claim identical(after(steps, state, second), after(steps, state, first))
+
+  if first < second { stays_ended(steps, state, first, second - 1) }
+}
+
+pub proof fn ends_only_one_way(steps: [Step], from: State, a: State, b: State) {
+  require leads_to(steps, from, a) and a.point is :ended(_)
+  require leads_to(steps, from, b) and b.point is :ended(_)
+  claim identical(a, b)
+
+  prove every first: Ticks {
+    every second: Ticks {
+      if first.count >= 0
+          and second.count >= 0
+          and identical(after(steps, from, first.count), a)
+          and identical(after(steps, from, second.count), b) {
+        identical(a, b)
+      }
+    }
+  } by {
+    stays_ended(steps, from, min(first.count, second.count), max(first.count, second.count))
+  }
+}
+
 // Where the rest of one step leaves the run, going by `finish`.
 pub spec fn after_step(steps: [Step], step: Int, at: Int, world: World) -> State {
   current = steps.get(step) else return State { world, point: :running(step, at) }

@@ -1,14 +1,17 @@
 // Sets an interrupted run of the compiled program beside an uninterrupted run of the source.
 import unicode
+import ./chain { State }
 import ./expressions { Variable }
+import ./fidelity
 import ./flags { Flag }
 import ./machine
+import ./meaning
 import ./memory { Cell, word_at }
 import ./plain
 import ./program { Board, Program }
 import ./readings { Readings }
 import ./replay
-import ./runs { Ending, Outcome }
+import ./runs { Ending, Outcome, World, initial_memory }
 import ./steps { Step }
 import ./supply { Entry, Weather }
 
@@ -40,6 +43,11 @@ pub fn compare(
 ) -> Comparison {
   proved require every step in steps { machine.can_run(step.code, program.board) }
 
+  // Wherever the cuts fall, the compiled program ends just as its source does with steady power.
+  claim if succeeds and fidelity.is_faithful(steps, program) and replay.are_restartable(steps) {
+    result.uninterrupted.is_just_like(result.interrupted)
+  }
+
   board = program.board
   var tally = Tally { calls: List.filled(board.actions.size, Pair {}) }
   var waiting = Set.of(weather.cuts)
@@ -52,6 +60,18 @@ pub fn compare(
     if entry.happening is :power_cut { waiting.swap_remove(entry.moment) }
     observe(entry)
   })
+
+  spec start = World { words: initial_memory(board).words(), readings: readings.queues() }
+  proof {
+    if fidelity.is_faithful(steps, program) and replay.are_restartable(steps) {
+      source = meaning.after_program(program, start, max_operations)
+      prove fidelity.reaches(steps, start, source)
+      replay.is_the_only_outcome(interrupted, steps, start, State {
+        world: source.world,
+        point: :ended(uninterrupted.ending),
+      })
+    }
+  }
 
   Comparison { uninterrupted, interrupted, tally, late_cuts: waiting.keys().sorted() }
 }

@@ -2,12 +2,14 @@
 import cli
 import io
 import system
-import ./comparison
+import ./comparison { Comparison }
 import ./cutter { TooCostly }
+import ./energy
+import ./fidelity
 import ./flags
 import ./listing
 import ./parser
-import ./program { Energy, Program }
+import ./program { Board, Energy, Program }
 import ./readings { Readings }
 import ./replay
 import ./runs { TooLong }
@@ -49,12 +51,18 @@ type Refused { message: Text }
 type Compiled { program: Program, steps: List<Step> }
 
 fn load(file: cli.File, budget: Energy?) -> Compiled {
+  claim if succeeds {
+    fidelity.is_faithful(result.steps, result.program)
+      and replay.are_restartable(result.steps)
+      and every step in result.steps { energy.fits_one_charge(step.code, result.program.board) }
+  }
+
   source = io.read_text(file.path())
   var program = parser.parse(source) catch e {
     fail Refused { message: "{file.text()}:{e.line}:{e.column}: error: {e.message}" }
   }
 
-  if budget is some(energy) { program.board.budget = energy }
+  if budget is some(amount) { program.board.budget = amount }
   steps = cutter.cut(program) catch e {
     fail Refused {
       message: match e {
@@ -107,6 +115,18 @@ fn parse_moments(lists: [Text]) -> List<Int>? {
 }
 
 fn replay_command(file: cli.File, options: ReplayOptions) -> u8 {
+  // With its saves, no program that compiles can give two runs that differ.
+  claim if succeeds and not options.without_saves { result != 3 }
+
+  // The verdict is on the runs that were made, and its exit code is the command's.
+  claim before give_verdict(judged, _) {
+    last comparison.compare returned made and identical(made, judged)
+  }
+
+  claim if succeeds {
+    after comparison.compare returned _ { last give_verdict returned code and result == code }
+  }
+
   cuts = parse_moments(options.cut)
     else return cli.report(cli.invalid("blackout", "--cut takes numbers from 1 up, as in 12,40"))
   var compiled = load(file, options.budget)
@@ -127,8 +147,17 @@ fn replay_command(file: cli.File, options: ReplayOptions) -> u8 {
   }
 
   if options.trace { Console.print("") }
-  io.with_stdout(print => print(result.report(program.board)))
-  result.exit_code(program.board)
+  give_verdict(result, program.board)
+}
+
+fn give_verdict(runs: Comparison, board: Board) -> u8 {
+  claim if succeeds {
+    io.printed() == runs.report(board).bytes and result == runs.exit_code(board)
+  }
+
+  report = runs.report(board)
+  io.with_stdout(print => print(report))
+  runs.exit_code(board)
 }
 
 fn main() -> u8 {

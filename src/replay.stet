@@ -19,6 +19,20 @@ pub spec fn is_steady_outcome(outcome: Outcome, steps: [Step], start: World) -> 
   }
 }
 
+pub proof fn is_the_only_outcome(outcome: Outcome, steps: [Step], start: World, last: State) {
+  require is_steady_outcome(outcome, steps, start)
+  require leads_to(steps, first_state(start), last) and last.point is :ended(_)
+  claim last.point == :ended(outcome.ending) and outcome.matches(last.world)
+
+  prove every other: State {
+    if leads_to(steps, first_state(start), other) and other.point is :ended(_) {
+      identical(other, last)
+    }
+  } by {
+    chain.ends_only_one_way(steps, first_state(start), other, last)
+  }
+}
+
 pub spec fn are_restartable(steps: [Step]) -> Bool {
   every step in steps { hazards.is_restartable(step.code) }
 }

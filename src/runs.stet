@@ -27,6 +27,13 @@ pub spec fn Outcome.matches(self, world: World) -> Bool {
     and @calls == world.calls
 }
 
+pub spec fn Outcome.is_just_like(self, other: Outcome) -> Bool {
+  @ending == other.ending
+    and hold_the_same(@memory.words(), other.memory.words())
+    and @unused.queues() == other.unused.queues()
+    and @calls == other.calls
+}
+
 // A run reached its limit on operations, and may never end.
 pub data TooLong {}
 
