@@ -72,7 +72,7 @@ fn load(file: cli.File, budget: Energy?) -> Compiled {
     }
   }
 
-  for flag in flags.find(steps, program.board.actions) {
+  for flag in flags.find(steps, program) {
     name = program.board.actions[flag.action].name
     warning = "`{name}` isn't declared repeatable, and a power cut just after it would repeat it"
     Log.line(system.unquoted_line("{file.text()}:{flag.line}: warning: {warning}"))
