@@ -46,8 +46,42 @@ pub table short_circuit(operator: Operator, left: Word) -> Word? {
   _       | _ => none
 }
 
+spec fn in_c(operator: Operator, a: Int, b: Int) -> Int {
+  quotient = if b == 0 { 0 } else { a.sign() * b.sign() * a.abs().floor_div(b.abs()) }
+  is_true = match operator {
+    :add => return a + b
+    :subtract => return a - b
+    :multiply => return a * b
+    :divide => return quotient
+    :remainder => return a - quotient * b
+    :either => not (a == 0 and b == 0)
+    :both => not (a == 0 or b == 0)
+    :equal => a == b
+    :not_equal => not a == b
+    :less => a < b
+    :greater => b < a
+    :at_most => not b < a
+    :at_least => not a < b
+  }
+
+  if is_true { 1 } else { 0 }
+}
+
 pub fn apply(operator: Operator, left: Word, right: Word) -> Word {
   claim never panics
+
+  // Every claim about a run takes this function as the meaning of an operator, so it's held to C's
+  // rules here. A result is exact, and is refused only if there's none that fits.
+  claim if operator is :divide | :remainder and right == 0 {
+    fails :zero_divisor
+  } else if -2_147_483_648 <= in_c(operator, left, right) <= 2_147_483_647 {
+    succeeds and result == in_c(operator, left, right)
+  } else {
+    fails :overflow
+  }
+
+  // A short cut gives the answer that any right operand would.
+  claim if short_circuit(operator, left) is some(answer) { succeeds and result == answer }
 
   if right == 0 and operator is :divide | :remainder { fail Fault.zero_divisor }
 
