@@ -62,6 +62,10 @@ pub fn run_step(
     supply.record.calls == with_call(old supply.record, steady.call).calls
   }
 
+  // It's started again only for a chosen cut, or once because earlier steps had used some of the
+  // charge. So it gets done even on one charge at a time.
+  claim restore.calls.size <= 1 + (old supply).cuts_to_come()
+
   spec start = memory.words()
   var log = List<Saved>()  // A commit empties it.
   loop {
@@ -76,7 +80,7 @@ pub fn run_step(
 
     invariant supply.has_committed or supply.is_full()
     invariant log.size <= saves_on_path(code, 0, start, readings.queues())
-    decreases supply.cuts_to_come()  // So the step gets done, even on one charge at a time.
+    invariant restore.calls.size + supply.cuts_to_come() <= (old supply).cuts_to_come()
 
     proof path_pays_for_restoring(code, 0, start, readings.queues(), supply.board)
     if not restore(code, edit memory, edit log, edit supply, observe) { continue }
