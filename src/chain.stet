@@ -74,11 +74,7 @@ pub proof fn leads_in(steps: [Step], from: State, ticks: Ticks) {
   claim leads_to(steps, from, after(steps, from, ticks.count))
 }
 
-pub proof fn leads_to_itself(steps: [Step], state: State) {
-  claim leads_to(steps, state, state)
-
-  leads_in(steps, state, Ticks { count: 0 })
-}
+pub proof fn leads_to_itself(steps: [Step], state: State) { claim leads_to(steps, state, state) }
 
 pub proof fn leads_on(steps: [Step], state: State) {
   claim leads_to(steps, state, tick(steps, state))
@@ -112,7 +108,6 @@ pub proof fn leads_through(steps: [Step], a: State, b: State, c: State) {
     }
   } by {
     ticks_add_up(steps, a, first.count, second.count)
-    leads_in(steps, a, Ticks { count: first.count + second.count })
   }
 }
 

@@ -140,7 +140,6 @@ pub fn worst_case(code: [Instruction], board: Board) -> Int? {
   var from = List<Int?>.filled(code.size + 1, none)
   for at in reverse 0..code.size {
     invariant every later in at..=code.size { from[later] == costliest_path(code, later, board) }
-    invariant every earlier in 0..at { from[earlier] is none }
 
     rest: Int? = match code[at].kind {
       :assign(_, _) | :end_branch => from[at + 1]

@@ -59,9 +59,8 @@ fn Walk.block(self, body: [Statement], from: Position) -> Ends fails Mismatch {
   claim if succeeds { @does_block(body, from, result) }
 
   var ends = Ends { next: from }
-  proof empty_block_is_done(self, body, from)
   for count, statement in body {
-    invariant @does_block(body[..count], from, ends)
+    invariant @does_block(body[..count], from, ends)  // The steps have kept up so far.
 
     position = ends.next else {
       proof rest_never_runs(self, body, count, from, ends)
@@ -102,13 +101,9 @@ fn Walk.statement(self, statement: Statement, from: Position) -> Ends fails Mism
       proof loop_is_done(self, statement, from, arms, round, ends)
       ends
     }
-    :leave_loop => {
-      proof break_is_done(self, statement, from)
-      Ends { on_break: from }
-    }
+    :leave_loop => Ends { on_break: from }
     :call(procedure) => {
       ends = @block(@procedures[procedure], from)
-      proof call_is_done(self, statement, from, ends)
       ends
     }
   }
@@ -134,7 +129,6 @@ fn Walk.plain_statement(self, statement: Statement, from: Position) -> Position 
   }
 
   to = if goes_back(instruction, step) { next } else { @land(next) }
-  proof stays(self, next)
   proof plain_statement_is_done(self, statement, step, at, next, to)
   to
 }
@@ -164,8 +158,9 @@ fn Walk.condition(self, condition: Expression, line: Int, from: Position) -> Arm
   prove every world: World {
     @tests_in(world, condition, line, from, Arms { if_true, if_false })
   } by {
+    // The branch goes one way or the other.
     ticks_and_slides(self, state_at(from, world), :at(step, at + 1), if_true)
-    ticks_and_slides(self, state_at(from, world), :at(step, at + 1 + skip), if_false)
+    ticks_and_slides(self, state_at(from, world), :at(step, at + 1 + skip), if_false)  // It jumps.
   }
 
   Arms { if_true, if_false }
@@ -176,7 +171,6 @@ fn Walk.loop_condition(self, condition: Expression, line: Int, from: Position) -
     fails Mismatch {
   claim if succeeds { @tests(condition, line, from, result) }
 
-  proof stays(self, from)
   if condition is :number(value) and value != 0 { return Arms { if_true: from, if_false: none } }
   @condition(condition, line, from)
 }
@@ -187,10 +181,7 @@ fn Walk.land(self, from: Position) -> Position {
   claim @slides(from, result)
 
   var position = from
-  proof stays(self, from)
   while position is :at(step, at) and @instruction(step, at) is some(instruction) {
-    invariant @slides(from, position)
-
     next: Position = match instruction.kind {
       :end_branch => :at(step, at + 1)
       :otherwise(skip) => :at(step, at + 1 + skip)

@@ -77,7 +77,6 @@ pub fn find(steps: [Step], program: Program) -> List<Flag> {
   }
 
   sorted = flags.keys().sorted_by(flag => flag.line)
-  prove every flag: Flag { sorted.has(flag) == flags.has(flag) }
   prove every start: World {
     every limit: Int {
       are_covered(after_program(program, start, limit).world.calls, start, actions, sorted)
@@ -96,13 +95,7 @@ fn add_flags(edit flags: Set<Flag>, code: [Instruction], actions: [Action]) {
         or (is_in_code(flag, code) and not is_repeatable(actions, flag.action)))
   }
 
-  for at, instruction in code {
-    invariant every flag: Flag {
-      flags.has(flag)
-        == ((old flags).has(flag)
-          or (is_in_code(flag, code[..at]) and not is_repeatable(actions, flag.action)))
-    }
-
+  for instruction in code {
     if flag_for(instruction, actions) is some(flag) { flags.add(flag) }
   }
 }

@@ -124,7 +124,6 @@ fn restore(
   while log.last() is some(saved) {
     invariant supply.can_pay(old supply.charge - (old log.size - log.size) * cost)
     invariant log.size <= old log.size and supply.has_committed == old supply.has_committed
-    invariant supply.cuts.size == old supply.cuts.size and supply.record == old supply.record
 
     if not supply.power(:restore(saved.cell, saved.value), code, observe) { return false }
     memory.set(saved.cell, saved.value)

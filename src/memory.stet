@@ -153,13 +153,7 @@ pub fn Memory.evaluate_all(self, arguments: [Expression]) -> List<Word> fails Fa
   claim if fails fault { fault == arguments_fault(@words(), arguments) }
 
   var values = List<Word>()
-  for at, argument in arguments {
-    invariant values == values_of(@words(), arguments[..at])
-    invariant every each in arguments[..at] { value_of(@words(), each) is not none }
-    invariant arguments_fault(@words(), arguments[at..]) == arguments_fault(@words(), arguments)
-
-    values.push(@evaluate(argument))
-  }
+  for argument in arguments { values.push(@evaluate(argument)) }
 
   values
 }

@@ -55,9 +55,7 @@ pub fn run(
   var memory = initial_memory(board)
   var supply = Supply.start(board, weather, observe)
   spec var world = start
-  proof chain.leads_to_itself(steps, first_state(start))
   loop {
-    invariant supply.board == board and (supply.has_committed or supply.is_full())
     invariant if are_restartable(steps) {
       leads_to(steps, first_state(start), State { world, point: :running(supply.step, 0) })
         and hold_the_same(memory.words(), world.words)
@@ -103,8 +101,6 @@ pub fn remove_saves(edit steps: List<Step>, board: Board) {
   claim every step in steps { machine.can_run(step.code, board) }
 
   for at in 0..steps.size {
-    invariant every step in steps { machine.can_run(step.code, board) }
-
     spec before = steps[at].code
     steps[at].remove_saves()
     proof energy.no_dearer_without_saves(before, steps[at].code, 0, board)

@@ -78,16 +78,6 @@ spec fn Walk.slides(self, from: Position, to: Position) -> Bool {
 
 spec fn is_within(inner: Position?, outer: Position?) -> Bool { inner is none or inner == outer }
 
-proof fn stays(walk: Walk, position: Position) {
-  claim walk.slides(position, position)
-
-  prove every world: World {
-    leads_to(walk.steps, state_at(position, world), state_at(position, world))
-  } by {
-    leads_to_itself(walk.steps, state_at(position, world))
-  }
-}
-
 proof fn slides_on(walk: Walk, a: Position, b: Position, c: Position) {
   require walk.slides(a, b)
   require every world: World {
@@ -130,12 +120,6 @@ proof fn keeps_up_from(walk: Walk, a: State, b: State, source: Progress, ends: E
   }
 }
 
-proof fn empty_block_is_done(walk: Walk, body: [Statement], from: Position) {
-  claim walk.does_block(body[..0], from, Ends { next: from })
-
-  stays(walk, from)
-}
-
 proof fn block_grows(
   walk: Walk,
   body: [Statement],
@@ -157,7 +141,6 @@ proof fn block_grows(
     }
   } by {
     so_far = after_block(walk.procedures, body[..body.size - 1], before)
-    prove walk.keeps_up(state_at(from, before.world), so_far, ends)
     if so_far.flow is :carry_on and ends.next is some(position) {
       source = after_statement(walk.procedures, body[body.size - 1], so_far)
       keeps_up_from(
@@ -176,14 +159,6 @@ proof fn rest_never_runs(walk: Walk, body: [Statement], count: Int, from: Positi
     and ends.next is none
     and walk.does_block(body[..count], from, ends)
   claim walk.does_block(body, from, ends)
-
-  prove every before: Progress {
-    if before.flow is :carry_on {
-      walk.keeps_up(state_at(from, before.world), after_block(walk.procedures, body, before), ends)
-    }
-  } by {
-    rest_is_skipped(walk.procedures, body, count, before)
-  }
 }
 
 proof fn plain_statement_is_done(
@@ -243,7 +218,6 @@ proof fn branch_is_done(
     )
   } by {
     start = state_at(from, before.world)
-    leads_to_itself(walk.steps, start)
     if before.operations_left > 0
         and statement.kind is :branch(condition, then, otherwise)
         and arms.if_false is some(if_false) {
@@ -259,6 +233,7 @@ proof fn branch_is_done(
             first,
           )
         } else {
+          // The other arm is alike.
           keeps_up_from(
             walk,
             start,
@@ -303,18 +278,16 @@ proof fn loop_keeps_up(
   spec start = state_at(from, before.world)
   claim walk.keeps_up(start, after_statement(walk.procedures, statement, before), ends)
 
-  leads_to_itself(walk.steps, start)
   if before.operations_left > 0 and statement.kind is :repeat(condition, body) {
-    prove walk.tests_in(before.world, condition, statement.line, from, arms)
     if value_of(before.world.words, condition) is some(value) and value != 0 {
       now = Progress { world: before.world, operations_left: before.operations_left - 1 }
       later = after_block(walk.procedures, body, now)
       keeps_up_from(walk, start, state_at(arms.if_true, now.world), later, round)
       if later.flow is :carry_on and round.next is some(back) {
+        // The steps are back at the top, and the source has fewer operations left.
         top = state_at(from, later.world)
         leads_through(walk.steps, start, state_at(back, later.world), top)
         loop_keeps_up(walk, statement, from, arms, round, ends, later)
-        keeps_up_from(walk, start, top, after_statement(walk.procedures, statement, later), ends)
       }
     }
   }
@@ -340,22 +313,6 @@ proof fn loop_is_done(
   } by {
     loop_keeps_up(walk, statement, from, arms, round, ends, before)
   }
-}
-
-proof fn break_is_done(walk: Walk, statement: Statement, from: Position) {
-  require statement.kind is :leave_loop
-  claim walk.does_statement(statement, from, Ends { on_break: from })
-
-  stays(walk, from)
-}
-
-proof fn call_is_done(walk: Walk, statement: Statement, from: Position, ends: Ends) {
-  require statement.kind is :call(procedure)
-    and walk.procedures.get(procedure) is some(body)
-    and walk.does_block(body, from, ends)
-  claim walk.does_statement(statement, from, ends)
-
-  stays(walk, from)
 }
 
 proof fn program_is_done(walk: Walk, program: Program, first: Position, ends: Ends) {

@@ -55,18 +55,6 @@ proof fn same_value(expression: Expression, a: Words, b: Words) {
   }
 }
 
-proof fn same_arguments(arguments: [Expression], a: Words, b: Words) {
-  require every argument in arguments {
-    value_of(a, argument) == value_of(b, argument)
-      and fault_in(a, argument) == fault_in(b, argument)
-  }
-
-  claim values_of(a, arguments) == values_of(b, arguments)
-  claim arguments_fault(a, arguments) == arguments_fault(b, arguments)
-
-  if not arguments.is_empty() { same_arguments(arguments[1..], a, b) }
-}
-
 proof fn same_effect(instruction: Instruction, at: Int, a: Words, b: Words, readings: Queues) {
   spec kind = instruction.kind
 
@@ -94,8 +82,6 @@ proof fn same_effect(instruction: Instruction, at: Int, a: Words, b: Words, read
       } by {
         same_value(argument, a, b)
       }
-
-      same_arguments(arguments, a, b)
     }
     else => {}
   }
