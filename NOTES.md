@@ -19,6 +19,8 @@
 5. A power cut never skips an action, changes its arguments or reorders it. At worst, the action
    that had just been done is done again.
 6. The program that's printed is the one that's replayed.
+7. A replay says that the totals are the same only if both runs ended for the same reason and agree
+   on every stored word. Otherwise it exits with 3.
 
 ## Other rules
 - A step ends when the next statement wouldn't fit, just after a reading or an action, at the top of

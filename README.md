@@ -91,25 +91,44 @@ Declare each name before you use it. Semicolons are optional, and `//` starts a 
 
 ## How far it can be trusted
 
-**Proved**
-- Whenever and however often the power fails, even while values are being restored, a step that
-  passes the check on saves leaves every word of memory as steady power would, given the same
-  readings, and takes the same exit.
-- The list of flags has every action in the steps that isn't declared repeatable, and no other.
+The proofs start from the parsed program and readings, and src/meaning.stet says what its statements
+mean.
 
-**Checked on every compile,** by functions that are proved to miss no path. If either check failed,
-the compiler would stop, and print no program.
-- No path through a step exceeds the budget, counting waking, restoring, saving and committing.
+**Checked on every compile.** The cutter isn't proved, so three proved functions check its work. If
+one failed, the compiler would stop, and print no program.
+- The steps do what the source does, with any readings: the same writes, readings and actions, and
+  the same ending if the source has one.
+- Every path through a step ends in a commit, and none exceeds the budget, counting waking,
+  restoring, saving and committing. The check prices each statement again from your costs.
 - No path through a step reads a value and then overwrites it unsaved.
 
-**Only tested,** mostly on made-up programs with a cut at every moment, and by a separate
-interpreter of the printed text
-- The steps, one after another, do what the source does. That includes the parser and arithmetic.
-- Each statement is priced rightly, and a program whose statements each fit a charge is accepted.
-- The program gets to its end on one charge at a time.
-- Nothing is saved unless some path reads its variable first.
-- A cut never skips or reorders an action, and a repeat has the same arguments.
-- The printed program is the one that's replayed, and the flags are printed.
+**Proved,** for every program that passes those checks
+- Wherever and however often the power fails, even while values are being restored, a replay that
+  ends has the same value in every word of memory as a run of the source. It has used the same
+  readings, and it ends for the same reason.
+- It has also done the same actions, in the same order and with the same arguments. The only extra
+  ones are exact repeats of an action that wasn't yet committed.
+- From waking up to its first commit, a replay never asks for more energy than one charge holds,
+  restoring included. A step is started again only for a cut that you chose, and at most once for
+  lack of charge. Both hold with `--without-saves` too.
+- The list of flags has every action that the source can do and that isn't declared repeatable, at
+  its line. Each flag is for such an action in the steps.
+- The report ends with "The stored totals are the same." just when both runs ended for the same
+  reason and agree on every stored word. Otherwise `replay` returns 3, which only `--without-saves`
+  can cause.
+- Each operator gives C's answer, or a fault if there's none that fits in 32 bits.
+
+**Only tested,** mostly on made-up programs. The Python in test/ shares no code with the compiler,
+and works out for itself what a source should do, and what a printed program does and costs.
+- The parser, including how `for`, `+=`, `-x`, `!x` and arguments become plain statements, the
+  variables' first values, and reading the file of readings.
+- A program whose statements each fit a charge is accepted, and passes the three checks.
+- Nothing is saved unless some path reads its variable first, and no action is flagged that NOTES.md
+  says is left out.
+- A replay ends if the source does, given enough `--max-operations`. It draws power for each of its
+  operations, and its cuts fall at the moments that you chose.
+- The printed program is the one that's replayed, and the flags are printed. The trace and
+  the rest of the report, including its table, are right.
 
 **Assumed of the hardware:** writing one word, adding or removing one log entry, and committing each
 happen whole or not at all, and your costs aren't too low.
