@@ -96,8 +96,8 @@ mean.
 
 **Checked on every compile.** The cutter isn't proved, so three proved functions check its work. If
 one failed, the compiler would stop, and print no program.
-- The steps do what the source does, with any readings: the same writes, readings and actions, and
-  the same ending if the source has one.
+- The steps do what the source does, with any readings. They reach the same memory, by the same
+  readings and actions, and end in the same way if the source ends.
 - Every path through a step ends in a commit, and none exceeds the budget, counting waking,
   restoring, saving and committing. The check prices each statement again from your costs.
 - No path through a step reads a value and then overwrites it unsaved.
