@@ -51,6 +51,19 @@ test "operators bind as they do in C" {
   expect value_of("-2147483648") == -2_147_483_648
 }
 
+test "a decrement isn't taken for two minus signs" {
+  message = "there's no `--`: write `x -= 1` as a statement, or put a space between the signs"
+  expect problem_in("stored n stored y y = --n") == "2:23: {message}"
+  expect problem_in("stored n stored y y = n-- - 1") == "2:24: {message}"
+  expect value_of("5 - - -3") == 2
+}
+
+test "what C would read as octal isn't taken for decimal" {
+  expect problem_in("stored x = {each("010", "-0755")}")
+    == "2:12: a number can't start with 0, since C would read it as octal"
+  expect value_of("0") == 0 and value_of("-0") == 0
+}
+
 test "every cost has to be given, once" {
   expect problem("") == "1:1: the energy in one charge is missing, as in `budget 500`"
   expect problem("budget 9 cost load 1, store 1, add 1, multiply 1, divide 1, compare 1, logic 1")
