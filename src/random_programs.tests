@@ -70,7 +70,7 @@ fn Author.expression(edit self, depth: Int) -> Text {
     0 => "{@below(5)}"
     1 | 2 => @place()
     3 => "({@expression(depth - 1)} {@pick(["/", "%"])} {@pick(["2", "3", "3", "2", "y"])})"
-    4 => "{@pick(["-", "!"])}{@expression(depth - 1)}"
+    4 => "{@pick(["- ", "!"])}{@expression(depth - 1)}"
     else => {
       symbol = @pick(["+", "+", "+", "-", "*", "<", "<=", ">", ">=", "==", "!=", "&&", "||"])
       "({@expression(depth - 1)} {symbol} {@expression(depth - 1)})"

@@ -63,7 +63,7 @@ class Author:
             symbol = self.rng.choice("-!")
             operand, text = self.expression(scope, depth - 1, len(LEVELS))
             is_number = symbol == "-" and text.isdigit()
-            return -operand if is_number else (symbol, operand), symbol + text
+            return -operand if is_number else (symbol, operand), (symbol + text).replace("--", "- -")
         symbol = self.rng.choice([*LEVEL_OF, *"++--*"])
         left, left_text = self.expression(scope, depth - 1, LEVEL_OF[symbol])
         right, right_text = self.operand_for(symbol, scope, depth - 1, LEVEL_OF[symbol] + 1)

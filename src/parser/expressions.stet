@@ -28,6 +28,7 @@ fn is_constant(expression: Expression) -> Bool {
 fn Parser.operands_above(edit self, level: Int) -> Expression {
   var left = @operand()
   while @next_operator() is some(operator) and operator.level > level {
+    @refuse_decrement()
     @input.expect_token(operator.symbol)
     @operator_count += 1
     if @operator_count > max_operators {
@@ -45,10 +46,20 @@ fn Parser.next_operator(edit self) -> Operator? {
   Operator.all.first_where(operator => @input.rest.starts_with(operator.symbol))
 }
 
+// In C, `--` changes a variable, so it mustn't pass for two minus signs.
+fn Parser.refuse_decrement(self) {
+  if @input.rest.starts_with("--") {
+    fail @input.error(
+      "there's no `--`: write `x -= 1` as a statement, or put a space between the signs"
+    )
+  }
+}
+
 fn Parser.operand(edit self) -> Expression {
   max_depth 1000
 
   start = @token_start()
+  @refuse_decrement()
   if @input.eat("(") {
     inner = @operands_above(0)
     @input.expect_token(")")
@@ -77,10 +88,15 @@ fn Parser.operand(edit self) -> Expression {
 fn Parser.number(edit self) -> Word {
   start = @input.offset()
   _ = @input.eat("-")
-  is_decimal = @input.eat_while(word_bytes).bytes.all(byte => digits.has(byte))
+  written: Text = @input.eat_while(word_bytes)
+  is_decimal = written.bytes.all(byte => digits.has(byte))
   has_fraction = @input.rest.starts_with(".") and not @input.rest.starts_with("..")
   if has_fraction or not is_decimal {
     fail @input.error_at(start, "expected a whole number in decimal")
+  }
+
+  if written.size > 1 and written.starts_with("0") {
+    fail @input.error_at(start, "a number can't start with 0, since C would read it as octal")
   }
 
   if @input.text_since(start).to_int() is some(number) and i32.of(number) is some(word) {
