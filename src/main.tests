@@ -147,3 +147,9 @@ test "--trace numbers the moments that --cut takes" with scenarios {
 
     """)
 }
+
+test "a comment ends at a carriage return" with scenarios {
+  source = "stored x sensor scale cost 1 // litres\rx = read(scale)\r"
+  report = run_on(source, "replay in --readings day", "// Monday\rscale 7\r").stdout
+  expect report.contains("x              7            7\n")
+}
