@@ -1,6 +1,7 @@
 // These tests run the real main on a simulated machine.
 import server/scenarios { CommandResult, run_command }
 import ./helpers { with_costs }
+import ./random_programs { Author }
 
 // Runs a command on a machine where the file `in` has this source, after the usual costs, and the
 // file `day` has these readings.
@@ -152,4 +153,28 @@ test "a comment ends at a carriage return" with scenarios {
   source = "stored x sensor scale cost 1 // litres\rx = read(scale)\r"
   report = run_on(source, "replay in --readings day", "// Monday\rscale 7\r").stdout
   expect report.contains("x              7            7\n")
+}
+
+table LineEnd | text: Str {
+  unix        | "\n"
+  windows     | "\r\n"
+  serial      | "\r"
+}
+
+// Puts a comment on each line, and ends the lines with each of `ends` in turn.
+fn commented(text: Str, ends: [LineEnd]) -> Text {
+  var written = ""
+  for index, line in text.lines() { written.add("{line} // note{ends[index % ends.size].text}") }
+  written
+}
+
+test "how lines end makes no difference to either file" (seed: Int, ends: [LineEnd; 3])
+    with scenarios {
+  var author = Author.new(seed)
+  source = author.source()
+  readings = author.readings() + if author.below(4) == 0 { "probe cold\n" } else { "" }
+  for command in ["compile in", "replay in --readings day --trace --dark"] {
+    expect run_on(commented(source, ends), command, commented(readings, ends))
+      == run_on(source, command, readings)
+  }
 }
