@@ -37,6 +37,7 @@
 - A `for` loop's end is worked out again each time round, as in C.
 - `--`, and a number with a leading 0, are refused, since C gives them meanings that this language
   lacks. In a file of readings, `010` is ten.
+- Both kinds of file are UTF-8, and a line ends with LF, CR LF or CR.
 - A reading needs a statement of its own. Only a stored variable can be an array. A name can't hide
   another that's in scope.
 - An expression has at most 1,000 operators. Blocks and parentheses nest at most 1,000 deep, and

@@ -50,6 +50,11 @@ type Refused { message: Text }
 
 type Compiled { program: Program, steps: List<Step> }
 
+// A line may end with CR LF or a lone CR, but the parsers end lines, and so comments, only at LF.
+fn read_with_line_feeds(file: cli.File) -> Text {
+  io.read_text(file.path()).replace("\r\n", "\n").replace("\r", "\n")
+}
+
 fn load(file: cli.File, budget: Energy?) -> Compiled {
   claim if succeeds {
     fidelity.is_faithful(result.steps, result.program)
@@ -57,7 +62,7 @@ fn load(file: cli.File, budget: Energy?) -> Compiled {
       and every step in result.steps { energy.fits_one_charge(step.code, result.program.board) }
   }
 
-  source = io.read_text(file.path())
+  source = read_with_line_feeds(file)
   var program = parser.parse(source) catch e {
     fail Refused { message: "{file.text()}:{e.line}:{e.column}: error: {e.message}" }
   }
@@ -95,7 +100,7 @@ fn compile_command(file: cli.File, options: CompileOptions) -> u8 {
 
 fn load_readings(file: cli.File?, program: Program) -> Readings {
   named = file else return Readings.empty(program.board.sensors)
-  text = io.read_text(named.path())
+  text = read_with_line_feeds(named)
   Readings.parse(text, program.board.sensors) catch e {
     fail Refused { message: "{named.text()}:{e.line}: error: {e.message}" }
   }
