@@ -54,6 +54,10 @@ grep -E '^(budget|cost)' "$examples/chiller.ctl" > costs
 expect_exit 0 "$PROGRAM" replay long --dark
 expect_text out 'total         200000       200000'
 
+# The same with a large capacitor. It should take a second or two.
+expect_exit 0 timeout 60 "$PROGRAM" replay long --dark --budget 1000000
+expect_text out 'total         200000       200000'
+
 # A million readings, into the largest array there can be.
 {
   cat costs
