@@ -25,6 +25,7 @@
 ## Other rules
 - A step ends when the next statement wouldn't fit, just after a reading or an action, at the top of
   every loop, and where paths from different steps meet. So each time round a loop costs a commit.
+  It also ends once it's about 1,000 lines long, however large the budget is.
 - A statement is never split. One that can't fit in a step of its own is refused, with what it needs.
 - Every branch is taken to go either way, except `while` on a nonzero constant. Code after such a
   loop with no `break`, or after a `break`, is left out, as is a procedure that's never called. An

@@ -9,6 +9,10 @@ import ./program { Board, Program, Statement }
 import ./saving { Usage }
 import ./steps { Instruction, Kind, Outside, Step }
 
+// Placing a step's saves, and checking them, takes time that grows with the square of its length.
+// So a step takes no more statements once it has this many instructions, whatever the budget.
+const long_step = 1000
+
 // Even a step with just the statement on this line, or with none at all, exceeds the budget.
 pub data TooCostly { line: Int?, needs: Int }
 
@@ -101,7 +105,9 @@ fn Cutter.statement(edit self, statement: Statement, take ends: Ends) -> Ends {
 // Adds an instruction to the open step, or else to a new one.
 fn Cutter.add(edit self, kind: Kind, line: Int, take ends: Ends) -> OpenStep {
   var instruction = Instruction { kind, line, energy: energy.of_statement(kind, @board) }
-  has_room = ends.open is some(current) and @needs(current, instruction) <= @board.budget
+  has_room = ends.open is some(current)
+    and @needs(current, instruction) <= @board.budget
+    and @steps[current.step].code.size < long_step
   var open = if has_room and ends.exits.is_empty() {
     (take ends.open) else panic("a step with room is open")
   } else {

@@ -33,6 +33,19 @@ test "a step takes statements until it's exactly full" {
   expect outline(source, 17) == "17: 1 >1 | 17: 2 >2 | 17: 3 >end"
 }
 
+test "a step takes no more than a thousand statements, whatever the budget" {
+  expect outline("stored a" + " a = 1".repeat(1000), 9999) == "2015: {"1 ".repeat(1000)}>end"
+  expect outline("stored a" + " a = 1".repeat(1001), 9999).ends_with(" 1 >1 | 17: 1 >end")
+}
+
+test "a step can fill up inside a branch or a loop" {
+  ending = `if a { a = 2; if a { a = 3 } } else { a = 4 } while a { a = 5 } a = 6`
+  filler = "a = 1 ".repeat(each(990..=1000))
+  source =
+    each("{filler} {ending}", "while a \{ {filler} if a \{ break } else \{ a = 7 } {ending} }")
+  _ = outline("stored a {source}", 9999)  // `cut` panics if its work fails a check.
+}
+
 test "every operation in a statement is counted" {
   source = "stored a[4] stored i\na[i % 4] = (i * 2 - a[i / 2] < 3) && i"
   expect outline(source, 99) == "52: 2 >end"  // 7 of that is for saving the element.
