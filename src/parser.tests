@@ -166,3 +166,14 @@ test "a procedure can't call itself, or reach into its caller" {
 test "a file from a Windows editor is read" {
   expect problem("\u{feff}{with_costs("\r\nstored x\r\nx = 1\r\n")}") == "none"
 }
+
+test "calls that would fill the memory with copies are refused" {
+  var source = "stored x fn f0() \{ x += 1 }"
+  for level in 1..=30 {
+    source.add("\nfn f{level}() \{ f{level - 1}() f{level - 1}() }")
+  }
+
+  expect problem_in("{source} f30()")
+    == "24:18: with a copy of `f21` for this call, there would be more than "
+      + "10,000,000 statements and values"
+}
