@@ -177,3 +177,39 @@ test "calls that would fill the memory with copies are refused" {
     == "24:18: with a copy of `f21` for this call, there would be more than "
       + "10,000,000 statements and values"
 }
+
+type Few = Int where 0 <= it <= 40
+type Setting = bare | in_branch | in_second_arm | in_loop
+
+// Some calls of the procedure before, and an assignment with some operators.
+data Layer { calls: Few, setting: Setting, operators: Few }
+
+test "a program is refused just when its copies would be too large" (
+  layers: [Layer; 7],
+  last: Few,
+) {
+  var source = "stored x fn f0(p) \{}", size = 0, largest = 0
+  for index, layer in layers {
+    calls = "f{index}(x) ".repeat(layer.calls)
+    wrapped = match layer.setting {
+      :bare => calls
+      :in_branch => "if x \{ {calls} }"
+      :in_second_arm => "if x \{} else \{ {calls} }"
+      :in_loop => "while x \{ {calls} }"
+    }
+
+    source.add("\nfn f{index + 1}(p) \{ x = p{" + 1".repeat(layer.operators)}; {wrapped} }")
+    size = 2
+      + layer.operators
+      + layer.calls * (2 + size)
+      + if layer.setting is :bare { 0 } else { 2 }
+    largest = max(largest, size)
+  }
+
+  source.add("\n{"f7(x) ".repeat(last)} {with_costs("")}")
+  if max(largest, last * (2 + size)) > 10_000_000 {
+    expect problem(source).ends_with("more than 10,000,000 statements and values")
+  } else {
+    expect problem(source) == "none"
+  }
+}
