@@ -43,6 +43,8 @@
   another that's in scope.
 - An expression has at most 1,000 operators. Blocks and parentheses nest at most 1,000 deep, and
   blocks and calls together 2,500, so that the compiler's stack can't overflow.
+- Each call gets its own copy of the procedure. A call is refused if that would take the program, or
+  the procedure that it's in, past 10,000,000 statements and values.
 - In a replay, waking up is an operation, and the first one. So is each save, each restored word,
   each statement and each commit.
 - A replay lists only the elements of an array that aren't 0 in both runs, or `name[all]` if there

@@ -21,7 +21,7 @@ type Meaning =
   | variable(Size)
   | sensor(Size)
   | action(Size)
-  | procedure(Size, parameters: List<Place>)
+  | procedure(Size, parameters: List<Place>, size: Int)
 
 type Parser {
   input: scan.Scanner,
@@ -35,6 +35,7 @@ type Parser {
   procedures: List<List<Statement>> = [],
   operator_count: Int = 0,  // in the expression that's being read
   loop_depth: Int = 0,
+  size: Int = 0,  // The statements and values in this procedure or body so far, and in its calls.
 }
 
 pub fn parse(text: Str) -> Program fails scan.ParseError {

@@ -58,6 +58,19 @@ expect_text out 'total         200000       200000'
 expect_exit 0 timeout 60 "$PROGRAM" replay long --dark --budget 1000000
 expect_text out 'total         200000       200000'
 
+# Calls that double the program with each line, as far as they're allowed to.
+{
+  cat costs
+  echo 'stored total fn f0() { total += 1 }'
+  for level in $(seq 21); do echo "fn f$level() { f$((level - 1))() f$((level - 1))() }"; done
+  echo 'f21()'
+} > doubling
+expect_exit 0 "$PROGRAM" replay doubling
+expect_text out 'total        2097152      2097152'
+echo 'f21()' >> doubling
+expect_exit 1 "$PROGRAM" compile doubling
+expect_text err 'doubling:27:1: error: with a copy of `f21` for this call'
+
 # A million readings, into the largest array there can be.
 {
   cat costs

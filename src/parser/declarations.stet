@@ -102,9 +102,11 @@ fn Parser.procedure(edit self) {
     parameters.push(place)
   }
 
+  outer_size = replace(edit @size, 0)
   body = @block()
+  size = replace(edit @size, outer_size)
   @forget_names_after(outer_names)
-  @names[name] = :procedure(@procedures.size, parameters)
+  @names[name] = :procedure(@procedures.size, parameters, size)
   @procedures.push(body)
 }
 

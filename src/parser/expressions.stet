@@ -60,6 +60,7 @@ fn Parser.operand(edit self) -> Expression {
 
   start = @token_start()
   @refuse_decrement()
+  @size += 1
   if @input.eat("(") {
     inner = @operands_above(0)
     @input.expect_token(")")
@@ -80,7 +81,7 @@ fn Parser.operand(edit self) -> Expression {
   match meaning {
     :constant(value) => :number(value)
     :variable(id) => :load(@place(id, start))
-    :sensor(_) | :action(_) | :procedure(_, _) =>
+    :sensor(_) | :action(_) | :procedure(_, _, _) =>
       fail @input.error_at(start, "`{name}` isn't a variable")
   }
 }

@@ -2,11 +2,15 @@ part of parser
 
 const reading_stands_alone = "a reading needs a statement of its own, as in `x = read(sensor)`"
 
+// The cutter copies a procedure to each call, so a few lines can stand for more than memory holds.
+const max_size = 10_000_000
+
 // Reads one statement, and adds what it stands for to `body`.
 fn Parser.statement(edit self, edit body: List<Statement>) {
   start = @token_start()
   if @input.eat(";") { return }
 
+  @size += 1
   line = @lines.line_at(start)
   kind: StatementKind = if @eat_keyword("if") {
     @branch()
@@ -117,16 +121,25 @@ fn Parser.named_statement(edit self, start: Size, edit body: List<Statement>) ->
   match meaning {
     :variable(id) => @update(@place(id, start))
     :action(id) => :act(id, @arguments(name, @actions[id].parameters.size, start))
-    :procedure(id, parameters) => {
+    :procedure(id, parameters, size) => {
       line = @lines.line_at(start)
       for index, argument in @arguments(name, parameters.size, start) {
         body.push(Statement { line, kind: :assign(parameters[index], argument) })
       }
 
+      @count_copy(name, size, start)
       :call(id)
     }
     :sensor(_) => fail @input.error_at(start, reading_stands_alone)
     :constant(_) => fail @input.error_at(start, "`{name}` is a constant")
+  }
+}
+
+fn Parser.count_copy(edit self, name: Str, size: Int, start: Size) {
+  @size += size
+  if @size > max_size {
+    excess = "more than {max_size.with_commas()} statements and values"
+    fail @input.error_at(start, "with a copy of `{name}` for this call, there would be {excess}")
   }
 }
 
