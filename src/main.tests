@@ -109,6 +109,16 @@ test "replay says when a flagged action was repeated" with scenarios {
   expect not run_on(source, "replay in --cut 2,5,9").stdout.contains("safe to repeat")
 }
 
+test "it says so too when a step without its saves takes another path" with scenarios {
+  source = `
+    stored x action pay() cost 1 fn settle() { x += 1; pay() }
+    if x { settle() } else { settle() }
+    `
+  report = run_on(source, "replay in --without-saves --cut 4").stdout
+  expect report.contains("pay() calls              1            2\n")
+  expect report.contains("`pay` on line 1 isn't safe to repeat, but had 1 repeat.\n")
+}
+
 test "a fault ends both runs" with scenarios {
   result = run_on("stored x\nx = 1 / x", "replay in")
   expect result.exit_code == 1
