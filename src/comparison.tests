@@ -87,6 +87,49 @@ test "the made-up programs do need their saves, and the comparison notices" {
   expect corrupted >= 20
 }
 
+// Without its save, `x` sends each attempt at a step down another arm.
+fn shifting_source(edit author: Author) -> Text {
+  choices = ["settle()", "pay()", "ring()", "chill()", ""]
+  arms = List.filled_by(3, _ => choices[author.below(choices.size)])
+  """
+    stored x action pay() cost 1 action ring() cost 1 action chill() cost 1 repeatable
+    fn settle() \{ pay() }
+    for _round in 0..9 \{
+      x += 1
+      if x % 3 == 0 \{ {arms[0]} } else if x % 3 == 1 \{ {arms[1]} }
+      else \{ {arms[2]} }
+    }
+    """
+}
+
+test "every repeat of a flagged action is counted" (seed: Int, has_saves: Bool) {
+  var author = Author.new(seed)
+  program = parser.parse(with_costs(shifting_source(edit author)))
+  var steps = cutter.cut(program)
+  if not has_saves {
+    for edit step in steps { step.remove_saves() }
+  }
+
+  weather = Weather { cuts: List.filled_by(100, _ => 1 + author.below(400)) }
+
+  // Each unsafe action that was done, with the number of commits before it.
+  var done = List<(Flag, Int)>(), commits = 0
+  result = compare(program, steps, Readings.empty([]), weather, limit, entry => {
+    if entry.happening is :operation(:commit(_)) { commits += 1 }
+    if entry.happening is :operation(:perform(at, :act(call)))
+        and not program.board.actions[call.action].is_repeatable {
+      done.push((Flag { line: steps[entry.step].code[at].line, action: call.action }, commits))
+    }
+  })
+
+  var repeats = Map<Flag, Int>()
+  for at, (flag, before) in done {
+    if done[..at].has((flag, before)) { repeats.increment(flag) }
+  }
+
+  expect result.tally.repeats == repeats
+}
+
 test "without any one save, some path would read a value and then lose it" (seed: Int) {
   var author = Author.new(seed)
   for step in make_case(edit author).steps {
