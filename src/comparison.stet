@@ -30,7 +30,7 @@ pub data Tally {
   repeats: Map<Flag, Int> = Map(),  // of the actions that aren't repeatable
   cut_count: Int = 0,
   operation_count: Int = 0,
-  uncommitted_action: Size? = none,  // its position in the current step
+  uncommitted: Set<Flag> = Set(),  // the flagged actions that were done since the last commit
 }
 
 pub fn compare(
@@ -80,12 +80,11 @@ fn Tally.count(edit self, entry: Entry, board: Board, steps: [Step]) {
   @operation_count = entry.moment
   match entry.happening {
     :power_cut => @cut_count += 1
-    :operation(:commit(_)) => @uncommitted_action = none
+    :operation(:commit(_)) => @uncommitted.clear()
     :operation(:perform(at, :act(call))) => {
       @calls[call.action].interrupted += 1
       flag = flags.flag_for(steps[entry.step].code[at], board.actions)
-      if @uncommitted_action == at and flag is some(unsafe) { @repeats.increment(unsafe) }
-      @uncommitted_action = at
+      if flag is some(unsafe) and not @uncommitted.add(unsafe) { @repeats.increment(unsafe) }
     }
     else => {}
   }
