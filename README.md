@@ -116,7 +116,8 @@ one failed, the compiler would stop, and print no program.
 - The report ends with "The stored totals are the same." just when both runs ended for the same
   reason and agree on every stored word. Otherwise `replay` returns 3, which only `--without-saves`
   can cause.
-- Each operator gives C's answer, or a fault if there's none that fits in 32 bits.
+- Each operator gives C's answer, or a fault if there's none that fits in 32 bits. `&&` and `||`
+  skip their right side just when C does.
 
 **Only tested,** mostly on made-up programs. The Python in test/ shares no code with the compiler,
 and works out for itself what a source should do, and what a printed program does and costs.

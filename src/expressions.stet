@@ -46,6 +46,14 @@ pub table short_circuit(operator: Operator, left: Word) -> Word? {
   _       | _ => none
 }
 
+// A short cut is taken just where C takes one, so `n != 0 && total / n > 5` has no fault.
+claim every operator: Operator {
+  every left: Word {
+    (short_circuit(operator, left) is not none)
+      == ((operator is :both and left == 0) or (operator is :either and left != 0))
+  }
+}
+
 spec fn in_c(operator: Operator, a: Int, b: Int) -> Int {
   quotient = if b == 0 { 0 } else { a.sign() * b.sign() * a.abs().floor_div(b.abs()) }
   is_true = match operator {
