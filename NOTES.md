@@ -7,6 +7,12 @@
 - **What are "the same readings" when a step restarts?** A reading that power cuts off before it's
   committed is taken again, and the replay gives it the same value. A sensor that resets when it's
   read, such as a pulse counter, would lose that value on real hardware. Nothing warns of that.
+- **Should a replay exit with 3 if only the interrupted run fails to end?** With `--without-saves`, a
+  cut can send a counter past its loop's exit. The replay then gives up with 1, as it does for an
+  endless source, and doesn't say which run it was. It can't know that the run would never end.
+- **Should `--max-operations` limit the work done?** It counts a statement as one, however long, so
+  an endless loop over 900 operators takes about 8 minutes to give up. The source's run also counts
+  calls and `break`s, and the replay looks only at a commit, so the limit isn't the report's count.
 
 ## Rules that must always hold
 1. Given the same readings, a run with power cuts ends with the same stored totals as a run of the
@@ -20,7 +26,7 @@
    that had just been done is done again.
 6. The program that's printed is the one that's replayed.
 7. A replay says that the totals are the same only if both runs ended for the same reason and agree
-   on every stored word. Otherwise it exits with 3.
+   on every stored word. If both ended and they differ, it exits with 3.
 
 ## Other rules
 - A step ends when the next statement wouldn't fit, just after a reading or an action, at the top of

@@ -68,8 +68,9 @@ This runs your source with steady power, and the steps with cuts after operation
 | `--without-saves` | Shows what the saves prevent. With `--cut 13`, the 28 litres become 40. |
 | `--max-operations N` | Gives up on a run that doesn't end. It's 100,000,000 by default. |
 
-The exit code is 0 for success, 1 for a mistake in the program or the readings, 2 for a bad option
-or a file that can't be read or written, and 3 if the two runs differ.
+The exit code is 0 for success, 1 for a mistake in the program or the readings or for a run that's
+given up on, 2 for a bad option or a file that can't be read or written, and 3 if the two runs
+differ.
 
 ## The language
 
@@ -105,29 +106,30 @@ one failed, the compiler would stop, and print no program.
 **Proved,** for every program that passes those checks
 - Wherever and however often the power fails, even while values are being restored, a replay that
   ends has the same value in every word of memory as a run of the source. It has used the same
-  readings, and it ends for the same reason.
+  readings, and it ends for the same reason. `--without-saves` gives up this and the next.
 - It has also done the same actions, in the same order and with the same arguments. The only extra
   ones are exact repeats of an action that wasn't yet committed.
 - From waking up to its first commit, a replay never asks for more energy than one charge holds,
-  restoring included. A step is started again only for a cut that you chose, and at most once for
-  lack of charge. Both hold with `--without-saves` too.
+  restoring included. A step is started again at most once for each cut that you chose, and once
+  more for lack of charge. Both hold with `--without-saves` too.
 - The list of flags has every action that the source can do and that isn't declared repeatable, at
   its line. Each flag is for such an action in the steps.
-- The report ends with "The stored totals are the same." just when both runs ended for the same
-  reason and agree on every stored word. Otherwise `replay` returns 3, which only `--without-saves`
-  can cause.
+- If both runs end, the report says "The stored totals are the same." just when they ended for the
+  same reason and agree on every stored word. If they didn't, `replay` returns 3, which only
+  `--without-saves` can cause.
 - Each operator gives C's answer, or a fault if there's none that fits in 32 bits. `&&` and `||`
   skip their right side just when C does.
 
 **Only tested,** mostly on made-up programs. The Python in test/ shares no code with the compiler,
 and works out for itself what a source should do, and what a printed program does and costs.
 - The parser, including how `for`, `+=`, `-x`, `!x` and arguments become plain statements, the
-  variables' first values, and reading the file of readings.
-- A program whose statements each fit a charge is accepted, and passes the three checks.
+  variables' first values, looking up a cost, and reading the file of readings.
+- A program within the limits in NOTES.md whose statements each fit a charge is accepted, and passes
+  the three checks. The time that this takes grows in step with its length, calls written out.
 - Nothing is saved unless some path reads its variable first, and no action is flagged that NOTES.md
   says is left out.
 - A replay ends if the source does, given enough `--max-operations`. It draws power for each of its
-  operations, and its cuts fall at the moments that you chose.
+  operations, and the power fails when `--cut` and `--dark` say.
 - The printed program is the one that's replayed, and the flags are printed. The trace and
   the rest of the report, including its table, are right.
 
