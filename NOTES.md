@@ -1,18 +1,7 @@
 # Notes
 
 ## Open questions
-- **Is flagging an action enough, or should it stop the build?** The spec says "flagged", so it's a
-  warning and the exit code stays 0. No cutting can make such an action happen exactly once, since
-  power can fail between doing it and recording that it was done.
-- **What are "the same readings" when a step restarts?** A reading that power cuts off before it's
-  committed is taken again, and the replay gives it the same value. A sensor that resets when it's
-  read, such as a pulse counter, would lose that value on real hardware. Nothing warns of that.
-- **Should a replay exit with 3 if only the interrupted run fails to end?** With `--without-saves`, a
-  cut can send a counter past its loop's exit. The replay then gives up with 1, as it does for an
-  endless source, and doesn't say which run it was. It can't know that the run would never end.
-- **Should `--max-operations` limit the work done?** It counts a statement as one, however long, so
-  an endless loop over 900 operators takes about 8 minutes to give up. The source's run also counts
-  calls and `break`s, and the replay looks only at a commit, so the limit isn't the report's count.
+None.
 
 ## Rules that must always hold
 1. Given the same readings, a run with power cuts ends with the same stored totals as a run of the
@@ -26,7 +15,11 @@
    that had just been done is done again.
 6. The program that's printed is the one that's replayed.
 7. A replay says that the totals are the same only if both runs ended for the same reason and agree
-   on every stored word. If both ended and they differ, it exits with 3.
+   on every stored word. If both ended and they differ, it exits with 3. One that's given up on says
+   which run didn't end, and never that the totals are the same. It exits with 3 if that was only
+   the interrupted run and `--without-saves` was given, and otherwise with 1.
+8. Every read of an unrepeatable sensor that can run is flagged, and a replay counts every reading
+   that it would have lost.
 
 ## Other rules
 - A step ends when the next statement wouldn't fit, just after a reading or an action, at the top of
@@ -35,7 +28,10 @@
 - A statement is never split. One that can't fit in a step of its own is refused, with what it needs.
 - Every branch is taken to go either way, except `while` on a nonzero constant. Code after such a
   loop with no `break`, or after a `break`, is left out, as is a procedure that's never called. An
-  action there isn't flagged.
+  action or a read there isn't flagged.
+- A flag is a warning, given once for each line and action or sensor, and doesn't change the exit
+  code. Warnings come in line order. On a shared line, actions come first, and then sensors as
+  they're declared.
 - Reading any element of an array counts as reading all of it. Only the elements that are then
   overwritten are saved, each time that they're written.
 - A statement is charged for both sides of `&&` and `||`. A constant is free. `-x` is compiled as
@@ -45,6 +41,8 @@
 - `--`, and a number with a leading 0, are refused, since C gives them meanings that this language
   lacks. In a file of readings, `010` is ten.
 - Both kinds of file are UTF-8, and a line ends with LF, CR LF or CR.
+- `unrepeatable` is reserved, and can only follow a sensor's cost. It changes no step, save, energy,
+  total, verdict or exit code.
 - A reading needs a statement of its own. Only a stored variable can be an array. A name can't hide
   another that's in scope.
 - An expression has at most 1,000 operators. Blocks and parentheses nest at most 1,000 deep, and
@@ -55,3 +53,8 @@
   each statement and each commit.
 - A replay lists only the elements of an array that aren't 0 in both runs, or `name[all]` if there
   are none. Repeating a flagged action is reported, and doesn't change the exit code.
+- A reading is lost when the power fails between the read and its commit. A second cut loses another
+  only if the sensor has been read again. Lost readings are reported in the order of the warnings.
+- The uninterrupted run goes first. If it's given up on, the interrupted one isn't tried.
+- With `--dark`, the power fails when the next operation needs more than is left, even by one unit.
+  One that needs just what's left is done.
