@@ -50,7 +50,7 @@ None.
 - Each call gets its own copy of the procedure. A call is refused if that would take the program, or
   the procedure that it's in, past 10,000,000 statements and values.
 - In a replay, waking up is an operation, and the first one. So is each save, each restored word,
-  each statement and each commit.
+  each statement and each commit. A statement that ends the run isn't counted, and nor is its save.
 - A replay lists only the elements of an array that aren't 0 in both runs, or `name[all]` if there
   are none. Repeating a flagged action is reported, and doesn't change the exit code.
 - A reading is lost when the power fails between the read and its commit. A second cut loses another

@@ -112,6 +112,8 @@ one failed, the compiler would stop, and print no program.
 - From waking up to its first commit, a replay never asks for more energy than one charge holds,
   restoring included. A step is started again at most once for each cut that you chose, and once
   more for lack of charge. Both hold with `--without-saves` too.
+- When an operation asks for power, it's refused just if a chosen cut is due, or if it's dark and the
+  operation needs more than is left, even by one unit.
 - The list of flags has every action that the source can do and that isn't declared repeatable, at
   its line. Each flag is for such an action in the steps.
 - If both runs end, the report says "The stored totals are the same." just when they ended for the
@@ -128,8 +130,8 @@ and works out for itself what a source should do, and what a printed program doe
   the three checks. The time that this takes grows in step with its length, calls written out.
 - Nothing is saved unless some path reads its variable first, and no action is flagged that NOTES.md
   says is left out.
-- A replay ends if the source does, given enough `--max-operations`. It draws power for each of its
-  operations, and the power fails when `--cut` and `--dark` say.
+- A replay ends if the source does, given enough `--max-operations`. It asks for power for each of
+  its operations and numbers them in order, and `--cut` and `--dark` reach the supply as you gave them.
 - The printed program is the one that's replayed, and the flags are printed. The trace and
   the rest of the report, including its table, are right.
 

@@ -54,7 +54,7 @@ spec fn with_event(record: Record, event: Event, code: [Instruction]) -> Record 
 
 pub type Supply {
   pub readonly board: read Board,
-  is_dark: Bool,
+  pub readonly is_dark: Bool,
   pub readonly cuts: Set<Int>,  // those that are still to come
   pub readonly moment: Int = 0,
   pub step: Size = 0,  // the one that's running
@@ -91,7 +91,7 @@ pub spec fn cost_of(event: Event, code: [Instruction], board: Board) -> Int {
 // Wakes the controller for the first time.
 pub fn Supply.start(board: Board, weather: Weather, observe: fn(Entry)) -> Supply {
   claim result.is_full() and result.step == 0 and result.board == board
-  claim result.record == Record {}
+  claim result.is_dark == weather.is_dark and result.record == Record {}
 
   var supply = Supply { board, is_dark: weather.is_dark, cuts: Set.of(weather.cuts) }
   supply.wake(observe)
@@ -103,6 +103,11 @@ pub fn Supply.power(edit self, event: Event, code: [Instruction], observe: fn(En
   // From waking up to the first commit, nobody asks for more than is left of one charge.
   proved require @can_pay(cost_of(event, code, @board))
   proved require every instruction in code { instruction.energy == price(instruction.kind, @board) }
+
+  // The power fails at a chosen moment, or in the dark if even one unit is lacking, and never else.
+  spec is_short = old @is_dark and cost_of(event, code, old @board) > old @charge
+  claim result == not ((old @cuts).has(old @moment) or is_short)
+  claim @is_dark == old @is_dark
 
   claim if result {
     @charge == max(old @charge - cost_of(event, code, @board), 0)

@@ -73,30 +73,39 @@ class Listing:
         own = self.costs["load"] if len(node) == 2 else self.costs[OPERATORS[node[0]][1]]
         return own + sum(map(self.price, node[1:]))
 
+    def energy(self, word, parts):
+        """Returns what one operation takes."""
+        costs = self.costs
+        return {
+            "restore": lambda: costs["restore"],
+            "save": lambda: costs["save"],
+            "if": lambda: self.price(parts[0]) + costs["branch"],
+            "set": lambda: self.price(parts[0][1]) + self.price(parts[1]) + costs["store"],
+            "read": lambda: self.price(parts[0][1]) + costs[parts[1]] + costs["store"],
+            "act": lambda: costs[parts[0]] + sum(map(self.price, parts[1])),
+            "next": lambda: costs["commit"],
+            "halt": lambda: costs["commit"],
+        }[word]()
+
     def paths(self, body):
         """Returns the energy of every path from here to a commit."""
         (word, *parts), rest, costs = body[0], body[1:], self.costs
         if word in ("next", "halt"):
             return [costs["commit"]]
         if word == "if":
-            own = self.price(parts[0]) + costs["branch"]
+            own = self.energy(word, parts)
             return [own + path for arm in parts[1:] for path in self.paths(arm + rest)]
-        own = {
-            "restore": lambda: 0,
-            "save": lambda: costs["save"] + costs["restore"],
-            "set": lambda: self.price(parts[0][1]) + self.price(parts[1]) + costs["store"],
-            "read": lambda: self.price(parts[0][1]) + costs[parts[1]] + costs["store"],
-            "act": lambda: costs[parts[0]] + sum(map(self.price, parts[1])),
-        }[word]()
+        own = {"restore": 0, "save": costs["save"] + costs["restore"]}.get(word, self.energy(word, parts))
         return [own + path for path in self.paths(rest)]
 
     def check_prices(self, budget):
         for body, stated in zip(self.steps, self.stated, strict=True):
             assert self.costs["wake"] + max(self.paths(body)) == stated <= budget, body
 
-    def run(self, readings, cut):
-        """Returns the memory at the end, and the number of operations."""
-        memory, log, step, moment = dict(self.initial), [], 1, 1
+    def run(self, readings, cut, is_dark=False):
+        """Returns the memory at the end, the number of operations, and the moments of the cuts."""
+        memory, log, step, moment, cuts = dict(self.initial), [], 1, 1, []
+        charge = full = self.costs["budget"] - self.costs["wake"]
         waiting = {name: list(map(int, values)) for name, *values in map(str.split, readings)}
 
         def cell(place):
@@ -112,10 +121,13 @@ class Listing:
                 return int(bool(left))
             return int(OPERATORS[node[0]][2](left, value(node[2])))
 
-        def operate():
-            nonlocal moment
+        def operate(word, parts):
+            nonlocal moment, charge
             moment += 1
-            if moment - 1 == cut:
+            charge -= self.energy(word, parts)
+            if moment - 1 == cut or (is_dark and charge < 0):
+                cuts.append(moment - 1)
+                charge = full
                 raise PowerCut  # The moment that was just counted goes to waking up.
 
         while True:
@@ -125,13 +137,14 @@ class Listing:
                     word, *parts = rest.pop(0)
                     if word == "restore":
                         while log:
-                            operate()
+                            operate(word, parts)
                             assert log[-1][0][0] in parts[0].split(", ")
                             memory.update([log.pop()])
                         continue
-                    if word == "read" and not waiting[parts[1]]:
-                        return memory, moment
-                    operate()
+                    statement = rest[0] if word == "save" else (word, *parts)
+                    if statement[0] == "read" and not waiting[statement[2]]:
+                        return memory, moment, cuts
+                    operate(word, parts)
                     if word == "if":
                         rest = parts[1 if value(parts[0]) else 2] + rest
                     elif word == "save":
@@ -142,7 +155,7 @@ class Listing:
                         sensor = parts[1]
                         memory[cell(parts[0])] = waiting[sensor][0]
                     elif word == "halt":
-                        return memory, moment
+                        return memory, moment, cuts
                     elif word == "next":
                         step, log = int(parts[0]), []
                         if sensor:

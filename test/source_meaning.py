@@ -54,6 +54,7 @@ def check_replay(expected, *options):
         assert columns.get(name) == ((value, value) if is_listed else None), (name, value, report)
     for action in ACTIONS:
         assert columns[f"{action}() calls"][0] == sum(name == action for name, _ in expected.calls), report
+    return report
 
 
 def check_flags(author, compiled):
@@ -74,6 +75,13 @@ def check_printed_run(listing, author, readings, expected):
             assert memory.get((name, int(index or 0)), 0) == value, (total, cut)
 
 
+def check_dark_cuts(listing, readings, report):
+    """The printed text, run on one charge at a time, has to lose power at the same moments."""
+    _, operations, cuts = listing.run(readings, cut=None, is_dark=True)
+    assert [int(moment) for moment in re.findall(r"^ *(\d+)  step .*\n +POWER CUT$", report, re.MULTILINE)] == cuts, report
+    assert re.search(rf"^{len(cuts):,} power cuts? in {operations:,} operations?\.$", report, re.MULTILINE), report
+
+
 def check(seed):
     """Returns a word for how the program's run ended."""
     author = Author(seed)
@@ -91,10 +99,11 @@ def check(seed):
         return "endless"
 
     cuts = ",".join(str(moment) for moment in range(1, 400) if author.rng.randrange(6) == 0)
-    check_replay(expected, "--budget", budget, "--dark")
+    dark_report = check_replay(expected, "--budget", budget, "--dark")
     check_replay(expected, "--budget", budget, "--cut", cuts)
     if not expected.ending.startswith("failed"):  # The listing's interpreter knows no faults.
         check_printed_run(listing, author, readings, expected)
+        check_dark_cuts(listing, readings, dark_report)
     return expected.ending.split()[-1]
 
 
