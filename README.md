@@ -66,11 +66,12 @@ This runs your source with steady power, and the steps with cuts after operation
 | `--trace` | Prints every operation with its number. |
 | `--dark` | Gives the controller one charge at a time, and cuts the power whenever it runs out. |
 | `--without-saves` | Shows what the saves prevent. With `--cut 13`, the 28 litres become 40. |
-| `--max-operations N` | Gives up on a run that doesn't end. It's 100,000,000 by default. |
+| `--max-operations N` | Gives up on a run that doesn't end, and says which run it was. It's 100,000,000 by default. A statement counts as one however long it is, and the limit is only roughly the report's count. |
 
 The exit code is 0 for success, 1 for a mistake in the program or the readings or for a run that's
 given up on, 2 for a bad option or a file that can't be read or written, and 3 if the two runs
-differ.
+differ. It's also 3 if, with `--without-saves`, only the interrupted run is given up on, since a cut
+can send a counter past its loop's exit. Too low a `--max-operations` can cause that 3 as well.
 
 ## The language
 
@@ -119,6 +120,9 @@ one failed, the compiler would stop, and print no program.
 - If both runs end, the report says "The stored totals are the same." just when they ended for the
   same reason and agree on every stored word. If they didn't, `replay` returns 3, which only
   `--without-saves` can cause.
+- A replay that's given up on gives no verdict. It blames the uninterrupted run just when the source
+  doesn't end within the limit. `replay` then returns 3 if it blames the interrupted run and
+  `--without-saves` was given, and otherwise 1.
 - Each operator gives C's answer, or a fault if there's none that fits in 32 bits. `&&` and `||`
   skip their right side just when C does.
 
@@ -132,8 +136,8 @@ and works out for itself what a source should do, and what a printed program doe
   says is left out.
 - A replay ends if the source does, given enough `--max-operations`. It asks for power for each of
   its operations and numbers them in order, and `--cut` and `--dark` reach the supply as you gave them.
-- The printed program is the one that's replayed, and the flags are printed. The trace and
-  the rest of the report, including its table, are right.
+- The printed program is the one that's replayed, and the flags are printed. The trace, the
+  messages and the rest of the report, including its table, are right.
 
 **Assumed of the hardware:** writing one word, adding or removing one log entry, and committing each
 happen whole or not at all, and your costs aren't too low.

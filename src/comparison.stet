@@ -11,7 +11,7 @@ import ./plain
 import ./program { Board, Program }
 import ./readings { Readings }
 import ./replay
-import ./runs { Ending, Outcome, World, initial_memory }
+import ./runs { Ending, Outcome, TooLong, World, initial_memory }
 import ./steps { Step }
 import ./supply { Entry, Weather }
 
@@ -33,6 +33,11 @@ pub data Tally {
   uncommitted: Set<Flag> = Set(),  // the flagged actions that were done since the last commit
 }
 
+pub type Run = uninterrupted | interrupted
+
+// This run reached the limit on operations. The interrupted one is tried only if the other ends.
+pub data GivenUp { run: Run }
+
 pub fn compare(
   program: Program,
   steps: [Step],
@@ -40,7 +45,7 @@ pub fn compare(
   weather: Weather,
   max_operations: Size,
   observe: fn(Entry),
-) -> Comparison {
+) -> Comparison fails GivenUp {
   proved require every step in steps { machine.can_run(step.code, program.board) }
 
   // Wherever the cuts fall, the compiled program ends just as its source does with steady power.
@@ -48,23 +53,30 @@ pub fn compare(
     result.uninterrupted.is_just_like(result.interrupted)
   }
 
+  // The uninterrupted run is blamed just when the source doesn't end within the limit.
+  spec start = World { words: initial_memory(program.board).words(), readings: readings.queues() }
+  spec source = meaning.after_program(program, start, max_operations)
+  claim (fails GivenUp { run: :uninterrupted }) == (source.flow is :unfinished)
+
   board = program.board
   var tally = Tally { calls: List.filled(board.actions.size, Pair {}) }
   var waiting = Set.of(weather.cuts)
   uninterrupted = plain.run(program, readings, max_operations, call => {
     tally.calls[call.action].uninterrupted += 1
-  })
+  }) catch TooLong(_) {
+    fail GivenUp { run: :uninterrupted }
+  }
 
   interrupted = replay.run(board, steps, readings, weather, max_operations, entry => {
     tally.count(entry, board, steps)
     if entry.happening is :power_cut { waiting.swap_remove(entry.moment) }
     observe(entry)
-  })
+  }) catch TooLong(_) {
+    fail GivenUp { run: :interrupted }
+  }
 
-  spec start = World { words: initial_memory(board).words(), readings: readings.queues() }
   proof {
     if fidelity.is_faithful(steps, program) and replay.are_restartable(steps) {
-      source = meaning.after_program(program, start, max_operations)
       prove fidelity.reaches(steps, start, source)
       replay.is_the_only_outcome(interrupted, steps, start, State {
         world: source.world,

@@ -4,7 +4,7 @@ import ./hazards
 import ./helpers { with_costs }
 import ./parser
 import ./random_programs { Author }
-import ./runs { ActionCall, TooLong }
+import ./runs { ActionCall }
 
 const limit = 1_000_000
 
@@ -158,7 +158,7 @@ test "damaged source is either refused or compiled correctly" (seed: Int, new_by
     Weather { is_dark: true },
     10_000,
     _ => {},
-  ) catch TooLong(_) {
+  ) catch GivenUp(_) {
     return
   }
 

@@ -2,7 +2,7 @@
 import cli
 import io
 import system
-import ./comparison { Comparison }
+import ./comparison { Comparison, GivenUp }
 import ./cutter { TooCostly }
 import ./energy
 import ./fidelity
@@ -12,7 +12,6 @@ import ./parser
 import ./program { Board, Energy, Program }
 import ./readings { Readings }
 import ./replay
-import ./runs { TooLong }
 import ./steps { Step }
 import ./supply { Weather }
 import ./timeline
@@ -132,6 +131,13 @@ fn replay_command(file: cli.File, options: ReplayOptions) -> u8 {
     after comparison.compare returned _ { last give_verdict returned code and result == code }
   }
 
+  // A replay that's given up on has no verdict, and exits with 3 only if it may lack a save.
+  claim after comparison.compare failed GivenUp { run } {
+    give_verdict never called
+      and succeeds
+      and result == if run is :interrupted and options.without_saves { 3 } else { 1 }
+  }
+
   cuts = parse_moments(options.cut)
     else return cli.report(cli.invalid("blackout", "--cut takes numbers from 1 up, as in 12,40"))
   var compiled = load(file, options.budget)
@@ -146,9 +152,11 @@ fn replay_command(file: cli.File, options: ReplayOptions) -> u8 {
   limit = options.max_operations
   result = comparison.compare(program, steps, readings, weather, limit, entry => {
     if options.trace { Console.print(timeline.describe(entry, steps, names)) }
-  }) catch TooLong(_) {
-    problem = "still running after {limit} operations; raise --max-operations if it does end"
-    fail Refused { message: "{file.text()}: error: {problem}" }
+  }) catch GivenUp { run } {
+    problem = "the {run.name} run is still running after {limit} operations"
+    message = "{file.text()}: error: {problem}; raise --max-operations if it does end"
+    code: u8 = if run is :interrupted and options.without_saves { 3 } else { 1 }
+    return io.report(code, system.unquoted_line(message))
   }
 
   if options.trace { Console.print("") }

@@ -125,10 +125,35 @@ test "a fault ends both runs" with scenarios {
   expect result.stdout.contains("Both runs failed on line 2: division by zero.\n")
 }
 
+fn given_up(run: Str, limit: Int, exit_code: u8) -> CommandResult {
+  problem = "the {run} run is still running after {limit} operations"
+  CommandResult {
+    exit_code,
+    stderr: "in: error: {problem}; raise --max-operations if it does end\n",
+  }
+}
+
 test "a program that never ends is given up on" with scenarios {
-  stderr = "in: error: still running after 50 operations; raise --max-operations if it does end\n"
   expect run_on(`while true {}`, "replay in --max-operations 50")
-    == CommandResult { exit_code: 1, stderr }
+    == given_up("uninterrupted", 50, exit_code: 1)
+  expect run_on(`stored n while true { n = 1 }`, "replay in --without-saves --max-operations 1000")
+    == given_up("uninterrupted", 1000, exit_code: 1)
+}
+
+const counting = `stored n while true { n += 1; if n == 3 { break } }`
+
+test "without the saves, a cut can send a counter past its loop's exit" with scenarios {
+  expect run_on(counting, "replay in --without-saves --cut 8 --max-operations 1000")
+    == given_up("interrupted", 1000, exit_code: 3)
+  expect run_on(counting, "replay in --cut 8 --max-operations 1000").exit_code == 0
+}
+
+test "cuts can use up a low limit, which gives 3 only without the saves" with scenarios {
+  cuts = List.filled_by(60, at => "{at + 1}").join(",")
+  expect run_on(counting, "replay in --cut {cuts} --max-operations 50")
+    == given_up("interrupted", 50, exit_code: 1)
+  expect run_on(counting, "replay in --cut {cuts} --max-operations 50 --without-saves")
+    == given_up("interrupted", 50, exit_code: 3)
 }
 
 test "bad readings and bad moments are refused" with scenarios {
