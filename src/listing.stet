@@ -82,7 +82,11 @@ fn declarations(board: Board, names: Names) -> Text {
     text.add("cost {costs.join(", ")}\n")
   }
 
-  for sensor in board.sensors { text.add("sensor {sensor.name} cost {sensor.cost}\n") }
+  for sensor in board.sensors {
+    text.add("sensor {sensor.name} cost {sensor.cost}")
+    text.add(if sensor.is_unrepeatable { " unrepeatable\n" } else { "\n" })
+  }
+
   for action in board.actions {
     text.add("action {action.name}({action.parameters.join(", ")}) cost {action.cost}")
     text.add(if action.is_repeatable { " repeatable\n" } else { "\n" })

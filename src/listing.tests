@@ -40,6 +40,11 @@ test "a listing has the declarations and then the steps" {
     `
 }
 
+test "an unrepeatable sensor keeps the word" {
+  expect listed("sensor flow cost 20 unrepeatable sensor probe cost 5")
+    .contains("\nsensor flow cost 20 unrepeatable\nsensor probe cost 5\n")
+}
+
 test "an expression has just the parentheses that it needs" {
   expression = each("1 - 2 - 3", "1 - (2 - 3)", "(1 + 2) * 3 < 4", "(1 || 2) && 3 == -4")
   expect listed("var x = ({expression})").contains("  x = {expression}  //")

@@ -13,7 +13,7 @@ const word_bytes = ascii_set_where(c => c is 'a'..='z' | 'A'..='Z' | '0'..='9' |
 
 const keywords: List<Text> = [
   "action", "break", "budget", "const", "cost", "else", "false", "fn", "for", "if", "in", "read",
-  "repeatable", "sensor", "stored", "true", "var", "while",
+  "repeatable", "sensor", "stored", "true", "unrepeatable", "var", "while",
 ]
 
 type Meaning =

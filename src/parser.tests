@@ -40,6 +40,25 @@ test "declarations describe the board" {
   ]
 }
 
+test "a sensor can be declared unrepeatable" {
+  expect parse(with_costs("sensor flow cost 2 * 10 unrepeatable sensor probe cost 5")).board.sensors
+    == [
+      Sensor { name: "flow", cost: 20, is_unrepeatable: true },
+      Sensor { name: "probe", cost: 5, is_unrepeatable: false },
+    ]
+}
+
+test "`unrepeatable` is a mistake anywhere else" {
+  expect problem_in("stored unrepeatable")
+    == "2:8: expected a name, but `unrepeatable` is a keyword"
+  expect problem_in("action pay() cost 1 unrepeatable") == "2:21: expected a statement"
+  expect problem_in("sensor s cost 1 unrepeatable unrepeatable") == "2:30: expected a statement"
+  expect problem_in("sensor s cost 1 var x = read(s) unrepeatable") == "2:33: expected a statement"
+  expect problem_in("sensor s unrepeatable cost 1")
+    == "2:10: expected `cost` and an amount of energy"
+  expect problem_in("sensor s cost 1 repeatable") == "2:17: expected a statement"
+}
+
 test "operators bind as they do in C" {
   expect value_of("1 + 2 * 3") == 7
   expect value_of("(1 + 2) * 3") == 9

@@ -23,7 +23,11 @@ pub data Costs { by_operation: [Energy; 12] }
 
 pub fn Costs.of(self, operation: Operation) -> Energy { @by_operation[Int(operation)] }
 
-pub data Sensor { name: Text, cost: Energy }
+pub data Sensor {
+  name: Text,
+  cost: Energy,
+  is_unrepeatable: Bool = false,  // Reading it uses the value up, as with a pulse counter.
+}
 
 pub data Action { name: Text, parameters: List<Text>, cost: Energy, is_repeatable: Bool }
 

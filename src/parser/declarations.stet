@@ -58,8 +58,9 @@ fn Parser.device_cost(edit self) -> Energy {
 fn Parser.sensor(edit self) {
   name = @new_name()
   cost = @device_cost()
+  is_unrepeatable = @eat_keyword("unrepeatable")
   @names[name] = :sensor(@sensors.size)
-  @sensors.push(Sensor { name, cost })
+  @sensors.push(Sensor { name, cost, is_unrepeatable })
 }
 
 fn Parser.action(edit self) {
