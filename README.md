@@ -2,8 +2,9 @@
 
 A compiler for controllers that lose power but keep their memory. You write ordinary code and say
 what each operation costs. It cuts the code into steps that each fit one charge of the backup
-capacitor, saves the values that a restarted step would corrupt, and flags the outside actions that
-aren't safe to repeat. Then it replays the result with power cuts wherever you like.
+capacitor, saves the values that a restarted step would corrupt, and flags the outside actions and
+reads of sensors that aren't safe to repeat. Then it replays the result with power cuts wherever you
+like.
 
 Build it with `stet build -o tmp/blackout`.
 
@@ -34,6 +35,9 @@ of its steps:
 - After a power cut, the controller wakes at the top of the recorded step. `restore` undoes whatever
   is in the log, newest first.
 - `farmer.2` is the second variable in the source that's named `farmer`.
+
+An action that isn't declared `repeatable`, or a read of an `unrepeatable` sensor, gets a warning
+from both commands, and its comment says `NOT SAFE TO REPEAT`. That doesn't change the exit code.
 
 `--budget 150` tries another size of capacitor.
 

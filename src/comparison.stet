@@ -95,7 +95,7 @@ fn Tally.count(edit self, entry: Entry, board: Board, steps: [Step]) {
     :operation(:commit(_)) => @uncommitted.clear()
     :operation(:perform(at, :act(call))) => {
       @calls[call.action].interrupted += 1
-      flag = flags.flag_for(steps[entry.step].code[at], board.actions)
+      flag = flags.flag_for(steps[entry.step].code[at], board)
       if flag is some(unsafe) and not @uncommitted.add(unsafe) { @repeats.increment(unsafe) }
     }
     else => {}
@@ -203,7 +203,7 @@ fn Comparison.details(self, board: Board) -> Text {
   }
 
   for flag, count in @tally.repeats {
-    name = board.actions[flag.action].name
+    name = flag.name(board)
     text.add(
       "`{name}` on line {flag.line} isn't safe to repeat, but had {count.with_noun("repeat")}.\n"
     )

@@ -118,7 +118,8 @@ test "every repeat of a flagged action is counted" (seed: Int, has_saves: Bool) 
     if entry.happening is :operation(:commit(_)) { commits += 1 }
     if entry.happening is :operation(:perform(at, :act(call)))
         and not program.board.actions[call.action].is_repeatable {
-      done.push((Flag { line: steps[entry.step].code[at].line, action: call.action }, commits))
+      line = steps[entry.step].code[at].line
+      done.push((Flag { line, device: :action(call.action) }, commits))
     }
   })
 

@@ -1,47 +1,73 @@
-// Finds the outside actions that a power cut could repeat to ill effect.
+// Finds the outside actions and the reads of sensors that a power cut could repeat to ill effect.
 import ./chain { Point, State, Ticks, after, first_state, leads_to }
 import ./fidelity
 import ./meaning { after_program }
-import ./program { Action, Program }
-import ./runs { Call, World }
+import ./program { Board, Program }
+import ./runs { World }
 import ./steps { Instruction, Step }
 
-pub data Flag { line: Int, action: Size }
+pub type Device = action(Size) | sensor(Size)
 
-pub fn flag_for(instruction: Instruction, actions: [Action]) -> Flag? {
-  :exit(:act(action, _), _) = instruction.kind else return none
-  if actions[action].is_repeatable { none } else { Flag { line: instruction.line, action } }
+pub data Flag { line: Int, device: Device }
+
+pub fn Flag.name(self, board: Board) -> Str {
+  match @device {
+    :action(id) => board.actions[id].name
+    :sensor(id) => board.sensors[id].name
+  }
 }
 
-pub spec fn is_repeatable(actions: [Action], action: Size) -> Bool {
-  actions.get(action) is some(declared) and declared.is_repeatable
+// A key to sort by. On a shared line, actions come first, and then sensors as they're declared.
+pub fn Flag.order(self) -> (Int, Int) {
+  (@line, if @device is :sensor(id) { 1 + id } else { 0 })
+}
+
+pub fn flag_for(instruction: Instruction, board: Board) -> Flag? {
+  device: Device = match instruction.kind {
+    :exit(:act(id, _), _) if not board.actions[id].is_repeatable => :action(id)
+    :exit(:sense(_, id), _) if board.sensors[id].is_unrepeatable => :sensor(id)
+    else => return none
+  }
+
+  Flag { line: instruction.line, device }
+}
+
+// An action is safe to repeat only if it's declared so, and a sensor is unless it's declared not to
+// be.
+spec fn is_repeatable(board: Board, device: Device) -> Bool {
+  match device {
+    :action(id) => board.actions.get(id) is some(action) and action.is_repeatable
+    :sensor(id) => board.sensors.get(id) is some(sensor) and not sensor.is_unrepeatable
+  }
 }
 
 spec fn is_in_code(flag: Flag, code: [Instruction]) -> Bool {
   any instruction in code {
-    instruction.line == flag.line
-      and instruction.kind is :exit(:act(action, _), _)
-      and action == flag.action
+    instruction.line == flag.line and match instruction.kind {
+      :exit(:act(id, _), _) => flag.device == :action(id)
+      :exit(:sense(_, id), _) => flag.device == :sensor(id)
+      else => false
+    }
   }
 }
 
-// True if one of the steps has the flag's action, from the flag's line of the source.
+// True if one of the steps uses the flag's device, from the flag's line of the source.
 pub spec fn is_in_steps(flag: Flag, steps: [Step]) -> Bool {
   any step in steps { is_in_code(flag, step.code) }
 }
 
-spec fn is_flagged(call: Call, flags: [Flag]) -> Bool {
-  any flag in flags { flag.line == call.line and flag.action == call.action }
+spec fn is_covered(line: Int, device: Device, board: Board, flags: [Flag]) -> Bool {
+  is_repeatable(board, device) or any flag in flags { flag.line == line and flag.device == device }
 }
 
 // True if each call since `start` is of an action that's repeatable, or is flagged at its line.
-spec fn are_covered(calls: [Call], start: World, actions: [Action], flags: [Flag]) -> Bool {
-  every call in calls {
-    start.calls.has(call) or is_repeatable(actions, call.action) or is_flagged(call, flags)
+spec fn are_covered(world: World, start: World, board: Board, flags: [Flag]) -> Bool {
+  every call in world.calls {
+    start.calls.has(call) or is_covered(call.line, :action(call.action), board, flags)
   }
 }
 
-// Returns the flags in the order of their lines.
+// Returns the flags in the order of their warnings.
 pub fn find(steps: [Step], program: Program) -> List<Flag> {
   proved require fidelity.is_faithful(steps, program)
 
@@ -49,37 +75,31 @@ pub fn find(steps: [Step], program: Program) -> List<Flag> {
   // repeatable nor flagged.
   claim every start: World {
     every limit: Int {
-      are_covered(
-        after_program(program, start, limit).world.calls,
-        start,
-        program.board.actions,
-        result,
-      )
+      are_covered(after_program(program, start, limit).world, start, program.board, result)
     }
   }
 
-  // Every action in the compiled program that isn't declared repeatable is flagged at its line, and
-  // nothing else is.
+  // Every action and read in the compiled program that isn't safe to repeat is flagged at its line,
+  // and nothing else is.
   claim every flag: Flag {
-    result.has(flag)
-      == (is_in_steps(flag, steps) and not is_repeatable(program.board.actions, flag.action))
+    result.has(flag) == (is_in_steps(flag, steps) and not is_repeatable(program.board, flag.device))
   }
 
-  actions = program.board.actions
+  board = program.board
   var flags = Set<Flag>()
   for index, step in steps {
     invariant every flag: Flag {
       flags.has(flag)
-        == (is_in_steps(flag, steps[..index]) and not is_repeatable(actions, flag.action))
+        == (is_in_steps(flag, steps[..index]) and not is_repeatable(board, flag.device))
     }
 
-    add_flags(edit flags, step.code, actions)
+    add_flags(edit flags, step.code, board)
   }
 
-  sorted = flags.keys().sorted_by(flag => flag.line)
+  sorted = flags.keys().sorted_by(flag => flag.order())
   prove every start: World {
     every limit: Int {
-      are_covered(after_program(program, start, limit).world.calls, start, actions, sorted)
+      are_covered(after_program(program, start, limit).world, start, board, sorted)
     }
   } by {
     source_is_covered(steps, program, sorted, start, limit)
@@ -88,41 +108,35 @@ pub fn find(steps: [Step], program: Program) -> List<Flag> {
   sorted
 }
 
-fn add_flags(edit flags: Set<Flag>, code: [Instruction], actions: [Action]) {
+fn add_flags(edit flags: Set<Flag>, code: [Instruction], board: Board) {
   claim every flag: Flag {
     flags.has(flag)
       == ((old flags).has(flag)
-        or (is_in_code(flag, code) and not is_repeatable(actions, flag.action)))
+        or (is_in_code(flag, code) and not is_repeatable(board, flag.device)))
   }
 
   for instruction in code {
-    if flag_for(instruction, actions) is some(flag) { flags.add(flag) }
+    if flag_for(instruction, board) is some(flag) { flags.add(flag) }
   }
 }
 
-spec fn has_all(flags: [Flag], steps: [Step], actions: [Action]) -> Bool {
+spec fn has_all(flags: [Flag], steps: [Step], board: Board) -> Bool {
   every flag: Flag {
-    flags.has(flag) or is_repeatable(actions, flag.action) or not is_in_steps(flag, steps)
+    flags.has(flag) or is_repeatable(board, flag.device) or not is_in_steps(flag, steps)
   }
 }
 
-proof fn steps_are_covered(
-  steps: [Step],
-  actions: [Action],
-  flags: [Flag],
-  start: World,
-  count: Int,
-) {
-  require has_all(flags, steps, actions)
+proof fn steps_are_covered(steps: [Step], board: Board, flags: [Flag], start: World, count: Int) {
+  require has_all(flags, steps, board)
   decreases count
-  claim are_covered(after(steps, first_state(start), count).world.calls, start, actions, flags)
+  claim are_covered(after(steps, first_state(start), count).world, start, board, flags)
 
   if count > 0 {
-    steps_are_covered(steps, actions, flags, start, count - 1)
+    steps_are_covered(steps, board, flags, start, count - 1)
     if after(steps, first_state(start), count - 1).point is :running(step, at)
         and chain.instruction_at(steps, step, at) is some(instruction)
         and instruction.kind is :exit(:act(action, _), _) {
-      prove is_in_steps(Flag { line: instruction.line, action }, steps)
+      prove is_in_steps(Flag { line: instruction.line, device: :action(action) }, steps)
     }
   }
 }
@@ -134,16 +148,16 @@ proof fn source_is_covered(
   start: World,
   limit: Int,
 ) {
-  spec actions = program.board.actions
+  spec board = program.board
   spec source = after_program(program, start, limit)
 
-  require has_all(flags, steps, actions) and fidelity.reaches(steps, start, source)
+  require has_all(flags, steps, board) and fidelity.reaches(steps, start, source)
 
-  claim are_covered(source.world.calls, start, actions, flags)
+  claim are_covered(source.world, start, board, flags)
 
   prove every ticks: Ticks {
-    are_covered(after(steps, first_state(start), ticks.count).world.calls, start, actions, flags)
+    are_covered(after(steps, first_state(start), ticks.count).world, start, board, flags)
   } by {
-    steps_are_covered(steps, actions, flags, start, ticks.count)
+    steps_are_covered(steps, board, flags, start, ticks.count)
   }
 }

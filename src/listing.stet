@@ -137,7 +137,7 @@ fn Writer.instruction(edit self, instruction: Instruction) {
       @line("}")
     }
     :exit(outside, next) => {
-      is_flagged = flags.flag_for(instruction, @names.board.actions) is not none
+      is_flagged = flags.flag_for(instruction, @names.board) is not none
       warning = if is_flagged { ", NOT SAFE TO REPEAT" } else { "" }
       if @names.outside(outside) is some(statement) { @line("{statement}{source}{warning}") }
       @line(exit_text(next))

@@ -77,8 +77,12 @@ fn load(file: cli.File, budget: Energy?) -> Compiled {
   }
 
   for flag in flags.find(steps, program) {
-    name = program.board.actions[flag.action].name
-    warning = "`{name}` isn't declared repeatable, and a power cut just after it would repeat it"
+    danger = match flag.device {
+      :action(_) => "isn't declared repeatable, and a power cut just after it would repeat it"
+      :sensor(_) => "is unrepeatable, and a power cut just after reading it would lose the reading"
+    }
+
+    warning = "`{flag.name(program.board)}` {danger}"
     Log.line(system.unquoted_line("{file.text()}:{flag.line}: warning: {warning}"))
   }
 

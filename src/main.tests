@@ -3,17 +3,19 @@ import server/scenarios { CommandResult, run_command }
 import ./helpers { with_costs }
 import ./random_programs { Author }
 
-// Runs a command on a machine where the file `in` has this source, after the usual costs, and the
-// file `day` has these readings.
-fn run_on(source: Str, arguments: Str, readings: Str = "") -> CommandResult {
+// Runs a command on a machine where the files `in` and `day` have this source and these readings.
+fn run_exactly(source: Str, arguments: Str, readings: Str = "") -> CommandResult {
   var result = CommandResult {}
-  scenarios.run(
-    main,
-    autostart: false,
-    files: [("in", with_costs(source)), ("day", readings)],
-    () => { result = run_command(arguments) },
-  )
+  scenarios.run(main, autostart: false, files: [("in", source), ("day", readings)], () => {
+    result = run_command(arguments)
+  })
+
   result
+}
+
+// The same, with the usual costs before the source.
+fn run_on(source: Str, arguments: Str, readings: Str = "") -> CommandResult {
+  run_exactly(with_costs(source), arguments, readings)
 }
 
 test "compile prints the steps" with scenarios {
@@ -62,6 +64,76 @@ test "an action that isn't declared repeatable is flagged" with scenarios {
   expect result.stderr == "in:2: {warning}\nin:4: {warning}\n"
   expect result.stdout.contains("pay()  // line 2, NOT SAFE TO REPEAT\n")
   expect result.stdout.contains("chill()  // line 3\n")
+}
+
+const meter_board = `
+  budget 100
+  cost load 1, store 2, add 1, multiply 4, divide 12, compare 1, logic 1, branch 1
+  cost wake 10, save 3, restore 3, commit 5
+  sensor flow cost 20 unrepeatable
+
+  `
+
+const meter = meter_board + `
+  stored litres
+  while true {
+    var pulses = read(flow)
+    litres += pulses
+  }
+  `
+
+fn sensor_warning(line: Int, name: Str) -> Text {
+  danger = "a power cut just after reading it would lose the reading"
+  "in:{line}: warning: `{name}` is unrepeatable, and {danger}\n"
+}
+
+test "a read of an unrepeatable sensor is flagged" with scenarios {
+  stdout = meter_board + `
+    stored litres = 0
+    var pulses = 0
+
+    step 1 {  // needs at most 37
+      pulses = read(flow)  // line 7, NOT SAFE TO REPEAT
+      next 2
+    }
+
+    step 2 {  // needs at most 26
+      restore litres
+      save litres
+      litres = litres + pulses  // line 8
+      next 1
+    }
+
+    `
+  expect run_exactly(meter, "compile in")
+    == CommandResult { stdout, stderr: sensor_warning(7, "flow") }
+}
+
+// Line 2 runs last, and line 3 has its devices in the opposite order to their warnings.
+const two_meters = `
+  stored x sensor milk cost 1 unrepeatable sensor water cost 1 unrepeatable action pay() cost 1
+  fn rinse() { x = read(water) }
+  x = read(water); x = read(milk); x = read(milk); pay()
+  rinse() rinse()
+  `
+
+test "warnings are in line order, with actions first and then sensors as declared" with scenarios {
+  pay = "in:3: warning: `pay` isn't declared repeatable, and a power cut just after it would repeat it\n"
+  expect run_on(two_meters, "{each("compile", "replay")} in").stderr
+    == sensor_warning(2, "water") + pay + sensor_warning(3, "milk") + sensor_warning(3, "water")
+}
+
+test "a read isn't flagged if it's left out, or its sensor lacks the word" with scenarios {
+  source = `
+    stored x sensor flow cost 1 unrepeatable sensor probe cost 1
+    fn unused() { x = read(flow) }
+    while x { break; x = read(flow) }
+    while true { x = read(probe) }
+    x = read(flow)
+    `
+  result = run_on(source, "compile in")
+  expect result.exit_code == 0 and result.stderr == ""
+  expect not result.stdout.contains("NOT SAFE")
 }
 
 const weighing = `

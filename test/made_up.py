@@ -24,7 +24,7 @@ class Author:
         self.lines = [
             "budget 100000",
             "cost " + ", ".join(f"{name} {rng.randint(1, 9)}" for name in OPERATIONS),
-            "sensor probe cost 11; sensor scale cost 6; const two = 7 - 5",
+            "sensor probe cost 11; sensor scale cost 6 unrepeatable; const two = 7 - 5",
             "action chill(on) cost 13 repeatable action pay(who, cents) cost 17 action ring() cost 2",
             *(f"stored {name} = {value}" for name, value in TOTALS.items()),
             *(f"stored {name}[{length}]" for name, length in ARRAYS.items()),
@@ -265,8 +265,8 @@ class Run:
             frame[name] = self.calculate("+", frame[name], 1)
 
 
-def reachable_actions(author):
-    """Returns the line and name of each action that can run, by the rule in NOTES.md."""
+def reachable_devices(author):
+    """Returns the line and name of each action and read that can run, by the rule in NOTES.md."""
     found = set()
 
     def exits_of(body):
@@ -276,6 +276,8 @@ def reachable_actions(author):
             ways = {"end"}
             if word == "act":
                 found.add((line, parts[0]))
+            elif word == "read":
+                found.add((line, parts[1]))
             elif word == "break":
                 ways = {"break"}
             elif word == "call":

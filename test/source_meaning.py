@@ -10,7 +10,7 @@ import re
 import subprocess
 
 from listing import Listing
-from made_up import ACTIONS, Author, Run, TooLong, reachable_actions
+from made_up import ACTIONS, Author, Run, TooLong, reachable_devices
 
 
 def blackout(*arguments):
@@ -58,10 +58,14 @@ def check_replay(expected, *options):
 
 
 def check_flags(author, compiled):
-    expected = sorted((line, name) for line, name in reachable_actions(author) if name != "chill")
-    warning = "isn't declared repeatable, and a power cut just after it would repeat it"
-    assert compiled.stderr == "".join(f"in:{line}: warning: `{name}` {warning}\n" for line, name in expected), compiled
-    for name, line, mark in re.findall(r"^ *(\w+)\(.*// line (\d+)(.*)$", compiled.stdout, re.MULTILINE):
+    repeats = "isn't declared repeatable, and a power cut just after it would repeat it"
+    loses = "is unrepeatable, and a power cut just after reading it would lose the reading"
+    warnings = {"pay": repeats, "ring": repeats, "scale": loses}
+    expected = sorted((line, name) for line, name in reachable_devices(author) if name in warnings)
+    assert compiled.stderr == "".join(f"in:{line}: warning: `{name}` {warnings[name]}\n" for line, name in expected), compiled
+    calls = re.findall(r"^ *(\w+)\(.*// line (\d+)(.*)$", compiled.stdout, re.MULTILINE)
+    reads = re.findall(r" = read\((\w+)\)  // line (\d+)(.*)$", compiled.stdout, re.MULTILINE)
+    for name, line, mark in calls + reads:
         assert mark == (", NOT SAFE TO REPEAT" if (int(line), name) in expected else ""), compiled.stdout
 
 
