@@ -55,6 +55,7 @@ None.
   are none. Repeating a flagged action is reported, and doesn't change the exit code.
 - A reading is lost when the power fails between the read and its commit. A second cut loses another
   only if the sensor has been read again. Lost readings are reported in the order of the warnings.
+  Like the report's other counts, theirs have commas, as in `1,000 readings`.
 - The uninterrupted run goes first. If it's given up on, the interrupted one isn't tried.
 - With `--dark`, the power fails when the next operation needs more than is left, even by one unit.
   One that needs just what's left is done.

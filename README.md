@@ -63,6 +63,11 @@ This runs your source with steady power, and the steps with cuts after operation
     `print_receipt` on line 31 isn't safe to repeat, but had 1 repeat.
     The stored totals are the same.
 
+A restarted step is given the same reading again, even by an `unrepeatable` sensor. If the power
+failed between such a read and its commit, the report says so just before the verdict:
+
+    `flow` on line 7 is unrepeatable, so a real controller would have lost 2 readings.
+
 | Option | Effect |
 |-|-|
 | `--readings FILE` | Each line has a sensor's name and some values. A run ends when it needs one that isn't there. |
@@ -140,6 +145,8 @@ and works out for itself what a source should do, and what a printed program doe
   says is left out.
 - A replay ends if the source does, given enough `--max-operations`. It asks for power for each of
   its operations and numbers them in order, and `--cut` and `--dark` reach the supply as you gave them.
+- A replay counts every reading of an unrepeatable sensor that it would have lost, and the word
+  changes no step, total, verdict or exit code.
 - The printed program is the one that's replayed, and the flags are printed. The trace, the
   messages and the rest of the report, including its table, are right.
 

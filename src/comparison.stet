@@ -31,6 +31,8 @@ pub data Tally {
   cut_count: Int = 0,
   operation_count: Int = 0,
   uncommitted: Set<Flag> = Set(),  // the flagged actions that were done since the last commit
+  lost_readings: Map<Flag, Int> = Map(),
+  reading_at_risk: Flag? = none,  // a flagged read that's neither committed nor lost yet
 }
 
 pub type Run = uninterrupted | interrupted
@@ -91,8 +93,17 @@ pub fn compare(
 fn Tally.count(edit self, entry: Entry, board: Board, steps: [Step]) {
   @operation_count = entry.moment
   match entry.happening {
-    :power_cut => @cut_count += 1
-    :operation(:commit(_)) => @uncommitted.clear()
+    :power_cut => {
+      @cut_count += 1
+      if @reading_at_risk.take() is some(flag) { @lost_readings.increment(flag) }
+    }
+    :operation(:commit(_)) => {
+      @uncommitted.clear()
+      @reading_at_risk = none
+    }
+    // A read is a write, and the last thing that its step does before the commit.
+    :operation(:perform(at, :write(_, _))) =>
+      @reading_at_risk = flags.flag_for(steps[entry.step].code[at], board)
     :operation(:perform(at, :act(call))) => {
       @calls[call.action].interrupted += 1
       flag = flags.flag_for(steps[entry.step].code[at], board)
@@ -207,6 +218,11 @@ fn Comparison.details(self, board: Board) -> Text {
     text.add(
       "`{name}` on line {flag.line} isn't safe to repeat, but had {count.with_noun("repeat")}.\n"
     )
+  }
+
+  for flag in @tally.lost_readings.keys().sorted_by(flag => flag.order()) {
+    loss = "a real controller would have lost {@tally.lost_readings[flag].with_noun("reading")}"
+    text.add("`{flag.name(board)}` on line {flag.line} is unrepeatable, so {loss}.\n")
   }
 
   text

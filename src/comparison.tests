@@ -131,6 +131,41 @@ test "every repeat of a flagged action is counted" (seed: Int, has_saves: Bool) 
   expect result.tally.repeats == repeats
 }
 
+test "every reading that's taken is either used or counted as lost" (
+  seed: Int,
+  has_saves: Bool,
+  is_dark: Bool,
+) {
+  var author = Author.new(seed)
+  var case = make_case(edit author)
+  for edit sensor in case.program.board.sensors { sensor.is_unrepeatable = true }
+  if not has_saves {
+    for edit step in case.steps { step.remove_saves() }
+  }
+
+  // This adds each read and takes off each one that's committed, without looking at the cuts.
+  var unused = Map<Flag, Int>()
+  weather = Weather { cuts: List.filled_by(100, _ => 1 + author.below(400)), is_dark }
+  result = compare(case.program, case.steps, case.readings, weather, 10_000, entry => {
+    :operation(event) = entry.happening else return
+    (at, change) = match event {
+      :perform(position, _) => (position, 1)
+      :commit(position) => (position, -1)
+      else => return
+    }
+
+    instruction = case.steps[entry.step].code[at]
+    if instruction.kind is :exit(:sense(_, sensor), _) {
+      unused.get_or_insert(Flag { line: instruction.line, device: :sensor(sensor) }, 0) += change
+    }
+  }) catch GivenUp(_) {
+    return
+  }
+
+  unused.retain((_, count) => count != 0)
+  expect result.tally.lost_readings == unused
+}
+
 test "without any one save, some path would read a value and then lose it" (seed: Int) {
   var author = Author.new(seed)
   for step in make_case(edit author).steps {

@@ -191,6 +191,112 @@ test "it says so too when a step without its saves takes another path" with scen
   expect report.contains("`pay` on line 1 isn't safe to repeat, but had 1 repeat.\n")
 }
 
+fn loss(name: Str, line: Int, readings: Str) -> Text {
+  "`{name}` on line {line} is unrepeatable, so a real controller would have lost {readings}.\n"
+}
+
+test "replay counts the readings that a real controller would have lost" with scenarios {
+  (options, cuts, lost) = each(
+    ("--cut 2,4", "2 power cuts in 20", loss("flow", 7, "2 readings")),
+    ("--cut 3,5,11", "3 power cuts in 22", loss("flow", 7, "1 reading")),
+    ("--dark --budget 49", "5 power cuts in 32", loss("flow", 7, "2 readings")),
+    // The second cut comes before the sensor is read again.
+    ("--cut 2,3", "2 power cuts in 19", loss("flow", 7, "1 reading")),
+    ("--cut 2 --without-saves", "1 power cut in 15", loss("flow", 7, "1 reading")),
+    ("--cut 1,4", "2 power cuts in 18", ""),
+  )
+  stdout = """
+            uninterrupted  interrupted
+    litres             28           28
+
+    {cuts} operations.
+    Both runs ended when `flow` had no more readings.
+    {lost}The stored totals are the same.
+
+    """
+  expect run_exactly(meter, "replay in --readings day {options}", "flow 12 7 9\n")
+    == CommandResult { stdout, stderr: sensor_warning(7, "flow") }
+}
+
+test "a procedure's lost readings are added up, and come after repeated actions" with scenarios {
+  source = meter_board + `
+    sensor probe cost 20
+    action pay(cents) cost 30
+    stored litres
+    stored warmth
+    fn pour() {
+      var pulses = read(flow)
+      litres += pulses
+    }
+    pour()
+    warmth = read(probe)
+    pour()
+    pay(litres * 42)
+    `
+  result = run_exactly(source, "replay in --readings day --cut 2,8,15,21", "flow 12 7\nprobe 38\n")
+  expect result.exit_code == 0 and result.stderr.starts_with(sensor_warning(10, "flow"))
+  expect result.stdout == """
+                 uninterrupted  interrupted
+    litres                  19           19
+    warmth                  38           38
+    pay() calls              1            2
+
+    4 power cuts in 27 operations.
+    Both runs reached the end of the program.
+    `pay` on line 16 isn't safe to repeat, but had 1 repeat.
+    `flow` on line 10 is unrepeatable, so a real controller would have lost 2 readings.
+    The stored totals are the same.
+
+    """
+}
+
+test "lost readings are listed in the order of the warnings" with scenarios {
+  readings = "water 1 2 3\nmilk 4 5"
+  report = run_on(two_meters, "replay in --readings day --cut 2,6,10,16", readings).stdout
+  expect report.ends_with(
+    loss("water", 2, "1 reading")
+      + loss("milk", 3, "2 readings")
+      + loss("water", 3, "1 reading")
+      + "The stored totals are the same.\n"
+  )
+}
+
+test "a cut between a read's save and the read loses nothing" with scenarios {
+  source = `stored x = 1 sensor flow cost 1 unrepeatable if x { x = read(flow) }`
+  expect not run_on(source, "replay in --readings day --cut 3", "flow 5").stdout.contains("lost")
+  expect run_on(source, "replay in --readings day --cut 4", "flow 5").stdout
+    .contains(loss("flow", 1, "1 reading"))
+}
+
+test "a reading is lost even if a step without its saves never comes back to it" with scenarios {
+  source = `stored x sensor flow cost 1 unrepeatable if x == 0 { x = read(flow) }`
+  result = run_on(source, "replay in --readings day --without-saves --cut 3", "flow 5")
+  expect result.exit_code == 0 and result.stdout.contains(loss("flow", 1, "1 reading"))
+}
+
+// Takes out all that `unrepeatable` should add to standard output.
+fn without_sensor_flags(stdout: Str) -> List<Text> {
+  stdout.lines().filter(line => not line.contains("is unrepeatable")).map(line => {
+    unmarked = if line.contains("read(") { line.trim_suffix(", NOT SAFE TO REPEAT") } else { line }
+    "{unmarked.trim_suffix(" unrepeatable")}"
+  })
+}
+
+test "`unrepeatable` changes no step, total, verdict or exit code" (seed: Int) with scenarios {
+  var author = Author.new(seed)
+  source = author.source()
+  readings = author.readings()
+  marked = source.replace("scale cost 4", "scale cost 4 unrepeatable")
+  expect marked != source
+  replay = "replay in --readings day --trace --dark --budget 150 --max-operations 2000"
+  for command in ["compile in", replay, "{replay} --without-saves"] {
+    plain = run_on(source, command, readings)
+    flagged = run_on(marked, command, readings)
+    expect flagged.exit_code == plain.exit_code
+    expect without_sensor_flags(flagged.stdout) == plain.stdout.lines().map(line => "{line}")
+  }
+}
+
 test "a fault ends both runs" with scenarios {
   result = run_on("stored x\nx = 1 / x", "replay in")
   expect result.exit_code == 1

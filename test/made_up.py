@@ -163,6 +163,7 @@ class Run:
         self.waiting = {name: list(values) for name, values in author.readings.items()}
         self.totals = TOTALS | {f"{name}[{i}]": 0 for name, length in ARRAYS.items() for i in range(length)}
         self.calls = []  # Each is an action's name and arguments.
+        self.reads = []  # Each is a line and a sensor's name.
         try:
             self.block(author.body, {})
             self.ending = "reached the end of the program"
@@ -228,6 +229,7 @@ class Run:
         if not self.waiting[sensor]:
             raise Ended(f"ended when `{sensor}` had no more readings")
         store[key] = self.waiting[sensor].pop(0)
+        self.reads.append((self.line, sensor))
 
     def run_act(self, frame, name, arguments):
         self.calls.append((name, [self.value(each, frame) for each in arguments]))

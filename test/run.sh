@@ -81,3 +81,12 @@ seq 1000000 | sed 's/^/probe /' > readings
 expect_exit 0 "$PROGRAM" replay busy --readings readings --dark
 expect_text out '4500000      4500000'
 expect_text out 'seen[2147483646]         500000       500000'
+
+# With so small a capacitor, the power fails after every read of the meter but the first.
+{
+  cat costs
+  echo 'sensor probe cost 20 unrepeatable; stored sum'
+  echo 'while true { var x = read(probe); sum += 1 }'
+} > meter
+expect_exit 0 "$PROGRAM" replay meter --readings readings --dark --budget 75
+expect_text out 'would have lost 999,999 readings.'

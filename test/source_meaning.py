@@ -40,12 +40,24 @@ def calls_in(trace):
     return calls
 
 
+def check_lost_readings(expected, report):
+    """A line that reads `scale` more often than the source does has lost the extra readings."""
+    needed = collections.Counter(line for line, sensor in expected.reads if sensor == "scale")
+    taken = collections.Counter(int(line) for line in re.findall(r" = -?\d+  // line (\d+)$", report, re.MULTILINE))
+    losses = [(line, taken[line] - needed[line]) for line in sorted(needed) if taken[line] != needed[line]]
+    assert re.findall(r"^.* is unrepeatable.*$", report, re.MULTILINE) == [
+        f"`scale` on line {line} is unrepeatable, so a real controller would have lost {count:,} reading{'s' * (count != 1)}."
+        for line, count in losses
+    ], report
+
+
 def check_replay(expected, *options):
     replayed = blackout("replay", "in", "--readings", "day", "--trace", *options)
     report = replayed.stdout
     assert replayed.returncode == (1 if expected.ending.startswith("failed") else 0), replayed
     assert f"\nBoth runs {expected.ending}.\n" in report, (expected.ending, report)
     assert calls_in(report) == expected.calls, (expected.calls, report)
+    check_lost_readings(expected, report)
 
     rows = re.findall(r"^(\S+|\S+ calls) +(-?\d+) +(-?\d+)$", report, re.MULTILINE)
     columns = {name: (int(left), int(right)) for name, left, right in rows}
