@@ -124,8 +124,9 @@ one failed, the compiler would stop, and print no program.
   more for lack of charge. Both hold with `--without-saves` too.
 - When an operation asks for power, it's refused just if a chosen cut is due, or if it's dark and the
   operation needs more than is left, even by one unit.
-- The list of flags has every action that the source can do and that isn't declared repeatable, at
-  its line. Each flag is for such an action in the steps.
+- The list of flags has every action that the source can do and that isn't declared repeatable, and
+  every read that it can do of an unrepeatable sensor, at its line. Each flag is for such an action
+  or read in the steps.
 - If both runs end, the report says "The stored totals are the same." just when they ended for the
   same reason and agree on every stored word. If they didn't, `replay` returns 3, which only
   `--without-saves` can cause.
@@ -141,14 +142,14 @@ and works out for itself what a source should do, and what a printed program doe
   variables' first values, looking up a cost, and reading the file of readings.
 - A program within the limits in NOTES.md whose statements each fit a charge is accepted, and passes
   the three checks. The time that this takes grows in step with its length, calls written out.
-- Nothing is saved unless some path reads its variable first, and no action is flagged that NOTES.md
-  says is left out.
+- Nothing is saved unless some path reads its variable first, and no action or read is flagged that
+  NOTES.md says is left out.
 - A replay ends if the source does, given enough `--max-operations`. It asks for power for each of
   its operations and numbers them in order, and `--cut` and `--dark` reach the supply as you gave them.
 - A replay counts every reading of an unrepeatable sensor that it would have lost, and the word
   changes no step, total, verdict or exit code.
-- The printed program is the one that's replayed, and the flags are printed. The trace, the
-  messages and the rest of the report, including its table, are right.
+- The printed program is the one that's replayed, and the flags are printed, once each and in
+  order. The trace, the messages and the rest of the report, including its table, are right.
 
 **Assumed of the hardware:** writing one word, adding or removing one log entry, and committing each
 happen whole or not at all, and your costs aren't too low.

@@ -1,7 +1,7 @@
 // What the whole compiled program does if the power stays on, one instruction at a time. A replay
 // is proved to match it. None of it is compiled.
 import ./readings { without_next }
-import ./runs { Ending, World }
+import ./runs { Ending, Read, World }
 import ./steady { call_made, ending_at, finish, is_stuck, next_position, words_after }
 import ./steps { Instruction, Kind, Step }
 
@@ -39,6 +39,7 @@ pub spec fn tick(steps: [Step], state: State) -> State {
       } else {
         world.calls
       },
+      reads: reads_after(instruction, world.reads),
     },
     point: if kind is :exit(_, next) {
       top_of(next)
@@ -46,6 +47,11 @@ pub spec fn tick(steps: [Step], state: State) -> State {
       :running(step, next_position(kind, at, world.words))
     },
   }
+}
+
+spec fn reads_after(instruction: Instruction, reads: [Read]) -> [Read] {
+  :exit(:sense(_, sensor), _) = instruction.kind else return reads
+  reads + [Read { line: instruction.line, sensor }]
 }
 
 pub spec fn top_of(next: Size?) -> Point {
@@ -144,7 +150,7 @@ pub spec fn after_step(steps: [Step], step: Int, at: Int, world: World) -> State
   code = current.code
   steady = finish(code, at, world.words, world.readings)
   calls = if steady.call is some(call) { world.calls + [call] } else { world.calls }
-  changed = World { words: steady.words, readings: world.readings, calls }
+  changed = World { ..world, words: steady.words, calls }
   if steady.close is :stopped(ending) { return State { world: changed, point: :ended(ending) } }
   if steady.close is :committed(exit) and code.get(exit)?.kind is some(:exit(outside, next)) {
     readings = if outside is :sense(_, sensor) {
@@ -153,7 +159,8 @@ pub spec fn after_step(steps: [Step], step: Int, at: Int, world: World) -> State
       world.readings
     }
 
-    return State { world: World { ..changed, readings }, point: top_of(next) }
+    reads = reads_after(code[exit], world.reads)
+    return State { world: World { ..changed, readings, reads }, point: top_of(next) }
   }
 
   State { world, point: :running(step, at) }

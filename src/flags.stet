@@ -60,19 +60,22 @@ spec fn is_covered(line: Int, device: Device, board: Board, flags: [Flag]) -> Bo
   is_repeatable(board, device) or any flag in flags { flag.line == line and flag.device == device }
 }
 
-// True if each call since `start` is of an action that's repeatable, or is flagged at its line.
+// True if each call and each read since `start` is safe to repeat, or is flagged at its line.
 spec fn are_covered(world: World, start: World, board: Board, flags: [Flag]) -> Bool {
-  every call in world.calls {
+  (every call in world.calls {
     start.calls.has(call) or is_covered(call.line, :action(call.action), board, flags)
-  }
+  })
+    and every taken in world.reads {
+      start.reads.has(taken) or is_covered(taken.line, :sensor(taken.sensor), board, flags)
+    }
 }
 
 // Returns the flags in the order of their warnings.
 pub fn find(steps: [Step], program: Program) -> List<Flag> {
   proved require fidelity.is_faithful(steps, program)
 
-  // No run of the source, however long and with whatever readings, does an action that's neither
-  // repeatable nor flagged.
+  // No run of the source, however long and with whatever readings, does an action or reads a
+  // sensor that's neither safe to repeat nor flagged.
   claim every start: World {
     every limit: Int {
       are_covered(after_program(program, start, limit).world, start, program.board, result)
@@ -134,9 +137,14 @@ proof fn steps_are_covered(steps: [Step], board: Board, flags: [Flag], start: Wo
   if count > 0 {
     steps_are_covered(steps, board, flags, start, count - 1)
     if after(steps, first_state(start), count - 1).point is :running(step, at)
-        and chain.instruction_at(steps, step, at) is some(instruction)
-        and instruction.kind is :exit(:act(action, _), _) {
-      prove is_in_steps(Flag { line: instruction.line, device: :action(action) }, steps)
+        and chain.instruction_at(steps, step, at) is some(instruction) {
+      if instruction.kind is :exit(:act(action, _), _) {
+        prove is_in_steps(Flag { line: instruction.line, device: :action(action) }, steps)
+      }
+
+      if instruction.kind is :exit(:sense(_, sensor), _) {
+        prove is_in_steps(Flag { line: instruction.line, device: :sensor(sensor) }, steps)
+      }
     }
   }
 }

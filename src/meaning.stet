@@ -4,7 +4,7 @@ import ./expressions { Expression, Fault, Place }
 import ./memory { arguments_fault, cell_of, fault_in, place_fault, value_of, values_of }
 import ./program { Program, Statement }
 import ./readings { next_of, without_next }
-import ./runs { Call, Ending, World }
+import ./runs { Call, Ending, Read, World }
 
 // A run is `unfinished` if it has used up its operations. So one that never ends can still be
 // followed for as long as we like.
@@ -93,10 +93,9 @@ spec fn after_sensing(place: Place, sensor: Size, line: Int, now: Progress) -> P
   value = next_of(world.readings, sensor)
     else return Progress { ..now, flow: :ended(:out_of_readings(sensor)) }
   words = world.words.with_entry(cell, value)
-  Progress {
-    ..now,
-    world: World { ..world, words, readings: without_next(world.readings, sensor) },
-  }
+  readings = without_next(world.readings, sensor)
+  reads = world.reads + [Read { line, sensor }]
+  Progress { ..now, world: World { ..world, words, readings, reads } }
 }
 
 spec fn after_acting(action: Size, arguments: [Expression], line: Int, now: Progress) -> Progress {

@@ -5,7 +5,7 @@ import ./meaning { Progress, after_block, after_program, after_statement }
 import ./memory { Memory }
 import ./program { Program, Statement }
 import ./readings { Readings }
-import ./runs { ActionCall, Call, Ending, Outcome, TooLong, World, initial_memory }
+import ./runs { ActionCall, Call, Ending, Outcome, Read, TooLong, World, initial_memory }
 
 type Run {
   program: read Program,
@@ -13,13 +13,19 @@ type Run {
   readings: Readings,
   operations_left: Size,
   calls: ProofOnly<[Call]> = proof_only([]),
+  reads: ProofOnly<[Read]> = proof_only([]),
 }
 
 type Flow = carry_on | leave_loop
 
 spec fn Run.progress(self, flow: meaning.Flow) -> Progress {
   Progress {
-    world: World { words: @memory.words(), readings: @readings.queues(), calls: @calls },
+    world: World {
+      words: @memory.words(),
+      readings: @readings.queues(),
+      calls: @calls,
+      reads: @reads,
+    },
     operations_left: @operations_left,
     flow,
   }
@@ -109,6 +115,7 @@ fn Run.statement(edit self, statement: Statement, on_action: fn(ActionCall)) -> 
       cell = @memory.locate(place)
       @memory.set(cell, @readings.peek(sensor) else fail Ending.out_of_readings(sensor))
       @readings.consume(sensor)
+      @reads = proof_only(@reads + [Read { line: statement.line, sensor }])
     }
     :act(action, arguments) => {
       call = ActionCall { action, arguments: @memory.evaluate_all(arguments) }

@@ -18,8 +18,11 @@ pub data ActionCall { action: Size, arguments: List<Word> }
 // An action that was done, as proofs see it.
 pub spec data Call { line: Int, action: Size, arguments: [Word] }
 
+// A read of a sensor that was done, as proofs see it.
+pub spec data Read { line: Int, sensor: Size }
+
 // All that a run has done so far. `readings` has those that it hasn't used.
-pub spec data World { words: Words, readings: Queues, calls: [Call] = [] }
+pub spec data World { words: Words, readings: Queues, calls: [Call] = [], reads: [Read] = [] }
 
 pub spec fn Outcome.matches(self, world: World) -> Bool {
   hold_the_same(@memory.words(), world.words)
