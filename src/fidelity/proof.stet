@@ -221,7 +221,6 @@ proof fn branch_is_done(
     if before.operations_left > 0
         and statement.kind is :branch(condition, then, otherwise)
         and arms.if_false is some(if_false) {
-      prove walk.tests_in(before.world, condition, statement.line, from, arms)
       now = Progress { world: before.world, operations_left: before.operations_left - 1 }
       if value_of(now.world.words, condition) is some(value) {
         if value != 0 {
@@ -284,8 +283,9 @@ proof fn loop_keeps_up(
       later = after_block(walk.procedures, body, now)
       keeps_up_from(walk, start, state_at(arms.if_true, now.world), later, round)
       if later.flow is :carry_on and round.next is some(back) {
-        // The steps are back at the top, and the source has fewer operations left.
         top = state_at(from, later.world)
+
+        // The steps are back at the top, and the source has fewer operations left.
         leads_through(walk.steps, start, state_at(back, later.world), top)
         loop_keeps_up(walk, statement, from, arms, round, ends, later)
       }
