@@ -122,8 +122,8 @@ one failed, the compiler would stop, and print no program.
 - From waking up to its first commit, a replay never asks for more energy than one charge holds,
   restoring included. A step is started again at most once for each cut that you chose, and once
   more for lack of charge. Both hold with `--without-saves` too.
-- When an operation asks for power, it's refused just if a chosen cut is due, or if it's dark and the
-  operation needs more than is left, even by one unit.
+- When an operation asks for power, it's refused just if a chosen cut is due, or if it's dark and
+  the operation needs more than is left, even by one unit.
 - The list of flags has every action that the source can do and that isn't declared repeatable, and
   every read that it can do of an unrepeatable sensor, at its line. Each flag is for such an action
   or read in the steps.
@@ -145,7 +145,7 @@ and works out for itself what a source should do, and what a printed program doe
 - Nothing is saved unless some path reads its variable first, and no action or read is flagged that
   NOTES.md says is left out.
 - A replay ends if the source does, given enough `--max-operations`. It asks for power for each of
-  its operations and numbers them in order, and `--cut` and `--dark` reach the supply as you gave them.
+  its operations, and `--cut`, `--dark` and `--max-operations` are read and passed on correctly.
 - A replay counts every reading of an unrepeatable sensor that it would have lost, and the word
   changes no step, total, verdict or exit code.
 - The printed program is the one that's replayed, and the flags are printed, once each and in

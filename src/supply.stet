@@ -91,7 +91,9 @@ pub spec fn cost_of(event: Event, code: [Instruction], board: Board) -> Int {
 // Wakes the controller for the first time.
 pub fn Supply.start(board: Board, weather: Weather, observe: fn(Entry)) -> Supply {
   claim result.is_full() and result.step == 0 and result.board == board
-  claim result.is_dark == weather.is_dark and result.record == Record {}
+  claim result.record == Record {}
+  claim result.is_dark == weather.is_dark and result.moment == 1
+  claim every moment: Int { result.cuts.has(moment) == weather.cuts.has(moment) }
 
   var supply = Supply { board, is_dark: weather.is_dark, cuts: Set.of(weather.cuts) }
   supply.wake(observe)
@@ -107,7 +109,10 @@ pub fn Supply.power(edit self, event: Event, code: [Instruction], observe: fn(En
   // The power fails at a chosen moment, or in the dark if even one unit is lacking, and never else.
   spec is_short = old @is_dark and cost_of(event, code, old @board) > old @charge
   claim result == not ((old @cuts).has(old @moment) or is_short)
-  claim @is_dark == old @is_dark
+  claim @is_dark == old @is_dark and @moment == old @moment + 1
+  claim every moment: Int {
+    @cuts.has(moment) == ((old @cuts).has(moment) and moment != old @moment)
+  }
 
   claim if result {
     @charge == max(old @charge - cost_of(event, code, @board), 0)
