@@ -20,18 +20,32 @@ None.
    the interrupted run and `--without-saves` was given, and otherwise with 1.
 8. Every read of an unrepeatable sensor that can run is flagged, and a replay counts every reading
    that it would have lost.
+9. Once a `together` block's `wait` has passed, the charge never runs out before the block's last
+   commit, on any path, even after a chosen cut. So darkness alone never repeats its actions or
+   loses its readings.
+10. A controller with a full charge never sleeps.
+11. Adding a `together` block changes no stored total.
 
 ## Other rules
 - A step ends when the next statement wouldn't fit, just after a reading or an action, at the top of
   every loop, and where paths from different steps meet. So each time round a loop costs a commit.
   It also ends once it's about 1,000 lines long, however large the budget is.
+- A `together` block starts a new step, unless the current one is empty, and whatever follows it
+  starts another. An empty block still has its `wait` and a commit.
 - A statement is never split. One that can't fit in a step of its own is refused, with what it needs.
+  If it's in a `together` block, the block is refused instead.
+- A `together` block that's refused is said to need what it would if no step in it ended for lack of
+  charge. So that budget is always enough for it.
+- A loop or a `break` in a `together` block, or a block without `cost gauge`, is a mistake even in
+  code that's left out. `together` is reserved, and `gauge` isn't.
 - Every branch is taken to go either way, except `while` on a nonzero constant. Code after such a
   loop with no `break`, or after a `break`, is left out, as is a procedure that's never called. An
   action or a read there isn't flagged.
 - A flag is a warning, given once for each line and action or sensor, and doesn't change the exit
   code. Warnings come in line order. On a shared line, actions come first, and then sensors as
   they're declared.
+- A warning ends with `, but the charge can't run out there` if every use of its action or sensor on
+  its line is in a `together` block. A use that's left out doesn't count.
 - Reading any element of an array counts as reading all of it. Only the elements that are then
   overwritten are saved, each time that they're written.
 - A statement is charged for both sides of `&&` and `||`. A constant is free. `-x` is compiled as
@@ -50,7 +64,8 @@ None.
 - Each call gets its own copy of the procedure. A call is refused if that would take the program, or
   the procedure that it's in, past 10,000,000 statements and values.
 - In a replay, waking up is an operation, and the first one. So is each save, each restored word,
-  each statement and each commit. A statement that ends the run isn't counted, and nor is its save.
+  each `wait`, each statement and each commit. A statement that ends the run isn't counted, and nor
+  is its save. A sleep is neither an operation nor a power cut, but waking from it is an operation.
 - A replay lists only the elements of an array that aren't 0 in both runs, or `name[all]` if there
   are none. Repeating a flagged action is reported, and doesn't change the exit code.
 - A reading is lost when the power fails between the read and its commit. A second cut loses another
@@ -59,3 +74,7 @@ None.
 - The uninterrupted run goes first. If it's given up on, the interrupted one isn't tried.
 - With `--dark`, the power fails when the next operation needs more than is left, even by one unit.
   One that needs just what's left is done.
+- A `wait` that the charge can't pay for is an ordinary power cut. A chosen cut just after a `wait`
+  takes the place of any sleep there.
+- Restoring comes before the `wait`, and uses some of the charge. So after a chosen cut in a block's
+  first step, the controller may restore and then sleep once.
