@@ -90,6 +90,7 @@ Declare each name before you use it. Semicolons are optional, and `//` starts a 
 |-|-|
 | `budget 100` | The energy in one charge, as a whole number of any unit. |
 | `cost load 1, store 2` | What operations cost. Give all of `load`, `store`, `add` (and subtract), `multiply`, `divide` (and remainder), `compare`, `logic`, `branch`, `wake`, `save`, `restore` and `commit`. |
+| `cost gauge 2` | What it costs to measure the charge. It's optional. |
 | `sensor probe cost 20` | An input, which is read by `t = read(probe)`. Add `unrepeatable` if reading it uses the value up, as with a pulse counter. A sensor without that word is taken to be safe to read again. |
 | `action pay(who, cents) cost 60` | An output, which is called as `pay(1, 500)`. Add `repeatable` if doing it twice is harmless. |
 | `const price = 42` | A constant. |

@@ -77,7 +77,8 @@ pub fn render(board: Board, steps: [Step]) -> Text {
 
 fn declarations(board: Board, names: Names) -> Text {
   var text = "budget {board.budget}\n"
-  for group in Operation.all.chunks(8) {
+  given = Operation.all.filter(operation => operation != :gauge or board.costs.has_gauge)
+  for group in given.chunks(8) {
     costs = group.map(operation => "{operation.name} {board.costs.of(operation)}")
     text.add("cost {costs.join(", ")}\n")
   }

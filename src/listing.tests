@@ -45,6 +45,12 @@ test "an unrepeatable sensor keeps the word" {
     .contains("\nsensor flow cost 20 unrepeatable\nsensor probe cost 5\n")
 }
 
+test "the cost of gauge comes last, if it's given" {
+  cost = each(0, 2)
+  program = parser.parse("cost gauge {cost} {with_costs("stored gauge")}")
+  expect render(program.board, []).ends_with(", commit 5, gauge {cost}\nstored gauge = 0\n")
+}
+
 test "an expression has just the parentheses that it needs" {
   expression = each("1 - 2 - 3", "1 - (2 - 3)", "(1 + 2) * 3 < 4", "(1 || 2) && 3 == -4")
   expect listed("var x = ({expression})").contains("  x = {expression}  //")

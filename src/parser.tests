@@ -19,11 +19,12 @@ test "declarations describe the board" {
     action pay(farmer, litres) cost 40
     action chill() cost 2 * 10 repeatable
     stored litres = -5; stored hourly[hours]
+    cost gauge 6
     """
   board = parse(with_costs(source, budget: 90)).board
   expect board.budget == 90
   expect Operation.all.map(operation => board.costs.of(operation))
-    == [1, 2, 1, 4, 8, 1, 1, 1, 10, 3, 4, 5]
+    == [1, 2, 1, 4, 8, 1, 1, 1, 10, 3, 4, 5, 6]
   expect board.sensors == [Sensor { name: "probe", cost: 12 }]
   expect board.actions == [
     Action { name: "pay", parameters: ["farmer", "litres"], cost: 40, is_repeatable: false },
@@ -89,6 +90,7 @@ test "every cost has to be given, once" {
     == "1:79: no cost is given for branch, wake, save, restore, commit"
   expect problem_in("budget 5") == "2:1: the budget is given twice"
   expect problem_in("cost add 5") == "2:6: the cost of add is given twice"
+  expect problem_in("cost gauge 1, gauge 1") == "2:15: the cost of gauge is given twice"
   expect problem_in("cost jump 5").starts_with("2:6: expected one of load, store, ")
   expect problem_in("sensor probe cost -1") == "2:19: energy can't be negative"
   expect problem_in("action beep() repeatable") == "2:15: expected `cost` and an amount of energy"

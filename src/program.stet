@@ -18,8 +18,10 @@ pub type Operation =
   | save
   | restore
   | commit
+  | gauge  // measuring the charge
 
-pub data Costs { by_operation: [Energy; 12] }
+// Only a program that waits for charge has to give the cost of `gauge`.
+pub data Costs { by_operation: [Energy; 13], has_gauge: Bool }
 
 pub fn Costs.of(self, operation: Operation) -> Energy { @by_operation[Int(operation)] }
 

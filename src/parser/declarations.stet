@@ -114,12 +114,12 @@ fn Parser.procedure(edit self) {
 // No cost has a default, since a guess that's too low would void the budget.
 fn Parser.board(self) -> Board {
   budget = @budget else fail @input.error("the energy in one charge is missing, as in `budget 500`")
-  missing = Operation.all.filter(operation => not @costs.has(operation))
+  missing = Operation.all.filter(operation => operation != :gauge and not @costs.has(operation))
   if not missing.is_empty() {
     fail @input.error("no cost is given for {operation_names(missing)}")
   }
 
-  var costs = Costs { by_operation: [0; 12] }
+  var costs = Costs { by_operation: [0; 13], has_gauge: @costs.has(:gauge) }
   for operation, energy in @costs { costs.by_operation[Int(operation)] = energy }
   Board { budget, costs, sensors: @sensors, actions: @actions, variables: @variables }
 }
