@@ -94,6 +94,7 @@ fn Cutter.statement(edit self, statement: Statement, take ends: Ends) -> Ends {
     :act(action, arguments) => @add_exit(:act(action, arguments), line, ends)
     :branch(condition, then, otherwise) => @branch(condition, then, otherwise, line, ends)
     :repeat(condition, body) => @repeat(condition, body, line, ends)
+    :together(body) => @block(body, ends)
     :call(procedure) => @block(@procedures[procedure], ends)
     :leave_loop => {
       @breaks.append(@close(ends))

@@ -102,6 +102,7 @@ fn Walk.statement(self, statement: Statement, from: Position) -> Ends fails Mism
       ends
     }
     :leave_loop => Ends { on_break: from }
+    :together(body) => @block(body, from)
     :call(procedure) => {
       ends = @block(@procedures[procedure], from)
       ends
@@ -142,7 +143,7 @@ fn stands_for(instruction: Instruction, statement: Statement) -> Bool {
     :act(action, arguments) => instruction.kind is :exit(:act(called, passed), _)
       and called == action
       and passed == arguments
-    :branch(_, _, _) | :repeat(_, _) | :leave_loop | :call(_) => false
+    :branch(_, _, _) | :repeat(_, _) | :leave_loop | :together(_) | :call(_) => false
   }
 }
 

@@ -67,6 +67,7 @@ pub spec fn after_statement(
       }
     }
     :leave_loop => Progress { ..now, flow: :leave_loop }
+    :together(body) => after_block(procedures, body, now)
     :call(procedure) => after_block(procedures, procedures.get(procedure) else [], now)
   }
 }

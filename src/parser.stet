@@ -13,7 +13,7 @@ const word_bytes = ascii_set_where(c => c is 'a'..='z' | 'A'..='Z' | '0'..='9' |
 
 const keywords: List<Text> = [
   "action", "break", "budget", "const", "cost", "else", "false", "fn", "for", "if", "in", "read",
-  "repeatable", "sensor", "stored", "true", "unrepeatable", "var", "while",
+  "repeatable", "sensor", "stored", "together", "true", "unrepeatable", "var", "while",
 ]
 
 type Meaning =
@@ -21,7 +21,7 @@ type Meaning =
   | variable(Size)
   | sensor(Size)
   | action(Size)
-  | procedure(Size, parameters: List<Place>, size: Int)
+  | procedure(Size, parameters: List<Place>, size: Int, first_loop: Size?)
 
 type Parser {
   input: scan.Scanner,
@@ -35,6 +35,9 @@ type Parser {
   procedures: List<List<Statement>> = [],
   operator_count: Int = 0,  // in the expression that's being read
   loop_depth: Int = 0,
+  first_loop: Size? = none,  // where it starts, in this procedure or body so far, or in its calls
+  first_together: Size? = none,  // where it starts, in the whole program
+  is_together: Bool = false,  // The statements that are being read are in a `together` block.
   size: Int = 0,  // The statements and values in this procedure or body so far, and in its calls.
 }
 

@@ -167,13 +167,52 @@ test "a mistake in a statement is pointed out" {
   expect problem_in("sensor s cost 1 var x = s") == "2:25: `s` isn't a variable"
 }
 
+test "`together` is reserved, and its block has a scope of its own" {
+  x = Place { variable: Variable { id: 0 } }
+  expect body_of("cost gauge 2\ntogether \{\nvar x = 1 }") == [
+    Statement { line: 2, kind: :together([Statement { line: 3, kind: :assign(x, :number(1)) }]) },
+  ]
+  expect problem_in(`together { var t = 1 } t = 2`) == "2:24: `t` isn't declared"
+  expect problem_in("stored together") == "2:8: expected a name, but `together` is a keyword"
+  expect problem_in("stored x together x = 1") == "2:19: expected `\{`"
+}
+
+test "a `together` block needs the cost of gauge, which may come after it" {
+  message = "`together` has to measure the charge, but no cost is given for gauge"
+  expect problem_in("together \{}\ntogether \{}") == "2:1: {message}"
+  expect problem_in(`fn unused() { together {} }`) == "2:15: {message}"
+  expect problem_in(`together {} cost gauge 0`) == "none"
+}
+
+test "a loop or a `break` in a `together` block is a mistake at its own line" {
+  message = "a loop can't be in a `together` block, even through a call"
+  loop_text = each(`while 1 { break }`, `for i in 0..3 {}`)
+  expect problem_in("together \{ if 1 \{ together \{}\n{loop_text} } }") == "3:1: {message}"
+  expect problem_in("fn f() \{\n{loop_text}\nwhile 0 \{} }\nfn g() \{ f() } together \{ g() }")
+    == "3:1: {message}"
+  expect problem_in("while 1 \{ together \{\nbreak } }")
+    == "3:1: `break` can't be in a `together` block"
+}
+
+test "a loop may be before, around or after a `together` block" {
+  source = `
+    cost gauge 2
+    while 0 {}
+    fn plain() { together {} }
+    fn looping() { while 1 { together { plain() } break } }
+    together { plain() }
+    looping()
+    `
+  expect problem_in(source) == "none"
+}
+
 test "a reading can't be part of an expression" {
   statement = each("x += read(s)", "x = read(s) + 1", "if read(s) \{}", "s()")
   expect problem_in("sensor s cost 1 stored x {statement}").ends_with(reading_stands_alone)
 }
 
 test "blocks that would overflow the stack are refused" {
-  source = each("while 1 \{", "if 1 \{} else ").repeat(5000)
+  source = each("while 1 \{", "if 1 \{} else ", "together \{").repeat(5000)
   expect problem_in(source).ends_with("this is nested too deeply")
 }
 

@@ -139,6 +139,7 @@ fn Run.statement(edit self, statement: Statement, on_action: fn(ActionCall)) -> 
       }
     }
     :leave_loop => return :leave_loop
+    :together(body) => return @block(body, on_action)
     :call(procedure) => return @block(@program.procedures[procedure], on_action)
   }
 

@@ -59,6 +59,7 @@ pub type StatementKind =
   | branch(Expression, List<Statement>, otherwise: List<Statement>)
   | repeat(Expression, List<Statement>)
   | leave_loop
-  | call(procedure: Size)  // Its parameters have already been assigned.
+  | together(List<Statement>)  // It has no loop or `break`, even through a call.
+  | call(procedure: Size)      // Its parameters have already been assigned.
 
 pub data Program { board: Board, procedures: List<List<Statement>>, body: List<Statement> }

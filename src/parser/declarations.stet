@@ -104,10 +104,12 @@ fn Parser.procedure(edit self) {
   }
 
   outer_size = replace(edit @size, 0)
+  outer_loop = @first_loop.take()
   body = @block()
   size = replace(edit @size, outer_size)
+  first_loop = replace(edit @first_loop, outer_loop)
   @forget_names_after(outer_names)
-  @names[name] = :procedure(@procedures.size, parameters, size)
+  @names[name] = :procedure(@procedures.size, parameters, size, first_loop)
   @procedures.push(body)
 }
 
@@ -117,6 +119,13 @@ fn Parser.board(self) -> Board {
   missing = Operation.all.filter(operation => operation != :gauge and not @costs.has(operation))
   if not missing.is_empty() {
     fail @input.error("no cost is given for {operation_names(missing)}")
+  }
+
+  if @first_together is some(start) and not @costs.has(:gauge) {
+    fail @input.error_at(
+      start,
+      "`together` has to measure the charge, but no cost is given for gauge",
+    )
   }
 
   var costs = Costs { by_operation: [0; 13], has_gauge: @costs.has(:gauge) }

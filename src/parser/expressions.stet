@@ -81,7 +81,7 @@ fn Parser.operand(edit self) -> Expression {
   match meaning {
     :constant(value) => :number(value)
     :variable(id) => :load(@place(id, start))
-    :sensor(_) | :action(_) | :procedure(_, _, _) =>
+    :sensor(_) | :action(_) | :procedure(_, _, _, _) =>
       fail @input.error_at(start, "`{name}` isn't a variable")
   }
 }

@@ -15,16 +15,24 @@ fn Parser.statement(edit self, edit body: List<Statement>) {
   kind: StatementKind = if @eat_keyword("if") {
     @branch()
   } else if @eat_keyword("while") {
+    @note_loop(start)
     condition = @expression()
     :repeat(condition, @loop_body())
   } else if @eat_keyword("for") {
+    @note_loop(start)
     @counting_loop(line, edit body)
   } else if @eat_keyword("break") {
     if @loop_depth == 0 {
       fail @input.error_at(start, "`break` is only for inside a loop")
     }
 
+    if @is_together {
+      fail @input.error_at(start, "`break` can't be in a `together` block")
+    }
+
     :leave_loop
+  } else if @eat_keyword("together") {
+    @together(start)
   } else if @eat_keyword("var") {
     @working_variable()
   } else {
@@ -51,6 +59,23 @@ fn Parser.block(edit self) -> List<Statement> {
 
 fn Parser.forget_names_after(edit self, count: Size) {
   while @names.size > count { _ = @names.swap_remove(copy @names.key_at(@names.size - 1)) }
+}
+
+fn Parser.together(edit self, start: Size) -> StatementKind {
+  @first_together = @first_together else start
+  was_together = replace(edit @is_together, true)
+  body = @block()
+  @is_together = was_together
+  :together(body)
+}
+
+// The loop that begins at `start` is either the next statement, or in the procedure that it calls.
+fn Parser.note_loop(edit self, start: Size) {
+  if @is_together {
+    fail @input.error_at(start, "a loop can't be in a `together` block, even through a call")
+  }
+
+  @first_loop = @first_loop else start
 }
 
 fn Parser.loop_body(edit self) -> List<Statement> {
@@ -121,12 +146,13 @@ fn Parser.named_statement(edit self, start: Size, edit body: List<Statement>) ->
   match meaning {
     :variable(id) => @update(@place(id, start))
     :action(id) => :act(id, @arguments(name, @actions[id].parameters.size, start))
-    :procedure(id, parameters, size) => {
+    :procedure(id, parameters, size, first_loop) => {
       line = @lines.line_at(start)
       for index, argument in @arguments(name, parameters.size, start) {
         body.push(Statement { line, kind: :assign(parameters[index], argument) })
       }
 
+      if first_loop is some(loop_start) { @note_loop(loop_start) }
       @count_copy(name, size, start)
       :call(id)
     }
