@@ -48,7 +48,7 @@ pub fn compare(
   max_operations: Size,
   observe: fn(Entry),
 ) -> Comparison fails GivenUp {
-  proved require every step in steps { machine.can_run(step.code, program.board) }
+  proved require every step in steps { machine.can_run(step, program.board) }
 
   // Wherever the cuts fall, the compiled program ends just as its source does with steady power.
   claim if succeeds and fidelity.is_faithful(steps, program) and replay.are_restartable(steps) {

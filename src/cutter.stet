@@ -1,20 +1,22 @@
 // Cuts a program into steps. It adds statements to the current step until the next one wouldn't
 // fit. A step also ends at a reading or an action, at the top of a loop, and where paths from
-// different steps meet.
+// different steps meet. A `together` block has steps of its own.
 import ./energy
 import ./expressions { Expression }
 import ./fidelity
 import ./hazards
 import ./program { Board, Program, Statement }
 import ./saving { Usage }
-import ./steps { Instruction, Kind, Outside, Step }
+import ./steps { Instruction, Kind, Needs, Outside, Step }
 
 // Placing a step's saves, and checking them, takes time that grows with the square of its length.
 // So a step takes no more statements once it has this many instructions, whatever the budget.
 const long_step = 1000
 
-// Even a step with just the statement on this line, or with none at all, exceeds the budget.
-pub data TooCostly { line: Int?, needs: Int }
+// What exceeds the budget: a step with no statement or with just one, or a whole `together` block.
+pub type Work = empty_step | statement(line: Int) | block(line: Int)
+
+pub data TooCostly { work: Work, needs: Int }
 
 // A step that can take more code. `used` is for the costliest path to that point, and always leaves
 // room for a commit.
@@ -29,13 +31,15 @@ type Ends { open: OpenStep? = none, exits: List<LooseExit> = [] }
 type Cutter {
   board: read Board,
   procedures: [List<Statement>],
+  budget: Int,
   steps: List<Step> = [],
   breaks: List<LooseExit> = [],  // out of the loops that are being cut
+  is_together: Bool = false,     // A `together` block is being cut.
 }
 
 pub fn cut(program: Program) -> List<Step> fails TooCostly | TooDeep {
   claim if succeeds {
-    every step in result { energy.fits_one_charge(step.code, program.board) }
+    every step in result { energy.fits_one_charge(step, program.board) }
   }
 
   claim if succeeds {
@@ -48,7 +52,7 @@ pub fn cut(program: Program) -> List<Step> fails TooCostly | TooDeep {
 
   // The cutter isn't proved, so its work is checked by functions that are.
   for step in steps {
-    if not energy.is_within_budget(step.code, program.board) {
+    if not energy.is_within_budget(step, program.board) {
       panic("the cutter made a step that exceeds the budget")
     }
 
@@ -65,9 +69,14 @@ pub fn cut(program: Program) -> List<Step> fails TooCostly | TooDeep {
 fn propose_steps(program: Program) -> List<Step> {
   costs = program.board.costs
   needs = costs.of(:wake) + costs.of(:commit)
-  if needs > program.board.budget { fail TooCostly { line: none, needs } }
+  if needs > program.board.budget { fail TooCostly { work: :empty_step, needs } }
 
-  var cutter = Cutter { board: program.board, procedures: program.procedures }
+  var cutter = Cutter {
+    board: program.board,
+    procedures: program.procedures,
+    budget: program.board.budget,
+  }
+
   start = Ends { open: cutter.start_step(Ends {}) }
 
   // An exit that's left loose ends the program.
@@ -94,7 +103,7 @@ fn Cutter.statement(edit self, statement: Statement, take ends: Ends) -> Ends {
     :act(action, arguments) => @add_exit(:act(action, arguments), line, ends)
     :branch(condition, then, otherwise) => @branch(condition, then, otherwise, line, ends)
     :repeat(condition, body) => @repeat(condition, body, line, ends)
-    :together(body) => @block(body, ends)
+    :together(body) => @together(body, line, ends)
     :call(procedure) => @block(@procedures[procedure], ends)
     :leave_loop => {
       @breaks.append(@close(ends))
@@ -107,7 +116,7 @@ fn Cutter.statement(edit self, statement: Statement, take ends: Ends) -> Ends {
 fn Cutter.add(edit self, kind: Kind, line: Int, take ends: Ends) -> OpenStep {
   var instruction = Instruction { kind, line, energy: energy.of_statement(kind, @board) }
   has_room = ends.open is some(current)
-    and @needs(current, instruction) <= @board.budget
+    and @needs(current, instruction) <= @budget
     and @steps[current.step].code.size < long_step
   var open = if has_room and ends.exits.is_empty() {
     (take ends.open) else panic("a step with room is open")
@@ -116,7 +125,7 @@ fn Cutter.add(edit self, kind: Kind, line: Int, take ends: Ends) -> OpenStep {
   }
 
   needs = @needs(open, instruction)
-  if needs > @board.budget { fail TooCostly { line, needs } }
+  if needs > @budget { fail TooCostly { work: :statement(line), needs } }
   instruction.saves = open.usage.must_save(kind)
   open.usage.record(kind)
   open.used += energy.with_saving(instruction, @board.costs)
@@ -169,7 +178,7 @@ fn Cutter.connect(edit self, take ends: Ends, step: Size) {
 
 // Returns an empty step that all of the ends lead to.
 fn Cutter.start_step(edit self, take ends: Ends) -> OpenStep {
-  if ends.open is some(open) and ends.exits.is_empty() and @steps[open.step].code.is_empty() {
+  if ends.open is some(open) and ends.exits.is_empty() and @steps[open.step] == Step {} {
     return open
   }
 
@@ -231,4 +240,48 @@ fn Cutter.repeat(
   @land_jump(top.step, 0)
   _ = @add_free(top.step, :end_branch)
   Ends { open, exits: @breaks.split_off(outer_breaks) }
+}
+
+fn Cutter.together(edit self, body: [Statement], line: Int, take ends: Ends) -> Ends {
+  if @is_together { return @block(body, ends) }
+  (exits, _) = @outer_block(body, line, ends) catch TooCostly(_) {
+    // Steps that ended for lack of charge add commits that a large enough budget wouldn't need.
+    var ample = Cutter { board: @board, procedures: @procedures, budget: Int.max_value() }
+    (_, needs) = ample.outer_block(body, line, Ends {})
+    fail TooCostly { work: :block(line), needs }
+  }
+
+  Ends { exits }
+}
+
+// Cuts a `together` block that isn't in another. Returns its exits, and the charge that it needs.
+fn Cutter.outer_block(
+  edit self,
+  body: [Statement],
+  line: Int,
+  take ends: Ends,
+) -> (List<LooseExit>, Int) {
+  var open = @start_step(ends)
+  first = open.step
+  @steps[first].role = :first(line, Needs {})
+  starting = energy.for_starting(@steps[first].role, @board.costs)
+  open.used = starting
+
+  @is_together = true
+  exits = @close(@block(body, Ends { open }))
+  @is_together = false
+
+  // A block has no loops, so each of its steps leads only to later ones.
+  for step in reverse first + 1..@steps.size { @steps[step].role = :later(@needs_from(step)) }
+  whole = @needs_from(first)
+  @steps[first].role = :first(line, whole)
+
+  needs = starting + whole.with_restoring
+  if needs > @budget { fail TooCostly { work: :block(line), needs } }
+  (exits, needs)
+}
+
+fn Cutter.needs_from(self, step: Size) -> Needs {
+  energy.needs_in_block(@steps[step].code, @steps, @board)
+    else panic("every path through a step commits")
 }

@@ -2,12 +2,13 @@ import ./helpers { with_costs }
 import ./parser
 
 // Shows each step as its worst case, and then the source line of each statement, with `>2` for an
-// exit to the step at position 2.
+// exit to the step at position 2, and `w9` for a `wait 9`.
 fn outline(source: Str, budget: Int) -> Text {
   program = parser.parse(with_costs(source, budget))
   outlines = cut(program).map(step => {
-    needs = energy.worst_case(step.code, program.board) else panic("every path commits")
-    "{needs}: {step.code.map(sketch).join(" ")}"
+    needs = energy.worst_case(step, program.board) else panic("every path commits")
+    wait = if step.role is :first(_, block) { "w{block.steady} " } else { "" }
+    "{needs}: {wait}{step.code.map(sketch).join(" ")}"
   })
 
   outlines.join(" | ")
@@ -52,8 +53,8 @@ test "every operation in a statement is counted" {
 }
 
 test "what can't fit in one charge is refused" {
-  expect outline("\nvar a = 2 * 3", 20) fails TooCostly { line: 2, needs: 21 }
-  expect outline("", 14) fails TooCostly { line: none, needs: 15 }
+  expect outline("\nvar a = 2 * 3", 20) fails TooCostly { work: :statement(2), needs: 21 }
+  expect outline("", 14) fails TooCostly { work: :empty_step, needs: 15 }
   expect outline("", 15) == "15: >end"
 }
 
@@ -100,4 +101,49 @@ test "calls that would overflow the stack are refused" {
   for level in 1..3000 { source.add(" fn f{level}() \{ f{level - 1}() }") }
   expect outline("{source} f2400()", 99) == "15: >end"
   expect outline("{source} f2999()", 99) fails TooDeep {}
+}
+
+// A `wait` costs 2.
+fn block_outline(source: Str, budget: Int = 999) -> Text {
+  outline("cost gauge 2 stored x stored y action ring() cost 20 {source}", budget)
+}
+
+test "a block starts a step unless the current one is empty, and what follows starts another" {
+  expect block_outline("x = 1\ntogether \{ x = 2 }\nx = 3") == "17: 1 >1 | 19: w7 2 >2 | 17: 3 >end"
+  expect block_outline(`together {} together {}`) == "17: w5 >1 | 17: w5 >end"
+  expect block_outline(`while true { together { ring() } }`) == "37: w25 1>0"
+  expect block_outline(`together {} while true {}`) == "17: w5 >1 | 15: >1"
+  expect block_outline("if x \{ together \{ x = 1 } }\nx = 2")
+    == "17: 1( >1 ) >2 | 19: w7 1 >2 | 17: 2 >end"
+}
+
+test "a block inside another is just part of it, even through a call" {
+  expect block_outline(
+    `fn f() { together { y = 2 } } together { x = 1; together { f() } x = 3 } f()`
+  ) == "23: w11 1 1 1 >1 | 19: w7 1 >end"
+}
+
+test "the wait counts no restoring, but the budget does, and their costliest paths may differ" {
+  source = `together { ring(); if x { x += 1; y += 1 } else { y = 1 / 1 / 1 } }`
+  expect block_outline(source, 66) == "37: w50 1>1 | 39: 1( 1 1 / 1 ) >end"
+  expect block_outline(source, 65) fails TooCostly { work: :block(1), needs: 66 }
+}
+
+test "a step in a block still ends when it's full, which may spare a save" {
+  source = `together { y = x; x = 0 }`
+  expect block_outline(source, 29) == "29: w13 1 1 >end"
+  expect block_outline(source, 28) == "20: w15 1 >1 | 17: 1 >end"
+  expect block_outline(source, 26) fails TooCostly { work: :block(1), needs: 29 }
+}
+
+test "a block that's refused is said to need the same, however small the budget" {
+  source = "\ntogether \{\nx = 1\nring() }"
+  expect block_outline(source, each(15..39)) fails TooCostly { work: :block(2), needs: 39 }
+  expect block_outline(source, 39) == "39: w27 3 4>end"
+  expect block_outline(`together {}`, 16) fails TooCostly { work: :block(1), needs: 17 }
+}
+
+test "a block's wait covers all of its steps, however long it is" {
+  expect block_outline("together \{{" x = 1".repeat(1001)} }", 9999)
+    == "2017: w2012 {"1 ".repeat(1000)}>1 | 17: 1 >end"
 }

@@ -3,7 +3,7 @@ import ./energy
 import ./expressions { Expression, Place, Variable }
 import ./flags
 import ./program { Board, Operation }
-import ./steps { Instruction, Outside, Step }
+import ./steps { Instruction, Outside, Role, Step }
 
 // Turns ids back into names.
 pub type Names { pub board: read Board, variables: List<Text> }
@@ -60,14 +60,20 @@ pub fn exit_text(next: Size?) -> Text {
   if next is some(step) { "next {step + 1}" } else { "halt" }
 }
 
+pub fn wait_text(role: Role) -> Text? {
+  :first(line, needs) = role else return none
+  "wait {needs.steady}  // line {line}"
+}
+
 pub fn render(board: Board, steps: [Step]) -> Text {
   names = Names.new(board)
   var text = declarations(board, names)
   for index, step in steps {
-    needs = energy.worst_case(step.code, board) else panic("every path through a step commits")
+    needs = energy.worst_case(step, board) else panic("every path through a step commits")
     text.add("\nstep {index + 1} \{  // needs at most {needs}\n")
     var writer = Writer { names }
     writer.restore(step.code)
+    if wait_text(step.role) is some(wait) { writer.line(wait) }
     for instruction in step.code { writer.instruction(instruction) }
     text.add("{writer.text}}\n")
   }

@@ -1,5 +1,5 @@
 // Runs one step the way the controller would, starting it again whenever the power fails.
-import ./energy { costliest_path, fits_one_charge }
+import ./energy { Span, costliest_path, fits_one_charge }
 import ./expressions { Expression, Fault, Word }
 import ./hazards { has_hazard, is_restartable, mentions, reads }
 import ./memory {
@@ -12,7 +12,7 @@ import ./steady {
   Close, Finish, are_alike, call_made, ending_at, finish, is_stuck, next_position, words_after,
   written,
 }
-import ./steps { Instruction, Kind }
+import ./steps { Instruction, Kind, Step }
 import ./supply { Effect, Entry, Supply, with_call }
 
 part machine/proof, machine/spending
@@ -32,8 +32,8 @@ pub spec fn is_as_steady(end: StepEnd, memory: Memory, steady: Finish) -> Bool {
 }
 
 // A step without its saves may go wrong, but it still has to keep to the budget.
-pub spec fn can_run(code: [Instruction], board: Board) -> Bool {
-  fits_one_charge(code, board) and (is_restartable(code) or saves_nothing(code))
+pub spec fn can_run(step: Step, board: Board) -> Bool {
+  fits_one_charge(step, board) and (is_restartable(step.code) or saves_nothing(step.code))
 }
 
 pub spec fn saves_nothing(code: [Instruction]) -> Bool {
@@ -41,13 +41,14 @@ pub spec fn saves_nothing(code: [Instruction]) -> Bool {
 }
 
 pub fn run_step(
-  code: [Instruction],
+  step: Step,
   edit memory: Memory,
   readings: Readings,
   edit supply: Supply,
   observe: fn(Entry),
 ) -> StepEnd {
-  proved require can_run(code, supply.board)
+  spec code = step.code
+  proved require can_run(step, supply.board)
   proved require supply.has_committed or supply.is_full()
 
   spec steady = finish(code, 0, (old memory).words(), readings.queues())
@@ -83,14 +84,14 @@ pub fn run_step(
     invariant restore.calls.size + supply.cuts_to_come() <= (old supply).cuts_to_come()
 
     proof path_pays_for_restoring(code, 0, start, readings.queues(), supply.board)
-    if not restore(code, edit memory, edit log, edit supply, observe) { continue }
+    if not restore(step, edit memory, edit log, edit supply, observe) { continue }
     proof {
       if is_restartable(code) {
         finish_alike(code, 0, start, memory.words(), readings.queues())
       }
     }
 
-    if attempt(code, edit memory, edit log, readings, edit supply, observe) is some(end) {
+    if attempt(step, edit memory, edit log, readings, edit supply, observe) is some(end) {
       return end
     }
   }
@@ -98,14 +99,14 @@ pub fn run_step(
 
 // Undoes the log, newest first, and returns whether the power lasted.
 fn restore(
-  code: [Instruction],
+  step: Step,
   edit memory: Memory,
   edit log: List<Saved>,
   edit supply: Supply,
   observe: fn(Entry),
 ) -> Bool {
   spec cost = (old supply).board.costs.of(:restore)
-  proved require fits_one_charge(code, supply.board) and supply.can_pay(log.size * cost)
+  proved require fits_one_charge(step, supply.board) and supply.can_pay(log.size * cost)
 
   claim if result {
     log.is_empty()
@@ -125,7 +126,7 @@ fn restore(
     invariant supply.can_pay(old supply.charge - (old log.size - log.size) * cost)
     invariant log.size <= old log.size and supply.has_committed == old supply.has_committed
 
-    if not supply.power(:restore(saved.cell, saved.value), code, observe) { return false }
+    if not supply.power(:restore(saved.cell, saved.value), step.code, observe) { return false }
     memory.set(saved.cell, saved.value)
     _ = log.pop()
   }
@@ -135,15 +136,16 @@ fn restore(
 
 // Runs the step from its top. Returns none if the power fails.
 fn attempt(
-  code: [Instruction],
+  step: Step,
   edit memory: Memory,
   edit log: List<Saved>,
   readings: Readings,
   edit supply: Supply,
   observe: fn(Entry),
 ) -> StepEnd? {
+  spec code = step.code
   require log.is_empty()
-  proved require fits_one_charge(code, supply.board)
+  proved require fits_one_charge(step, supply.board)
   proved require can_finish(code, 0, memory.words(), readings.queues(), supply)
 
   spec start = (old memory).words()
@@ -189,23 +191,26 @@ fn attempt(
       <= saves_on_path(code, 0, start, readings.queues())
 
     proof pays_for_one_instruction(code, at, memory.words(), readings.queues(), supply.board)
-    instruction = code[at]
+    instruction = step.code[at]
     effect = effect_of(instruction, memory, readings) catch ending { return :stopped(ending) }
 
     if instruction.saves and effect is some(:write(cell, _)) {
       saved = Saved { cell, value: memory.get(cell) }
-      if not supply.power(:save(at, cell, saved.value), code, observe) { return none }
+      if not supply.power(:save(at, cell, saved.value), step.code, observe) { return none }
       log.push(saved)
     }
 
-    if effect is some(due) and not supply.power(:perform(at, due), code, observe) { return none }
+    if effect is some(due) and not supply.power(:perform(at, due), step.code, observe) {
+      return none
+    }
+
     if effect is some(:write(cell, value)) { memory.set(cell, value) }
 
     match instruction.kind {
       :assign(_, _) | :end_branch => at += 1
       :branch(_, skip) => at += if effect is some(:test(true)) { 1 } else { 1 + skip }
       :otherwise(skip) => at += 1 + skip
-      :exit(_, _) => return if supply.power(:commit(at), code, observe) {
+      :exit(_, _) => return if supply.power(:commit(at), step.code, observe) {
         :committed(at)
       } else {
         none

@@ -58,7 +58,7 @@ fn load(file: cli.File, budget: Energy?) -> Compiled {
   claim if succeeds {
     fidelity.is_faithful(result.steps, result.program)
       and replay.are_restartable(result.steps)
-      and every step in result.steps { energy.fits_one_charge(step.code, result.program.board) }
+      and every step in result.steps { energy.fits_one_charge(step, result.program.board) }
   }
 
   source = read_with_line_feeds(file)
@@ -91,8 +91,11 @@ fn load(file: cli.File, budget: Energy?) -> Compiled {
 
 fn too_costly(file: Str, problem: TooCostly, budget: Energy) -> Text {
   shortfall = "needs {problem.needs}, but the budget is {budget}"
-  line = problem.line else return "{file}: error: waking up and committing {shortfall}"
-  "{file}:{line}: error: a step with just this statement {shortfall}"
+  match problem.work {
+    :empty_step => "{file}: error: waking up and committing {shortfall}"
+    :statement(line) => "{file}:{line}: error: a step with just this statement {shortfall}"
+    :block(line) => "{file}:{line}: error: this block {shortfall}"
+  }
 }
 
 fn compile_command(file: cli.File, options: CompileOptions) -> u8 {

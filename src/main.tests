@@ -391,3 +391,134 @@ test "how lines end makes no difference to either file" (seed: Int, ends: [LineE
       == run_on(source, command, readings)
   }
 }
+
+const gauged_costs = `
+  budget 100
+  cost load 1, store 2, add 1, multiply 4, divide 12, compare 1, logic 1, branch 1
+  cost wake 10, save 3, restore 3, commit 5
+  cost gauge 2
+
+  `
+
+const gauged_meter = gauged_costs + `
+  sensor flow cost 20 unrepeatable
+  stored litres
+  while true {
+    together {
+      var pulses = read(flow)
+      litres += pulses
+    }
+  }
+  `
+
+const warm = gauged_costs + `
+  sensor probe cost 10
+  action alarm(degrees) cost 20
+  stored rounds
+  stored checks
+  stored spells
+  stored done
+  fn warn() {
+    alarm(1)
+    spells += 1
+  }
+  rounds += 1
+  together {
+    checks += 1
+    var t = read(probe)
+    if t > 40 { warn() }
+  }
+  done = 1
+  `
+
+test "a block's first step waits for what the whole block needs" with scenarios {
+  result = run_exactly(gauged_meter, "compile in")
+  expect result.exit_code == 0
+  expect result.stdout == `
+    budget 100
+    cost load 1, store 2, add 1, multiply 4, divide 12, compare 1, logic 1, branch 1
+    cost wake 10, save 3, restore 3, commit 5, gauge 2
+    sensor flow cost 20 unrepeatable
+    stored litres = 0
+    var pulses = 0
+
+    step 1 {  // needs at most 39
+      wait 40  // line 8
+      pulses = read(flow)  // line 9, NOT SAFE TO REPEAT
+      next 2
+    }
+
+    step 2 {  // needs at most 26
+      restore litres
+      save litres
+      litres = litres + pulses  // line 10
+      next 1
+    }
+
+    `
+}
+
+test "the wait comes after restoring, and is for the costliest path" with scenarios {
+  result = run_exactly(warm, "compile in")
+  expect result.exit_code == 0
+  expect result.stdout.ends_with(`
+    var t = 0
+
+    step 1 {  // needs at most 25
+      restore rounds
+      save rounds
+      rounds = rounds + 1  // line 15
+      next 2
+    }
+
+    step 2 {  // needs at most 39
+      restore checks
+      wait 64  // line 16
+      save checks
+      checks = checks + 1  // line 17
+      t = read(probe)  // line 18
+      next 3
+    }
+
+    step 3 {  // needs at most 38
+      if t > 40 {  // line 19
+        alarm(1)  // line 12, NOT SAFE TO REPEAT
+        next 4
+      }
+      next 5
+    }
+
+    step 4 {  // needs at most 25
+      restore spells
+      save spells
+      spells = spells + 1  // line 13
+      next 5
+    }
+
+    step 5 {  // needs at most 17
+      done = 1  // line 21
+      halt
+    }
+
+    `)
+}
+
+test "both commands refuse a block that doesn't fit one charge, or has a loop" with scenarios {
+  command = each("compile", "replay")
+  expect run_exactly(warm, "{command} in --budget 81") == CommandResult {
+    exit_code: 1,
+    stderr: "in:16: error: this block needs 82, but the budget is 81\n",
+  }
+
+  looping = gauged_costs + `
+    stored sum
+    fn add_up() {
+      for i in 0..3 { sum += i }
+    }
+    together {
+      add_up()
+    }
+    `
+  stderr = "in:7:3: error: a loop can't be in a `together` block, even through a call\n"
+  expect run_exactly(looping, "{command} in") == CommandResult { exit_code: 1, stderr }
+}

@@ -45,7 +45,7 @@ pub fn run(
   max_operations: Size,
   observe: fn(Entry),
 ) -> Outcome fails TooLong {
-  proved require every step in steps { machine.can_run(step.code, board) }
+  proved require every step in steps { machine.can_run(step, board) }
 
   // Wherever the cuts fall, the whole run uses the same readings, does the same actions and ends in
   // the same way as with steady power, with the same value in every word of memory.
@@ -72,7 +72,7 @@ pub fn run(
       }
     }
 
-    end = machine.run_step(code, edit memory, readings, edit supply, observe)
+    end = machine.run_step(steps[supply.step], edit memory, readings, edit supply, observe)
     proof {
       if are_restartable(steps) {
         chain.leads_through_step(steps, supply.step, 0, world)
@@ -97,8 +97,8 @@ pub fn run(
 
 // Takes out saving and restoring, to show what they prevent.
 pub fn remove_saves(edit steps: List<Step>, board: Board) {
-  proved require every step in steps { machine.can_run(step.code, board) }
-  claim every step in steps { machine.can_run(step.code, board) }
+  proved require every step in steps { machine.can_run(step, board) }
+  claim every step in steps { machine.can_run(step, board) }
 
   for at in 0..steps.size {
     spec before = steps[at].code

@@ -52,4 +52,4 @@ test "a commit between the read and the write makes the save needless" {
   expect saves("y = x; x = 0", budget: 26) == "|"
 }
 
-expect saves("x += 1", budget: 25) fails cutter.TooCostly { line: 1, needs: 26 }
+expect saves("x += 1", budget: 25) fails cutter.TooCostly { work: :statement(1), needs: 26 }

@@ -2,7 +2,17 @@
 // commits the step's work and names the step that comes next.
 import ./expressions { Expression, Place }
 
-pub data Step { code: List<Instruction> = [] }
+pub data Step { code: List<Instruction> = [], role: Role = :alone }
+
+// A step's part in a `together` block. The first step begins with a `wait`, before its code. A
+// commit leaves the block unless it leads to a `later` step.
+pub type Role = alone | first(line: Int, Needs) | later(Needs)
+
+// The energy for the costliest path from a step's code through the commit that leaves its block.
+pub data Needs {
+  steady: Int = 0,  // This is the number in a `wait`.
+  with_restoring: Int = 0,
+}
 
 pub spec fn is_unsaved_copy(bare: [Instruction], code: [Instruction]) -> Bool {
   bare.size == code.size

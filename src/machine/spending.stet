@@ -30,7 +30,7 @@ spec fn still_needs(
   readings: Queues,
   board: Board,
 ) -> Int {
-  (costliest_path(code, at, board) else 0)
+  (costliest_path(code, at, board, Span {}) else 0)
     - saves_on_path(code, at, words, readings) * board.costs.of(:restore)
 }
 
@@ -41,7 +41,7 @@ spec fn can_finish(
   readings: Queues,
   supply: Supply,
 ) -> Bool {
-  costliest_path(code, at, supply.board) is not none
+  costliest_path(code, at, supply.board, Span {}) is not none
     and supply.can_pay(still_needs(code, at, words, readings, supply.board))
 }
 
@@ -56,7 +56,7 @@ proof fn path_pays_for_restoring(
   readings: Queues,
   board: Board,
 ) {
-  require costliest_path(code, at, board) is not none
+  require costliest_path(code, at, board, Span {}) is not none
   decreases code.size - at
 
   claim still_needs(code, at, words, readings, board) >= 0
@@ -80,7 +80,7 @@ proof fn pays_for_one_instruction(
   readings: Queues,
   board: Board,
 ) {
-  require costliest_path(code, at, board) is not none
+  require costliest_path(code, at, board, Span {}) is not none
 
   spec kind = code[at].kind
   spec next = next_position(kind, at, words)
@@ -91,7 +91,7 @@ proof fn pays_for_one_instruction(
     still_needs(code, next, words_after(kind, words, readings), readings, board)
   }
 
-  claim kind is :exit(_, _) or costliest_path(code, next, board) is not none
+  claim kind is :exit(_, _) or costliest_path(code, next, board, Span {}) is not none
   claim is_stuck(kind, words, readings)
     or (rest >= 0 and own + rest <= still_needs(code, at, words, readings, board))
 
