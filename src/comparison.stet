@@ -29,6 +29,7 @@ pub data Tally {
   calls: List<Pair>,                // of each action
   repeats: Map<Flag, Int> = Map(),  // of the actions that aren't repeatable
   cut_count: Int = 0,
+  sleep_count: Int = 0,
   operation_count: Int = 0,
   uncommitted: Set<Flag> = Set(),  // the flagged actions that were done since the last commit
   lost_readings: Map<Flag, Int> = Map(),
@@ -97,6 +98,7 @@ fn Tally.count(edit self, entry: Entry, board: Board, steps: [Step]) {
       @cut_count += 1
       if @reading_at_risk.take() is some(flag) { @lost_readings.increment(flag) }
     }
+    :sleep => @sleep_count += 1
     :operation(:commit(_)) => {
       @uncommitted.clear()
       @reading_at_risk = none
@@ -200,6 +202,10 @@ fn Comparison.details(self, board: Board) -> Text {
   var text = unicode.format_table(rows, [:left, :right, :right])
   cuts = @tally.cut_count.with_noun("power cut")
   text.add("\n{cuts} in {@tally.operation_count.with_noun("operation")}.\n")
+  if @tally.sleep_count > 0 {
+    text.add("Slept {@tally.sleep_count.with_noun("time")} to recharge.\n")
+  }
+
   if not @late_cuts.is_empty() {
     text.add(
       "The run was over before a cut at {@late_cuts.map(moment => "{moment}").join(", ")}.\n"

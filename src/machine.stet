@@ -85,6 +85,10 @@ pub fn run_step(
 
     proof path_pays_for_restoring(code, 0, start, readings.queues(), supply.board)
     if not restore(step, edit memory, edit log, edit supply, observe) { continue }
+    if step.role is :first(_, needs) and not supply.wait(needs.steady, step.code, observe) {
+      continue
+    }
+
     proof {
       if is_restartable(code) {
         finish_alike(code, 0, start, memory.words(), readings.queues())

@@ -522,3 +522,85 @@ test "both commands refuse a block that doesn't fit one charge, or has a loop" w
   stderr = "in:7:3: error: a loop can't be in a `together` block, even through a call\n"
   expect run_exactly(looping, "{command} in") == CommandResult { exit_code: 1, stderr }
 }
+
+test "in the dark, a block sleeps instead of losing readings" with scenarios {
+  (options, counts, lost) = each(
+    ("--budget 75", "0 power cuts in 26 operations.\nSlept 3 times to recharge.", ""),
+    ("--budget 94", "1 power cut in 21 operations.", ""),
+    (
+      "--budget 75 --cut 3,11",
+      "2 power cuts in 29 operations.\nSlept 2 times to recharge.",
+      loss("flow", 9, "1 reading"),
+    ),
+    (
+      "--budget 75 --cut 99",
+      "0 power cuts in 26 operations.\nSlept 3 times to recharge.\nThe run was over before a cut at 99.",
+      "",
+    ),
+  )
+  result = run_exactly(gauged_meter, "replay in --readings day --dark {options}", "flow 12 7 9\n")
+  expect result.exit_code == 0
+  expect result.stdout == """
+            uninterrupted  interrupted
+    litres             28           28
+
+    {counts}
+    Both runs ended when `flow` had no more readings.
+    {lost}The stored totals are the same.
+
+    """
+}
+
+test "the trace shows each wait and each sleep" with scenarios {
+  result = run_exactly(warm, "replay in --readings day --dark --budget 82 --trace", "probe 52\n")
+  expect result.exit_code == 0
+  expect result.stdout == """
+         1  step 1: wake
+         2  step 1: save rounds, which is 0
+         3  step 1: rounds = 1  // line 15
+         4  step 1: next 2
+         5  step 2: wait 64  // line 16
+            SLEEP
+         6  step 2: wake
+         7  step 2: wait 64  // line 16
+         8  step 2: save checks, which is 0
+         9  step 2: checks = 1  // line 17
+        10  step 2: t = 52  // line 18
+        11  step 2: next 3
+        12  step 3: if true  // line 19
+        13  step 3: alarm(1)  // line 12
+        14  step 3: next 4
+        15  step 4: save spells, which is 0
+        16  step 4: spells = 1  // line 13
+        17  step 4: next 5
+        18  step 5: done = 1  // line 21
+            POWER CUT
+        19  step 5: wake
+        20  step 5: done = 1  // line 21
+        21  step 5: halt
+
+                   uninterrupted  interrupted
+    rounds                     1            1
+    checks                     1            1
+    spells                     1            1
+    done                       1            1
+    alarm() calls              1            1
+
+    1 power cut in 21 operations.
+    Slept 1 time to recharge.
+    Both runs reached the end of the program.
+    The stored totals are the same.
+
+    """
+}
+
+test "--without-saves keeps each wait and its number" with scenarios {
+  options = "--readings day --dark --budget 82 --trace --without-saves"
+  expect run_exactly(warm, "replay in {options}", "probe 52\n").stdout.contains("""
+         4  step 2: wait 64  // line 16
+            SLEEP
+         5  step 2: wake
+         6  step 2: wait 64  // line 16
+         7  step 2: checks = 1  // line 17
+    """)
+}

@@ -8,7 +8,8 @@ const weighing = `
   while true { var litres = read(scale); total += litres }
   `
 
-// Returns a letter for each thing that happened, with `!` for a power cut, and the first variable.
+// Returns a letter for each thing that happened, with `!` for a power cut and `z` for a sleep, and
+// the first variable.
 fn replayed(source: Str, weather: Weather, budget: Int = 1000) -> Text {
   program = parser.parse(with_costs(source, budget))
   board = program.board
@@ -19,6 +20,7 @@ fn replayed(source: Str, weather: Weather, budget: Int = 1000) -> Text {
       :wake => "W"
       :operation(event) => "{event}".first_bytes(1)
       :power_cut => "!"
+      :sleep => "z"
     })
   })
 
@@ -43,3 +45,40 @@ test "in the dark, the power fails when the next operation would need more than 
 }
 
 expect replayed(`stored x while true {}`, Weather {}) fails TooLong {}
+
+// The first step takes 7. The wait takes 2, and is for 12.
+const adding = `cost gauge 2 stored x var w = 1 together { x += 1 }`
+
+test "a wait sleeps only in the dark, and exactly enough is enough" {
+  expect replayed(adding, Weather { is_dark: true }, budget: 31) == "Wpcwspc 1"
+  expect replayed(adding, Weather { is_dark: true }, budget: 30) == "WpcwzWwspc 1"
+  expect replayed(adding, Weather {}, budget: 30) == "Wpcwspc 1"
+}
+
+test "a wait that can't be paid for is an ordinary power cut" {
+  source = `cost gauge 2 stored x var w = 1 / 1 together {}`
+  expect replayed(source, Weather { is_dark: true }, budget: 26) == "Wpc!Wwc 0"
+  expect replayed(source, Weather { is_dark: true }, budget: 27) == "WpcwzWwc 0"
+}
+
+test "a chosen cut just after a wait takes the place of a sleep" {
+  expect replayed(adding, Weather { cuts: [4], is_dark: true }, budget: each(30, 31))
+    == "Wpcw!Wwspc 1"
+  expect replayed(adding, Weather { cuts: [5], is_dark: true }, budget: 30) == "WpcwzW!Wwspc 1"
+}
+
+test "a wait is done even if the next statement ends the run" {
+  source = `cost gauge 2 stored x var w = 1 together { x = 1 / 0 }`
+  expect replayed(source, Weather { is_dark: true }, budget: 27) == "WpcwzWw 0"
+  expect replayed(source, Weather { cuts: [4], is_dark: true }, budget: 27) == "Wpcw!Ww 0"
+}
+
+test "restoring may leave too little for the wait, and then one sleep is enough" {
+  source = `cost gauge 2 stored x together { if 1 { x += 1 } else { x = 1 / 1 / 1 } }`
+  expect replayed(source, Weather { cuts: [5], is_dark: true }, budget: 36) == "Wwpsp!WrwzWwpspc 1"
+}
+
+test "a cut in a block restarts only the current step, which doesn't wait again" {
+  source = `cost gauge 2 stored x action ring() cost 1 together { ring(); x += 1 }`
+  expect replayed(source, Weather { cuts: [6], is_dark: true }, budget: 34) == "Wwpcsp!Wrspc 1"
+}

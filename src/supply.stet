@@ -18,13 +18,14 @@ pub type Effect = write(Cell, Word) | test(Bool) | act(ActionCall)
 // One operation, which either happens whole or doesn't happen. `at` is a position in the step.
 pub type Event =
   | restore(Cell, Word)
+  | wait
   | save(at: Size, Cell, Word)
   | perform(at: Size, Effect)
   | commit(at: Size)
 
-pub type Happening = wake | operation(Event) | power_cut
+pub type Happening = wake | operation(Event) | power_cut | sleep
 
-// Something that happened. For a power cut, `moment` is that of the operation before it.
+// Something that happened. For a power cut or a sleep, `moment` is that of the operation before it.
 pub data Entry { moment: Int, step: Size, happening: Happening }
 
 // The actions that have had power. One that's the same as the last, with no commit between them, is
@@ -78,6 +79,7 @@ pub spec fn Supply.cuts_to_come(self) -> Int {
 pub spec fn cost_of(event: Event, code: [Instruction], board: Board) -> Int {
   match event {
     :restore(_, _) => board.costs.of(:restore)
+    :wait => board.costs.of(:gauge)
     :save(_, _, _) => board.costs.of(:save)
     :perform(at, _) => if code.get(at) is some(instruction) {
       price(instruction.kind, board)
@@ -142,6 +144,18 @@ pub fn Supply.power(edit self, event: Event, code: [Instruction], observe: fn(En
   true
 }
 
+// Measures the charge, and returns true if the step can go on. Otherwise the power has failed or
+// the controller has slept, and it has woken up again.
+pub fn Supply.wait(edit self, needs: Int, code: [Instruction], observe: fn(Entry)) -> Bool {
+  if not @power(:wait, code, observe) { return false }
+  if not @is_dark or @charge >= needs { return true }
+
+  happening: Happening = if @cuts.swap_remove(@moment) { :power_cut } else { :sleep }
+  observe(Entry { moment: @moment, step: @step, happening })
+  @wake(observe)
+  false
+}
+
 fn Supply.wake(edit self, observe: fn(Entry)) {
   @charge = @board.budget - @board.costs.of(:wake)
   @has_committed = false
@@ -152,6 +166,7 @@ fn Supply.wake(edit self, observe: fn(Entry)) {
 fn energy_for(event: Event, code: [Instruction], costs: Costs) -> Int {
   match event {
     :restore(_, _) => costs.of(:restore)
+    :wait => costs.of(:gauge)
     :save(_, _, _) => costs.of(:save)
     :perform(at, _) => code[at].energy
     :commit(_) => costs.of(:commit)

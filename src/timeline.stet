@@ -1,22 +1,25 @@
 // Words each thing that happens in a replay, so that the engineer can choose moments to cut at.
-import ./listing { Names, exit_text }
+import ./listing { Names, exit_text, wait_text }
 import ./memory { Cell }
-import ./steps { Instruction, Step }
+import ./steps { Step }
 import ./supply { Effect, Entry, Event }
 
 pub fn describe(entry: Entry, steps: [Step], names: Names) -> Text {
   what = match entry.happening {
     :power_cut => return "        POWER CUT"
+    :sleep => return "        SLEEP"
     :wake => "wake"
-    :operation(event) => describe_event(event, steps[entry.step].code, names)
+    :operation(event) => describe_event(event, steps[entry.step], names)
   }
 
   "{"{entry.moment}".pad_start(6)}  step {entry.step + 1}: {what}"
 }
 
-fn describe_event(event: Event, code: [Instruction], names: Names) -> Text {
+fn describe_event(event: Event, step: Step, names: Names) -> Text {
+  code = step.code
   match event {
     :restore(cell, value) => "restore {cell_name(cell, names)} to {value}"
+    :wait => wait_text(step.role) else panic("only a block's first step waits")
     :save(_, cell, value) => "save {cell_name(cell, names)}, which is {value}"
     :perform(at, effect) => "{describe_effect(effect, names)}  // line {code[at].line}"
     :commit(at) => {
