@@ -111,6 +111,29 @@ pub fn find(steps: [Step], program: Program) -> List<Flag> {
   sorted
 }
 
+// Returns the flags that have a use outside any `together` block.
+pub fn outside_blocks(steps: [Step], board: Board) -> Set<Flag> {
+  claim every flag: Flag {
+    result.has(flag) == (is_outside_blocks(flag, steps) and not is_repeatable(board, flag.device))
+  }
+
+  var flags = Set<Flag>()
+  for index, step in steps {
+    invariant every flag: Flag {
+      flags.has(flag)
+        == (is_outside_blocks(flag, steps[..index]) and not is_repeatable(board, flag.device))
+    }
+
+    if step.role is :alone { add_flags(edit flags, step.code, board) }
+  }
+
+  flags
+}
+
+spec fn is_outside_blocks(flag: Flag, steps: [Step]) -> Bool {
+  any step in steps { step.role is :alone and is_in_code(flag, step.code) }
+}
+
 fn add_flags(edit flags: Set<Flag>, code: [Instruction], board: Board) {
   claim every flag: Flag {
     flags.has(flag)

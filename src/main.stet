@@ -76,13 +76,15 @@ fn load(file: cli.File, budget: Energy?) -> Compiled {
     }
   }
 
+  unprotected = flags.outside_blocks(steps, program.board)
   for flag in flags.find(steps, program) {
     danger = match flag.device {
       :action(_) => "isn't declared repeatable, and a power cut just after it would repeat it"
       :sensor(_) => "is unrepeatable, and a power cut just after reading it would lose the reading"
     }
 
-    warning = "`{flag.name(program.board)}` {danger}"
+    ending = if unprotected.has(flag) { "" } else { ", but the charge can't run out there" }
+    warning = "`{flag.name(program.board)}` {danger}{ending}"
     Log.line(system.unquoted_line("{file.text()}:{flag.line}: warning: {warning}"))
   }
 

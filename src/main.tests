@@ -604,3 +604,35 @@ test "--without-saves keeps each wait and its number" with scenarios {
          7  step 2: checks = 1  // line 17
     """)
 }
+
+const reassurance = ", but the charge can't run out there\n"
+
+fn action_warning(line: Int, name: Str) -> Text {
+  danger = "a power cut just after it would repeat it"
+  "in:{line}: warning: `{name}` isn't declared repeatable, and {danger}\n"
+}
+
+test "a warning in a block says that the charge can't run out there" with scenarios {
+  command = each("compile", "replay")
+  expect run_exactly(gauged_meter, "{command} in").stderr
+    == sensor_warning(9, "flow").replace("\n", reassurance)
+  expect run_exactly(warm, "{command} in").stderr
+    == action_warning(12, "alarm").replace("\n", reassurance)
+}
+
+test "it says so only if every use of that action on that line is in a block" with scenarios {
+  (uses, ending) = each(
+    (`together { settle() } together { settle() }`, reassurance),
+    (`together { settle() } settle()`, "\n"),
+    (`settle() together { settle() }`, "\n"),
+    (`while true { together { settle() } } settle()`, reassurance),
+  )
+  source = "cost gauge 2 action pay() cost 1 fn settle() \{ pay() }\n{uses}"
+  expect run_on(source, "compile in").stderr == action_warning(1, "pay").replace("\n", ending)
+}
+
+test "actions that share a line are told apart" with scenarios {
+  source = `cost gauge 2 action a() cost 1 action b() cost 1 together { a() b() } a()`
+  expect run_on(source, "compile in").stderr
+    == action_warning(1, "a") + action_warning(1, "b").replace("\n", reassurance)
+}
