@@ -69,6 +69,58 @@ test "nor do many cuts, or running on one charge at a time" (seed: Int) {
   }
 }
 
+test "nor do cuts and sleeps in a program with blocks" (seed: Int) {
+  set_time_limit(120s)
+  var author = Author.new(seed, has_blocks: true)
+  case = make_case(edit author)
+  length = case.check(Weather { is_dark: true })
+  for count in [1, 1, 1, 5, 20, 100] {
+    cuts = List.filled_by(count, _ => 1 + author.below(length + count))
+    _ = case.check(Weather { cuts, is_dark: author.below(4) > 0 })
+  }
+}
+
+test "adding blocks changes no stored total" (seed: Int) {
+  var author = Author.new(seed, has_blocks: true)
+  case = make_case(edit author)
+  source = Author.new(seed, has_blocks: true).source()
+  without = parser.parse(with_costs(source.replace("together", "if true")))
+  result = compare(without, case.steps, case.readings, Weather { is_dark: true }, limit, _ => {})
+  expect result.runs_agree(without.board)
+}
+
+test "the charge never runs out in a block, and a full one never sleeps" (
+  seed: Int,
+  has_saves: Bool,
+) {
+  var author = Author.new(seed, has_blocks: true)
+  var case = make_case(edit author)
+  if not has_saves { replay.remove_saves(edit case.steps, case.program.board) }
+
+  cuts = List.filled_by(author.below(60), _ => 1 + author.below(400))
+  var has_waited = false, woke_at = 0
+  _ = replay.run(
+    case.program.board,
+    case.steps,
+    case.readings,
+    Weather { cuts, is_dark: true },
+    10_000,
+    entry => {
+      step = case.steps[entry.step]
+      match entry.happening {
+        :wake => woke_at = entry.moment
+        :operation(:wait) => has_waited = true
+        :operation(:commit(_)) => has_waited = false
+        :operation(_) => {}
+        :sleep => expect entry.moment > woke_at + 1
+        :power_cut => if has_waited or step.role is :later(_) { expect cuts.has(entry.moment) }
+      }
+    },
+  ) catch TooLong(_) {
+    return
+  }
+}
+
 test "the made-up programs do need their saves, and the comparison notices" {
   var corrupted = 0
   for seed in 0..100 {

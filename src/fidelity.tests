@@ -82,3 +82,18 @@ test "the check accepts the cutter's work on every small program" {
     }
   }
 }
+
+// Each `while x` becomes a `together`, so an empty one can be anywhere.
+test "and on every small program with `together` blocks" {
+  set_time_limit(120s)
+  for body in blocks_of(each(1..=5), false) {
+    if not body.contains("while x") { continue }
+    source = "cost gauge 2 stored x action ring() cost 2 {body.replace("while x", "together")}"
+    program = parser.parse(with_costs(source)) catch e {
+      expect e.message.contains("can't be in a `together` block")
+      continue
+    }
+
+    expect follows_source(cutter.cut(program), program)
+  }
+}

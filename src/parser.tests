@@ -190,6 +190,7 @@ test "a loop or a `break` in a `together` block is a mistake at its own line" {
   expect problem_in("together \{ if 1 \{ together \{}\n{loop_text} } }") == "3:1: {message}"
   expect problem_in("fn f() \{\n{loop_text}\nwhile 0 \{} }\nfn g() \{ f() } together \{ g() }")
     == "3:1: {message}"
+  expect problem_in(`together { break }`) == "2:12: `break` can't be in a `together` block"
   expect problem_in("while 1 \{ together \{\nbreak } }")
     == "3:1: `break` can't be in a `together` block"
 }

@@ -9,30 +9,39 @@ const declarations = `
   var w = 3
   `
 
-type Procedure { name: Text, parameter_count: Int }
+type Procedure { name: Text, parameter_count: Int, has_loop: Bool }
 
 pub type Author {
   rng: random.Rng,
+  has_blocks: Bool,  // Some statements are `together` blocks.
+  is_together: Bool = false,
   name_count: Int = 0,
   procedures: List<Procedure> = [],
   locals: List<Text> = [],  // the parameters and working variables that are in scope
 }
 
-pub fn Author.new(seed: Int) -> Author { Author { rng: random.new(seed) } }
+pub fn Author.new(seed: Int, has_blocks: Bool = false) -> Author {
+  Author { rng: random.new(seed), has_blocks }
+}
 
 pub fn Author.below(edit self, limit: Int) -> Int { @rng.below(limit) }
 
 pub fn Author.source(edit self) -> Text {
   var source = "{declarations}\n"
+  if @has_blocks { source.add("cost gauge {@below(9)}\n") }
   for _ in 0..@below(3) {
     name = @new_name()
     parameters = List.filled_by(@below(4), index => "p{index}")
     @locals = parameters
     source.add("fn {name}({parameters.join(", ")}) \{\n")
     for parameter in parameters { source.add("z = {parameter} - z\n") }
-    source.add("{@statements(1, false)}}\n")
+    body = @statements(1, false)
+    source.add("{body}}\n")
     @locals.clear()
-    @procedures.push(Procedure { name, parameter_count: parameters.size })
+    has_loop = body.contains("for ")
+      or body.contains("while ")
+      or @procedures.any(other => other.has_loop and body.contains("{other.name}("))
+    @procedures.push(Procedure { name, parameter_count: parameters.size, has_loop })
   }
 
   for _ in 0..4 { source.add(@statements(3, false)) }
@@ -90,14 +99,23 @@ fn Author.block(edit self, depth: Int, is_in_loop: Bool) -> Text {
   "\{\n{@statements(depth - 1, is_in_loop)}}"
 }
 
+fn Author.together(edit self, depth: Int) -> Text {
+  was_together = replace(edit @is_together, true)
+  body = @block(depth, false)
+  @is_together = was_together
+  "together {body}"
+}
+
 fn Author.statement(edit self, depth: Int, is_in_loop: Bool) -> Text {
-  match @below(if depth == 0 { 16 } else { 25 }) {
+  if @has_blocks and depth > 0 and @below(5) == 0 { return @together(depth) }
+  match @below(if depth == 0 { 16 } else if @is_together { 23 } else { 25 }) {
     0 => "{@place()} = read({@pick(["probe", "scale"])})"
     1 => if @below(2) == 0 { "chill({@expression(1)})" } else { "pay({@place()}, {@place()})" }
     2 if is_in_loop => "break"
     3 if not @procedures.is_empty() => {
       index = @below(@procedures.size)
       procedure = copy @procedures[index]
+      if @is_together and procedure.has_loop { return "pay(x, y)" }
       arguments = List.filled_by(procedure.parameter_count, _ => @expression(1))
       "{procedure.name}({arguments.join(", ")})"
     }

@@ -64,6 +64,10 @@ class Listing:
         self.costs = {name: int(n) for name, n in re.findall(r"(\w+)(?:\(.*\))?(?: cost)? (\d+)", head)}
         self.initial = {(name, 0): int(n) for name, n in re.findall(r"([\w.]+) = (-?\d+)", head)}
         self.stated = [int(n) for n in re.findall(r"needs at most (\d+)", text)]
+        self.waits = [  # Each is a step, its number and the block's line.
+            tuple(map(int, wait))
+            for wait in re.findall(r"^step (\d+) .*\n(?:  restore .*\n)?  wait (\d+)  // line (\d+)$", text, re.MULTILINE)
+        ]
         lines = (line.split("//")[0].strip() for line in text.splitlines())
         self.steps = [block(lines)[0] for line in lines if line.startswith("step ")]
 
@@ -78,6 +82,7 @@ class Listing:
         costs = self.costs
         return {
             "restore": lambda: costs["restore"],
+            "wait": lambda: costs["gauge"],
             "save": lambda: costs["save"],
             "if": lambda: self.price(parts[0]) + costs["branch"],
             "set": lambda: self.price(parts[0][1]) + self.price(parts[1]) + costs["store"],
@@ -102,8 +107,42 @@ class Listing:
         for body, stated in zip(self.steps, self.stated, strict=True):
             assert self.costs["wake"] + max(self.paths(body)) == stated <= budget, body
 
+    def block_paths(self, body, source, procedures):
+        """Returns the energy and the saves of every path through the commit that follows the last
+        of the source's statements. So it's the source that says where a block ends."""
+        while source and source[0][0] in ("together", "call"):
+            (word, _, *parts), *source = source
+            inner = parts[0] if word == "together" else [("set",)] * len(parts[1]) + procedures[parts[0]][1]
+            source = inner + source
+
+        (word, *parts), rest = body[0], body[1:]
+        if word == "restore":
+            return self.block_paths(rest, source, procedures)
+        if word in ("next", "halt"):
+            ways = [(self.steps[int(parts[0]) - 1], source)] if source else []
+        elif word == "save":
+            ways = [(rest, source)]
+        else:
+            assert source and source[0][0] == word, (source, body)
+            arms = zip(parts[1:], source[0][3:]) if word == "if" else [([], [])]
+            ways = [(arm + rest, source_arm + source[1:]) for arm, source_arm in arms]
+        later = {path for way in ways for path in self.block_paths(*way, procedures)} or {(0, 0)}
+        return {(self.energy(word, parts) + energy, saves + (word == "save")) for energy, saves in later}
+
+    def check_blocks(self, author):
+        """Checks the number of each wait, and returns the charge that the block on each line needs."""
+        costs, needs = self.costs, {}
+        assert len(self.waits) == str(self.steps).count("'wait'")
+        for step, number, line in self.waits:
+            body = self.steps[step - 1]
+            paths = self.block_paths(body[body.index(("wait", str(number))) + 1:], author.blocks[line], author.procedures)
+            assert number == max(energy for energy, _ in paths), (step, paths)
+            needs[line] = costs["wake"] + costs["gauge"] + max(energy + saves * costs["restore"] for energy, saves in paths)
+            assert needs[line] <= costs["budget"], step
+        return needs
+
     def run(self, readings, cut, is_dark=False):
-        """Returns the memory at the end, the number of operations, and the moments of the cuts."""
+        """Returns the memory at the end, the number of operations, and each cut or sleep with its moment."""
         memory, log, step, moment, cuts = dict(self.initial), [], 1, 1, []
         charge = full = self.costs["budget"] - self.costs["wake"]
         waiting = {name: list(map(int, values)) for name, *values in map(str.split, readings)}
@@ -126,7 +165,7 @@ class Listing:
             moment += 1
             charge -= self.energy(word, parts)
             if moment - 1 == cut or (is_dark and charge < 0):
-                cuts.append(moment - 1)
+                cuts.append((moment - 1, "POWER CUT"))
                 charge = full
                 raise PowerCut  # The moment that was just counted goes to waking up.
 
@@ -145,6 +184,10 @@ class Listing:
                     if statement[0] == "read" and not waiting[statement[2]]:
                         return memory, moment, cuts
                     operate(word, parts)
+                    if word == "wait" and is_dark and charge < int(parts[0]):
+                        cuts.append((moment, "POWER CUT" if moment == cut else "SLEEP"))
+                        moment, charge = moment + 1, full
+                        raise PowerCut
                     if word == "if":
                         rest = parts[1 if value(parts[0]) else 2] + rest
                     elif word == "save":

@@ -18,8 +18,10 @@ LARGEST = 2**31 - 1
 class Author:
     """Each method returns a tree, and the text for it or else adds that to `lines`."""
 
-    def __init__(self, seed):
+    def __init__(self, seed, has_blocks):
         self.rng = rng = random.Random(seed)
+        self.has_blocks, self.is_together = has_blocks, False
+        self.blocks = {}  # the statements of the `together` on each line
         self.readings = {name: [rng.randint(-4, 9) for _ in range(rng.randrange(30))] for name in ("probe", "scale")}
         self.lines = [
             "budget 100000",
@@ -29,6 +31,8 @@ class Author:
             *(f"stored {name} = {value}" for name, value in TOTALS.items()),
             *(f"stored {name}[{length}]" for name, length in ARRAYS.items()),
         ]
+        if has_blocks:
+            self.lines.append(f"cost gauge {rng.randrange(9)}")
         self.procedures = {}
         for name in ["f", "g", "h"][:rng.randrange(4)]:
             parameters = ["p", "q", "r"][:rng.randrange(4)]
@@ -100,21 +104,39 @@ class Author:
             otherwise = self.block(scope, depth - 1, is_in_loop)
         return "if", line, condition, then, otherwise
 
+    def together(self, scope, depth):
+        line = self.write("together {")
+        was_together, self.is_together = self.is_together, True
+        self.blocks[line] = self.block(scope, depth - 1, False)
+        self.is_together = was_together
+        return "together", line, self.blocks[line]
+
+    def has_loop(self, body):
+        return any(
+            word in ("while", "for")
+            or (word == "if" and self.has_loop(parts[1] + parts[2]))
+            or (word == "call" and self.has_loop(self.procedures[parts[0]][1]))
+            for word, _, *parts in body
+        )
+
     def reading(self, place, text):
         sensor = self.rng.choice(list(self.readings))
         return "read", self.write(f"{text} = read({sensor})"), place, sensor
 
     def statement(self, scope, depth, is_in_loop):
         rng = self.rng
-        roll = rng.randrange(23 if depth else 15)
+        if self.has_blocks and depth and rng.randrange(5) == 0:
+            return self.together(scope, depth)
+        roll = rng.randrange(15 if not depth else 19 if self.is_together else 23)
         fresh = f"v{len(scope)}"  # So blocks that don't overlap use the same names.
         if roll == 0:
             return self.reading(*self.place(scope))
         if roll == 1 and is_in_loop:
             return "break", self.write("break")
         if 2 <= roll <= 5:
-            is_action = roll <= 3 or not self.procedures
-            name = rng.choice(list(ACTIONS if is_action else self.procedures))
+            allowed = [name for name, (_, body) in self.procedures.items() if not (self.is_together and self.has_loop(body))]
+            is_action = roll <= 3 or not allowed
+            name = rng.choice(list(ACTIONS if is_action else allowed))
             count = ACTIONS[name] if is_action else len(self.procedures[name][0])
             arguments = [self.expression(scope, 2) for _ in range(count)]
             line = self.write(f"{name}({', '.join(text for _, text in arguments)})")
@@ -241,6 +263,9 @@ class Run:
     def run_if(self, frame, condition, then, otherwise):
         self.block(then if self.value(condition, frame) else otherwise, frame)
 
+    def run_together(self, frame, body):
+        self.block(body, frame)
+
     def run_break(self, _frame):
         raise Break
 
@@ -268,25 +293,28 @@ class Run:
 
 
 def reachable_devices(author):
-    """Returns the line and name of each action and read that can run, by the rule in NOTES.md."""
+    """Returns the line and name of each action and read that can run, by the rule in NOTES.md, and
+    whether that use is in a `together` block."""
     found = set()
 
-    def exits_of(body):
+    def exits_of(body, is_together):
         """Returns the ways in which the statements can be left, of "end" and "break"."""
         exits = set()
         for word, line, *parts in body:
             ways = {"end"}
             if word == "act":
-                found.add((line, parts[0]))
+                found.add((line, parts[0], is_together))
             elif word == "read":
-                found.add((line, parts[1]))
+                found.add((line, parts[1], is_together))
             elif word == "break":
                 ways = {"break"}
             elif word == "call":
-                ways = exits_of(author.procedures[parts[0]][1])
+                ways = exits_of(author.procedures[parts[0]][1], is_together)
+            elif word == "together":
+                ways = exits_of(parts[0], True)
             elif word == "if":
-                ways = exits_of(parts[1]) | exits_of(parts[2])
-            elif word in ("while", "for") and "break" not in exits_of(parts[-1]):
+                ways = exits_of(parts[1], is_together) | exits_of(parts[2], is_together)
+            elif word in ("while", "for") and "break" not in exits_of(parts[-1], is_together):
                 if word == "while" and isinstance(parts[0], int) and parts[0] != 0:
                     ways = set()
             exits |= ways - {"end"}
@@ -294,5 +322,5 @@ def reachable_devices(author):
                 return exits
         return exits | {"end"}
 
-    exits_of(author.body)
+    exits_of(author.body, False)
     return found

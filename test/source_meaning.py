@@ -17,12 +17,15 @@ def blackout(*arguments):
     return subprocess.run([os.environ["PROGRAM"], *map(str, arguments)], capture_output=True, text=True)
 
 
-def compile_tightly(slack):
-    """Returns `slack` more than the least budget that's accepted, and what `compile` does with it."""
+def compile_tightly(author, slack):
+    """Returns `slack` more than the budget that was last asked for, and what `compile` does with it."""
     budget = 0
     while (compiled := blackout("compile", "in", "--budget", budget)).returncode != 0:
         needs = int(re.fullmatch(r"in.*: error: .* needs (\d+), but the budget is \d+\n", compiled.stderr)[1])
         assert needs > budget
+        if refusal := re.match(r"in:(\d+): error: this block", compiled.stderr):
+            ample = Listing(blackout("compile", "in").stdout)
+            assert needs == ample.check_blocks(author)[int(refusal[1])], compiled
         budget = needs
     return budget + slack, blackout("compile", "in", "--budget", budget + slack)
 
@@ -73,8 +76,12 @@ def check_flags(author, compiled):
     repeats = "isn't declared repeatable, and a power cut just after it would repeat it"
     loses = "is unrepeatable, and a power cut just after reading it would lose the reading"
     warnings = {"pay": repeats, "ring": repeats, "scale": loses}
-    expected = sorted((line, name) for line, name in reachable_devices(author) if name in warnings)
-    assert compiled.stderr == "".join(f"in:{line}: warning: `{name}` {warnings[name]}\n" for line, name in expected), compiled
+    uses = reachable_devices(author)
+    expected = sorted({(line, name) for line, name, _ in uses if name in warnings})
+    endings = {flag: "" if (*flag, False) in uses else ", but the charge can't run out there" for flag in expected}
+    assert compiled.stderr == "".join(
+        f"in:{line}: warning: `{name}` {warnings[name]}{endings[line, name]}\n" for line, name in expected
+    ), compiled
     calls = re.findall(r"^ *(\w+)\(.*// line (\d+)(.*)$", compiled.stdout, re.MULTILINE)
     reads = re.findall(r" = read\((\w+)\)  // line (\d+)(.*)$", compiled.stdout, re.MULTILINE)
     for name, line, mark in calls + reads:
@@ -91,24 +98,34 @@ def check_printed_run(listing, author, readings, expected):
             assert memory.get((name, int(index or 0)), 0) == value, (total, cut)
 
 
-def check_dark_cuts(listing, readings, report):
-    """The printed text, run on one charge at a time, has to lose power at the same moments."""
-    _, operations, cuts = listing.run(readings, cut=None, is_dark=True)
-    assert [int(moment) for moment in re.findall(r"^ *(\d+)  step .*\n +POWER CUT$", report, re.MULTILINE)] == cuts, report
-    assert re.search(rf"^{len(cuts):,} power cuts? in {operations:,} operations?\.$", report, re.MULTILINE), report
+def check_dark_cuts(listing, readings, report, cut=None):
+    """The printed text, run on one charge at a time, has to lose power and sleep at the same moments."""
+    _, operations, stops = listing.run(readings, cut, is_dark=True)
+    traced = re.findall(r"^ *(\d+)  step .*\n +(POWER CUT|SLEEP)$", report, re.MULTILINE)
+    assert [(int(moment), what) for moment, what in traced] == stops, report
+    sleeps = sum(what == "SLEEP" for _, what in stops)
+    slept = f"Slept {sleeps:,} time{'s' * (sleeps != 1)} to recharge.\n" if sleeps else "(?!Slept)"
+    assert re.search(rf"^{len(stops) - sleeps:,} power cuts? in {operations:,} operations?\.\n{slept}", report, re.MULTILINE), report
+    return operations
 
 
-def check(seed):
+def check_darkness_harms_no_block(author, report):
+    uses = reachable_devices(author)
+    for name, line in re.findall(r"^`(\w+)` on line (\d+) is", report, re.MULTILINE):
+        assert (int(line), name, False) in uses, report
+
+
+def check(author):
     """Returns a word for how the program's run ended."""
-    author = Author(seed)
     pathlib.Path("in").write_text(author.source())
     readings = [" ".join(map(str, [name, *values])) for name, values in author.readings.items()]
     pathlib.Path("day").write_text("\n".join(readings))
-    budget, compiled = compile_tightly(author.rng.choice([0, 0, 30, 1000]))
+    budget, compiled = compile_tightly(author, author.rng.choice([0, 0, 30, 1000]))
     assert compiled.returncode == 0, compiled
     check_flags(author, compiled)
     listing = Listing(compiled.stdout)
     listing.check_prices(budget)
+    listing.check_blocks(author)
     try:
         expected = Run(author)
     except TooLong:
@@ -116,19 +133,24 @@ def check(seed):
 
     cuts = ",".join(str(moment) for moment in range(1, 400) if author.rng.randrange(6) == 0)
     dark_report = check_replay(expected, "--budget", budget, "--dark")
+    check_darkness_harms_no_block(author, dark_report)
     check_replay(expected, "--budget", budget, "--cut", cuts)
     if not expected.ending.startswith("failed"):  # The listing's interpreter knows no faults.
         check_printed_run(listing, author, readings, expected)
-        check_dark_cuts(listing, readings, dark_report)
+        length = check_dark_cuts(listing, readings, dark_report)
+        for cut in [author.rng.randint(1, length) for _ in range(5 * author.has_blocks)]:
+            check_dark_cuts(listing, readings, check_replay(expected, "--budget", budget, "--dark", "--cut", cut), cut)
     return expected.ending.split()[-1]
 
 
 endings = collections.Counter()
-for seed in range(int(os.environ.get("SEEDS", 600))):
+seeds = int(os.environ.get("SEEDS", 600))
+for seed in range(seeds + seeds // 2):
+    author = Author(seed, has_blocks=seed >= seeds)
     try:
-        endings[check(seed)] += 1
+        endings[check(author)] += 1
     except Exception as error:
-        raise AssertionError(f"seed {seed}:\n{Author(seed).source()}") from error
+        raise AssertionError(f"seed {seed}:\n{author.source()}") from error
 
 # The programs have to end in every way that there is, and most of them without a fault.
 assert all(endings[word] >= 5 for word in ("program", "readings", "zero", "bits", "array")), endings

@@ -22,12 +22,12 @@ fn Parser.statement(edit self, edit body: List<Statement>) {
     @note_loop(start)
     @counting_loop(line, edit body)
   } else if @eat_keyword("break") {
-    if @loop_depth == 0 {
-      fail @input.error_at(start, "`break` is only for inside a loop")
-    }
-
     if @is_together {
       fail @input.error_at(start, "`break` can't be in a `together` block")
+    }
+
+    if @loop_depth == 0 {
+      fail @input.error_at(start, "`break` is only for inside a loop")
     }
 
     :leave_loop
