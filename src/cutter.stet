@@ -1,6 +1,7 @@
 // Cuts a program into steps. It adds statements to the current step until the next one wouldn't
 // fit. A step also ends at a reading or an action, at the top of a loop, and where paths from
 // different steps meet. A `together` block has steps of its own.
+import ./blocks
 import ./energy
 import ./expressions { Expression }
 import ./fidelity
@@ -46,6 +47,7 @@ pub fn cut(program: Program) -> List<Step> fails TooCostly | TooDeep {
     every step in result { hazards.is_restartable(step.code) }
   }
 
+  claim if succeeds { blocks.are_sound(result, program.board) }
   claim if succeeds { fidelity.is_faithful(result, program) }
 
   steps = propose_steps(program)
@@ -57,6 +59,9 @@ pub fn cut(program: Program) -> List<Step> fails TooCostly | TooDeep {
     }
 
     if not hazards.saves_enough(step.code) { panic("the cutter left out a save") }
+    if not blocks.waits_for_enough(step, steps, program.board) {
+      panic("the cutter made a block that could run out of charge")
+    }
   }
 
   if not fidelity.follows_source(steps, program) {

@@ -12,7 +12,7 @@ pub type Role = alone | first(line: Int, Needs) | later(Needs)
 pub data Needs {
   steady: Int = 0,  // This is the number in a `wait`.
   with_restoring: Int = 0,
-}
+} where 0 <= steady <= with_restoring
 
 pub spec fn is_unsaved_copy(bare: [Instruction], code: [Instruction]) -> Bool {
   bare.size == code.size

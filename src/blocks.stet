@@ -1,0 +1,41 @@
+// Checks that a charge that passes a block's `wait` is enough for the whole block. Each step says
+// what's needed from there on, so it's enough to check each one against those that it leads to.
+import ./energy { Span, costliest_path, starting_price }
+import ./program { Board }
+import ./steps { Instruction, Needs, Step, is_unsaved_copy }
+
+pub spec fn are_sound(steps: [Step], board: Board) -> Bool {
+  every step in steps { is_sound(step, steps, board) }
+}
+
+// True if the step can't enter a block except at its `wait`. In a block, what it says it needs has
+// to cover every path to the block's end, and fit one charge.
+pub spec fn is_sound(step: Step, steps: [Step], board: Board) -> Bool {
+  match step.role {
+    :alone => every instruction in step.code { not stays_in_block(instruction, steps) }
+    :first(_, needs) | :later(needs) => covers(needs.steady, step.code, board, Span {
+      has_restoring: false,
+      steps,
+    })
+      and covers(needs.with_restoring, step.code, board, Span { steps })
+      and starting_price(step.role, board.costs) + needs.with_restoring <= board.budget
+  }
+}
+
+spec fn covers(amount: Int, code: [Instruction], board: Board, span: Span) -> Bool {
+  costliest_path(code, 0, board, span) is some(most) and most <= amount
+}
+
+fn stays_in_block(instruction: Instruction, steps: [Step]) -> Bool {
+  instruction.kind is :exit(_, some(next)) and steps.get(next)?.role is some(:later(_))
+}
+
+pub fn waits_for_enough(step: Step, steps: [Step], board: Board) -> Bool {
+  claim if result { is_sound(step, steps, board) }
+
+  match step.role {
+    :alone => not step.code.any(instruction => stays_in_block(instruction, steps))
+    :first(_, needs) | :later(needs) => energy.needs_in_block(step.code, steps, board) == needs
+      and energy.for_starting(step.role, board.costs) + needs.with_restoring <= board.budget
+  }
+}
