@@ -2,7 +2,7 @@
 // what's needed from there on, so it's enough to check each one against those that it leads to.
 import ./energy { Span, costliest_path, starting_price }
 import ./program { Board }
-import ./steps { Instruction, Needs, Step, is_unsaved_copy }
+import ./steps { Instruction, Needs, Step, have_same_roles, is_unsaved_copy }
 
 pub spec fn are_sound(steps: [Step], board: Board) -> Bool {
   every step in steps { is_sound(step, steps, board) }
@@ -12,7 +12,11 @@ pub spec fn are_sound(steps: [Step], board: Board) -> Bool {
 // to cover every path to the block's end, and fit one charge.
 pub spec fn is_sound(step: Step, steps: [Step], board: Board) -> Bool {
   match step.role {
-    :alone => every instruction in step.code { not stays_in_block(instruction, steps) }
+    :alone => every instruction in step.code {
+      if instruction.kind is :exit(_, some(next)) and next < steps.size {
+        steps[next].role is not :later(_)
+      }
+    }
     :first(_, needs) | :later(needs) => covers(needs.steady, step.code, board, Span {
       has_restoring: false,
       steps,
@@ -38,4 +42,28 @@ pub fn waits_for_enough(step: Step, steps: [Step], board: Board) -> Bool {
     :first(_, needs) | :later(needs) => energy.needs_in_block(step.code, steps, board) == needs
       and energy.for_starting(step.role, board.costs) + needs.with_restoring <= board.budget
   }
+}
+
+pub proof fn stays_sound_without_saves(steps: [Step], bare: [Step], at: Int, board: Board) {
+  require have_same_roles(bare, steps) and 0 <= at < steps.size
+  require is_unsaved_copy(bare[at].code, steps[at].code) and is_sound(steps[at], steps, board)
+  claim is_sound(bare[at], bare, board)
+
+  code = steps[at].code
+  energy.no_dearer_without_saves(
+    code,
+    bare[at].code,
+    0,
+    board,
+    Span { steps },
+    Span { steps: bare },
+  )
+  energy.no_dearer_without_saves(
+    code,
+    bare[at].code,
+    0,
+    board,
+    Span { has_restoring: false, steps },
+    Span { has_restoring: false, steps: bare },
+  )
 }

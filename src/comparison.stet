@@ -1,5 +1,6 @@
 // Sets an interrupted run of the compiled program beside an uninterrupted run of the source.
 import unicode
+import ./blocks
 import ./chain { State }
 import ./expressions { Variable }
 import ./fidelity
@@ -50,6 +51,7 @@ pub fn compare(
   observe: fn(Entry),
 ) -> Comparison fails GivenUp {
   proved require every step in steps { machine.can_run(step, program.board) }
+  proved require blocks.are_sound(steps, program.board)
 
   // Wherever the cuts fall, the compiled program ends just as its source does with steady power.
   claim if succeeds and fidelity.is_faithful(steps, program) and replay.are_restartable(steps) {

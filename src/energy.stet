@@ -1,7 +1,7 @@
 // What instructions and steps cost.
 import ./expressions { Expression, Operator, Place }
 import ./program { Board, Costs, Operation }
-import ./steps { Instruction, Kind, Needs, Role, Step, is_unsaved_copy }
+import ./steps { Instruction, Kind, Needs, Role, Step, have_same_roles, is_unsaved_copy }
 
 // How much of a path to count. The default is for a step by itself.
 pub data Span {
@@ -221,18 +221,22 @@ pub proof fn no_dearer_without_saves(
   bare: [Instruction],
   at: Int,
   board: Board,
+  span: Span,
+  bare_span: Span,
 ) {
   require is_unsaved_copy(bare, code)
+  require bare_span.has_restoring == span.has_restoring
+    and have_same_roles(bare_span.steps, span.steps)
   decreases code.size - at
 
-  claim if costliest_path(code, at, board, Span {}) is some(before) {
-    costliest_path(bare, at, board, Span {}) is some(after) and after <= before
+  claim if costliest_path(code, at, board, span) is some(before) {
+    costliest_path(bare, at, board, bare_span) is some(after) and after <= before
   }
 
   if code.get(at) is some(instruction) {
-    no_dearer_without_saves(code, bare, at + 1, board)
+    no_dearer_without_saves(code, bare, at + 1, board, span, bare_span)
     if instruction.kind is :branch(_, skip) | :otherwise(skip) {
-      no_dearer_without_saves(code, bare, at + 1 + skip, board)
+      no_dearer_without_saves(code, bare, at + 1 + skip, board, span, bare_span)
     }
   }
 }

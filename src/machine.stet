@@ -1,5 +1,6 @@
 // Runs one step the way the controller would, starting it again whenever the power fails.
-import ./energy { Span, costliest_path, fits_one_charge }
+import ./blocks
+import ./energy { Span, costliest_path, fits_one_charge, price_beyond, restoring_price }
 import ./expressions { Expression, Fault, Word }
 import ./hazards { has_hazard, is_restartable, mentions, reads }
 import ./memory {
@@ -42,6 +43,7 @@ pub spec fn saves_nothing(code: [Instruction]) -> Bool {
 
 pub fn run_step(
   step: Step,
+  steps: [Step],
   edit memory: Memory,
   readings: Readings,
   edit supply: Supply,
@@ -50,6 +52,7 @@ pub fn run_step(
   spec code = step.code
   proved require can_run(step, supply.board)
   proved require supply.has_committed or supply.is_full()
+  proved require blocks.is_sound(step, steps, supply.board) and has_enough_for(step, supply)
 
   spec steady = finish(code, 0, (old memory).words(), readings.queues())
   claim if result is :committed(_) { supply.has_committed and supply.record.uncommitted is none }
@@ -64,8 +67,18 @@ pub fn run_step(
   }
 
   // It's started again only for a chosen cut, or once because earlier steps had used some of the
-  // charge. So it gets done even on one charge at a time.
-  claim restore.calls.size <= 1 + (old supply).cuts_to_come()
+  // charge. A step that waits may also sleep once after each chosen cut, if restoring has used
+  // some. So it gets done even on one charge at a time.
+  spec late_sleeps = if step.role is :first(_, _) { (old supply).cuts.size } else { 0 }
+  claim restore.calls.size <= 1 + (old supply).cuts_to_come() + late_sleeps
+
+  // Once a block's statements have begun, only a chosen cut makes any of them start again. And each
+  // commit leaves enough for the rest of the block.
+  claim if step.role is not :alone {
+    attempt.calls.size <= 1 + (old supply).cuts.size - supply.cuts.size
+  }
+
+  claim if result is :committed(at) { leaves_enough(step, at, steps, supply) }
 
   spec start = memory.words()
   var log = List<Saved>()  // A commit empties it.
@@ -81,9 +94,13 @@ pub fn run_step(
 
     invariant supply.has_committed or supply.is_full()
     invariant log.size <= saves_on_path(code, 0, start, readings.queues())
-    invariant restore.calls.size + supply.cuts_to_come() <= (old supply).cuts_to_come()
+    invariant supply.is_dark == old supply.is_dark and supply.cuts.size <= old supply.cuts.size
+    invariant supply.is_full() or (log.is_empty() and has_enough_for(step, supply))
+    invariant restore.calls.size + restarts_to_come(step, log, supply)
+      <= (old supply).cuts_to_come() + late_sleeps
+    invariant step.role is :alone or attempt.calls.size + supply.cuts.size <= old supply.cuts.size
 
-    proof path_pays_for_restoring(code, 0, start, readings.queues(), supply.board)
+    proof path_pays_for_restoring(code, 0, start, readings.queues(), supply.board, Span {})
     if not restore(step, edit memory, edit log, edit supply, observe) { continue }
     if step.role is :first(_, needs) and not supply.wait(needs.steady, step.code, observe) {
       continue
@@ -95,7 +112,7 @@ pub fn run_step(
       }
     }
 
-    if attempt(step, edit memory, edit log, readings, edit supply, observe) is some(end) {
+    if attempt(step, steps, edit memory, edit log, readings, edit supply, observe) is some(end) {
       return end
     }
   }
@@ -121,6 +138,9 @@ fn restore(
     log.size <= old log.size and was_cut(old supply, supply)
   }
 
+  claim if (old log).is_empty() { result and identical(supply, old supply) }
+  claim if not result and not old supply.has_committed { supply.cuts.size < old supply.cuts.size }
+  claim supply.is_dark == old supply.is_dark and supply.cuts.size <= old supply.cuts.size
   claim supply.record == old supply.record
   claim every cell: Cell {
     restored(log, memory.words(), cell) == restored(old log, (old memory).words(), cell)
@@ -141,6 +161,7 @@ fn restore(
 // Runs the step from its top. Returns none if the power fails.
 fn attempt(
   step: Step,
+  steps: [Step],
   edit memory: Memory,
   edit log: List<Saved>,
   readings: Readings,
@@ -151,6 +172,7 @@ fn attempt(
   require log.is_empty()
   proved require fits_one_charge(step, supply.board)
   proved require can_finish(code, 0, memory.words(), readings.queues(), supply)
+  proved require lasts_the_block(step, 0, memory.words(), readings.queues(), steps, supply)
 
   spec start = (old memory).words()
   spec steady = finish(code, 0, start, readings.queues())
@@ -173,6 +195,11 @@ fn attempt(
     log.size <= saves_on_path(code, 0, start, readings.queues()) and was_cut(old supply, supply)
   }
 
+  // In a block, the power fails only for a chosen cut.
+  claim if result is none and step.role is not :alone { supply.cuts.size < old supply.cuts.size }
+  claim if result is some(:committed(exit)) { leaves_enough(step, exit, steps, supply) }
+  claim supply.is_dark == old supply.is_dark and supply.cuts.size <= old supply.cuts.size
+
   var at: Size = 0
   loop {
     invariant are_alike(finish(code, at, memory.words(), readings.queues()), steady)
@@ -190,11 +217,22 @@ fn attempt(
     }
 
     invariant can_finish(code, at, memory.words(), readings.queues(), supply)
+    invariant lasts_the_block(step, at, memory.words(), readings.queues(), steps, supply)
     invariant supply.cuts_to_come() == (old supply).cuts_to_come()
+    invariant supply.is_dark == old supply.is_dark and supply.cuts.size == old supply.cuts.size
     invariant log.size + saves_on_path(code, at, memory.words(), readings.queues())
       <= saves_on_path(code, 0, start, readings.queues())
 
-    proof pays_for_one_instruction(code, at, memory.words(), readings.queues(), supply.board)
+    proof {
+      words = memory.words()
+      pays_for_one_instruction(code, at, words, readings.queues(), supply.board, Span {})
+      pays_for_one_instruction(code, at, words, readings.queues(), supply.board, Span { steps })
+      pays_for_one_instruction(code, at, words, readings.queues(), supply.board, Span {
+        has_restoring: false,
+        steps,
+      })
+    }
+
     instruction = step.code[at]
     effect = effect_of(instruction, memory, readings) catch ending { return :stopped(ending) }
 

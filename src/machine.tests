@@ -10,7 +10,7 @@ fn first_step(source: Str, refused: [Int]) -> (Text, List<Word>) {
   program = parser.parse(with_costs(source))
   var memory = initial_memory(program.board), history = ""
   var supply = Supply.start(program.board, Weather { cuts: refused.map(at => at + 1) }, _ => {})
-  _ = run_step(cutter.cut(program)[0], edit memory, Readings.empty([]), edit supply, entry => {
+  _ = run_step(cutter.cut(program)[0], [], edit memory, Readings.empty([]), edit supply, entry => {
     if entry.happening is :operation(event) { history.add("{event}".first_bytes(1)) }
     if entry.happening is :power_cut { history.add("!") }
   })

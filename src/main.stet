@@ -2,6 +2,7 @@
 import cli
 import io
 import system
+import ./blocks
 import ./comparison { Comparison, GivenUp }
 import ./cutter { TooCostly }
 import ./energy
@@ -58,6 +59,7 @@ fn load(file: cli.File, budget: Energy?) -> Compiled {
   claim if succeeds {
     fidelity.is_faithful(result.steps, result.program)
       and replay.are_restartable(result.steps)
+      and blocks.are_sound(result.steps, result.program.board)
       and every step in result.steps { energy.fits_one_charge(step, result.program.board) }
   }
 

@@ -1,13 +1,14 @@
 // Runs the compiled program, one step after another, with power cuts at chosen moments.
+import ./blocks
 import ./chain { State, first_state, leads_to }
-import ./energy
+import ./energy { Span }
 import ./hazards
 import ./machine
 import ./memory { hold_the_same }
 import ./program { Board }
 import ./readings { Readings }
 import ./runs { Call, Ending, Outcome, TooLong, World, initial_memory }
-import ./steps { Step }
+import ./steps { Step, have_same_roles, is_unsaved_copy }
 import ./supply { Entry, Record, Supply, Weather }
 
 // True if steady power would take the steps from `start` to this outcome.
@@ -46,6 +47,7 @@ pub fn run(
   observe: fn(Entry),
 ) -> Outcome fails TooLong {
   proved require every step in steps { machine.can_run(step, board) }
+  proved require blocks.are_sound(steps, board)
 
   // Wherever the cuts fall, the whole run uses the same readings, does the same actions and ends in
   // the same way as with steady power, with the same value in every word of memory.
@@ -63,6 +65,8 @@ pub fn run(
         and supply.record == Record { calls: world.calls }
     }
 
+    invariant if steps.get(supply.step) is some(step) { machine.has_enough_for(step, supply) }
+
     code = steps[supply.step].code
     spec before = State { world, point: :running(supply.step, 0) }
     spec after = chain.after_step(steps, supply.step, 0, world)
@@ -72,7 +76,7 @@ pub fn run(
       }
     }
 
-    end = machine.run_step(steps[supply.step], edit memory, readings, edit supply, observe)
+    end = machine.run_step(steps[supply.step], steps, edit memory, readings, edit supply, observe)
     proof {
       if are_restartable(steps) {
         chain.leads_through_step(steps, supply.step, 0, world)
@@ -98,11 +102,26 @@ pub fn run(
 // Takes out saving and restoring, to show what they prevent.
 pub fn remove_saves(edit steps: List<Step>, board: Board) {
   proved require every step in steps { machine.can_run(step, board) }
+  proved require blocks.are_sound(steps, board)
   claim every step in steps { machine.can_run(step, board) }
+  claim blocks.are_sound(steps, board)
 
+  // Each `wait` stays, with its number.
+  claim have_same_roles(steps, old steps)
+
+  spec saving = steps[..]
   for at in 0..steps.size {
-    spec before = steps[at].code
+    invariant have_same_roles(steps, saving)
+    invariant every done in 0..at { is_unsaved_copy(steps[done].code, saving[done].code) }
+    invariant every later in at..steps.size { steps[later].code == saving[later].code }
+
     steps[at].remove_saves()
-    proof energy.no_dearer_without_saves(before, steps[at].code, 0, board)
+  }
+
+  prove every at in 0..steps.size {
+    machine.can_run(steps[at], board) and blocks.is_sound(steps[at], steps, board)
+  } by {
+    energy.no_dearer_without_saves(saving[at].code, steps[at].code, 0, board, Span {}, Span {})
+    blocks.stays_sound_without_saves(saving, steps, at, board)
   }
 }

@@ -19,6 +19,10 @@ pub spec fn is_unsaved_copy(bare: [Instruction], code: [Instruction]) -> Bool {
     and every at, instruction in code { bare[at] == Instruction { ..instruction, saves: false } }
 }
 
+pub spec fn have_same_roles(a: [Step], b: [Step]) -> Bool {
+  a.size == b.size and every at, step in a { step.role == b[at].role }
+}
+
 pub fn Step.remove_saves(edit self) {
   claim is_unsaved_copy(@code, old @code)
 

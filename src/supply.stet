@@ -119,11 +119,11 @@ pub fn Supply.power(edit self, event: Event, code: [Instruction], observe: fn(En
   claim if result {
     @charge == max(old @charge - cost_of(event, code, @board), 0)
       and @has_committed == (old @has_committed or event is :commit(_))
-      and @cuts.size == old @cuts.size
   } else {
     @is_full() and @cuts_to_come() < (old self).cuts_to_come()
   }
 
+  claim @cuts.size == old @cuts.size - if (old @cuts).has(old @moment) { 1 } else { 0 }
   claim @record == if result { with_event(old @record, event, code) } else { old @record }
 
   energy = energy_for(event, code, @board.costs)
@@ -147,6 +147,27 @@ pub fn Supply.power(edit self, event: Event, code: [Instruction], observe: fn(En
 // Measures the charge, and returns true if the step can go on. Otherwise the power has failed or
 // the controller has slept, and it has woken up again.
 pub fn Supply.wait(edit self, needs: Int, code: [Instruction], observe: fn(Entry)) -> Bool {
+  spec gauge = (old self).board.costs.of(:gauge)
+  proved require @can_pay(gauge) and needs >= 0
+  proved require if @is_full() { gauge + needs <= @charge }
+  proved require every instruction in code { instruction.energy == price(instruction.kind, @board) }
+
+  // A full charge never sleeps, so only a chosen cut can hold it up.
+  claim if (old self).is_full() { result or (old @cuts).has(old @moment) }
+
+  // It goes on unless a chosen cut comes first, or it's dark and too little would be left.
+  spec is_short = old @is_dark and old @charge - gauge < needs
+  claim result == not ((old @cuts).has(old @moment) or is_short)
+  claim @is_dark == old @is_dark and @record == old @record and @cuts.size <= old @cuts.size
+  claim if (old @cuts).has(old @moment) { @cuts.size < old @cuts.size }
+  claim if result {
+    @charge == max(old @charge - gauge, 0)
+      and @has_committed == old @has_committed
+      and @cuts.size == old @cuts.size
+  } else {
+    @is_full()
+  }
+
   if not @power(:wait, code, observe) { return false }
   if not @is_dark or @charge >= needs { return true }
 
