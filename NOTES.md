@@ -1,7 +1,9 @@
 # Notes
 
 ## Open questions
-None.
+1. What should a refused block be said to need, when a step in it ended only for lack of charge? I
+   leave out the commits that this adds, so a block that compiles at 39 is said to need 39 at any
+   lower budget. Counting them would give 44 at a budget of 38.
 
 ## Rules that must always hold
 1. Given the same readings, a run with power cuts ends with the same stored totals as a run of the
@@ -32,8 +34,8 @@ None.
   It also ends once it's about 1,000 lines long, however large the budget is.
 - A `together` block starts a new step, unless the current one is empty, and whatever follows it
   starts another. An empty block still has its `wait` and a commit.
-- A statement is never split. One that can't fit in a step of its own is refused, with what it needs.
-  If it's in a `together` block, the block is refused instead.
+- A statement is never split. One that can't fit in a step of its own is refused, with what it
+  needs. If it's in a `together` block, the block is refused instead.
 - A `together` block that's refused is said to need what it would if no step in it ended for lack of
   charge. So that budget is always enough for it.
 - A loop or a `break` in a `together` block, or a block without `cost gauge`, is a mistake even in

@@ -82,6 +82,47 @@ given up on, 2 for a bad option or a file that can't be read or written, and 3 i
 differ. It's also 3 if, with `--without-saves`, only the interrupted run is given up on, since a cut
 can send a counter past its loop's exit. Too low a `--max-operations` can cause that 3 as well.
 
+## Work that must be done on one charge
+
+In the dark, a step starts on whatever charge is left, so it may print a receipt twice or act on a
+reading from before a blackout. If your board can measure its capacitor, give `cost gauge` and put
+that work in a block, as examples/meter.ctl does:
+
+    together {
+      var pulses = read(flow)
+      litres += pulses
+    }
+
+The block gets steps of its own, and the first one waits for enough charge:
+
+    step 1 {  // needs at most 39
+      wait 40  // line 8
+      pulses = read(flow)  // line 9, NOT SAFE TO REPEAT
+      next 2
+    }
+
+    step 2 {  // needs at most 26
+      restore litres
+      save litres
+      litres = litres + pulses  // line 10
+      next 1
+    }
+
+- 40 is the costliest path from just after the `wait` through the commit that leaves the block,
+  counting saves and commits but no restoring.
+- A `wait` costs `gauge`. If less than its number is then left, the controller sleeps, and wakes at
+  the top of the step with a full charge. A replay sleeps only with `--dark`. Its trace shows
+  `SLEEP`, and its report says `Slept 3 times to recharge.` `--without-saves` keeps each `wait`.
+- Every path through the block has to fit one charge, counting one waking, the `wait` and a restore
+  for each save. With `--budget 54`, this one is refused:
+  `this block needs 55, but the budget is 54`.
+
+**What a block can't prevent** is a sudden failure, which is what `--cut` stands for. That can still
+fall inside a block, and then only the current step restarts. It can repeat an action, lose a
+reading, or leave a later step to use a reading from before the failure. So flagged actions and
+reads stay flagged. If every use on that line is in a block, the warning ends with
+`, but the charge can't run out there`.
+
 ## The language
 
 Declare each name before you use it. Semicolons are optional, and `//` starts a comment.
@@ -90,7 +131,7 @@ Declare each name before you use it. Semicolons are optional, and `//` starts a 
 |-|-|
 | `budget 100` | The energy in one charge, as a whole number of any unit. |
 | `cost load 1, store 2` | What operations cost. Give all of `load`, `store`, `add` (and subtract), `multiply`, `divide` (and remainder), `compare`, `logic`, `branch`, `wake`, `save`, `restore` and `commit`. |
-| `cost gauge 2` | What it costs to measure the charge. It's optional. |
+| `cost gauge 2` | What it costs to measure the charge. Only a program with a `together` block has to give it. |
 | `sensor probe cost 20` | An input, which is read by `t = read(probe)`. Add `unrepeatable` if reading it uses the value up, as with a pulse counter. A sensor without that word is taken to be safe to read again. |
 | `action pay(who, cents) cost 60` | An output, which is called as `pay(1, 500)`. Add `repeatable` if doing it twice is harmless. |
 | `const price = 42` | A constant. |
@@ -98,6 +139,7 @@ Declare each name before you use it. Semicolons are optional, and `//` starts a 
 | `var cents = poured * price` | A working variable, until the end of its block. |
 | `fn accept(farmer, poured) { … }` | A procedure. It has no result, and can't call itself. |
 | `if … { … } else { … }`, `while … { … }`, `for i in 0..n { … }`, `break` | Branches and loops. `for` stops before `n`. |
+| `together { … }` | Work that must be done on one charge. It has its own scope, and can't hold a loop or a `break`, even through a call. A block inside another is just part of the outer one. |
 | `= += -= *= /= %=` | Assignments. |
 | `+ - * / % == != < <= > >= && \|\| !`, `true`, `false` | Expressions, as in C, on 32-bit integers. Overflow, division by zero or a bad index ends the run. |
 
@@ -106,28 +148,37 @@ Declare each name before you use it. Semicolons are optional, and `//` starts a 
 The proofs start from the parsed program and readings, and src/meaning.stet says what its statements
 mean.
 
-**Checked on every compile.** The cutter isn't proved, so three proved functions check its work. If
+**Checked on every compile.** The cutter isn't proved, so four proved functions check its work. If
 one failed, the compiler would stop, and print no program.
 - The steps do what the source does, with any readings. They reach the same memory, by the same
   readings and actions, and end in the same way if the source ends.
 - Every path through a step ends in a commit, and none exceeds the budget, counting waking,
-  restoring, saving and committing. The check prices each statement again from your costs.
+  restoring, waiting, saving and committing. The check prices each statement again from your costs.
 - No path through a step reads a value and then overwrites it unsaved.
+- The number in a `wait` covers every path through its block's steps, and each such path fits one
+  charge, counting waking, the `wait` and restoring. No step outside leads into the middle of a
+  block.
 
 **Proved,** for every program that passes those checks
 - Wherever and however often the power fails, even while values are being restored, a replay that
   ends has the same value in every word of memory as a run of the source. It has used the same
-  readings, and it ends for the same reason. `--without-saves` gives up this and the next.
+  readings, and it ends for the same reason. In the source's run, a `together` block just runs its
+  statements. `--without-saves` gives up this and the next.
 - It has also done the same actions, in the same order and with the same arguments. The only extra
   ones are exact repeats of an action that wasn't yet committed.
 - From waking up to its first commit, a replay never asks for more energy than one charge holds,
   restoring included. A step is started again at most once for each cut that you chose, and once
-  more for lack of charge. Both hold with `--without-saves` too.
+  more for lack of charge. A block's first step may also sleep once after each chosen cut, since
+  restoring uses some charge. All of that holds with `--without-saves` too.
+- Once a block's `wait` has passed, only a chosen cut makes a statement in its steps start again, on
+  any path, even after another such cut. So darkness alone never repeats their actions or reads.
+- A `wait` lets the step go on unless a chosen cut comes first, or it's dark and less than its
+  number would be left. With a full charge, enough is always left.
 - When an operation asks for power, it's refused just if a chosen cut is due, or if it's dark and
   the operation needs more than is left, even by one unit.
 - The list of flags has every action that the source can do and that isn't declared repeatable, and
   every read that it can do of an unrepeatable sensor, at its line. Each flag is for such an action
-  or read in the steps.
+  or read in the steps. A flag is counted as being in a block just if no step outside one has it.
 - If both runs end, the report says "The stored totals are the same." just when they ended for the
   same reason and agree on every stored word. If they didn't, `replay` returns 3, which only
   `--without-saves` can cause.
@@ -141,8 +192,12 @@ one failed, the compiler would stop, and print no program.
 and works out for itself what a source should do, and what a printed program does and costs.
 - The parser, including how `for`, `+=`, `-x`, `!x` and arguments become plain statements, the
   variables' first values, looking up a cost, and reading the file of readings.
-- A program within the limits in NOTES.md whose statements each fit a charge is accepted, and passes
-  the three checks. The time that this takes grows in step with its length, calls written out.
+- A program within the limits in NOTES.md whose statements and blocks each fit a charge is accepted,
+  and passes the four checks. The time that this takes grows in step with its length, calls written
+  out.
+- A block's steps hold just its statements, its `wait` asks for no more than the costliest path, and
+  one that's refused is told what it needs. A loop or a `break` in it is refused. A program has the
+  same totals with its blocks as without them.
 - Nothing is saved unless some path reads its variable first, and no action or read is flagged that
   NOTES.md says is left out.
 - A replay ends if the source does, given enough `--max-operations`. It asks for power for each of
@@ -150,7 +205,8 @@ and works out for itself what a source should do, and what a printed program doe
 - A replay counts every reading of an unrepeatable sensor that it would have lost, and the word
   changes no step, total, verdict or exit code.
 - The printed program is the one that's replayed, and the flags are printed, once each and in
-  order. The trace, the messages and the rest of the report, including its table, are right.
+  order, with the right ending. The trace, the messages and the rest of the report, including its
+  table and its count of sleeps, are right.
 
 **Assumed of the hardware:** writing one word, adding or removing one log entry, and committing each
-happen whole or not at all, and your costs aren't too low.
+happen whole or not at all, your costs aren't too low, and the gauge never reads too high.

@@ -2,7 +2,7 @@
 // what's needed from there on, so it's enough to check each one against those that it leads to.
 import ./energy { Span, costliest_path, starting_price }
 import ./program { Board }
-import ./steps { Instruction, Needs, Step, have_same_roles, is_unsaved_copy }
+import ./steps { Instruction, Step, have_same_roles, is_unsaved_copy }
 
 pub spec fn are_sound(steps: [Step], board: Board) -> Bool {
   every step in steps { is_sound(step, steps, board) }
@@ -17,12 +17,12 @@ pub spec fn is_sound(step: Step, steps: [Step], board: Board) -> Bool {
         steps[next].role is not :later(_)
       }
     }
-    :first(_, needs) | :later(needs) => covers(needs.steady, step.code, board, Span {
-      has_restoring: false,
-      steps,
-    })
-      and covers(needs.with_restoring, step.code, board, Span { steps })
-      and starting_price(step.role, board.costs) + needs.with_restoring <= board.budget
+    :first(_, needs) | :later(needs) => {
+      charge = starting_price(step.role, board.costs) + needs.with_restoring
+      charge <= board.budget
+        and covers(needs.with_restoring, step.code, board, Span { steps })
+        and covers(needs.steady, step.code, board, Span { has_restoring: false, steps })
+    }
   }
 }
 

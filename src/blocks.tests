@@ -1,6 +1,7 @@
 import ./cutter
 import ./helpers { with_costs }
 import ./parser
+import ./steps { Needs }
 
 fn is_accepted(steps: [Step], board: Board) -> Bool {
   steps.all(step => waits_for_enough(step, steps, board))

@@ -41,6 +41,7 @@ pub spec fn saves_nothing(code: [Instruction]) -> Bool {
   every instruction in code { not instruction.saves }
 }
 
+// Only the proofs look at the other `steps`, for what the rest of a block needs.
 pub fn run_step(
   step: Step,
   steps: [Step],

@@ -8,7 +8,7 @@ import subprocess
 HEAD = """
 budget 100
 cost load 1, store 2, add 1, multiply 4, divide 12, compare 1, logic 1, branch 1
-cost wake 10, save 3, restore 3, commit 5
+cost wake 10, save 3, restore 3, commit 5, gauge 2
 sensor probe cost 5 action pay(cents) cost 5 stored total stored log[8]
 fn add(amount) { total += amount }
 """
@@ -27,6 +27,7 @@ SHAPES = [
     ["var v# = 1; if total < 0 { v# = read(probe) }"],
     ["var v# = 1; add(v#)"],
     ["for i in 0..2 { total += i }"],
+    ["together { var v# = 1; add(v#); if total < 0 { pay(v#) } }"],
 ]
 
 

@@ -38,6 +38,12 @@ expect_text out '28           40  CORRUPTED'
 expect_exit 0 replay_morning --dark --trace
 expect_text out 'POWER CUT'
 
+expect_exit 0 "$PROGRAM" compile "$examples/meter.ctl"
+expect_text out 'wait 40  // line 8'
+expect_text err "but the charge can't run out there"
+expect_exit 1 "$PROGRAM" compile "$examples/meter.ctl" --budget 54
+expect_text err 'meter.ctl:8: error: this block needs 55, but the budget is 54'
+
 expect_exit 2 "$PROGRAM" compile missing
 expect_text err 'no such file or folder'
 
@@ -90,3 +96,32 @@ expect_text out 'seen[2147483646]         500000       500000'
 } > meter
 expect_exit 0 "$PROGRAM" replay meter --readings readings --dark --budget 75
 expect_text out 'would have lost 999,999 readings.'
+
+# In a block, it sleeps instead.
+yes 'flow 1' | head -n 1000000 > pulses
+expect_exit 0 "$PROGRAM" replay "$examples/meter.ctl" --readings pulses --dark --budget 75
+expect_text out '0 power cuts in'
+expect_text out 'Slept 1,000,000 times to recharge.'
+
+# One block of 100,000 steps, with more paths than could ever be listed. Each line needs up to 35.
+{
+  cat costs
+  echo 'cost gauge 2; action ring() cost 1; stored total; together {'
+  seq 50000 | sed 's/.*/if total % 2 { ring(); total += 3 } else { total += 1 }/'
+  echo '}'
+} > block
+expect_exit 1 "$PROGRAM" compile block
+expect_text err 'block:4: error: this block needs 1750012, but the budget is 100'
+expect_exit 0 "$PROGRAM" replay block --dark --budget 1750012
+expect_text out '0 power cuts in'
+
+# Blocks and calls, nested as deeply as they're allowed to be.
+{
+  cat costs
+  echo 'cost gauge 2; stored total; fn f0() { total += 1 }'
+  for level in $(seq 1249); do echo "fn f$level() { together { f$((level - 1))() } }"; done
+  echo 'f1249()'
+} > nested
+expect_exit 0 "$PROGRAM" replay nested --dark
+expect_exit 1 "$PROGRAM" replay nested --budget 20
+expect_text err 'this block needs 27'
