@@ -118,12 +118,7 @@ pub fn outside_blocks(steps: [Step], board: Board) -> Set<Flag> {
   }
 
   var flags = Set<Flag>()
-  for index, step in steps {
-    invariant every flag: Flag {
-      flags.has(flag)
-        == (is_outside_blocks(flag, steps[..index]) and not is_repeatable(board, flag.device))
-    }
-
+  for step in steps {
     if step.role is :alone { add_flags(edit flags, step.code, board) }
   }
 

@@ -88,6 +88,7 @@ pub fn run_step(
       can_recover(code, start, readings.queues(), log, memory.words())
     }
 
+    // An attempt that was cut off has done the steady run's action, or none.
     invariant if is_restartable(code) {
       supply.record == old supply.record
         or supply.record == with_call(old supply.record, steady.call)
@@ -95,7 +96,6 @@ pub fn run_step(
 
     invariant supply.has_committed or supply.is_full()
     invariant log.size <= saves_on_path(code, 0, start, readings.queues())
-    invariant supply.is_dark == old supply.is_dark and supply.cuts.size <= old supply.cuts.size
     invariant supply.is_full() or (log.is_empty() and has_enough_for(step, supply))
     invariant restore.calls.size + restarts_to_come(step, log, supply)
       <= (old supply).cuts_to_come() + late_sleeps

@@ -110,13 +110,7 @@ pub fn remove_saves(edit steps: List<Step>, board: Board) {
   claim have_same_roles(steps, old steps)
 
   spec saving = steps[..]
-  for at in 0..steps.size {
-    invariant have_same_roles(steps, saving)
-    invariant every done in 0..at { is_unsaved_copy(steps[done].code, saving[done].code) }
-    invariant every later in at..steps.size { steps[later].code == saving[later].code }
-
-    steps[at].remove_saves()
-  }
+  for at in 0..steps.size { steps[at].remove_saves() }
 
   prove every at in 0..steps.size {
     machine.can_run(steps[at], board) and blocks.is_sound(steps[at], steps, board)

@@ -281,6 +281,8 @@ proof fn loop_keeps_up(
     if value_of(before.world.words, condition) is some(value) and value != 0 {
       now = Progress { world: before.world, operations_left: before.operations_left - 1 }
       later = after_block(walk.procedures, body, now)
+
+      // The steps keep up for one time round.
       keeps_up_from(walk, start, state_at(arms.if_true, now.world), later, round)
       if later.flow is :carry_on and round.next is some(back) {
         top = state_at(from, later.world)
