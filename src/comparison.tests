@@ -84,7 +84,8 @@ test "adding blocks changes no stored total" (seed: Int) {
   var author = Author.new(seed, has_blocks: true)
   case = make_case(edit author)
   source = Author.new(seed, has_blocks: true).source()
-  without = parser.parse(with_costs(source.replace("together", "if true")))
+  without =
+    parser.parse(with_costs(source.replace("together", "if true"), case.program.board.budget))
   result = compare(without, case.steps, case.readings, Weather { is_dark: true }, limit, _ => {})
   expect result.runs_agree(without.board)
 }
