@@ -1,9 +1,10 @@
 # Notes
 
 ## Open questions
-1. What should a refused block be said to need, when a step in it ended only for lack of charge? I
-   leave out the commits that this adds, so a block that compiles at 39 is said to need 39 at any
-   lower budget. Counting them would give 44 at a budget of 38.
+1. What should happen when the headroom takes a `wait` past what a full charge leaves? The
+   controller would sleep for ever, against rule 10, and a lower number would break rule 12. So I
+   refuse the block, in just that case. With `headroom 8`, the flow meter is said to need 60.
+   Keeping the headroom on top of restoring too would make that 63, but no rule calls for it.
 
 ## Rules that must always hold
 1. Given the same readings, a run with power cuts ends with the same stored totals as a run of the
@@ -27,6 +28,8 @@
    loses its readings.
 10. A controller with a full charge never sleeps.
 11. Adding a `together` block changes no stored total.
+12. In the dark, a block that no chosen cut falls in ends with at least the headroom left.
+13. Headroom changes no stored total.
 
 ## Other rules
 - A step ends when the next statement wouldn't fit, just after a reading or an action, at the top of
@@ -38,6 +41,9 @@
   needs. If it's in a `together` block, the block is refused instead.
 - A `together` block that's refused is said to need what it would if no step in it ended for lack of
   charge. So that budget is always enough for it.
+- A block is also refused if waking, paying for its `wait` and that `wait`'s number, headroom
+  included, come to more than the budget. It's said to need the larger of that and its costliest
+  path with restoring. So after a chosen cut, a block may end with less than the headroom.
 - A loop or a `break` in a `together` block, or a block without `cost gauge`, is a mistake even in
   code that's left out. `together` is reserved, and `gauge` isn't.
 - Every branch is taken to go either way, except `while` on a nonzero constant. Code after such a
