@@ -83,6 +83,7 @@ pub fn render(board: Board, steps: [Step]) -> Text {
 
 fn declarations(board: Board, names: Names) -> Text {
   var text = "budget {board.budget}\n"
+  if board.has_headroom { text.add("headroom {board.headroom}\n") }
   given = Operation.all.filter(operation => operation != :gauge or board.costs.has_gauge)
   for group in given.chunks(8) {
     costs = group.map(operation => "{operation.name} {board.costs.of(operation)}")

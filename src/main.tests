@@ -636,3 +636,34 @@ test "actions that share a line are told apart" with scenarios {
   expect run_on(source, "compile in").stderr
     == action_warning(1, "a") + action_warning(1, "b").replace("\n", reassurance)
 }
+
+const ungauged_costs = gauged_costs.replace("cost gauge 2\n", "")
+
+test "headroom is printed if it's given, and does nothing else without a block" with scenarios {
+  amount = each(0, 2_147_483_647)
+  source = "{ungauged_costs}const slack = {amount}\nheadroom slack\nstored done\ndone = 1\n"
+  expect run_exactly(source, "compile in") == CommandResult {
+    stdout: """
+      budget 100
+      headroom {amount}
+      cost load 1, store 2, add 1, multiply 4, divide 12, compare 1, logic 1, branch 1
+      cost wake 10, save 3, restore 3, commit 5
+      stored done = 0
+
+      step 1 \{  // needs at most 17
+        done = 1  // line 7
+        halt
+      }
+
+      """,
+  }
+}
+
+test "a headroom that's given twice, or is negative, is refused" with scenarios {
+  (declared, stderr) = each(
+    ("headroom 8\nheadroom 4", "in:5:1: error: the headroom is given twice\n"),
+    ("headroom -1", "in:4:10: error: energy can't be negative\n"),
+  )
+  expect run_exactly("{ungauged_costs}{declared}\nstored done\ndone = 1\n", "compile in")
+    == CommandResult { exit_code: 1, stderr }
+}

@@ -12,8 +12,9 @@ const digits = ascii_set("0123456789")
 const word_bytes = ascii_set_where(c => c is 'a'..='z' | 'A'..='Z' | '0'..='9' | '_')
 
 const keywords: List<Text> = [
-  "action", "break", "budget", "const", "cost", "else", "false", "fn", "for", "if", "in", "read",
-  "repeatable", "sensor", "stored", "together", "true", "unrepeatable", "var", "while",
+  "action", "break", "budget", "const", "cost", "else", "false", "fn", "for", "headroom", "if",
+  "in", "read", "repeatable", "sensor", "stored", "together", "true", "unrepeatable", "var",
+  "while",
 ]
 
 type Meaning =
@@ -28,6 +29,7 @@ type Parser {
   lines: scan.LineIndex,
   names: Map<Text, Meaning> = Map(),  // those in scope, with the innermost last
   budget: Energy? = none,
+  headroom: Energy? = none,
   costs: Map<Operation, Energy> = Map(),
   sensors: List<Sensor> = [],
   actions: List<Action> = [],

@@ -96,6 +96,15 @@ test "every cost has to be given, once" {
   expect problem_in("action beep() repeatable") == "2:15: expected `cost` and an amount of energy"
 }
 
+test "`headroom` is reserved, and is declared as the budget is" {
+  expect parse(with_costs("")).board.headroom == 0
+  expect parse(with_costs(`const n = 4 together {} headroom 2 * n cost gauge 1`)).board.headroom
+    == 8
+  expect problem_in("headroom 0 headroom 0") == "2:12: the headroom is given twice"
+  expect problem_in("stored headroom") == "2:8: expected a name, but `headroom` is a keyword"
+  expect problem_in(`if 1 { headroom 8 }`) == "2:8: expected a statement"
+}
+
 test "a mistake in a declaration is pointed out" {
   expect problem_in("stored x stored x") == "2:17: `x` is already declared"
   expect problem_in("stored if") == "2:8: expected a name, but `if` is a keyword"

@@ -44,6 +44,8 @@ pub data Declared {
 // Everything that a program declares. An id is a position in one of these lists.
 pub data Board {
   budget: Energy,
+  headroom: Energy,    // what each `wait` asks for beyond its block's needs
+  has_headroom: Bool,  // It was given, even if as 0.
   costs: Costs,
   sensors: List<Sensor>,
   actions: List<Action>,

@@ -6,6 +6,9 @@ fn Parser.declaration(edit self) -> Bool {
   if @eat_keyword("budget") {
     if @budget is not none { fail @input.error_at(start, "the budget is given twice") }
     @budget = @energy()
+  } else if @eat_keyword("headroom") {
+    if @headroom is not none { fail @input.error_at(start, "the headroom is given twice") }
+    @headroom = @energy()
   } else if @eat_keyword("cost") {
     @operation_cost()
     while @input.eat_token(",") { @operation_cost() }
@@ -130,5 +133,13 @@ fn Parser.board(self) -> Board {
 
   var costs = Costs { by_operation: [0; 13], has_gauge: @costs.has(:gauge) }
   for operation, energy in @costs { costs.by_operation[Int(operation)] = energy }
-  Board { budget, costs, sensors: @sensors, actions: @actions, variables: @variables }
+  Board {
+    budget,
+    headroom: @headroom else 0,
+    has_headroom: @headroom is not none,
+    costs,
+    sensors: @sensors,
+    actions: @actions,
+    variables: @variables,
+  }
 }
