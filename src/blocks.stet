@@ -9,7 +9,7 @@ pub spec fn are_sound(steps: [Step], board: Board) -> Bool {
 }
 
 // True if the step can't enter a block except at its `wait`. In a block, what it says it needs has
-// to cover every path to the block's end, and fit one charge.
+// to cover every path to the block's end, and fit one charge. A full charge has to pass its `wait`.
 pub spec fn is_sound(step: Step, steps: [Step], board: Board) -> Bool {
   match step.role {
     :alone => every instruction in step.code {
@@ -18,8 +18,9 @@ pub spec fn is_sound(step: Step, steps: [Step], board: Board) -> Bool {
       }
     }
     :first(_, needs) | :later(needs) => {
-      charge = starting_price(step.role, board.costs) + needs.with_restoring
-      charge <= board.budget
+      left = board.budget - starting_price(step.role, board.costs)
+      needs.with_restoring <= left
+        and (step.role is :later(_) or needs.steady + board.headroom <= left)
         and covers(needs.with_restoring, step.code, board, Span { steps })
         and covers(needs.steady, step.code, board, Span { has_restoring: false, steps })
     }
@@ -39,8 +40,12 @@ pub fn waits_for_enough(step: Step, steps: [Step], board: Board) -> Bool {
 
   match step.role {
     :alone => not step.code.any(instruction => stays_in_block(instruction, steps))
-    :first(_, needs) | :later(needs) => energy.needs_in_block(step.code, steps, board) == needs
-      and energy.for_starting(step.role, board.costs) + needs.with_restoring <= board.budget
+    :first(_, needs) | :later(needs) => {
+      left = board.budget - energy.for_starting(step.role, board.costs)
+      energy.needs_in_block(step.code, steps, board) == needs
+        and needs.with_restoring <= left
+        and (step.role is :later(_) or energy.to_wait_for(needs, board) <= left)
+    }
   }
 }
 

@@ -27,3 +27,10 @@ test "the check refuses a low number, a missing wait and one unit too little" {
 
   expect not is_accepted(steps, board)
 }
+
+test "the check refuses a wait that a full charge wouldn't pass" {
+  program = parser.parse(with_costs(`cost gauge 2 headroom 8 together {}`, budget: 25))
+  steps = cutter.cut(program)
+  expect is_accepted(steps, program.board)
+  expect not is_accepted(steps, Board { ..program.board, headroom: 9 })
+}

@@ -60,7 +60,7 @@ pub fn cut(program: Program) -> List<Step> fails TooCostly | TooDeep {
 
     if not hazards.saves_enough(step.code) { panic("the cutter left out a save") }
     if not blocks.waits_for_enough(step, steps, program.board) {
-      panic("the cutter made a block that could run out of charge")
+      panic("the cutter made a block that could run out of charge, or never start")
     }
   }
 
@@ -281,7 +281,8 @@ fn Cutter.outer_block(
   whole = @needs_from(first)
   @steps[first].role = :first(line, whole)
 
-  needs = starting + whole.with_restoring
+  // A full charge has to pass the `wait`, or the controller would sleep for ever.
+  needs = starting + max(whole.with_restoring, energy.to_wait_for(whole, @board))
   if needs > @budget { fail TooCostly { work: :block(line), needs } }
   (exits, needs)
 }

@@ -7,7 +7,12 @@ fn outline(source: Str, budget: Int) -> Text {
   program = parser.parse(with_costs(source, budget))
   outlines = cut(program).map(step => {
     needs = energy.worst_case(step, program.board) else panic("every path commits")
-    wait = if step.role is :first(_, block) { "w{block.steady} " } else { "" }
+    wait = if step.role is :first(_, block) {
+      "w{energy.to_wait_for(block, program.board)} "
+    } else {
+      ""
+    }
+
     "{needs}: {wait}{step.code.map(sketch).join(" ")}"
   })
 
@@ -146,4 +151,17 @@ test "a block that's refused is said to need the same, however small the budget"
 test "a block's wait covers all of its steps, however long it is" {
   expect block_outline("together \{{" x = 1".repeat(1001)} }", 9999)
     == "2017: w2012 {"1 ".repeat(1000)}>1 | 17: 1 >end"
+}
+
+test "a block needs room for its headroom or for restoring, whichever is more" {
+  (headroom, needs) = each((0, 28), (3, 28), (4, 28), (5, 29), (100, 124))
+  source = "together \{ x += 1 } headroom {headroom}"
+  expect block_outline(source, needs) == "28: w{12 + headroom} 1 >end"
+  expect block_outline(source, each(15..needs)) fails TooCostly { work: :block(1), needs }
+}
+
+test "headroom is counted once in a nested block, and not at all in one that's left out" {
+  expect block_outline(`headroom 8 together { together { ring() } x = 1 }`)
+    == "37: w40 1>1 | 17: 1 >end"
+  expect block_outline(`headroom 5000 fn f() { together {} } while true {} together {}`) == "15: >0"
 }

@@ -60,6 +60,9 @@ pub fn for_starting(role: Role, costs: Costs) -> Int {
   costs.of(:wake) + if role is :first(_, _) { costs.of(:gauge) } else { 0 }
 }
 
+// The number in a block's `wait`.
+pub fn to_wait_for(needs: Needs, board: Board) -> Int { needs.steady + board.headroom }
+
 // What the rest of a block needs after a commit.
 fn for_rest_of_block(next: Size?, span: Span) -> Int {
   step = next else return 0

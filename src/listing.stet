@@ -60,9 +60,9 @@ pub fn exit_text(next: Size?) -> Text {
   if next is some(step) { "next {step + 1}" } else { "halt" }
 }
 
-pub fn wait_text(role: Role) -> Text? {
+pub fn wait_text(role: Role, board: Board) -> Text? {
   :first(line, needs) = role else return none
-  "wait {needs.steady}  // line {line}"
+  "wait {energy.to_wait_for(needs, board)}  // line {line}"
 }
 
 pub fn render(board: Board, steps: [Step]) -> Text {
@@ -73,7 +73,7 @@ pub fn render(board: Board, steps: [Step]) -> Text {
     text.add("\nstep {index + 1} \{  // needs at most {needs}\n")
     var writer = Writer { names }
     writer.restore(step.code)
-    if wait_text(step.role) is some(wait) { writer.line(wait) }
+    if wait_text(step.role, board) is some(wait) { writer.line(wait) }
     for instruction in step.code { writer.instruction(instruction) }
     text.add("{writer.text}}\n")
   }

@@ -103,8 +103,9 @@ pub fn run_step(
 
     proof path_pays_for_restoring(code, 0, start, readings.queues(), supply.board, Span {})
     if not restore(step, edit memory, edit log, edit supply, observe) { continue }
-    if step.role is :first(_, needs) and not supply.wait(needs.steady, step.code, observe) {
-      continue
+    if step.role is :first(_, needs) {
+      number = energy.to_wait_for(needs, supply.board)
+      if not supply.wait(number, step.code, observe) { continue }
     }
 
     proof {

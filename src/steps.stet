@@ -10,7 +10,7 @@ pub type Role = alone | first(line: Int, Needs) | later(Needs)
 
 // The energy for the costliest path from a step's code through the commit that leaves its block.
 pub data Needs {
-  steady: Int = 0,  // This is the number in a `wait`.
+  steady: Int = 0,  // The number in a `wait` is this and the headroom.
   with_restoring: Int = 0,
 } where 0 <= steady <= with_restoring
 

@@ -19,7 +19,7 @@ fn describe_event(event: Event, step: Step, names: Names) -> Text {
   code = step.code
   match event {
     :restore(cell, value) => "restore {cell_name(cell, names)} to {value}"
-    :wait => wait_text(step.role) else panic("only a block's first step waits")
+    :wait => wait_text(step.role, names.board) else panic("only a block's first step waits")
     :save(_, cell, value) => "save {cell_name(cell, names)}, which is {value}"
     :perform(at, effect) => "{describe_effect(effect, names)}  // line {code[at].line}"
     :commit(at) => {
