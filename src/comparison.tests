@@ -122,6 +122,63 @@ test "the charge never runs out in a block, and a full one never sleeps" (
   }
 }
 
+test "headroom changes no step and no stored total" (seed: Int, is_dark: Bool) {
+  var author = Author.new(seed, has_blocks: true)
+  case = make_case(edit author)
+  var without = copy case.program
+  without.board.headroom = 0
+  expect cutter.cut(without) == case.steps
+
+  weather = Weather { cuts: List.filled_by(author.below(20), _ => 1 + author.below(400)), is_dark }
+  outcomes = [case.program.board, without.board].map(
+    board => replay.run(board, case.steps, case.readings, weather, limit, _ => {})
+  )
+  result = Comparison {
+    uninterrupted: outcomes[0],
+    interrupted: outcomes[1],
+    tally: Tally { calls: [] },
+    late_cuts: [],
+  }
+
+  expect result.runs_agree(without.board)
+}
+
+test "a block that no chosen cut falls in ends with the headroom left" (
+  seed: Int,
+  has_saves: Bool,
+) {
+  var author = Author.new(seed, has_blocks: true)
+  var case = make_case(edit author)
+  if not has_saves { replay.remove_saves(edit case.steps, case.program.board) }
+
+  // This keeps its own account of the charge.
+  board = case.program.board
+  cuts = List.filled_by(author.below(20), _ => 1 + author.below(400))
+  var charge = 0, is_uncut_block = false
+  weather = Weather { cuts, is_dark: true }
+  _ = replay.run(board, case.steps, case.readings, weather, 10_000, entry => {
+    step = case.steps[entry.step]
+    match entry.happening {
+      :wake => charge = board.budget - board.costs.of(:wake)
+      :power_cut => if cuts.has(entry.moment) { is_uncut_block = false }
+      :sleep => {}
+      :operation(:restore(_, _)) => charge -= board.costs.of(:restore)
+      :operation(:save(_, _, _)) => charge -= board.costs.of(:save)
+      :operation(:perform(at, _)) => charge -= step.code[at].energy
+      :operation(:wait) => {
+        charge -= board.costs.of(:gauge)
+        is_uncut_block = true
+      }
+      :operation(:commit(_)) => {
+        charge -= board.costs.of(:commit)
+        if is_uncut_block and step.role is not :alone { expect charge >= board.headroom }
+      }
+    }
+  }) catch TooLong(_) {
+    return
+  }
+}
+
 test "the made-up programs do need their saves, and the comparison notices" {
   var corrupted = 0
   for seed in 0..100 {

@@ -29,6 +29,7 @@ pub fn Author.below(edit self, limit: Int) -> Int { @rng.below(limit) }
 pub fn Author.source(edit self) -> Text {
   var source = "{declarations}\n"
   if @has_blocks { source.add("cost gauge {@below(9)}\n") }
+  if @has_blocks and @below(2) == 0 { source.add("headroom {@below(40)}\n") }
   for _ in 0..@below(3) {
     name = @new_name()
     parameters = List.filled_by(@below(4), index => "p{index}")

@@ -132,12 +132,14 @@ class Listing:
     def check_blocks(self, author):
         """Checks the number of each wait, and returns the charge that the block on each line needs."""
         costs, needs = self.costs, {}
+        assert costs.get("headroom") == author.headroom
         assert len(self.waits) == str(self.steps).count("'wait'")
         for step, number, line in self.waits:
             body = self.steps[step - 1]
             paths = self.block_paths(body[body.index(("wait", str(number))) + 1:], author.blocks[line], author.procedures)
-            assert number == max(energy for energy, _ in paths), (step, paths)
-            needs[line] = costs["wake"] + costs["gauge"] + max(energy + saves * costs["restore"] for energy, saves in paths)
+            assert number == max(energy for energy, _ in paths) + (author.headroom or 0), (step, paths)
+            with_restoring = max(energy + saves * costs["restore"] for energy, saves in paths)
+            needs[line] = costs["wake"] + costs["gauge"] + max(with_restoring, number)
             assert needs[line] <= costs["budget"], step
         return needs
 

@@ -39,6 +39,9 @@ class Author:
             self.lines.append(f"fn {name}({', '.join(parameters)}) {{")
             self.procedures[name] = parameters, self.block(parameters, 1, False)
         self.body = self.statements([], 3, False, rng.randint(5, 14))
+        self.headroom = rng.choice([None, None, 0, rng.randrange(10), rng.randrange(100)]) if has_blocks else None
+        if self.headroom is not None:
+            self.write(f"headroom {self.headroom}")
 
     def source(self):
         return "\n".join(self.lines) + "\n"
