@@ -81,6 +81,14 @@ pub fn run_step(
 
   claim if result is :committed(at) { leaves_enough(step, at, steps, supply) }
 
+  // In the dark, each commit in a block leaves the headroom too, unless a chosen cut has come since
+  // its `wait` passed.
+  claim if result is :committed(_) and step.role is not :alone {
+    has_no_cut = supply.cuts.size == old supply.cuts.size
+    supply.is_uncut == (step.role is :first(_, _) or (old supply.is_uncut and has_no_cut))
+      and if supply.is_dark and supply.is_uncut { supply.charge >= supply.board.headroom }
+  }
+
   spec start = memory.words()
   var log = List<Saved>()  // A commit empties it.
   loop {
@@ -100,6 +108,10 @@ pub fn run_step(
     invariant restore.calls.size + restarts_to_come(step, log, supply)
       <= (old supply).cuts_to_come() + late_sleeps
     invariant step.role is :alone or attempt.calls.size + supply.cuts.size <= old supply.cuts.size
+    invariant if step.role is :later(_) {
+      supply.is_uncut == (old supply.is_uncut and supply.cuts.size == old supply.cuts.size)
+        and if supply.is_uncut { log.is_empty() and has_enough_for(step, supply) }
+    }
 
     proof path_pays_for_restoring(code, 0, start, readings.queues(), supply.board, Span {})
     if not restore(step, edit memory, edit log, edit supply, observe) { continue }
@@ -143,6 +155,7 @@ fn restore(
   claim if (old log).is_empty() { result and identical(supply, old supply) }
   claim if not result and not old supply.has_committed { supply.cuts.size < old supply.cuts.size }
   claim supply.is_dark == old supply.is_dark and supply.cuts.size <= old supply.cuts.size
+  claim supply.is_uncut == (old supply.is_uncut and supply.cuts.size == old supply.cuts.size)
   claim supply.record == old supply.record
   claim every cell: Cell {
     restored(log, memory.words(), cell) == restored(old log, (old memory).words(), cell)
@@ -201,6 +214,8 @@ fn attempt(
   claim if result is none and step.role is not :alone { supply.cuts.size < old supply.cuts.size }
   claim if result is some(:committed(exit)) { leaves_enough(step, exit, steps, supply) }
   claim supply.is_dark == old supply.is_dark and supply.cuts.size <= old supply.cuts.size
+  claim supply.is_uncut == (old supply.is_uncut and supply.cuts.size == old supply.cuts.size)
+  claim if result is not none { supply.cuts.size == old supply.cuts.size }
 
   var at: Size = 0
   loop {
@@ -222,6 +237,7 @@ fn attempt(
     invariant lasts_the_block(step, at, memory.words(), readings.queues(), steps, supply)
     invariant supply.cuts_to_come() == (old supply).cuts_to_come()
     invariant supply.is_dark == old supply.is_dark and supply.cuts.size == old supply.cuts.size
+    invariant supply.is_uncut == old supply.is_uncut
     invariant log.size + saves_on_path(code, at, memory.words(), readings.queues())
       <= saves_on_path(code, 0, start, readings.queues())
 

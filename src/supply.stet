@@ -62,6 +62,9 @@ pub type Supply {
   pub readonly charge: Int = 0,  // what would be left if nothing had come in since waking up
   pub readonly has_committed: Bool = false,  // since waking up
   pub readonly record: ProofOnly<Record> = proof_only(Record {}),
+
+  // A `wait` has passed, and no chosen cut has come since.
+  pub readonly is_uncut: ProofOnly<Bool> = proof_only(false),
 }
 
 pub spec fn Supply.is_full(self) -> Bool {
@@ -93,7 +96,7 @@ pub spec fn cost_of(event: Event, code: [Instruction], board: Board) -> Int {
 // Wakes the controller for the first time.
 pub fn Supply.start(board: Board, weather: Weather, observe: fn(Entry)) -> Supply {
   claim result.is_full() and result.step == 0 and result.board == board
-  claim result.record == Record {}
+  claim result.record == Record {} and not result.is_uncut
   claim result.is_dark == weather.is_dark and result.moment == 1
   claim every moment: Int { result.cuts.has(moment) == weather.cuts.has(moment) }
 
@@ -124,12 +127,14 @@ pub fn Supply.power(edit self, event: Event, code: [Instruction], observe: fn(En
   }
 
   claim @cuts.size == old @cuts.size - if (old @cuts).has(old @moment) { 1 } else { 0 }
+  claim @is_uncut == (old @is_uncut and not (old @cuts).has(old @moment))
   claim @record == if result { with_event(old @record, event, code) } else { old @record }
 
   energy = energy_for(event, code, @board.costs)
   is_drained = @is_dark and energy > @charge
   if is_drained and not @has_committed { panic("a step needs more than one charge") }
 
+  @is_uncut = proof_only(@is_uncut and not @cuts.has(@moment))
   if @cuts.swap_remove(@moment) or is_drained {
     observe(Entry { moment: @moment, step: @step, happening: :power_cut })
     @wake(observe)
@@ -164,11 +169,13 @@ pub fn Supply.wait(edit self, needs: Int, code: [Instruction], observe: fn(Entry
     @charge == max(old @charge - gauge, 0)
       and @has_committed == old @has_committed
       and @cuts.size == old @cuts.size
+      and @is_uncut
   } else {
     @is_full()
   }
 
   if not @power(:wait, code, observe) { return false }
+  @is_uncut = proof_only(not @is_dark or @charge >= needs)
   if not @is_dark or @charge >= needs { return true }
 
   happening: Happening = if @cuts.swap_remove(@moment) { :power_cut } else { :sleep }

@@ -47,7 +47,8 @@ spec fn can_finish(
 }
 
 // True if the charge is enough to get from `at` to the end of the step's block, if it has to be.
-// After a `wait`, the number without restoring shows that. After a cut, the one with it does.
+// After a `wait`, the number without restoring shows that, and the headroom is kept. After a cut,
+// the one with restoring may have to.
 spec fn lasts_the_block(
   step: Step,
   at: Int,
@@ -59,7 +60,7 @@ spec fn lasts_the_block(
   not supply.is_dark
     or step.role is :alone
     or lasts(step.code, at, words, readings, supply, Span { has_restoring: false, steps })
-    or lasts(step.code, at, words, readings, supply, Span { steps })
+    or (not supply.is_uncut and lasts(step.code, at, words, readings, supply, Span { steps }))
 }
 
 spec fn lasts(
@@ -71,19 +72,24 @@ spec fn lasts(
   span: Span,
 ) -> Bool {
   costliest_path(code, at, supply.board, span) is not none
-    and still_needs(code, at, words, readings, supply.board, span) <= supply.charge
+    and still_needs(code, at, words, readings, supply.board, span) <= spendable(supply)
+}
+
+// From a `wait` until a chosen cut, a block leaves the headroom alone.
+spec fn spendable(supply: Supply) -> Int {
+  supply.charge - if supply.is_uncut { supply.board.headroom } else { 0 }
 }
 
 // In the dark, a later step of a block relies on what the steps before it have left.
 pub spec fn has_enough_for(step: Step, supply: Supply) -> Bool {
-  if supply.is_dark and step.role is :later(needs) { needs.steady <= supply.charge }
+  if supply.is_dark and step.role is :later(needs) { needs.steady <= spendable(supply) }
 }
 
 pub spec fn leaves_enough(step: Step, exit: Int, steps: [Step], supply: Supply) -> Bool {
   if supply.is_dark
       and step.role is not :alone
       and step.code.get(exit)?.kind is some(:exit(_, next)) {
-    price_beyond(next, Span { has_restoring: false, steps }) <= supply.charge
+    price_beyond(next, Span { has_restoring: false, steps }) <= spendable(supply)
   }
 }
 
