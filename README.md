@@ -117,6 +117,12 @@ The block gets steps of its own, and the first one waits for enough charge:
   for each save. With `--budget 54`, this one is refused:
   `this block needs 55, but the budget is 54`.
 
+**If your gauge can read high,** declare `headroom 8`, and it may read up to 8 too high. That's added
+to the number in every `wait`, so this one becomes `wait 48`. It's never spent, and changes no step,
+save or `needs at most`. `--budget` and `--without-saves` leave it as it is. A full charge still has
+to pass the `wait`, or the controller would sleep for ever. So this block then needs 60: 10 to wake,
+2 to measure and 48.
+
 **What a block can't prevent** is a sudden failure, which is what `--cut` stands for. That can still
 fall inside a block, and then only the current step restarts. It can repeat an action, lose a
 reading, or leave a later step to use a reading from before the failure. So flagged actions and
@@ -130,6 +136,7 @@ Declare each name before you use it. Semicolons are optional, and `//` starts a 
 | Write | For |
 |-|-|
 | `budget 100` | The energy in one charge, as a whole number of any unit. |
+| `headroom 8` | How far too high the gauge may read. It's added to the number in every `wait`, and is 0 if you don't give it. |
 | `cost load 1, store 2` | What operations cost. Give all of `load`, `store`, `add` (and subtract), `multiply`, `divide` (and remainder), `compare`, `logic`, `branch`, `wake`, `save`, `restore` and `commit`. |
 | `cost gauge 2` | What it costs to measure the charge. Only a program with a `together` block has to give it. |
 | `sensor probe cost 20` | An input, which is read by `t = read(probe)`. Add `unrepeatable` if reading it uses the value up, as with a pulse counter. A sensor without that word is taken to be safe to read again. |
@@ -156,14 +163,14 @@ one failed, the compiler would stop, and print no program.
   restoring, waiting, saving and committing. The check prices each statement again from your costs.
 - No path through a step reads a value and then overwrites it unsaved.
 - The number in a `wait` covers every path through its block's steps, and each such path fits one
-  charge, counting waking, the `wait` and restoring. No step outside leads into the middle of a
-  block.
+  charge, counting waking, the `wait` and restoring. A full charge passes the `wait`, headroom
+  included. No step outside leads into the middle of a block.
 
 **Proved,** for every program that passes those checks
 - Wherever and however often the power fails, even while values are being restored, a replay that
   ends has the same value in every word of memory as a run of the source. It has used the same
   readings, and it ends for the same reason. In the source's run, a `together` block just runs its
-  statements. `--without-saves` gives up this and the next.
+  statements, and headroom plays no part. `--without-saves` gives up this and the next.
 - It has also done the same actions, in the same order and with the same arguments. The only extra
   ones are exact repeats of an action that wasn't yet committed.
 - From waking up to its first commit, a replay never asks for more energy than one charge holds,
@@ -172,6 +179,8 @@ one failed, the compiler would stop, and print no program.
   restoring uses some charge. All of that holds with `--without-saves` too.
 - Once a block's `wait` has passed, only a chosen cut makes a statement in its steps start again, on
   any path, even after another such cut. So darkness alone never repeats their actions or reads.
+- In the dark, a block ends with at least the headroom left, unless a chosen cut has come since its
+  `wait` passed. That holds with `--without-saves` too.
 - A `wait` lets the step go on unless a chosen cut comes first, or it's dark and less than its
   number would be left. With a full charge, enough is always left.
 - When an operation asks for power, it's refused just if a chosen cut is due, or if it's dark and
@@ -195,9 +204,9 @@ and works out for itself what a source should do, and what a printed program doe
 - A program within the limits in NOTES.md whose statements and blocks each fit a charge is accepted,
   and passes the four checks. The time that this takes grows in step with its length, calls written
   out.
-- A block's steps hold just its statements, its `wait` asks for no more than the costliest path, and
-  one that's refused is told what it needs. A loop or a `break` in it is refused. A program has the
-  same totals with its blocks as without them.
+- A block's steps hold just its statements, its `wait` asks for no more than the costliest path and
+  the headroom, and one that's refused is told what it needs. A loop or a `break` in it is refused.
+  A program has the same totals with its blocks as without them. Headroom changes no step or save.
 - Nothing is saved unless some path reads its variable first, and no action or read is flagged that
   NOTES.md says is left out.
 - A replay ends if the source does, given enough `--max-operations`. It asks for power for each of
@@ -209,4 +218,5 @@ and works out for itself what a source should do, and what a printed program doe
   table and its count of sleeps, are right.
 
 **Assumed of the hardware:** writing one word, adding or removing one log entry, and committing each
-happen whole or not at all, your costs aren't too low, and the gauge never reads too high.
+happen whole or not at all, your costs aren't too low, and the gauge never reads too high by more than
+the headroom. A replay's gauge is exact.

@@ -44,6 +44,12 @@ expect_text err "but the charge can't run out there"
 expect_exit 1 "$PROGRAM" compile "$examples/meter.ctl" --budget 54
 expect_text err 'meter.ctl:8: error: this block needs 55, but the budget is 54'
 
+{ cat "$examples/meter.ctl"; echo 'headroom 8'; } > cautious
+expect_exit 0 "$PROGRAM" compile cautious
+expect_text out 'wait 48  // line 8'
+expect_exit 1 "$PROGRAM" compile cautious --budget 59
+expect_text err 'cautious:8: error: this block needs 60, but the budget is 59'
+
 expect_exit 2 "$PROGRAM" compile missing
 expect_text err 'no such file or folder'
 
@@ -114,6 +120,14 @@ expect_exit 1 "$PROGRAM" compile block
 expect_text err 'block:4: error: this block needs 1750012, but the budget is 100'
 expect_exit 0 "$PROGRAM" replay block --dark --budget 1750012
 expect_text out '0 power cuts in'
+
+# The same with as much headroom as the largest budget has room for, and then one more.
+{ cat block; echo 'headroom 2145883635'; } > roomy
+expect_exit 0 "$PROGRAM" replay roomy --dark --budget 2147483647
+expect_text out '0 power cuts in'
+echo '+ 1' >> roomy
+expect_exit 1 "$PROGRAM" compile roomy --budget 2147483647
+expect_text err 'this block needs 2147483648, but the budget is 2147483647'
 
 # Blocks and calls, nested as deeply as they're allowed to be.
 {
