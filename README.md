@@ -153,47 +153,52 @@ Declare each name before you use it. Semicolons are optional, and `//` starts a 
 ## How far it can be trusted
 
 The proofs start from the parsed program and readings, and src/meaning.stet says what its statements
-mean.
+mean. They're about a replay, so they carry over to a real board only as far as the assumptions at
+the end hold.
 
-**Checked on every compile.** The cutter isn't proved, so four proved functions check its work. If
-one failed, the compiler would stop, and print no program.
+**Checked on every compile.** The code that cuts a program into steps isn't proved, so four proved
+functions check its work. If a check failed, the compiler would stop, and print no program.
 - The steps do what the source does, with any readings. They reach the same memory, by the same
   readings and actions, and end in the same way if the source ends.
 - Every path through a step ends in a commit, and none exceeds the budget, counting waking,
   restoring, waiting, saving and committing. The check prices each statement again from your costs.
-- No path through a step reads a value and then overwrites it unsaved.
+- If a step reads a value from before it began and then overwrites it, it saves that value first.
 - The number in a `wait` covers every path through its block's steps, and each such path fits one
   charge, counting waking, the `wait` and restoring. A full charge passes the `wait`, headroom
   included. No step outside leads into the middle of a block.
 
-**Proved,** for every program that passes those checks
+Here and in what's proved, a block is a `wait` and the steps that the compiler put under it. That
+each `together` gets a `wait`, with all of its statements under it and no others, is only tested.
+
+**Proved,** for every program that passes those checks. A chosen cut is one that you ask for with
+`--cut`, and "in the dark" means with `--dark`. `--without-saves` gives up only the first two rules.
 - Wherever and however often the power fails, even while values are being restored, a replay that
   ends has the same value in every word of memory as a run of the source. It has used the same
-  readings, and it ends for the same reason. In the source's run, a `together` block just runs its
-  statements, and headroom plays no part. `--without-saves` gives up this and the next.
+  readings, and it ends for the same reason. Blocks and headroom make no difference to the source's
+  run.
 - It has also done the same actions, in the same order and with the same arguments. The only extra
   ones are exact repeats of an action that wasn't yet committed.
-- From waking up to its first commit, a replay never asks for more energy than one charge holds,
-  restoring included. A step is started again at most once for each cut that you chose, and once
-  more for lack of charge. A block's first step may also sleep once after each chosen cut, since
-  restoring uses some charge. All of that holds with `--without-saves` too.
-- Once a block's `wait` has passed, only a chosen cut makes a statement in its steps start again, on
-  any path, even after another such cut. So darkness alone never repeats their actions or reads.
+- From waking up to the next commit, a replay never asks for more energy than one charge holds,
+  restoring included.
+- A step is started again at most once for each chosen cut, and once more for lack of charge. A
+  block's first step may also sleep once after each chosen cut, since restoring uses some charge.
+- Once a block's `wait` has passed, only a chosen cut can make any of the block start again. So
+  darkness alone never repeats its actions or reads.
 - In the dark, a block ends with at least the headroom left, unless a chosen cut has come since its
-  `wait` passed. That holds with `--without-saves` too.
+  `wait` passed.
 - A `wait` lets the step go on unless a chosen cut comes first, or it's dark and less than its
   number would be left. With a full charge, enough is always left.
-- When an operation asks for power, it's refused just if a chosen cut is due, or if it's dark and
-  the operation needs more than is left, even by one unit.
-- The list of flags has every action that the source can do and that isn't declared repeatable, and
-  every read that it can do of an unrepeatable sensor, at its line. Each flag is for such an action
-  or read in the steps. A flag is counted as being in a block just if no step outside one has it.
-- If both runs end, the report says "The stored totals are the same." just when they ended for the
-  same reason and agree on every stored word. If they didn't, `replay` returns 3, which only
-  `--without-saves` can cause.
-- A replay that's given up on gives no verdict. It blames the uninterrupted run just when the source
-  doesn't end within the limit. `replay` then returns 3 if it blames the interrupted run and
-  `--without-saves` was given, and otherwise 1.
+- The power fails only for a chosen cut, or in the dark when an operation needs more than is left.
+  Being one unit short is enough.
+- Every action that can run and isn't `repeatable` is flagged at its line, and so is every read that
+  can run of an `unrepeatable` sensor. Nothing is flagged but such actions and reads in the steps.
+  A flag counts as being in a block only if all of its uses are. Printing the flags is only tested.
+- If both runs end for the same reason and agree on every stored word, the report says "The stored
+  totals are the same." If both end but they disagree, it says "THE RUNS DIFFER." and the exit code
+  is 3. Only `--without-saves` can cause that.
+- A replay that's given up on gives no verdict. It blames the uninterrupted run if the source
+  doesn't end within the limit, and otherwise the interrupted one. The exit code is 3 if it blames
+  the interrupted run and `--without-saves` was given, and otherwise 1.
 - Each operator gives C's answer, or a fault if there's none that fits in 32 bits. `&&` and `||`
   skip their right side just when C does.
 
@@ -202,21 +207,28 @@ and works out for itself what a source should do, and what a printed program doe
 - The parser, including how `for`, `+=`, `-x`, `!x` and arguments become plain statements, the
   variables' first values, looking up a cost, and reading the file of readings.
 - A program within the limits in NOTES.md whose statements and blocks each fit a charge is accepted,
-  and passes the four checks. The time that this takes grows in step with its length, calls written
-  out.
-- A block's steps hold just its statements, its `wait` asks for no more than the costliest path and
-  the headroom, and one that's refused is told what it needs. A loop or a `break` in it is refused.
-  A program has the same totals with its blocks as without them. Headroom changes no step or save.
+  and passes the four checks. REVIEWS.md has two known exceptions. The time that compiling takes
+  grows in step with the program's length, calls written out.
+- A `wait` asks for no more than the costliest path and the headroom. A block that's refused is told
+  a budget that's enough for it, though a smaller one may do. A loop or a `break` in a block is
+  refused. A program has the same totals with its blocks as without them. Headroom changes no step
+  or save.
 - Nothing is saved unless some path reads its variable first, and no action or read is flagged that
   NOTES.md says is left out.
 - A replay ends if the source does, given enough `--max-operations`. It asks for power for each of
-  its operations, and `--cut`, `--dark` and `--max-operations` are read and passed on correctly.
+  its operations, and `--budget`, `--cut`, `--dark` and `--max-operations` are read and passed on
+  correctly.
 - A replay counts every reading of an unrepeatable sensor that it would have lost, and the word
   changes no step, total, verdict or exit code.
 - The printed program is the one that's replayed, and the flags are printed, once each and in
   order, with the right ending. The trace, the messages and the rest of the report, including its
   table and its count of sleeps, are right.
 
-**Assumed of the hardware:** writing one word, adding or removing one log entry, and committing each
-happen whole or not at all, your costs aren't too low, and the gauge never reads too high by more than
-the headroom. A replay's gauge is exact.
+**Assumed of the hardware**
+- Writing one word, adding or removing one log entry, and committing each happen whole or not at all.
+- Your costs aren't too low, and the controller wakes only when it has a full charge.
+- A restarted step gets the same reading again. A real `unrepeatable` sensor would lose it, so the
+  real totals can differ even when a replay says that they're the same.
+- The gauge never reads too high by more than the headroom, and never so low that a full charge
+  fails a `wait`, which would leave the controller asleep for ever. A replay's gauge is exact, so
+  nothing is proved or tested with one that's wrong.
