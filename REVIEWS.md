@@ -61,3 +61,53 @@ These look deliberate, but could hurt a user.
    `--without-saves --max-operations 80` and no cut at all.
 7. **A huge budget slows a huge program.** 98,000 assignments of 100 values each, near the size
    limit, compile in 3 s at budget 1,000, and in 67 s at 2,000,000,000. I doubt that anyone has one.
+
+## 2027-01-09, second review, at 6cb6e23
+
+I found one more kind of program that's wrongly refused, and no wrong total or crash. The code
+hasn't changed since the review above, so its findings stand.
+
+**What I tried**
+- 5,000 made-up programs against the same programs in C, built with gcc. They had mixed operators,
+  arrays, calls and loops, with odd spacing and comments, and ran in the dark with chosen cuts too.
+- Compiling about 249,000 arrangements of up to five statements, made from an assignment, an
+  action, `if`, `while`, `break` and `together`. Then 300,000 deeper ones, many with empty bodies.
+- What one statement leaves behind for the next, and the charge running out during a read or action.
+- Odd numbers and spaces in readings and options, 150,000 chosen cuts, 300,000 warnings, a table of
+  900 arms called 100 times, widely spaced array elements, and an endless loop that fills an array.
+
+### Bugs
+
+**1. A long run of reads into an array is refused for having too many operators.** This fills a
+ring buffer without a loop, as a `together` block would have to:
+
+    {
+      grep -E '^(budget|cost)' examples/meter.ctl
+      echo 'sensor adc cost 5 stored ring[512] stored head'
+      seq 0 511 | sed 's/.*/ring[(head + &) % 512] = read(adc)/'
+    } > ring.ctl
+
+- Input: `compile ring.ctl`.
+- Right answer: it compiles. NOTES.md allows 1,000 operators in an expression, and none here has
+  more than two. Each statement needs 36 of the budget's 100.
+- What it did: it exits with 1 and `ring.ctl:505:13: error: an expression can have at most 1000
+  operators`. The first 500 reads compile by themselves, and so do all 512 if each goes through a
+  variable. It's the same inside a `together` block.
+- Likewise, `a[0 + 1] = 5` is refused if the statement before it has exactly 1,000 operators.
+- README.md says that there are two known exceptions to what's accepted. This is a third.
+
+### For the owner to decide
+These look deliberate, but could hurt a user.
+1. **In the dark, a read or an action that can't be paid for in full never starts.** A real board
+   would start it, and die partway. So a replay can report no loss or repeat where a board would
+   have one, and README.md's assumptions on the hardware don't cover this. The warnings still show.
+   - Take the flow meter without its block, with `flow 12 7 9` and `--dark --budget 71`. It comes to
+     the second read with 21 left, which pays for the sensor's 20 but not for storing the value. No
+     reading is said to be lost. At 72, two are.
+   - With `--dark`, the chiller's morning comes to its first receipt with 28 left of the 62 that it
+     needs. The report has three receipts and no repeat, though a printer would have begun a fourth.
+2. **`--without-saves` doesn't report an action's corrupted arguments.** With `stored paid`,
+   `var cents = 100` and `while paid < 1 { cents += 50; pay(cents); paid += 1 }`, `--cut 5` pays 200
+   in place of 150. Only the trace shows it. The report's columns match, and it exits with 0.
+3. **`--cut 1,050` cuts at 1 and at 50,** though the report writes its count of operations with such
+   commas. If both moments fall within the run, the only sign is that it counts two cuts.
