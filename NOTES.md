@@ -1,10 +1,7 @@
 # Notes
 
 ## Open questions
-1. What should happen when the headroom takes a `wait` past what a full charge leaves? The
-   controller would sleep for ever, against rule 10, and a lower number would break rule 12. So I
-   refuse the block, in just that case. With `headroom 8`, the flow meter is said to need 60.
-   Keeping the headroom on top of restoring too would make that 63, but no rule calls for it.
+None.
 
 ## Rules that must always hold
 1. Given the same readings, a run with power cuts ends with the same stored totals as a run of the
@@ -43,7 +40,7 @@
   charge. So that budget is always enough for it.
 - A block is also refused if waking, paying for its `wait` and that `wait`'s number, headroom
   included, come to more than the budget. It's said to need the larger of that and its costliest
-  path with restoring. So after a chosen cut, a block may end with less than the headroom.
+  path with restoring, not both. So after a chosen cut, a block may end with less than the headroom.
 - A loop or a `break` in a `together` block, or a block without `cost gauge`, is a mistake even in
   code that's left out. `together` is reserved, and `gauge` isn't.
 - Every branch is taken to go either way, except `while` on a nonzero constant. Code after such a
