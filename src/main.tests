@@ -274,6 +274,77 @@ test "a reading is lost even if a step without its saves never comes back to it"
   expect result.exit_code == 0 and result.stdout.contains(loss("flow", 1, "1 reading"))
 }
 
+fn ran_out(times: Str, name: Str, line: Int) -> Text {
+  "The charge ran out {times} during `{name}` on line {line}, which isn't safe to repeat.\n"
+}
+
+const chiller: Str = embed "../examples/chiller.ctl"
+const morning: Str = embed "../examples/morning.txt"
+
+test "replay counts the receipts that the charge ran out in" with scenarios {
+  result = run_exactly(chiller, "replay in --readings day --dark", morning)
+  expect result.exit_code == 0
+  expect result.stdout == """
+                           uninterrupted  interrupted
+    litres                            28           28
+    owed[0]                          294          294
+    owed[2]                          882          882
+    deliveries                         3            3
+    average_litres                     9            9
+    warm_spells                        4            4
+    warmest                           85           85
+    compressor() calls                 5            6
+    print_receipt() calls              3            3
+
+    16 power cuts in 153 operations.
+    Both runs ended when `card` had no more readings.
+    The charge ran out 3 times during `print_receipt` on line 31, which isn't safe to repeat.
+    The stored totals are the same.
+
+    """
+}
+
+test "it counts reads too, unless a chosen cut came first or nothing was left" with scenarios {
+  (options, cuts, trouble) = each(
+    (
+      "--budget 71 --cut 2,8",
+      "3 power cuts in 20",
+      ran_out("1 time", "flow", 7) + loss("flow", 7, "1 reading"),
+    ),
+    ("--budget 50", "2 power cuts in 18", ""),
+    ("--budget 51", "2 power cuts in 18", ran_out("2 times", "flow", 7)),
+  )
+  result = run_exactly(meter, "replay in --readings day --dark {options}", "flow 12 7 9\n")
+  expect result.exit_code == 0
+  expect result.stdout == """
+            uninterrupted  interrupted
+    litres             28           28
+
+    {cuts} operations.
+    Both runs ended when `flow` had no more readings.
+    {trouble}The stored totals are the same.
+
+    """
+}
+
+test "those counts are in the order of the warnings, whichever came first" with scenarios {
+  source = `
+    stored x sensor flow cost 20 unrepeatable action ring() cost 20 action pay() cost 20
+    for i in 0..2 { x = read(flow); if i { pay() } else { ring() } }
+    `
+  result = run_on(source, "replay in --readings day --dark --budget 43", "flow 1 2")
+  expect result.stderr
+    == action_warning(2, "pay") + action_warning(2, "ring") + sensor_warning(2, "flow")
+  expect result.stdout.ends_with(
+    "Both runs reached the end of the program.\n"
+      + ran_out("1 time", "pay", 2)
+      + ran_out("1 time", "ring", 2)
+      + ran_out("1 time", "flow", 2)
+      + loss("flow", 2, "1 reading")
+      + "The stored totals are the same.\n"
+  )
+}
+
 // Takes out all that `unrepeatable` should add to standard output.
 fn without_sensor_flags(stdout: Str) -> List<Text> {
   stdout.lines().filter(line => not line.contains("is unrepeatable")).map(line => {

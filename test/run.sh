@@ -103,6 +103,10 @@ expect_text out 'seen[2147483646]         500000       500000'
 expect_exit 0 "$PROGRAM" replay meter --readings readings --dark --budget 75
 expect_text out 'would have lost 999,999 readings.'
 
+# With a little less, it runs out during those reads.
+expect_exit 0 "$PROGRAM" replay meter --readings readings --dark --budget 70
+expect_text out 'The charge ran out 999,999 times during `probe` on line 5,'
+
 # In a block, it sleeps instead.
 yes 'flow 1' | head -n 1000000 > pulses
 expect_exit 0 "$PROGRAM" replay "$examples/meter.ctl" --readings pulses --dark --budget 75
