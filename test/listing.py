@@ -37,21 +37,23 @@ def expression(text):
 def block(lines):
     """Reads statements up to a closing brace, and returns them with that line."""
     body = []
-    while not (line := next(lines)).startswith("}"):
+    while not (commented := next(lines)).startswith("}"):
+        line, _, comment = commented.partition("  // ")
+        flagged_line = int(mark[1]) if (mark := re.fullmatch(r"line (\d+), NOT SAFE TO REPEAT", comment)) else None
         if match := re.fullmatch(r"if (.*) \{", line):
             then, closing = block(lines)
             otherwise = block(lines)[0] if "else" in closing else []
             body.append(("if", expression(match[1]), then, otherwise))
         elif match := re.fullmatch(r"(.*) = read\((\w+)\)", line):
-            body.append(("read", expression(match[1]), match[2]))
+            body.append(("read", expression(match[1]), match[2], flagged_line))
         elif match := re.fullmatch(r"(.*) = (.*)", line):
             body.append(("set", expression(match[1]), expression(match[2])))
         elif match := re.fullmatch(r"(\w+)\((.*)\)", line):
-            body.append(("act", match[1], [expression(each) for each in match[2].split(", ") if each]))
+            body.append(("act", match[1], [expression(each) for each in match[2].split(", ") if each], flagged_line))
         else:
             word, _, rest = line.partition(" ")
             body.append((word, expression(rest) if word == "save" else rest))
-    return body, line
+    return body, commented
 
 
 class PowerCut(Exception):
@@ -68,7 +70,7 @@ class Listing:
             tuple(map(int, wait))
             for wait in re.findall(r"^step (\d+) .*\n(?:  restore .*\n)?  wait (\d+)  // line (\d+)$", text, re.MULTILINE)
         ]
-        lines = (line.split("//")[0].strip() for line in text.splitlines())
+        lines = map(str.strip, text.splitlines())
         self.steps = [block(lines)[0] for line in lines if line.startswith("step ")]
 
     def price(self, node):
@@ -144,8 +146,9 @@ class Listing:
         return needs
 
     def run(self, readings, cut, is_dark=False):
-        """Returns the memory at the end, the number of operations, and each cut or sleep with its moment."""
-        memory, log, step, moment, cuts = dict(self.initial), [], 1, 1, []
+        """Returns the memory at the end, the number of operations, each cut or sleep with its moment,
+        and the line and name of each flagged action or read that was begun and not finished."""
+        memory, log, step, moment, cuts, half_done = dict(self.initial), [], 1, 1, [], []
         charge = full = self.costs["budget"] - self.costs["wake"]
         waiting = {name: list(map(int, values)) for name, *values in map(str.split, readings)}
 
@@ -165,8 +168,11 @@ class Listing:
         def operate(word, parts):
             nonlocal moment, charge
             moment += 1
+            has_begun = charge > 0 and moment - 1 != cut
             charge -= self.energy(word, parts)
             if moment - 1 == cut or (is_dark and charge < 0):
+                if has_begun and word in ("act", "read") and parts[2]:
+                    half_done.append((parts[2], parts[0] if word == "act" else parts[1]))
                 cuts.append((moment - 1, "POWER CUT"))
                 charge = full
                 raise PowerCut  # The moment that was just counted goes to waking up.
@@ -184,7 +190,7 @@ class Listing:
                         continue
                     statement = rest[0] if word == "save" else (word, *parts)
                     if statement[0] == "read" and not waiting[statement[2]]:
-                        return memory, moment, cuts
+                        return memory, moment, cuts, half_done
                     operate(word, parts)
                     if word == "wait" and is_dark and charge < int(parts[0]):
                         cuts.append((moment, "POWER CUT" if moment == cut else "SLEEP"))
@@ -200,7 +206,7 @@ class Listing:
                         sensor = parts[1]
                         memory[cell(parts[0])] = waiting[sensor][0]
                     elif word == "halt":
-                        return memory, moment, cuts
+                        return memory, moment, cuts, half_done
                     elif word == "next":
                         step, log = int(parts[0]), []
                         if sensor:

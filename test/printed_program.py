@@ -44,9 +44,9 @@ def check(source, readings_file, budget):
     listing.check_prices(budget)
 
     readings = [line for line in readings_file.read_text().splitlines() if not line.startswith("//")]
-    steady, length, _ = listing.run(readings, cut=None)
+    steady, length, *_ = listing.run(readings, cut=None)
     for cut in range(1, length):
-        memory, operations, _ = listing.run(readings, cut)
+        memory, operations, *_ = listing.run(readings, cut)
         assert memory == steady, cut
         report = blackout("replay", source, "--budget", budget, "--readings", readings_file, "--cut", cut)
         assert f"1 power cut in {operations} operations" in report, report

@@ -99,8 +99,13 @@ def check_printed_run(listing, author, readings, expected):
 
 
 def check_dark_cuts(listing, readings, report, cut=None):
-    """The printed text, run on one charge at a time, has to lose power and sleep at the same moments."""
-    _, operations, stops = listing.run(readings, cut, is_dark=True)
+    """The printed text, run on one charge at a time, has to lose power and sleep at the same moments,
+    and during the same flagged actions and reads."""
+    _, operations, stops, half_done = listing.run(readings, cut, is_dark=True)
+    assert re.findall(r"^The charge ran out.*$", report, re.MULTILINE) == [
+        f"The charge ran out {count:,} time{'s' * (count != 1)} during `{name}` on line {line}, which isn't safe to repeat."
+        for (line, name), count in sorted(collections.Counter(half_done).items())
+    ], report
     traced = re.findall(r"^ *(\d+)  step .*\n +(POWER CUT|SLEEP)$", report, re.MULTILINE)
     assert [(int(moment), what) for moment, what in traced] == stops, report
     sleeps = sum(what == "SLEEP" for _, what in stops)
@@ -111,7 +116,7 @@ def check_dark_cuts(listing, readings, report, cut=None):
 
 def check_darkness_harms_no_block(author, report):
     uses = reachable_devices(author)
-    for name, line in re.findall(r"^`(\w+)` on line (\d+) is", report, re.MULTILINE):
+    for name, line in re.findall(r"`(\w+)` on line (\d+)", report):
         assert (int(line), name, False) in uses, report
 
 
@@ -138,7 +143,7 @@ def check(author):
     if not expected.ending.startswith("failed"):  # The listing's interpreter knows no faults.
         check_printed_run(listing, author, readings, expected)
         length = check_dark_cuts(listing, readings, dark_report)
-        for cut in [author.rng.randint(1, length) for _ in range(5 * author.has_blocks)]:
+        for cut in [author.rng.randint(1, length) for _ in range(5 if author.has_blocks else 2)]:
             check_dark_cuts(listing, readings, check_replay(expected, "--budget", budget, "--dark", "--cut", cut), cut)
     return expected.ending.split()[-1]
 
