@@ -27,6 +27,7 @@ None.
 11. Adding a `together` block changes no stored total.
 12. In the dark, a block that no chosen cut falls in ends with at least the headroom left.
 13. Headroom changes no stored total.
+14. A replay counts every flagged action or read that the charge ran out during.
 
 ## Other rules
 - A step ends when the next statement wouldn't fit, just after a reading or an action, at the top of
@@ -79,6 +80,8 @@ None.
 - The uninterrupted run goes first. If it's given up on, the interrupted one isn't tried.
 - With `--dark`, the power fails when the next operation needs more than is left, even by one unit.
   One that needs just what's left is done.
+- The flags that the charge ran out during are reported just after how the runs ended, in the order
+  of the warnings. Running out during a read's save, or during a commit, isn't counted there.
 - A `wait` that the charge can't pay for is an ordinary power cut. A chosen cut just after a `wait`
   takes the place of any sleep there.
 - Restoring comes before the `wait`, and uses some of the charge. So after a chosen cut in a block's

@@ -68,6 +68,16 @@ failed between such a read and its commit, the report says so just before the ve
 
     `flow` on line 7 is unrepeatable, so a real controller would have lost 2 readings.
 
+With `--dark`, the charge may run out partway through a flagged action or read. The report counts
+each time that one couldn't be paid for though at least one unit was left, unless a chosen cut came
+first:
+
+    The charge ran out 3 times during `print_receipt` on line 31, which isn't safe to repeat.
+
+A replay can't tell what such a half-done operation did: a real printer may have printed part of a
+receipt, and a real meter may have used up its reading. The trace, the other counts, the verdict and
+the exit code all take it that the operation never began. A `together` block prevents this.
+
 | Option | Effect |
 |-|-|
 | `--readings FILE` | Each line has a sensor's name and some values. A run ends when it needs one that isn't there. |
@@ -220,12 +230,14 @@ and works out for itself what a source should do, and what a printed program doe
   correctly.
 - A replay counts every reading of an unrepeatable sensor that it would have lost, and the word
   changes no step, total, verdict or exit code.
+- A replay counts every flagged action or read that the charge ran out during, and no other.
 - The printed program is the one that's replayed, and the flags are printed, once each and in
   order, with the right ending. The trace, the messages and the rest of the report, including its
   table and its count of sleeps, are right.
 
 **Assumed of the hardware**
 - Writing one word, adding or removing one log entry, and committing each happen whole or not at all.
+- An action or a read that the charge runs out during does nothing. A real one may be half done.
 - Your costs aren't too low, and the controller wakes only when it has a full charge.
 - A restarted step gets the same reading again. A real `unrepeatable` sensor would lose it, so the
   real totals can differ even when a replay says that they're the same.

@@ -35,6 +35,9 @@ pub data Tally {
   uncommitted: Set<Flag> = Set(),  // the flagged actions that were done since the last commit
   lost_readings: Map<Flag, Int> = Map(),
   reading_at_risk: Flag? = none,  // a flagged read that's neither committed nor lost yet
+
+  // How often the charge ran out during each flagged action and read, in the order of the warnings.
+  half_done: Map<Flag, Int> = Map(),
 }
 
 pub type Run = uninterrupted | interrupted
@@ -64,7 +67,11 @@ pub fn compare(
   claim (fails GivenUp { run: :uninterrupted }) == (source.flow is :unfinished)
 
   board = program.board
-  var tally = Tally { calls: List.filled(board.actions.size, Pair {}) }
+  var tally = Tally {
+    calls: List.filled(board.actions.size, Pair {}),
+    half_done: Map.of(flags.in_steps(steps, board), flag => (flag, 0)),
+  }
+
   var waiting = Set.of(weather.cuts)
   uninterrupted = plain.run(program, readings, max_operations, call => {
     tally.calls[call.action].uninterrupted += 1
@@ -74,7 +81,7 @@ pub fn compare(
 
   interrupted = replay.run(board, steps, readings, weather, max_operations, entry => {
     tally.count(entry, board, steps)
-    if entry.happening is :power_cut { waiting.swap_remove(entry.moment) }
+    if entry.happening is :power_cut(_) { waiting.swap_remove(entry.moment) }
     observe(entry)
   }) catch TooLong(_) {
     fail GivenUp { run: :interrupted }
@@ -96,8 +103,13 @@ pub fn compare(
 fn Tally.count(edit self, entry: Entry, board: Board, steps: [Step]) {
   @operation_count = entry.moment
   match entry.happening {
-    :power_cut => {
+    :power_cut(during) => {
       @cut_count += 1
+      if during is some(:perform(at, _))
+          and flags.flag_for(steps[entry.step].code[at], board) is some(flag) {
+        @half_done.increment(flag)
+      }
+
       if @reading_at_risk.take() is some(flag) { @lost_readings.increment(flag) }
     }
     :sleep => @sleep_count += 1
@@ -219,6 +231,12 @@ fn Comparison.details(self, board: Board) -> Text {
   } else {
     text.add("The uninterrupted run {describe(@uninterrupted.ending, board)}.\n")
     text.add("The interrupted run {describe(@interrupted.ending, board)}.\n")
+  }
+
+  for flag, count in @tally.half_done {
+    if count == 0 { continue }
+    work = "`{flag.name(board)}` on line {flag.line}, which isn't safe to repeat"
+    text.add("The charge ran out {count.with_noun("time")} during {work}.\n")
   }
 
   for flag, count in @tally.repeats {

@@ -114,7 +114,7 @@ test "the charge never runs out in a block, and a full one never sleeps" (
         :operation(:commit(_)) => has_waited = false
         :operation(_) => {}
         :sleep => expect entry.moment > woke_at + 1
-        :power_cut => if has_waited or step.role is :later(_) { expect cuts.has(entry.moment) }
+        :power_cut(_) => if has_waited or step.role is :later(_) { expect cuts.has(entry.moment) }
       }
     },
   ) catch TooLong(_) {
@@ -160,7 +160,7 @@ test "a block that no chosen cut falls in ends with the headroom left" (
     step = case.steps[entry.step]
     match entry.happening {
       :wake => charge = board.budget - board.costs.of(:wake)
-      :power_cut => if cuts.has(entry.moment) { is_uncut_block = false }
+      :power_cut(_) => if cuts.has(entry.moment) { is_uncut_block = false }
       :sleep => {}
       :operation(:restore(_, _)) => charge -= board.costs.of(:restore)
       :operation(:save(_, _, _)) => charge -= board.costs.of(:save)

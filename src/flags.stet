@@ -88,7 +88,24 @@ pub fn find(steps: [Step], program: Program) -> List<Flag> {
     result.has(flag) == (is_in_steps(flag, steps) and not is_repeatable(program.board, flag.device))
   }
 
-  board = program.board
+  flags = in_steps(steps, program.board)
+  prove every start: World {
+    every limit: Int {
+      are_covered(after_program(program, start, limit).world, start, program.board, flags)
+    }
+  } by {
+    source_is_covered(steps, program, flags, start, limit)
+  }
+
+  flags
+}
+
+// Returns the same flags from the steps alone, which may have had their saves taken out.
+pub fn in_steps(steps: [Step], board: Board) -> List<Flag> {
+  claim every flag: Flag {
+    result.has(flag) == (is_in_steps(flag, steps) and not is_repeatable(board, flag.device))
+  }
+
   var flags = Set<Flag>()
   for index, step in steps {
     invariant every flag: Flag {
@@ -99,16 +116,7 @@ pub fn find(steps: [Step], program: Program) -> List<Flag> {
     add_flags(edit flags, step.code, board)
   }
 
-  sorted = flags.keys().sorted_by(flag => flag.order())
-  prove every start: World {
-    every limit: Int {
-      are_covered(after_program(program, start, limit).world, start, board, sorted)
-    }
-  } by {
-    source_is_covered(steps, program, sorted, start, limit)
-  }
-
-  sorted
+  flags.keys().sorted_by(flag => flag.order())
 }
 
 // Returns the flags that have a use outside any `together` block.

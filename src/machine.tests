@@ -12,7 +12,7 @@ fn first_step(source: Str, refused: [Int]) -> (Text, List<Word>) {
   var supply = Supply.start(program.board, Weather { cuts: refused.map(at => at + 1) }, _ => {})
   _ = run_step(cutter.cut(program)[0], [], edit memory, Readings.empty([]), edit supply, entry => {
     if entry.happening is :operation(event) { history.add("{event}".first_bytes(1)) }
-    if entry.happening is :power_cut { history.add("!") }
+    if entry.happening is :power_cut(_) { history.add("!") }
   })
 
   variable = program.board.variables[0].variable

@@ -347,7 +347,8 @@ test "those counts are in the order of the warnings, whichever came first" with 
 
 // Takes out all that `unrepeatable` should add to standard output.
 fn without_sensor_flags(stdout: Str) -> List<Text> {
-  stdout.lines().filter(line => not line.contains("is unrepeatable")).map(line => {
+  added = ["is unrepeatable", "during `scale`"]
+  stdout.lines().filter(line => not added.any(words => line.contains(words))).map(line => {
     unmarked = if line.contains("read(") { line.trim_suffix(", NOT SAFE TO REPEAT") } else { line }
     "{unmarked.trim_suffix(" unrepeatable")}"
   })

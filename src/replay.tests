@@ -19,7 +19,7 @@ fn replayed(source: Str, weather: Weather, budget: Int = 1000) -> Text {
     history.add(match entry.happening {
       :wake => "W"
       :operation(event) => "{event}".first_bytes(1)
-      :power_cut => "!"
+      :power_cut(_) => "!"
       :sleep => "z"
     })
   })

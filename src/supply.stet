@@ -23,7 +23,9 @@ pub type Event =
   | perform(at: Size, Effect)
   | commit(at: Size)
 
-pub type Happening = wake | operation(Event) | power_cut | sleep
+// If the charge ran out partway through an operation, the power cut names it. A real board would
+// have begun that one.
+pub type Happening = wake | operation(Event) | power_cut(during: Event?) | sleep
 
 // Something that happened. For a power cut or a sleep, `moment` is that of the operation before it.
 pub data Entry { moment: Int, step: Size, happening: Happening }
@@ -135,8 +137,10 @@ pub fn Supply.power(edit self, event: Event, code: [Instruction], observe: fn(En
   if is_drained and not @has_committed { panic("a step needs more than one charge") }
 
   @is_uncut = proof_only(@is_uncut and not @cuts.has(@moment))
-  if @cuts.swap_remove(@moment) or is_drained {
-    observe(Entry { moment: @moment, step: @step, happening: :power_cut })
+  is_chosen = @cuts.swap_remove(@moment)
+  if is_chosen or is_drained {
+    during: Event? = if is_chosen or @charge == 0 { none } else { event }
+    observe(Entry { moment: @moment, step: @step, happening: :power_cut(during) })
     @wake(observe)
     return false
   }
@@ -178,7 +182,7 @@ pub fn Supply.wait(edit self, needs: Int, code: [Instruction], observe: fn(Entry
   @is_uncut = proof_only(not @is_dark or @charge >= needs)
   if not @is_dark or @charge >= needs { return true }
 
-  happening: Happening = if @cuts.swap_remove(@moment) { :power_cut } else { :sleep }
+  happening: Happening = if @cuts.swap_remove(@moment) { :power_cut(none) } else { :sleep }
   observe(Entry { moment: @moment, step: @step, happening })
   @wake(observe)
   false

@@ -6,7 +6,7 @@ import ./supply { Effect, Entry, Event }
 
 pub fn describe(entry: Entry, steps: [Step], names: Names) -> Text {
   what = match entry.happening {
-    :power_cut => return "        POWER CUT"
+    :power_cut(_) => return "        POWER CUT"
     :sleep => return "        SLEEP"
     :wake => "wake"
     :operation(event) => describe_event(event, steps[entry.step], names)
