@@ -3,10 +3,12 @@ import server/scenarios { CommandResult, run_command }
 import ./helpers { with_costs }
 import ./random_programs { Author }
 
-// Runs a command on a machine where the files `in` and `day` have this source and these readings.
-fn run_exactly(source: Str, arguments: Str, readings: Str = "") -> CommandResult {
+// Runs a command on a machine where the file `in` has this source, and `day` and `night` have these
+// readings.
+fn run_exactly(source: Str, arguments: Str, readings: Str = "", night: Str = "") -> CommandResult {
   var result = CommandResult {}
-  scenarios.run(main, autostart: false, files: [("in", source), ("day", readings)], () => {
+  files = [("in", source), ("day", readings), ("night", night)]
+  scenarios.run(main, autostart: false, files: files.map(x => (x.0, x.1.bytes)), () => {
     result = run_command(arguments)
   })
 
@@ -502,6 +504,32 @@ const warm = gauged_costs + `
   }
   done = 1
   `
+
+const both_files = "replay in --readings day --readings night"
+
+test "a second file of readings adds to the first" with scenarios {
+  result = run_exactly(gauged_meter, both_files, "flow 12 7 9", night: "flow 100")
+  expect result.exit_code == 0
+  expect result.stdout == """
+            uninterrupted  interrupted
+    litres            128          128
+
+    0 power cuts in 26 operations.
+    Both runs ended when `flow` had no more readings.
+    The stored totals are the same.
+
+    """
+}
+
+test "a mistake in either file of readings names its own file and line" with scenarios {
+  (day, night, place) =
+    each(("\nflow x", "flow y", "day:2"), ("flow 1\nflow 2\n", "flow x", "night:1"))
+  result = run_exactly(gauged_meter, both_files, day, night)
+  expect result.exit_code == 1 and result.stdout == ""
+  expect result.stderr.ends_with(
+    "\n{place}: error: `x` isn't a whole number that fits in 32 bits\n"
+  )
+}
 
 test "a block's first step waits for what the whole block needs" with scenarios {
   result = run_exactly(gauged_meter, "compile in")
