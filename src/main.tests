@@ -521,6 +521,23 @@ test "a second file of readings adds to the first" with scenarios {
     """
 }
 
+test "readings give the same replay however they're shared between files" (seed: Int)
+    with scenarios {
+  var author = Author.new(seed)
+  source = with_costs(author.source())
+  lines = author.readings().lines().map(line => "{line}")
+  split = author.below(lines.size + 1)
+  (day, night) = (lines[..split].join("\n"), lines[split..].join("\n"))
+
+  // The files come in any order, and one may come more than once.
+  names =
+    List.filled_by(1 + author.below(4), _ => if author.below(2) == 0 { "day" } else { "night" })
+  options = names.map(name => "--readings {name}").join(" ")
+  whole = names.map(name => if name == "day" { day } else { night }).join("\n")
+  expect run_exactly(source, "replay in --trace {options}", day, night)
+    == run_exactly(source, "replay in --trace --readings day", whole)
+}
+
 test "a mistake in either file of readings names its own file and line" with scenarios {
   (day, night, place) =
     each(("\nflow x", "flow y", "day:2"), ("flow 1\nflow 2\n", "flow x", "night:1"))
