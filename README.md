@@ -80,7 +80,7 @@ the exit code all take it that the operation never began. A `together` block pre
 
 | Option | Effect |
 |-|-|
-| `--readings FILE` | Each line has a sensor's name and some values. A run ends when it needs one that isn't there. |
+| `--readings FILE` | Each line has a sensor's name and some values. A run ends when it needs one that isn't there. Give it again to add another file, whose lines follow those of the one before. |
 | `--cut 13,28` | Cuts the power after those operations, counting the ones that are redone. |
 | `--trace` | Prints every operation with its number. |
 | `--dark` | Gives the controller one charge at a time, and cuts the power whenever it runs out. |
@@ -215,7 +215,7 @@ each `together` gets a `wait`, with all of its statements under it and no others
 **Only tested,** mostly on made-up programs. The Python in test/ shares no code with the compiler,
 and works out for itself what a source should do, and what a printed program does and costs.
 - The parser, including how `for`, `+=`, `-x`, `!x` and arguments become plain statements, the
-  variables' first values, looking up a cost, and reading the file of readings.
+  variables' first values, looking up a cost, and reading the files of readings.
 - A program within the limits in NOTES.md whose statements and blocks each fit a charge is accepted,
   and passes the four checks. REVIEWS.md has two known exceptions. The time that compiling takes
   grows in step with the program's length, calls written out.

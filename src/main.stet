@@ -28,7 +28,7 @@ data CompileOptions {
 }
 
 data ReplayOptions {
-  readings: cli.File?,  // each sensor's values, as lines like `probe 41 39`
+  readings: List<cli.File>,  // each sensor's values, as lines like `probe 41 39`
   cut: List<Text>,  // cut the power after these numbers of operations, as in 12,40
   dark: Bool,  // also cut the power whenever one charge is used up
   trace: Bool,  // print each operation with its number
@@ -108,12 +108,18 @@ fn compile_command(file: cli.File, options: CompileOptions) -> u8 {
   0
 }
 
-fn load_readings(file: cli.File?, program: Program) -> Readings {
-  named = file else return Readings.empty(program.board.sensors)
-  text = read_with_line_feeds(named)
-  Readings.parse(text, program.board.sensors) catch e {
-    fail Refused { message: "{named.text()}:{e.line}: error: {e.message}" }
+fn load_readings(files: [cli.File], program: Program) -> Readings {
+  var readings = Readings.empty(program.board.sensors)
+  for file in files {
+    text = read_with_line_feeds(file)
+    later = Readings.parse(text, program.board.sensors) catch e {
+      fail Refused { message: "{file.text()}:{e.line}: error: {e.message}" }
+    }
+
+    readings.append(later)
   }
+
+  readings
 }
 
 fn parse_moments(lists: [Text]) -> List<Int>? {

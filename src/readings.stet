@@ -32,6 +32,13 @@ pub fn Readings.parse(text: Str, sensors: [Sensor]) -> Readings fails BadReading
   readings
 }
 
+// Puts each sensor's later values after those that it has. Both are for the same sensors.
+pub fn Readings.append(edit self, later: Readings) {
+  for sensor, values in later.waiting {
+    for value in values { @waiting[sensor].push_back(value) }
+  }
+}
+
 fn parse_word(text: Str) -> Word? { i32.of(try text.to_int()) }
 
 // Readings as proofs see them.
