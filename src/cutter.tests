@@ -63,6 +63,13 @@ test "what can't fit in one charge is refused" {
   expect outline("", 15) == "15: >end"
 }
 
+test "a larger budget doesn't part a statement from the write that spares it a save" {
+  source = "stored x stored y\ny = 1 * 1\nx = 0\nx += 1"
+  expect outline(source, 20) fails TooCostly { work: :statement(2), needs: 21 }
+  expect outline(source, each(21..=25)) == "21: 2 >1 | 21: 3 4 >end"
+  expect outline(source, 26) == "23: 2 3 >1 | 26: 4 >end"
+}
+
 test "a branch costs as much as its costlier arm" {
   source = `
     if 1 {

@@ -754,6 +754,53 @@ test "actions that share a line are told apart" with scenarios {
     == action_warning(1, "a") + action_warning(1, "b").replace("\n", reassurance)
 }
 
+const rollover = `
+  budget 100
+  cost load 1, store 2, add 1, multiply 4, divide 12, compare 1, logic 1, branch 1
+  cost wake 10, save 6, restore 6, commit 5, gauge 2
+  stored litres stored cents stored all_litres stored all_cents
+  together {
+    all_litres = litres
+    all_cents = cents
+    litres = 0
+    cents = 0
+  }
+  `
+
+test "a larger capacitor doesn't get a block refused" with scenarios {
+  budget = each(32..=43)
+  expect run_exactly(rollover, "compile in --budget {budget}") == CommandResult {
+    stdout: """
+      budget {budget}
+      cost load 1, store 2, add 1, multiply 4, divide 12, compare 1, logic 1, branch 1
+      cost wake 10, save 6, restore 6, commit 5, gauge 2
+      stored litres = 0
+      stored cents = 0
+      stored all_litres = 0
+      stored all_cents = 0
+
+      step 1 \{  // needs at most 23
+        wait 20  // line 5
+        all_litres = litres  // line 6
+        all_cents = cents  // line 7
+        next 2
+      }
+
+      step 2 \{  // needs at most 19
+        litres = 0  // line 8
+        cents = 0  // line 9
+        halt
+      }
+
+      """,
+  }
+
+  expect run_exactly(rollover, "compile in --budget 31") == CommandResult {
+    exit_code: 1,
+    stderr: "in:5: error: this block needs 51, but the budget is 31\n",
+  }
+}
+
 const ungauged_costs = gauged_costs.replace("cost gauge 2\n", "")
 
 test "headroom is printed if it's given, and does nothing else without a block" with scenarios {
