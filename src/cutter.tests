@@ -1,3 +1,4 @@
+import random
 import ./helpers { with_costs }
 import ./parser
 
@@ -171,4 +172,64 @@ test "headroom is counted once in a nested block, and not at all in one that's l
   expect block_outline(`headroom 8 together { together { ring() } x = 1 }`)
     == "37: w40 1>1 | 17: 1 >end"
   expect block_outline(`headroom 5000 fn f() { together {} } while true {} together {}`) == "15: >0"
+}
+
+// Cheap statements on a few variables, so that where a step ends often decides what's saved.
+fn crowded_statements(edit rng: random.Rng, depth: Int, is_together: Bool) -> Text {
+  names = ["x", "y", "z", "a[0]"]
+  var text = ""
+  for _ in 0..rng.below(3 + depth * 2) {
+    target = names[rng.below(names.size)]
+    other = names[rng.below(names.size)]
+    roll = rng.below(if depth == 0 { 12 } else if is_together { 15 } else { 19 })
+    bodies = List.filled_by(if roll < 12 { 0 } else { 2 }, _ => {
+      "\{ {crowded_statements(edit rng, depth - 1, is_together or roll >= 16)} }"
+    })
+
+    text.add(match roll {
+      0..=3 => "{target} = {other}\n"
+      4..=6 => "{target} = 0\n"
+      7..=9 => "{names[rng.below(3)]} = 0; {names[rng.below(3)]} += 1\n"
+      10 => "ring()\n"
+      11 => "copy_and_zero()\n"
+      12 | 13 => "if {other} {bodies[0]}\n"
+      14 => "if {other} {bodies[0]} else {bodies[1]}\n"
+      15 => "while {other} \{ if x {bodies[0]} else \{ x = 0; break } if y {bodies[1]} }\n"
+      else => "together {bodies[0]}\n"
+    })
+  }
+
+  text
+}
+
+// Saving may cost next to nothing, or much more than a statement.
+fn crowded_program(seed: Int) -> Program {
+  var rng = random.new(seed)
+  parser.parse("""
+    budget 0 headroom {rng.below(2) * rng.below(12)}
+    cost load {rng.below(3)}, store {rng.below(4)}, add 1, multiply 1, divide 1, compare 1, logic 1
+    cost branch {rng.below(3)}, wake {rng.below(5)}, commit {rng.below(6)}, gauge {rng.below(3)}
+    cost save {rng.below(20)}, restore {rng.below(20)}
+    stored x stored y stored z stored a[2] action ring() cost 2
+    fn copy_and_zero() \{ z = x; y = 1; x = 0 }
+    {crowded_statements(edit rng, 2, false)}
+    """)
+}
+
+fn is_accepted(program: Program) -> Bool {
+  _ = cut(program) catch TooCostly(problem) {
+    expect problem.needs > program.board.budget
+    return false
+  }
+
+  true
+}
+
+test "a program that's accepted at one budget is accepted at every larger one" (seed: Int) {
+  set_time_limit(120s)
+  var program = crowded_program(seed), was_accepted = false
+  for budget in 0..120 {
+    program.board.budget = budget
+    if was_accepted { expect is_accepted(program) } else { was_accepted = is_accepted(program) }
+  }
 }
