@@ -28,6 +28,7 @@ None.
 12. In the dark, a block that no chosen cut falls in ends with at least the headroom left.
 13. Headroom changes no stored total.
 14. A replay counts every flagged action or read that the charge ran out during.
+15. A program that's accepted at one budget is accepted at every larger one.
 
 ## Other rules
 - A step ends when the next statement wouldn't fit, just after a reading or an action, at the top of
@@ -35,8 +36,12 @@ None.
   It also ends once it's about 1,000 lines long, however large the budget is.
 - A `together` block starts a new step, unless the current one is empty, and whatever follows it
   starts another. An empty block still has its `wait` and a commit.
-- A statement is never split. One that can't fit in a step of its own is refused, with what it
-  needs. If it's in a `together` block, the block is refused instead.
+- A statement is never split. One that has to start a step, and can't fit in it, is refused with
+  what it needs there. If it's in a `together` block, the block is refused instead.
+- A step that ends sooner can spare a save. So before a block is refused, it gets the steps of the
+  largest smaller budget at which it's accepted, if there is one, and the code around it keeps the
+  whole budget. Before a statement is refused, the same is tried for the whole program. If that
+  fails too, the refusal is the one for the budget that was given.
 - A `together` block that's refused is said to need what it would if no step in it ended for lack of
   charge. So that budget is always enough for it.
 - A block is also refused if waking, paying for its `wait` and that `wait`'s number, headroom

@@ -39,7 +39,8 @@ of its steps:
 An action that isn't declared `repeatable`, or a read of an `unrepeatable` sensor, gets a warning
 from both commands, and its comment says `NOT SAFE TO REPEAT`. That doesn't change the exit code.
 
-`--budget 150` tries another size of capacitor.
+`--budget 150` tries another size of capacitor. A larger one never gets a program refused: if longer
+steps would need too many saves, the compiler keeps the steps of a smaller budget.
 
 ## Replaying
 
@@ -128,10 +129,10 @@ The block gets steps of its own, and the first one waits for enough charge:
   `this block needs 55, but the budget is 54`.
 
 **If your gauge can read high,** declare `headroom 8`, and it may read up to 8 too high. That's added
-to the number in every `wait`, so this one becomes `wait 48`. It's never spent, and changes no step,
-save or `needs at most`. `--budget` and `--without-saves` leave it as it is. A full charge still has
-to pass the `wait`, or the controller would sleep for ever. So this block then needs 60: 10 to wake,
-2 to measure and 48.
+to the number in every `wait`, so this one becomes `wait 48`. It's never spent, and `--budget` and
+`--without-saves` leave it as it is. A full charge still has to pass the `wait`, or the controller
+would sleep for ever. So this block then needs 60: 10 to wake, 2 to measure and 48. Headroom changes
+no step, save or `needs at most`, unless the block is only accepted with a smaller budget's steps.
 
 **What a block can't prevent** is a sudden failure, which is what `--cut` stands for. That can still
 fall inside a block, and then only the current step restarts. It can repeat an action, lose a
@@ -219,10 +220,12 @@ and works out for itself what a source should do, and what a printed program doe
 - A program within the limits in NOTES.md whose statements and blocks each fit a charge is accepted,
   and passes the four checks. REVIEWS.md has two known exceptions. The time that compiling takes
   grows in step with the program's length, calls written out.
+- A program that's accepted at one budget is accepted at every larger one. To that end, code that's
+  too costly is cut again for each smaller budget that might help, which can take longer.
 - A `wait` asks for no more than the costliest path and the headroom. A block that's refused is told
   a budget that's enough for it, though a smaller one may do. A loop or a `break` in a block is
   refused. A program has the same totals with its blocks as without them. Headroom changes no step
-  or save.
+  or save, unless a smaller budget has to be tried.
 - Nothing is saved unless some path reads its variable first, and no action or read is flagged that
   NOTES.md says is left out.
 - A replay ends if the source does, given enough `--max-operations`. It asks for power for each of

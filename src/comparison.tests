@@ -122,20 +122,17 @@ test "the charge never runs out in a block, and a full one never sleeps" (
   }
 }
 
-test "headroom changes no step and no stored total" (seed: Int, is_dark: Bool) {
+test "headroom changes no stored total" (seed: Int, is_dark: Bool) {
   var author = Author.new(seed, has_blocks: true)
   case = make_case(edit author)
   var without = copy case.program
   without.board.headroom = 0
-  expect cutter.cut(without) == case.steps
+  steps = cutter.cut(without)
 
   weather = Weather { cuts: List.filled_by(author.below(20), _ => 1 + author.below(400)), is_dark }
-  outcomes = [case.program.board, without.board].map(
-    board => replay.run(board, case.steps, case.readings, weather, limit, _ => {})
-  )
   result = Comparison {
-    uninterrupted: outcomes[0],
-    interrupted: outcomes[1],
+    uninterrupted: replay.run(without.board, steps, case.readings, weather, limit, _ => {}),
+    interrupted: replay.run(case.program.board, case.steps, case.readings, weather, limit, _ => {}),
     tally: Tally { calls: [] },
     late_cuts: [],
   }

@@ -1,9 +1,12 @@
 // Cuts a program into steps. It adds statements to the current step until the next one wouldn't
 // fit. A step also ends at a reading or an action, at the top of a loop, and where paths from
 // different steps meet. A `together` block has steps of its own.
+//
+// A step that ends sooner can spare a save, so a cut for a smaller budget may work where this one
+// doesn't. Its steps fit the larger charge too, so nothing is refused until those have been tried.
 import ./blocks
 import ./energy
-import ./expressions { Expression }
+import ./expressions { Expression, Variable }
 import ./fidelity
 import ./hazards
 import ./program { Board, Program, Statement }
@@ -20,14 +23,19 @@ pub type Work = empty_step | statement(line: Int) | block(line: Int)
 pub data TooCostly { work: Work, needs: Int }
 
 // A step that can take more code. `used` is for the costliest path to that point, and always leaves
-// room for a commit.
-type OpenStep { step: Size, used: Int, usage: Usage }
+// room for a commit. `progress` is for the costliest path from the program's start, counting only
+// the statements themselves, so it's the same however the program is cut.
+type OpenStep { step: Size, used: Int, usage: Usage, progress: Int }
 
 // An exit whose next step isn't known yet.
-type LooseExit { step: Size, at: Size }
+type LooseExit { step: Size, at: Size, progress: Int }
 
 // All the ways to reach the next statement.
 type Ends { open: OpenStep? = none, exits: List<LooseExit> = [] }
+
+fn Ends.progress(self) -> Int {
+  max(@open?.progress else 0, @exits.map(exit => exit.progress).max() else 0)
+}
 
 type Cutter {
   board: read Board,
@@ -36,6 +44,11 @@ type Cutter {
   steps: List<Step> = [],
   breaks: List<LooseExit> = [],  // out of the loops that are being cut
   is_together: Bool = false,     // A `together` block is being cut.
+
+  // These narrow the search for a smaller budget.
+  fullest: Int = 0,  // Each budget from this up to `budget` ends the steps in the same places.
+  least_budget: Int = 0,  // Once something is too costly, no budget below this could work.
+  assigned_at: Map<Variable, Int> = Map(),  // the progress just before each was last set whole
 }
 
 pub fn cut(program: Program) -> List<Step> fails TooCostly | TooDeep {
@@ -82,11 +95,42 @@ fn propose_steps(program: Program) -> List<Step> {
     budget: program.board.budget,
   }
 
-  start = Ends { open: cutter.start_step(Ends {}) }
+  cutter.whole(program.body) catch TooCostly(problem) {
+    budget = cutter.smaller_budget(trial => trial.whole(program.body)) else fail problem
+    var tighter = cutter.afresh(budget)
+    tighter.whole(program.body)
+    return tighter.steps
+  }
 
-  // An exit that's left loose ends the program.
-  _ = cutter.close(cutter.block(program.body, start))
   cutter.steps
+}
+
+fn Cutter.afresh(self, budget: Int) -> Cutter {
+  Cutter { board: @board, procedures: @procedures, budget }
+}
+
+// This cutter has found something too costly. Returns the largest smaller budget on which a new one
+// can do the work.
+fn Cutter.smaller_budget(self, work: fn(edit Cutter) fails TooCostly | TooDeep) -> Int? {
+  var budget = @fullest - 1, least = @least_budget
+  while budget >= least {
+    var trial = @afresh(budget)
+    work(edit trial) catch failure {
+      if failure is TooDeep(_) { return none }  // No budget would help.
+      budget = trial.fullest - 1
+      least = max(least, trial.least_budget)
+      continue
+    }
+
+    return budget
+  }
+
+  none
+}
+
+fn Cutter.whole(edit self, body: [Statement]) {
+  start = Ends { open: @start_step(Ends {}) }
+  _ = @close(@block(body, start))  // An exit that's left loose ends the program.
 }
 
 fn Cutter.block(edit self, body: [Statement], take ends: Ends) -> Ends {
@@ -130,10 +174,20 @@ fn Cutter.add(edit self, kind: Kind, line: Int, take ends: Ends) -> OpenStep {
   }
 
   needs = @needs(open, instruction)
-  if needs > @budget { fail TooCostly { work: :statement(line), needs } }
+  if needs > @budget {
+    @least_budget = min(needs, @least_without_save(open, instruction) else needs)
+    fail TooCostly { work: :statement(line), needs }
+  }
+
+  @fullest = max(@fullest, needs)
+  if kind is :assign(place, _) and place.variable.length == 1 {
+    @assigned_at[place.variable] = open.progress
+  }
+
   instruction.saves = open.usage.must_save(kind)
   open.usage.record(kind)
   open.used += energy.with_saving(instruction, @board.costs)
+  open.progress += instruction.energy
   @steps[open.step].code.push(instruction)
   open
 }
@@ -145,9 +199,16 @@ fn Cutter.needs(self, open: OpenStep, instruction: Instruction) -> Int {
   open.used + energy.with_saving(as_placed, @board.costs) + @board.costs.of(:commit)
 }
 
+// An instruction is spared its save in a step that has already set its variable. Such a step holds
+// all that came since, so this returns the least that it could cost.
+fn Cutter.least_without_save(self, open: OpenStep, instruction: Instruction) -> Int? {
+  since = open.progress - try @assigned_at.get((try instruction.kind.target()).variable)
+  @board.costs.of(:wake) + max(since, 0) + instruction.energy + @board.costs.of(:commit)
+}
+
 fn Cutter.add_exit(edit self, outside: Outside, line: Int, take ends: Ends) -> Ends {
-  step = @add(:exit(outside, none), line, ends).step
-  Ends { exits: [LooseExit { step, at: @steps[step].code.size - 1 }] }
+  OpenStep { step, progress, .. } = @add(:exit(outside, none), line, ends)
+  Ends { exits: [LooseExit { step, at: @steps[step].code.size - 1, progress }] }
 }
 
 // Adds an instruction that stands for no statement, and returns its position.
@@ -168,7 +229,8 @@ fn Cutter.land_jump(edit self, step: Size, at: Size) {
 
 fn Cutter.close(edit self, take ends: Ends) -> List<LooseExit> {
   if ends.open is some(open) {
-    ends.exits.push(LooseExit { step: open.step, at: @add_free(open.step, :exit(:nothing, none)) })
+    at = @add_free(open.step, :exit(:nothing, none))
+    ends.exits.push(LooseExit { step: open.step, at, progress: open.progress })
   }
 
   ends.exits
@@ -188,9 +250,10 @@ fn Cutter.start_step(edit self, take ends: Ends) -> OpenStep {
   }
 
   step = @steps.size
+  progress = ends.progress()
   @connect(ends, step)
   @steps.push(Step {})
-  OpenStep { step, used: @board.costs.of(:wake), usage: Usage.new() }
+  OpenStep { step, used: @board.costs.of(:wake), usage: Usage.new(), progress }
 }
 
 fn Cutter.branch(
@@ -220,6 +283,7 @@ fn Cutter.join(edit self, take first: Ends, take second: Ends) -> Ends {
   if edit first.open is some(a) and second.open is some(b) {
     if a.step != b.step { return Ends { exits: @close(first) + @close(second) } }
     a.used = max(a.used, b.used)
+    a.progress = max(a.progress, b.progress)
     a.usage.merge(b.usage)
   }
 
@@ -249,31 +313,49 @@ fn Cutter.repeat(
 
 fn Cutter.together(edit self, body: [Statement], line: Int, take ends: Ends) -> Ends {
   if @is_together { return @block(body, ends) }
-  (exits, _) = @outer_block(body, line, ends) catch TooCostly(_) {
-    // Steps that ended for lack of charge add commits that a large enough budget wouldn't need.
-    var ample = Cutter { board: @board, procedures: @procedures, budget: Int.max_value() }
-    (_, needs) = ample.outer_block(body, line, Ends {})
-    fail TooCostly { work: :block(line), needs }
+  open = @start_step(ends)
+  (exits, _) = @outer_block(body, line, open) catch TooCostly(_) {
+    budget = @smaller_budget(trial => { _ = trial.lone_block(body, line) }) else {
+      // Steps that ended for lack of charge add commits that a large enough budget wouldn't need.
+      var ample = @afresh(Int.max_value())
+      needs = ample.lone_block(body, line)
+      @least_budget = needs
+      fail TooCostly { work: :block(line), needs }
+    }
+
+    @steps.truncate(open.step)
+    @steps.push(Step {})
+    outer_budget = replace(edit @budget, budget)
+    cut_again = @outer_block(body, line, open)
+    @budget = outer_budget
+    cut_again
   }
 
   Ends { exits }
 }
 
-// Cuts a `together` block that isn't in another. Returns its exits, and the charge that it needs.
+// Cuts a `together` block with nothing around it, and returns the charge that it needs.
+fn Cutter.lone_block(edit self, body: [Statement], line: Int) -> Int {
+  @outer_block(body, line, @start_step(Ends {})).1
+}
+
+// Cuts a `together` block that isn't in another, from an empty step. Returns its exits, and the
+// charge that it needs.
 fn Cutter.outer_block(
   edit self,
   body: [Statement],
   line: Int,
-  take ends: Ends,
+  take open: OpenStep,
 ) -> (List<LooseExit>, Int) {
-  var open = @start_step(ends)
   first = open.step
   @steps[first].role = :first(line, Needs {})
   starting = energy.for_starting(@steps[first].role, @board.costs)
   open.used = starting
 
   @is_together = true
-  exits = @close(@block(body, Ends { open }))
+  ends = @block(body, Ends { open })
+  statements = ends.progress() - open.progress
+  exits = @close(ends)
   @is_together = false
 
   // A block has no loops, so each of its steps leads only to later ones.
@@ -283,7 +365,11 @@ fn Cutter.outer_block(
 
   // A full charge has to pass the `wait`, or the controller would sleep for ever.
   needs = starting + max(whole.with_restoring, energy.to_wait_for(whole, @board))
-  if needs > @budget { fail TooCostly { work: :block(line), needs } }
+  if needs > @budget {
+    @least_budget = starting + statements + @board.costs.of(:commit) + @board.headroom
+    fail TooCostly { work: :block(line), needs }
+  }
+
   (exits, needs)
 }
 

@@ -1,6 +1,7 @@
 import random
 import ./helpers { with_costs }
 import ./parser
+import ./random_programs { Author }
 
 // Shows each step as its worst case, and then the source line of each statement, with `>2` for an
 // exit to the step at position 2, and `w9` for a `wait 9`.
@@ -231,5 +232,27 @@ test "a program that's accepted at one budget is accepted at every larger one" (
   for budget in 0..120 {
     program.board.budget = budget
     if was_accepted { expect is_accepted(program) } else { was_accepted = is_accepted(program) }
+  }
+}
+
+test "headroom changes no step, unless a smaller budget has to be tried" (seed: Int) {
+  var author = Author.new(seed, has_blocks: true)
+  var program = parser.parse(with_costs(author.source(), budget: 20 + author.below(200)))
+  loop {
+    var cutter = Cutter {
+      board: program.board,
+      procedures: program.procedures,
+      budget: program.board.budget,
+    }
+
+    cutter.whole(program.body) catch TooCostly(problem) {
+      program.board.budget = problem.needs
+      continue
+    }
+
+    was_too_costly = cutter.least_budget > 0
+    without = Program { ..program, board: Board { ..program.board, headroom: 0 } }
+    expect was_too_costly or cut(without) == cut(program)
+    return
   }
 }

@@ -801,6 +801,15 @@ test "a larger capacitor doesn't get a block refused" with scenarios {
   }
 }
 
+test "what follows such a block still has the whole charge" with scenarios {
+  source = "{rollover}\ncents = 1 / 1 / 1"
+  listing = run_exactly(source, "compile in --budget 41").stdout
+  expect listing.contains("wait 20  // line 5\n")
+  expect listing.contains("step 3 \{  // needs at most 41\n")
+  expect run_exactly(source, "compile in --budget 40").stderr
+    == "in:11: error: a step with just this statement needs 41, but the budget is 40\n"
+}
+
 const ungauged_costs = gauged_costs.replace("cost gauge 2\n", "")
 
 test "headroom is printed if it's given, and does nothing else without a block" with scenarios {

@@ -125,7 +125,21 @@ expect_text err 'block:4: error: this block needs 1750012, but the budget is 100
 expect_exit 0 "$PROGRAM" replay block --dark --budget 1750012
 expect_text out '0 power cuts in'
 
-# The same with as much headroom as the largest budget has room for, and then one more.
+# One unit less is refused, without trying every smaller budget.
+expect_exit 1 timeout 60 "$PROGRAM" compile block --budget 1750011
+expect_text err 'this block needs 1750012, but the budget is 1750011'
+
+# Nor are they all tried for a statement that's too costly with its save, however much that costs.
+{
+  sed 's/save 3/save 1000000000/' costs
+  echo 'stored total stored other total = 0'
+  seq 100000 | sed 's/.*/other = &/'
+  echo 'total += 1'
+} > dear
+expect_exit 1 timeout 60 "$PROGRAM" compile dear --budget 1000000000
+expect_text err 'this statement needs 1000000022, but the budget is 1000000000'
+
+# That block with as much headroom as the largest budget has room for, and then one more.
 { cat block; echo 'headroom 2145883635'; } > roomy
 expect_exit 0 "$PROGRAM" replay roomy --dark --budget 2147483647
 expect_text out '0 power cuts in'
