@@ -948,3 +948,26 @@ test "a block is refused if a full charge wouldn't pass its wait" with scenarios
     stderr: "in:8: error: this block needs 2147483699, but the budget is 100\n",
   }
 }
+
+test "a long run of reads into an array is accepted, in a block or outside one" with scenarios {
+  head = "{gauged_costs}sensor adc cost 5 stored ring[512] stored head = 3\n"
+  reads = List.filled_by(512, at => "ring[(head + {at}) % 512] = read(adc)\n").join("")
+  samples = "adc 7{" 0".repeat(499)} 8{" 0".repeat(10)} 9"
+  (body, budget, operations) =
+    each((reads, 100, "1,025"), ("together \{\n{reads}}", 20_000, "1,026"))
+  expect run_exactly(head + body, "replay in --readings day --budget {budget}", samples)
+    == CommandResult {
+      stdout: """
+                   uninterrupted  interrupted
+        ring[2]                9            9
+        ring[3]                7            7
+        ring[503]              8            8
+        head                   3            3
+
+        0 power cuts in {operations} operations.
+        Both runs reached the end of the program.
+        The stored totals are the same.
+
+        """,
+    }
+}

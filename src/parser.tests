@@ -125,6 +125,12 @@ test "an expression that would overflow the stack is refused" {
   expect problem_in("const x = " + "(".repeat(5000)).ends_with("this is nested too deeply")
 }
 
+test "an index that's assigned to isn't charged for the statement before it" {
+  before = "stored a[2] stored x x = 0{" + 1".repeat(1000)}"
+  expect problem_in("{before}\na[0 + 1] = 5") == "none"
+  expect problem_in("{before}\ncost gauge 1 together \{ a[0 + 1] = 5 }") == "none"
+}
+
 fn body_of(source: Str) -> List<Statement> { parse(with_costs(source)).body }
 
 test "statements know their lines" {
