@@ -131,6 +131,49 @@ test "an index that's assigned to isn't charged for the statement before it" {
   expect problem_in("{before}\ncost gauge 1 together \{ a[0 + 1] = 5 }") == "none"
 }
 
+// Everywhere that an expression can stand, with # in its place.
+table Site    | pattern: Str {
+  value       | "x = #"
+  update      | "x += #"
+  working     | "if 1 \{ var v = # }"
+  target      | "a[#] = 1"
+  both_sides  | "a[#] += #"
+  read_target | "a[#] = read(s)"
+  element     | "x = a[#]"
+  condition   | "if # \{} else if # \{}"
+  loop_test   | "while # \{}"
+  loop_range  | "for i in #..# \{}"
+  arguments   | "pay(#, #)"
+  parameter   | "f(#)"
+  in_block    | "together \{ a[#] = read(s) }"
+  declaration | "const c@ = #"
+}
+
+table Bulk  | operators: Size {
+  empty     | 0
+  small     | 1
+  half      | 501
+  full      | 1000
+  excessive | 1001
+}
+
+test "an expression is refused just for its own operators, whatever comes before it" (
+  statements: [(Site, Bulk); 4],
+) {
+  lines = List.filled_by(statements.size, at => {
+    (site, bulk) = statements[at]
+    site.pattern.replace("#", "0" + " + 0".repeat(bulk.operators)).replace("@", "{at}")
+  })
+
+  head = `cost gauge 1 stored x stored a[2] sensor s cost 1 action pay(b, c) cost 1 fn f(p) {}`
+  found = problem_in("{head}\n{lines.join("\n")}")
+  if statements.find_where(((_, bulk)) => bulk is :excessive) is some(at) {
+    expect found.starts_with("{at + 3}:") and found.ends_with("at most 1000 operators")
+  } else {
+    expect found == "none"
+  }
+}
+
 fn body_of(source: Str) -> List<Statement> { parse(with_costs(source)).body }
 
 test "statements know their lines" {
