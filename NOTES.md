@@ -29,6 +29,7 @@ None.
 13. Headroom changes no stored total.
 14. A replay counts every flagged action or read that the charge ran out during.
 15. A program that's accepted at one budget is accepted at every larger one.
+16. Whether an expression is within the limits never depends on the statements before it.
 
 ## Other rules
 - A step ends when the next statement wouldn't fit, just after a reading or an action, at the top of
@@ -70,8 +71,10 @@ None.
   total, verdict or exit code.
 - A reading needs a statement of its own. Only a stored variable can be an array. A name can't hide
   another that's in scope.
-- An expression has at most 1,000 operators. Blocks and parentheses nest at most 1,000 deep, and
-  blocks and calls together 2,500, so that the compiler's stack can't overflow.
+- An expression has at most 1,000 operators. The index of an element that's assigned to is an
+  expression of its own.
+- Blocks and parentheses nest at most 1,000 deep, and blocks and calls together 2,500, so that the
+  compiler's stack can't overflow.
 - Each call gets its own copy of the procedure. A call is refused if that would take the program, or
   the procedure that it's in, past 10,000,000 statements and values.
 - In a replay, waking up is an operation, and the first one. So is each save, each restored word,

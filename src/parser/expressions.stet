@@ -4,8 +4,8 @@ part of parser
 const max_operators = 1000
 
 fn Parser.expression(edit self) -> Expression {
-  @operator_count = 0
-  @operands_above(0)
+  var operator_count = 0
+  @operands_above(0, edit operator_count)
 }
 
 // Reads an expression whose value is known now.
@@ -24,18 +24,19 @@ fn is_constant(expression: Expression) -> Bool {
   }
 }
 
-// Reads operands for as long as they're joined by operators above this level.
-fn Parser.operands_above(edit self, level: Int) -> Expression {
-  var left = @operand()
+// Reads operands for as long as they're joined by operators above this level. The count is for the
+// whole expression that they're part of.
+fn Parser.operands_above(edit self, level: Int, edit operator_count: Int) -> Expression {
+  var left = @operand(edit operator_count)
   while @next_operator() is some(operator) and operator.level > level {
     @refuse_decrement()
     @input.expect_token(operator.symbol)
-    @operator_count += 1
-    if @operator_count > max_operators {
+    operator_count += 1
+    if operator_count > max_operators {
       fail @input.error("an expression can have at most {max_operators} operators")
     }
 
-    left = :binary(operator, left, @operands_above(operator.level))
+    left = :binary(operator, left, @operands_above(operator.level, edit operator_count))
   }
 
   left
@@ -55,21 +56,27 @@ fn Parser.refuse_decrement(self) {
   }
 }
 
-fn Parser.operand(edit self) -> Expression {
+fn Parser.operand(edit self, edit operator_count: Int) -> Expression {
   max_depth 1000
 
   start = @token_start()
   @refuse_decrement()
   @size += 1
   if @input.eat("(") {
-    inner = @operands_above(0)
+    inner = @operands_above(0, edit operator_count)
     @input.expect_token(")")
     return inner
   }
 
   if @input.rest.trim_prefix("-").get(0) is some('0'..='9') { return :number(@number()) }
-  if @input.eat("-") { return :binary(:subtract, :number(0), @operand()) }
-  if @input.eat("!") { return :binary(:equal, @operand(), :number(0)) }
+  if @input.eat("-") {
+    return :binary(:subtract, :number(0), @operand(edit operator_count))
+  }
+
+  if @input.eat("!") {
+    return :binary(:equal, @operand(edit operator_count), :number(0))
+  }
+
   if @eat_keyword("true") { return :number(1) }
   if @eat_keyword("false") { return :number(0) }
   if @eat_keyword("read") { fail @input.error_at(start, reading_stands_alone) }
@@ -80,7 +87,7 @@ fn Parser.operand(edit self) -> Expression {
   (name, meaning) = @known_name()
   match meaning {
     :constant(value) => :number(value)
-    :variable(id) => :load(@place(id, start))
+    :variable(id) => :load(@place(id, start, edit operator_count))
     :sensor(_) | :action(_) | :procedure(_, _, _, _) =>
       fail @input.error_at(start, "`{name}` isn't a variable")
   }
@@ -108,7 +115,7 @@ fn Parser.number(edit self) -> Word {
 }
 
 // Reads what follows the name of a variable, which began at `start`.
-fn Parser.place(edit self, id: Size, start: Size) -> Place {
+fn Parser.place(edit self, id: Size, start: Size, edit operator_count: Int) -> Place {
   declared = copy @variables[id]
   if @input.eat_token("[") != declared.is_array {
     problem = if declared.is_array { "is an array, and needs an index" } else { "isn't an array" }
@@ -116,7 +123,7 @@ fn Parser.place(edit self, id: Size, start: Size) -> Place {
   }
 
   if not declared.is_array { return Place { variable: declared.variable } }
-  index = @operands_above(0)
+  index = @operands_above(0, edit operator_count)
   @input.expect_token("]")
   Place { variable: declared.variable, index }
 }
