@@ -971,3 +971,34 @@ test "a long run of reads into an array is accepted, in a block or outside one" 
         """,
     }
 }
+
+test "a table for a 10-bit sensor is accepted" with scenarios {
+  arms = List.filled_by(1024, x => "if x == {x} \{ y = {3 * x} }").join("\nelse ")
+  source = "{ungauged_costs}sensor adc cost 5\nstored y\nvar x = read(adc)\n{arms}"
+  expect run_exactly(source, "replay in --readings day", "adc 1023") == CommandResult {
+    stdout: """
+         uninterrupted  interrupted
+      y           3069         3069
+
+      0 power cuts in 1,065 operations.
+      Both runs reached the end of the program.
+      The stored totals are the same.
+
+      """,
+  }
+}
+
+test "a thousand nested parentheses are accepted" with scenarios {
+  source = "{ungauged_costs}stored y\ny = {"(".repeat(1000)}1{")".repeat(1000)}"
+  expect run_exactly(source, "compile in") == CommandResult {
+    stdout: """
+      {ungauged_costs}stored y = 0
+
+      step 1 \{  // needs at most 17
+        y = 1  // line 5
+        halt
+      }
+
+      """,
+  }
+}
