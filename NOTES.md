@@ -73,8 +73,9 @@ None.
   another that's in scope.
 - An expression has at most 1,000 operators. The index of an element that's assigned to is an
   expression of its own.
-- Blocks and parentheses nest at most 1,000 deep, and blocks and calls together 2,500, so that the
-  compiler's stack can't overflow.
+- Parentheses nest at most 1,000 deep. So do `-x`, `!x` and indexes, which are counted together,
+  and aren't among the 1,000 operators. These limits, and README.md's on blocks, keep the compiler's
+  stack from overflowing.
 - Each call gets its own copy of the procedure. A call is refused if that would take the program, or
   the procedure that it's in, past 10,000,000 statements and values.
 - In a replay, waking up is an operation, and the first one. So is each save, each restored word,

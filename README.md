@@ -161,6 +161,9 @@ Declare each name before you use it. Semicolons are optional, and `//` starts a 
 | `= += -= *= /= %=` | Assignments. |
 | `+ - * / % == != < <= > >= && \|\| !`, `true`, `false` | Expressions, as in C, on 32-bit integers. Overflow, division by zero or a bad index ends the run. |
 
+Blocks nest at most 1,000 deep. An `else if` doesn't count towards that, but blocks, `else if`s and
+calls together nest at most 2,500 deep. So a chain that's in no other block can have 2,500 arms.
+
 ## How far it can be trusted
 
 The proofs start from the parsed program and readings, and src/meaning.stet says what its statements
@@ -217,9 +220,9 @@ each `together` gets a `wait`, with all of its statements under it and no others
 and works out for itself what a source should do, and what a printed program does and costs.
 - The parser, including how `for`, `+=`, `-x`, `!x` and arguments become plain statements, the
   variables' first values, looking up a cost, and reading the files of readings.
-- A program within the limits in NOTES.md whose statements and blocks each fit a charge is accepted,
-  and passes the four checks. REVIEWS.md has two known exceptions. The time that compiling takes
-  grows in step with the program's length, calls written out.
+- A program within the limits here and in NOTES.md whose statements and blocks each fit a charge is
+  accepted, and passes the four checks. The time that compiling takes grows in step with the
+  program's length, calls written out.
 - A program that's accepted at one budget is accepted at every larger one. To that end, code that's
   too costly is cut again for each smaller budget that might help, which can take longer.
 - A `wait` asks for no more than the costliest path and the headroom. A block that's refused is told

@@ -9,7 +9,7 @@ import ./energy
 import ./expressions { Expression, Variable }
 import ./fidelity
 import ./hazards
-import ./program { Board, Program, Statement }
+import ./program { Board, Program, Statement, max_nesting }
 import ./saving { Usage }
 import ./steps { Instruction, Kind, Needs, Outside, Step }
 
@@ -134,7 +134,7 @@ fn Cutter.whole(edit self, body: [Statement]) {
 }
 
 fn Cutter.block(edit self, body: [Statement], take ends: Ends) -> Ends {
-  max_depth 2500  // The parser limits the nesting of blocks, but not of calls.
+  max_depth max_nesting + 1  // The program's body isn't nested. The parser doesn't count calls.
 
   for statement in body {
     if ends.open is none and ends.exits.is_empty() { break }  // The rest can never run.

@@ -157,3 +157,22 @@ expect_text err 'this block needs 2147483648, but the budget is 2147483647'
 expect_exit 0 "$PROGRAM" replay nested --dark
 expect_exit 1 "$PROGRAM" replay nested --budget 20
 expect_text err 'this block needs 27'
+
+# The deepest expression there can be, in the last arm of the longest chain, in the deepest blocks.
+repeated() { seq "$2" | sed "s/.*/$1/"; }
+{
+  cat costs
+  echo 'cost gauge 2; stored total; stored a[1]; together {'
+  repeated 'if 1 {' 998
+  repeated 'if total { total = 5 } else' 1500
+  echo 'if 1 { total = 7 +'
+  repeated 'a[(0 *' 999
+  echo 'a[(0)]'
+  repeated ')]' 999
+  repeated '}' 1000
+} > deepest
+expect_exit 0 "$PROGRAM" replay deepest --dark --budget 100000
+expect_text out 'total               7            7'
+expect_exit 0 "$PROGRAM" compile deepest --budget 100000
+expect_exit 1 "$PROGRAM" compile deepest
+expect_text err 'this block needs'

@@ -57,17 +57,28 @@ fn Parser.refuse_decrement(self) {
 }
 
 fn Parser.operand(edit self, edit operator_count: Int) -> Expression {
+  @size += 1
+  if @input.skip_to_token() == '(' {
+    @parenthesized(edit operator_count)
+  } else {
+    @bare_operand(edit operator_count)
+  }
+}
+
+fn Parser.parenthesized(edit self, edit operator_count: Int) -> Expression {
   max_depth 1000
+
+  @input.expect_token("(")
+  inner = @operands_above(0, edit operator_count)
+  @input.expect_token(")")
+  inner
+}
+
+fn Parser.bare_operand(edit self, edit operator_count: Int) -> Expression {
+  max_depth 1001  // a value inside 1,000 signs and indexes
 
   start = @token_start()
   @refuse_decrement()
-  @size += 1
-  if @input.eat("(") {
-    inner = @operands_above(0, edit operator_count)
-    @input.expect_token(")")
-    return inner
-  }
-
   if @input.rest.trim_prefix("-").get(0) is some('0'..='9') { return :number(@number()) }
   if @input.eat("-") {
     return :binary(:subtract, :number(0), @operand(edit operator_count))

@@ -45,6 +45,7 @@ fn Parser.statement(edit self, edit body: List<Statement>) {
 fn Parser.block(edit self) -> List<Statement> {
   max_depth 1000
 
+  @go_deeper()
   @input.expect_token("\{")
   outer_names = @names.size
   var body = List<Statement>()
@@ -54,7 +55,13 @@ fn Parser.block(edit self) -> List<Statement> {
   }
 
   @forget_names_after(outer_names)
+  @depth -= 1
   body
+}
+
+fn Parser.go_deeper(edit self) {
+  @depth += 1
+  if @depth > max_nesting { fail TooDeep {} }
 }
 
 fn Parser.forget_names_after(edit self, count: Size) {
@@ -107,15 +114,16 @@ fn Parser.counting_loop(edit self, line: Int, edit body: List<Statement>) -> Sta
 }
 
 fn Parser.branch(edit self) -> StatementKind {
-  max_depth 1000
-
   condition = @expression()
   then = @block()
   if not @eat_keyword("else") { return :branch(condition, then, []) }
 
   line = @lines.line_at(@token_start())
   if @eat_keyword("if") {
-    return :branch(condition, then, [Statement { line, kind: @branch() }])
+    @go_deeper()
+    rest = Statement { line, kind: @branch() }
+    @depth -= 1
+    return :branch(condition, then, [rest])
   }
 
   :branch(condition, then, @block())
