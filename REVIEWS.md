@@ -1,5 +1,9 @@
 # Reviews
 
+Each review describes the program as it was at that commit. The three bugs below have since been
+fixed. So has the second `--readings`, and a replay now counts the flagged actions and reads that
+the charge ran out during.
+
 ## 2027-01-09, at 199eb15
 
 I found two programs that are wrongly refused, and no wrong total, missing flag, overspent charge or
