@@ -3,9 +3,9 @@ import server/scenarios { CommandResult, run_command }
 import ./helpers { with_costs }
 import ./random_programs { Author }
 
-// Runs a command on a machine where the file `in` has this source, and `day` and `night` have these
-// readings.
-fn run_exactly(source: Str, arguments: Str, readings: Str = "", night: Str = "") -> CommandResult {
+// Runs a command on a machine where the file `in` has just this source, and `day` and `night` have
+// these readings.
+fn run_source(source: Str, arguments: Str, readings: Str = "", night: Str = "") -> CommandResult {
   var result = CommandResult {}
   files = [("in", source), ("day", readings), ("night", night)]
   scenarios.run(main, autostart: false, files: files.map(x => (x.0, x.1.bytes)), () => {
@@ -15,13 +15,42 @@ fn run_exactly(source: Str, arguments: Str, readings: Str = "", night: Str = "")
   result
 }
 
-// The same, with the usual costs before the source.
-fn run_on(source: Str, arguments: Str, readings: Str = "") -> CommandResult {
-  run_exactly(with_costs(source), arguments, readings)
+// The same, for a source that leaves its budget and costs to `with_costs`.
+fn run_with_costs(source: Str, arguments: Str, readings: Str = "") -> CommandResult {
+  run_source(with_costs(source), arguments, readings)
+}
+
+// A program's first three lines, with the costs of those in examples/, as `compile` prints them.
+// `saving` is the cost of a save, and also of a restore.
+fn cost_table(budget: Int = 100, saving: Int = 3, has_gauge: Bool = false) -> Text {
+  """
+    budget {budget}
+    cost load 1, store 2, add 1, multiply 4, divide 12, compare 1, logic 1, branch 1
+    cost wake 10, save {saving}, restore {saving}, commit 5{if has_gauge { ", gauge 2" } else { "" }}
+
+    """
+}
+
+// Here the gauge's cost has a fourth line to itself.
+const gauged_costs = cost_table() + "cost gauge 2\n"
+
+fn action_warning(line: Int, name: Str, is_in_block: Bool = false) -> Text {
+  danger = "isn't declared repeatable, and a power cut just after it would repeat it"
+  warning(line, "`{name}` {danger}", is_in_block)
+}
+
+fn sensor_warning(line: Int, name: Str, is_in_block: Bool = false) -> Text {
+  danger = "is unrepeatable, and a power cut just after reading it would lose the reading"
+  warning(line, "`{name}` {danger}", is_in_block)
+}
+
+fn warning(line: Int, danger: Str, is_in_block: Bool) -> Text {
+  ending = if is_in_block { ", but the charge can't run out there" } else { "" }
+  "in:{line}: warning: {danger}{ending}\n"
 }
 
 test "compile prints the steps" with scenarios {
-  result = run_on("var a = 1\nvar b = 2", "compile in")
+  result = run_with_costs("var a = 1\nvar b = 2", "compile in")
   expect result.exit_code == 0 and result.stderr == ""
   expect result.stdout.ends_with(
     "step 1 \{  // needs at most 19\n  a = 1  // line 1\n  b = 2  // line 2\n  halt\n}\n"
@@ -29,7 +58,7 @@ test "compile prints the steps" with scenarios {
 }
 
 test "--budget replaces the program's own" with scenarios {
-  listing = run_on("var a = 1\nvar b = 2", "compile in --budget 18").stdout
+  listing = run_with_costs("var a = 1\nvar b = 2", "compile in --budget 18").stdout
   expect listing.contains("budget 18\n") and listing.contains("step 2 \{")
 }
 
@@ -43,12 +72,12 @@ test "a program that can't be compiled is refused" with scenarios {
     ),
     ("", 14, "in: error: waking up and committing needs 15, but the budget is 14"),
   )
-  expect run_on(source, "compile in --budget {budget}")
+  expect run_with_costs(source, "compile in --budget {budget}")
     == CommandResult { exit_code: 1, stderr: "{message}\n" }
 }
 
 test "a file that can't be read is reported" with scenarios {
-  expect run_on("", "compile x")
+  expect run_with_costs("", "compile x")
     == CommandResult { exit_code: 2, stderr: "blackout: \"x\": no such file or folder\n" }
 }
 
@@ -59,24 +88,15 @@ test "an action that isn't declared repeatable is flagged" with scenarios {
     chill()
     pay()
     `
-  result = run_on(source, "compile in")
-  warning =
-    "warning: `pay` isn't declared repeatable, and a power cut just after it would repeat it"
+  result = run_with_costs(source, "compile in")
   expect result.exit_code == 0
-  expect result.stderr == "in:2: {warning}\nin:4: {warning}\n"
+  expect result.stderr == action_warning(2, "pay") + action_warning(4, "pay")
   expect result.stdout.contains("pay()  // line 2, NOT SAFE TO REPEAT\n")
   expect result.stdout.contains("chill()  // line 3\n")
 }
 
-const meter_board = `
-  budget 100
-  cost load 1, store 2, add 1, multiply 4, divide 12, compare 1, logic 1, branch 1
-  cost wake 10, save 3, restore 3, commit 5
+const meter = cost_table() + `
   sensor flow cost 20 unrepeatable
-
-  `
-
-const meter = meter_board + `
   stored litres
   while true {
     var pulses = read(flow)
@@ -84,13 +104,9 @@ const meter = meter_board + `
   }
   `
 
-fn sensor_warning(line: Int, name: Str) -> Text {
-  danger = "a power cut just after reading it would lose the reading"
-  "in:{line}: warning: `{name}` is unrepeatable, and {danger}\n"
-}
-
 test "a read of an unrepeatable sensor is flagged" with scenarios {
-  stdout = meter_board + `
+  stdout = cost_table() + `
+    sensor flow cost 20 unrepeatable
     stored litres = 0
     var pulses = 0
 
@@ -107,7 +123,7 @@ test "a read of an unrepeatable sensor is flagged" with scenarios {
     }
 
     `
-  expect run_exactly(meter, "compile in")
+  expect run_source(meter, "compile in")
     == CommandResult { stdout, stderr: sensor_warning(7, "flow") }
 }
 
@@ -120,9 +136,11 @@ const two_meters = `
   `
 
 test "warnings are in line order, with actions first and then sensors as declared" with scenarios {
-  pay = "in:3: warning: `pay` isn't declared repeatable, and a power cut just after it would repeat it\n"
-  expect run_on(two_meters, "{each("compile", "replay")} in").stderr
-    == sensor_warning(2, "water") + pay + sensor_warning(3, "milk") + sensor_warning(3, "water")
+  expect run_with_costs(two_meters, "{each("compile", "replay")} in").stderr
+    == sensor_warning(2, "water")
+      + action_warning(3, "pay")
+      + sensor_warning(3, "milk")
+      + sensor_warning(3, "water")
 }
 
 test "a read isn't flagged if it's left out, or its sensor lacks the word" with scenarios {
@@ -133,7 +151,7 @@ test "a read isn't flagged if it's left out, or its sensor lacks the word" with 
     while true { x = read(probe) }
     x = read(flow)
     `
-  result = run_on(source, "compile in")
+  result = run_with_costs(source, "compile in")
   expect result.exit_code == 0 and result.stderr == ""
   expect not result.stdout.contains("NOT SAFE")
 }
@@ -157,30 +175,31 @@ test "replay sets the two runs side by side" with scenarios {
     The stored totals are the same.
 
     """
-  expect run_on(weighing, "replay in --readings day --cut 5,500 --cut 12", "scale 4 3 4")
+  expect run_with_costs(weighing, "replay in --readings day --cut 5,500 --cut 12", "scale 4 3 4")
     == CommandResult { stdout }
 }
 
 test "without the saves, the same kind of cut corrupts a total" with scenarios {
-  result = run_on(weighing, "replay in --readings day --cut 4 --without-saves", "scale 4 3 4")
+  result =
+    run_with_costs(weighing, "replay in --readings day --cut 4 --without-saves", "scale 4 3 4")
   expect result.exit_code == 3
   expect result.stdout.contains("total                   11           15  CORRUPTED\n")
   expect result.stdout.ends_with("THE RUNS DIFFER.\n")
 }
 
 test "--dark runs on one charge at a time" with scenarios {
-  result = run_on(weighing, "replay in --readings day --dark --budget 30", "scale 4 3 4")
+  result = run_with_costs(weighing, "replay in --readings day --dark --budget 30", "scale 4 3 4")
   expect result.exit_code == 0 and result.stdout.contains("\n8 power cuts in ")
 }
 
 test "replay says when a flagged action was repeated" with scenarios {
   source = "action chill() cost 1 repeatable action pay() cost 1\nchill()\npay()"
-  report = run_on(source, "replay in --cut 2,6,8").stdout
+  report = run_with_costs(source, "replay in --cut 2,6,8").stdout
   expect report.contains("chill() calls              1            2\n")
   expect report.contains("pay() calls                1            3\n")
   expect report.contains("`pay` on line 3 isn't safe to repeat, but had 2 repeats.\n")
   expect not report.contains("`chill`")
-  expect not run_on(source, "replay in --cut 2,5,9").stdout.contains("safe to repeat")
+  expect not run_with_costs(source, "replay in --cut 2,5,9").stdout.contains("safe to repeat")
 }
 
 test "it says so too when a step without its saves takes another path" with scenarios {
@@ -188,7 +207,7 @@ test "it says so too when a step without its saves takes another path" with scen
     stored x action pay() cost 1 fn settle() { x += 1; pay() }
     if x { settle() } else { settle() }
     `
-  report = run_on(source, "replay in --without-saves --cut 4").stdout
+  report = run_with_costs(source, "replay in --without-saves --cut 4").stdout
   expect report.contains("pay() calls              1            2\n")
   expect report.contains("`pay` on line 1 isn't safe to repeat, but had 1 repeat.\n")
 }
@@ -216,12 +235,13 @@ test "replay counts the readings that a real controller would have lost" with sc
     {lost}The stored totals are the same.
 
     """
-  expect run_exactly(meter, "replay in --readings day {options}", "flow 12 7 9\n")
+  expect run_source(meter, "replay in --readings day {options}", "flow 12 7 9\n")
     == CommandResult { stdout, stderr: sensor_warning(7, "flow") }
 }
 
 test "a procedure's lost readings are added up, and come after repeated actions" with scenarios {
-  source = meter_board + `
+  source = cost_table() + `
+    sensor flow cost 20 unrepeatable
     sensor probe cost 20
     action pay(cents) cost 30
     stored litres
@@ -235,7 +255,7 @@ test "a procedure's lost readings are added up, and come after repeated actions"
     pour()
     pay(litres * 42)
     `
-  result = run_exactly(source, "replay in --readings day --cut 2,8,15,21", "flow 12 7\nprobe 38\n")
+  result = run_source(source, "replay in --readings day --cut 2,8,15,21", "flow 12 7\nprobe 38\n")
   expect result.exit_code == 0 and result.stderr.starts_with(sensor_warning(10, "flow"))
   expect result.stdout == """
                  uninterrupted  interrupted
@@ -254,7 +274,7 @@ test "a procedure's lost readings are added up, and come after repeated actions"
 
 test "lost readings are listed in the order of the warnings" with scenarios {
   readings = "water 1 2 3\nmilk 4 5"
-  report = run_on(two_meters, "replay in --readings day --cut 2,6,10,16", readings).stdout
+  report = run_with_costs(two_meters, "replay in --readings day --cut 2,6,10,16", readings).stdout
   expect report.ends_with(
     loss("water", 2, "1 reading")
       + loss("milk", 3, "2 readings")
@@ -265,14 +285,15 @@ test "lost readings are listed in the order of the warnings" with scenarios {
 
 test "a cut between a read's save and the read loses nothing" with scenarios {
   source = `stored x = 1 sensor flow cost 1 unrepeatable if x { x = read(flow) }`
-  expect not run_on(source, "replay in --readings day --cut 3", "flow 5").stdout.contains("lost")
-  expect run_on(source, "replay in --readings day --cut 4", "flow 5").stdout
+  expect not run_with_costs(source, "replay in --readings day --cut 3", "flow 5").stdout
+    .contains("lost")
+  expect run_with_costs(source, "replay in --readings day --cut 4", "flow 5").stdout
     .contains(loss("flow", 1, "1 reading"))
 }
 
 test "a reading is lost even if a step without its saves never comes back to it" with scenarios {
   source = `stored x sensor flow cost 1 unrepeatable if x == 0 { x = read(flow) }`
-  result = run_on(source, "replay in --readings day --without-saves --cut 3", "flow 5")
+  result = run_with_costs(source, "replay in --readings day --without-saves --cut 3", "flow 5")
   expect result.exit_code == 0 and result.stdout.contains(loss("flow", 1, "1 reading"))
 }
 
@@ -284,7 +305,7 @@ const chiller: Str = embed "../examples/chiller.ctl"
 const morning: Str = embed "../examples/morning.txt"
 
 test "replay counts the receipts that the charge ran out in" with scenarios {
-  result = run_exactly(chiller, "replay in --readings day --dark", morning)
+  result = run_source(chiller, "replay in --readings day --dark", morning)
   expect result.exit_code == 0
   expect result.stdout == """
                            uninterrupted  interrupted
@@ -316,7 +337,7 @@ test "it counts reads too, unless a chosen cut came first or nothing was left" w
     ("--budget 50", "2 power cuts in 18", ""),
     ("--budget 51", "2 power cuts in 18", ran_out("2 times", "flow", 7)),
   )
-  result = run_exactly(meter, "replay in --readings day --dark {options}", "flow 12 7 9\n")
+  result = run_source(meter, "replay in --readings day --dark {options}", "flow 12 7 9\n")
   expect result.exit_code == 0
   expect result.stdout == """
             uninterrupted  interrupted
@@ -334,7 +355,7 @@ test "those counts are in the order of the warnings, whichever came first" with 
     stored x sensor flow cost 20 unrepeatable action ring() cost 20 action pay() cost 20
     for i in 0..2 { x = read(flow); if i { pay() } else { ring() } }
     `
-  result = run_on(source, "replay in --readings day --dark --budget 43", "flow 1 2")
+  result = run_with_costs(source, "replay in --readings day --dark --budget 43", "flow 1 2")
   expect result.stderr
     == action_warning(2, "pay") + action_warning(2, "ring") + sensor_warning(2, "flow")
   expect result.stdout.ends_with(
@@ -364,15 +385,15 @@ test "`unrepeatable` changes no step, total, verdict or exit code" (seed: Int) w
   expect marked != source
   replay = "replay in --readings day --trace --dark --budget 150 --max-operations 2000"
   for command in ["compile in", replay, "{replay} --without-saves"] {
-    plain = run_on(source, command, readings)
-    flagged = run_on(marked, command, readings)
+    plain = run_with_costs(source, command, readings)
+    flagged = run_with_costs(marked, command, readings)
     expect flagged.exit_code == plain.exit_code
     expect without_sensor_flags(flagged.stdout) == plain.stdout.lines().map(line => "{line}")
   }
 }
 
 test "a fault ends both runs" with scenarios {
-  result = run_on("stored x\nx = 1 / x", "replay in")
+  result = run_with_costs("stored x\nx = 1 / x", "replay in")
   expect result.exit_code == 1
   expect result.stdout.contains("Both runs failed on line 2: division by zero.\n")
 }
@@ -386,39 +407,41 @@ fn given_up(run: Str, limit: Int, exit_code: u8) -> CommandResult {
 }
 
 test "a program that never ends is given up on" with scenarios {
-  expect run_on(`while true {}`, "replay in --max-operations 50")
+  expect run_with_costs(`while true {}`, "replay in --max-operations 50")
     == given_up("uninterrupted", 50, exit_code: 1)
-  expect run_on(`stored n while true { n = 1 }`, "replay in --without-saves --max-operations 1000")
-    == given_up("uninterrupted", 1000, exit_code: 1)
+  expect run_with_costs(
+    `stored n while true { n = 1 }`,
+    "replay in --without-saves --max-operations 1000",
+  ) == given_up("uninterrupted", 1000, exit_code: 1)
 }
 
 const counting = `stored n while true { n += 1; if n == 3 { break } }`
 
 test "without the saves, a cut can send a counter past its loop's exit" with scenarios {
-  expect run_on(counting, "replay in --without-saves --cut 8 --max-operations 1000")
+  expect run_with_costs(counting, "replay in --without-saves --cut 8 --max-operations 1000")
     == given_up("interrupted", 1000, exit_code: 3)
-  expect run_on(counting, "replay in --cut 8 --max-operations 1000").exit_code == 0
+  expect run_with_costs(counting, "replay in --cut 8 --max-operations 1000").exit_code == 0
 }
 
 test "cuts can use up a low limit, which gives 3 only without the saves" with scenarios {
   cuts = List.filled_by(60, at => "{at + 1}").join(",")
-  expect run_on(counting, "replay in --cut {cuts} --max-operations 50")
+  expect run_with_costs(counting, "replay in --cut {cuts} --max-operations 50")
     == given_up("interrupted", 50, exit_code: 1)
-  expect run_on(counting, "replay in --cut {cuts} --max-operations 50 --without-saves")
+  expect run_with_costs(counting, "replay in --cut {cuts} --max-operations 50 --without-saves")
     == given_up("interrupted", 50, exit_code: 3)
 }
 
 test "bad readings and bad moments are refused" with scenarios {
   stderr = "day:1: error: the program has no sensor named `probe`\n"
-  expect run_on(weighing, "replay in --readings day", "probe 1")
+  expect run_with_costs(weighing, "replay in --readings day", "probe 1")
     == CommandResult { exit_code: 1, stderr }
-  expect run_on(weighing, "replay in --cut {each("0", "1,,2", "soon")}").exit_code == 2
+  expect run_with_costs(weighing, "replay in --cut {each("0", "1,,2", "soon")}").exit_code == 2
 }
 
 test "--trace numbers the moments that --cut takes" with scenarios {
   source =
     "stored log[2] action show(a, b) cost 1 repeatable\nif 1 \{ log[1] += 5 }\nshow(log[1], 2)"
-  expect run_on(source, "replay in --trace --cut 4").stdout.starts_with("""
+  expect run_with_costs(source, "replay in --trace --cut 4").stdout.starts_with("""
          1  step 1: wake
          2  step 1: if true  // line 2
          3  step 1: save log[1], which is 0
@@ -438,7 +461,7 @@ test "--trace numbers the moments that --cut takes" with scenarios {
 
 test "a comment ends at a carriage return" with scenarios {
   source = "stored x sensor scale cost 1 // litres\rx = read(scale)\r"
-  report = run_on(source, "replay in --readings day", "// Monday\rscale 7\r").stdout
+  report = run_with_costs(source, "replay in --readings day", "// Monday\rscale 7\r").stdout
   expect report.contains("x              7            7\n")
 }
 
@@ -461,18 +484,10 @@ test "how lines end makes no difference to either file" (seed: Int, ends: [LineE
   source = author.source()
   readings = author.readings() + if author.below(4) == 0 { "probe cold\n" } else { "" }
   for command in ["compile in", "replay in --readings day --trace --dark"] {
-    expect run_on(commented(source, ends), command, commented(readings, ends))
-      == run_on(source, command, readings)
+    expect run_with_costs(commented(source, ends), command, commented(readings, ends))
+      == run_with_costs(source, command, readings)
   }
 }
-
-const gauged_costs = `
-  budget 100
-  cost load 1, store 2, add 1, multiply 4, divide 12, compare 1, logic 1, branch 1
-  cost wake 10, save 3, restore 3, commit 5
-  cost gauge 2
-
-  `
 
 const gauged_meter = gauged_costs + `
   sensor flow cost 20 unrepeatable
@@ -508,7 +523,7 @@ const warm = gauged_costs + `
 const both_files = "replay in --readings day --readings night"
 
 test "a second file of readings adds to the first" with scenarios {
-  result = run_exactly(gauged_meter, both_files, "flow 12 7 9", night: "flow 100")
+  result = run_source(gauged_meter, both_files, "flow 12 7 9", night: "flow 100")
   expect result.exit_code == 0
   expect result.stdout == """
             uninterrupted  interrupted
@@ -534,14 +549,14 @@ test "readings give the same replay however they're shared between files" (seed:
     List.filled_by(1 + author.below(4), _ => if author.below(2) == 0 { "day" } else { "night" })
   options = names.map(name => "--readings {name}").join(" ")
   whole = names.map(name => if name == "day" { day } else { night }).join("\n")
-  expect run_exactly(source, "replay in --trace {options}", day, night)
-    == run_exactly(source, "replay in --trace --readings day", whole)
+  expect run_source(source, "replay in --trace {options}", day, night)
+    == run_source(source, "replay in --trace --readings day", whole)
 }
 
 test "a mistake in either file of readings names its own file and line" with scenarios {
   (day, night, place) =
     each(("\nflow x", "flow y", "day:2"), ("flow 1\nflow 2\n", "flow x", "night:1"))
-  result = run_exactly(gauged_meter, both_files, day, night)
+  result = run_source(gauged_meter, both_files, day, night)
   expect result.exit_code == 1 and result.stdout == ""
   expect result.stderr.ends_with(
     "\n{place}: error: `x` isn't a whole number that fits in 32 bits\n"
@@ -549,12 +564,9 @@ test "a mistake in either file of readings names its own file and line" with sce
 }
 
 test "a block's first step waits for what the whole block needs" with scenarios {
-  result = run_exactly(gauged_meter, "compile in")
+  result = run_source(gauged_meter, "compile in")
   expect result.exit_code == 0
-  expect result.stdout == `
-    budget 100
-    cost load 1, store 2, add 1, multiply 4, divide 12, compare 1, logic 1, branch 1
-    cost wake 10, save 3, restore 3, commit 5, gauge 2
+  expect result.stdout == cost_table(has_gauge: true) + `
     sensor flow cost 20 unrepeatable
     stored litres = 0
     var pulses = 0
@@ -576,7 +588,7 @@ test "a block's first step waits for what the whole block needs" with scenarios 
 }
 
 test "the wait comes after restoring, and is for the costliest path" with scenarios {
-  result = run_exactly(warm, "compile in")
+  result = run_source(warm, "compile in")
   expect result.exit_code == 0
   expect result.stdout.ends_with(`
     var t = 0
@@ -622,7 +634,7 @@ test "the wait comes after restoring, and is for the costliest path" with scenar
 
 test "both commands refuse a block that doesn't fit one charge, or has a loop" with scenarios {
   command = each("compile", "replay")
-  expect run_exactly(warm, "{command} in --budget 81") == CommandResult {
+  expect run_source(warm, "{command} in --budget 81") == CommandResult {
     exit_code: 1,
     stderr: "in:16: error: this block needs 82, but the budget is 81\n",
   }
@@ -637,7 +649,7 @@ test "both commands refuse a block that doesn't fit one charge, or has a loop" w
     }
     `
   stderr = "in:7:3: error: a loop can't be in a `together` block, even through a call\n"
-  expect run_exactly(looping, "{command} in") == CommandResult { exit_code: 1, stderr }
+  expect run_source(looping, "{command} in") == CommandResult { exit_code: 1, stderr }
 }
 
 test "in the dark, a block sleeps instead of losing readings" with scenarios {
@@ -655,7 +667,7 @@ test "in the dark, a block sleeps instead of losing readings" with scenarios {
       "",
     ),
   )
-  result = run_exactly(gauged_meter, "replay in --readings day --dark {options}", "flow 12 7 9\n")
+  result = run_source(gauged_meter, "replay in --readings day --dark {options}", "flow 12 7 9\n")
   expect result.exit_code == 0
   expect result.stdout == """
             uninterrupted  interrupted
@@ -669,7 +681,7 @@ test "in the dark, a block sleeps instead of losing readings" with scenarios {
 }
 
 test "the trace shows each wait and each sleep" with scenarios {
-  result = run_exactly(warm, "replay in --readings day --dark --budget 82 --trace", "probe 52\n")
+  result = run_source(warm, "replay in --readings day --dark --budget 82 --trace", "probe 52\n")
   expect result.exit_code == 0
   expect result.stdout == """
          1  step 1: wake
@@ -713,7 +725,7 @@ test "the trace shows each wait and each sleep" with scenarios {
 
 test "--without-saves keeps each wait and its number" with scenarios {
   options = "--readings day --dark --budget 82 --trace --without-saves"
-  expect run_exactly(warm, "replay in {options}", "probe 52\n").stdout.contains("""
+  expect run_source(warm, "replay in {options}", "probe 52\n").stdout.contains("""
          4  step 2: wait 64  // line 16
             SLEEP
          5  step 2: wake
@@ -722,42 +734,31 @@ test "--without-saves keeps each wait and its number" with scenarios {
     """)
 }
 
-const reassurance = ", but the charge can't run out there\n"
-
-fn action_warning(line: Int, name: Str) -> Text {
-  danger = "a power cut just after it would repeat it"
-  "in:{line}: warning: `{name}` isn't declared repeatable, and {danger}\n"
-}
-
 test "a warning in a block says that the charge can't run out there" with scenarios {
   command = each("compile", "replay")
-  expect run_exactly(gauged_meter, "{command} in").stderr
-    == sensor_warning(9, "flow").replace("\n", reassurance)
-  expect run_exactly(warm, "{command} in").stderr
-    == action_warning(12, "alarm").replace("\n", reassurance)
+  expect run_source(gauged_meter, "{command} in").stderr
+    == sensor_warning(9, "flow", is_in_block: true)
+  expect run_source(warm, "{command} in").stderr == action_warning(12, "alarm", is_in_block: true)
 }
 
 test "it says so only if every use of that action on that line is in a block" with scenarios {
-  (uses, ending) = each(
-    (`together { settle() } together { settle() }`, reassurance),
-    (`together { settle() } settle()`, "\n"),
-    (`settle() together { settle() }`, "\n"),
-    (`while true { together { settle() } } settle()`, reassurance),
+  (uses, is_in_block) = each(
+    (`together { settle() } together { settle() }`, true),
+    (`together { settle() } settle()`, false),
+    (`settle() together { settle() }`, false),
+    (`while true { together { settle() } } settle()`, true),
   )
   source = "cost gauge 2 action pay() cost 1 fn settle() \{ pay() }\n{uses}"
-  expect run_on(source, "compile in").stderr == action_warning(1, "pay").replace("\n", ending)
+  expect run_with_costs(source, "compile in").stderr == action_warning(1, "pay", is_in_block)
 }
 
 test "actions that share a line are told apart" with scenarios {
   source = `cost gauge 2 action a() cost 1 action b() cost 1 together { a() b() } a()`
-  expect run_on(source, "compile in").stderr
-    == action_warning(1, "a") + action_warning(1, "b").replace("\n", reassurance)
+  expect run_with_costs(source, "compile in").stderr
+    == action_warning(1, "a") + action_warning(1, "b", is_in_block: true)
 }
 
-const rollover = `
-  budget 100
-  cost load 1, store 2, add 1, multiply 4, divide 12, compare 1, logic 1, branch 1
-  cost wake 10, save 6, restore 6, commit 5, gauge 2
+const rollover = cost_table(saving: 6, has_gauge: true) + `
   stored litres stored cents stored all_litres stored all_cents
   together {
     all_litres = litres
@@ -769,12 +770,9 @@ const rollover = `
 
 test "a larger capacitor doesn't get a block refused" with scenarios {
   budget = each(32..=43)
-  expect run_exactly(rollover, "compile in --budget {budget}") == CommandResult {
+  expect run_source(rollover, "compile in --budget {budget}") == CommandResult {
     stdout: """
-      budget {budget}
-      cost load 1, store 2, add 1, multiply 4, divide 12, compare 1, logic 1, branch 1
-      cost wake 10, save 6, restore 6, commit 5, gauge 2
-      stored litres = 0
+      {cost_table(budget, saving: 6, has_gauge: true)}stored litres = 0
       stored cents = 0
       stored all_litres = 0
       stored all_cents = 0
@@ -795,7 +793,7 @@ test "a larger capacitor doesn't get a block refused" with scenarios {
       """,
   }
 
-  expect run_exactly(rollover, "compile in --budget 31") == CommandResult {
+  expect run_source(rollover, "compile in --budget 31") == CommandResult {
     exit_code: 1,
     stderr: "in:5: error: this block needs 51, but the budget is 31\n",
   }
@@ -803,19 +801,17 @@ test "a larger capacitor doesn't get a block refused" with scenarios {
 
 test "what follows such a block still has the whole charge" with scenarios {
   source = "{rollover}\ncents = 1 / 1 / 1"
-  listing = run_exactly(source, "compile in --budget 41").stdout
+  listing = run_source(source, "compile in --budget 41").stdout
   expect listing.contains("wait 20  // line 5\n")
   expect listing.contains("step 3 \{  // needs at most 41\n")
-  expect run_exactly(source, "compile in --budget 40").stderr
+  expect run_source(source, "compile in --budget 40").stderr
     == "in:11: error: a step with just this statement needs 41, but the budget is 40\n"
 }
 
-const ungauged_costs = gauged_costs.replace("cost gauge 2\n", "")
-
 test "headroom is printed if it's given, and does nothing else without a block" with scenarios {
   amount = each(0, 2_147_483_647)
-  source = "{ungauged_costs}const slack = {amount}\nheadroom slack\nstored done\ndone = 1\n"
-  expect run_exactly(source, "compile in") == CommandResult {
+  source = "{cost_table()}const slack = {amount}\nheadroom slack\nstored done\ndone = 1\n"
+  expect run_source(source, "compile in") == CommandResult {
     stdout: """
       budget 100
       headroom {amount}
@@ -837,16 +833,16 @@ test "a headroom that's given twice, or is negative, is refused" with scenarios 
     ("headroom 8\nheadroom 4", "in:5:1: error: the headroom is given twice\n"),
     ("headroom -1", "in:4:10: error: energy can't be negative\n"),
   )
-  expect run_exactly("{ungauged_costs}{declared}\nstored done\ndone = 1\n", "compile in")
+  expect run_source("{cost_table()}{declared}\nstored done\ndone = 1\n", "compile in")
     == CommandResult { exit_code: 1, stderr }
 }
 
 const cautious_meter = gauged_meter.replace("budget 100\n", "budget 100\nheadroom 8\n")
 
 test "headroom is added to the wait, and to nothing else" with scenarios {
-  result = run_exactly(cautious_meter, "compile in")
+  result = run_source(cautious_meter, "compile in")
   expect result.exit_code == 0
-  expect result.stderr == sensor_warning(10, "flow").replace("\n", reassurance)
+  expect result.stderr == sensor_warning(10, "flow", is_in_block: true)
   expect result.stdout == `
     budget 100
     headroom 8
@@ -879,9 +875,9 @@ test "in the dark, a block sleeps unless its headroom is left too" with scenario
     ("--budget 101 --without-saves", 19, "1 time"),
     ("--budget 60", 26, "3 times"),
   )
-  result = run_exactly(cautious_meter, "replay in --readings day --dark {options}", "flow 12 7 9\n")
+  result = run_source(cautious_meter, "replay in --readings day --dark {options}", "flow 12 7 9\n")
   expect result.exit_code == 0
-  expect result.stderr == sensor_warning(10, "flow").replace("\n", reassurance)
+  expect result.stderr == sensor_warning(10, "flow", is_in_block: true)
   expect result.stdout == """
             uninterrupted  interrupted
     litres             28           28
@@ -896,9 +892,9 @@ test "in the dark, a block sleeps unless its headroom is left too" with scenario
 
 test "the trace has the headroom, even if it's declared after the block" with scenarios {
   source = "{warm}\nheadroom 13\n"
-  result = run_exactly(source, "replay in --readings day --dark --trace", "probe 52\n")
+  result = run_source(source, "replay in --readings day --dark --trace", "probe 52\n")
   expect result.exit_code == 0
-  expect result.stderr == action_warning(12, "alarm").replace("\n", reassurance)
+  expect result.stderr == action_warning(12, "alarm", is_in_block: true)
   expect result.stdout == """
          1  step 1: wake
          2  step 1: save rounds, which is 0
@@ -938,12 +934,12 @@ test "the trace has the headroom, even if it's declared after the block" with sc
 
 test "a block is refused if a full charge wouldn't pass its wait" with scenarios {
   command = each("compile in", "replay in", "replay in --dark", "replay in --dark --without-saves")
-  expect run_exactly(cautious_meter, "{command} --budget 59") == CommandResult {
+  expect run_source(cautious_meter, "{command} --budget 59") == CommandResult {
     exit_code: 1,
     stderr: "in:9: error: this block needs 60, but the budget is 59\n",
   }
 
-  expect run_exactly("{gauged_meter}\nheadroom 2147483647", command) == CommandResult {
+  expect run_source("{gauged_meter}\nheadroom 2147483647", command) == CommandResult {
     exit_code: 1,
     stderr: "in:8: error: this block needs 2147483699, but the budget is 100\n",
   }
@@ -955,7 +951,7 @@ test "a long run of reads into an array is accepted, in a block or outside one" 
   samples = "adc 7{" 0".repeat(499)} 8{" 0".repeat(10)} 9"
   (body, budget, operations) =
     each((reads, 100, "1,025"), ("together \{\n{reads}}", 20_000, "1,026"))
-  expect run_exactly(head + body, "replay in --readings day --budget {budget}", samples)
+  expect run_source(head + body, "replay in --readings day --budget {budget}", samples)
     == CommandResult {
       stdout: """
                    uninterrupted  interrupted
@@ -974,8 +970,8 @@ test "a long run of reads into an array is accepted, in a block or outside one" 
 
 test "a table for a 10-bit sensor is accepted" with scenarios {
   arms = List.filled_by(1024, x => "if x == {x} \{ y = {3 * x} }").join("\nelse ")
-  source = "{ungauged_costs}sensor adc cost 5\nstored y\nvar x = read(adc)\n{arms}"
-  expect run_exactly(source, "replay in --readings day", "adc 1023") == CommandResult {
+  source = "{cost_table()}sensor adc cost 5\nstored y\nvar x = read(adc)\n{arms}"
+  expect run_source(source, "replay in --readings day", "adc 1023") == CommandResult {
     stdout: """
          uninterrupted  interrupted
       y           3069         3069
@@ -989,10 +985,10 @@ test "a table for a 10-bit sensor is accepted" with scenarios {
 }
 
 test "a thousand nested parentheses are accepted" with scenarios {
-  source = "{ungauged_costs}stored y\ny = {"(".repeat(1000)}1{")".repeat(1000)}"
-  expect run_exactly(source, "compile in") == CommandResult {
+  source = "{cost_table()}stored y\ny = {"(".repeat(1000)}1{")".repeat(1000)}"
+  expect run_source(source, "compile in") == CommandResult {
     stdout: """
-      {ungauged_costs}stored y = 0
+      {cost_table()}stored y = 0
 
       step 1 \{  // needs at most 17
         y = 1  // line 5
@@ -1004,7 +1000,7 @@ test "a thousand nested parentheses are accepted" with scenarios {
 }
 
 fn expect_accepted_if(is_allowed: Bool, source: Str) {
-  result = run_on("cost gauge 1 stored x stored a[2] {source}", "replay in --budget 99999")
+  result = run_with_costs("cost gauge 1 stored x stored a[2] {source}", "replay in --budget 99999")
   if is_allowed {
     expect result.exit_code == 0
   } else {
