@@ -2,10 +2,17 @@
 import server/scenarios { CommandResult, run_command }
 import ./helpers { with_costs }
 import ./random_programs { Author }
+import ./scenes/messages { action_warning, loss, sensor_warning }
+import ./scenes/samples { cost_table, gauged_costs, gauged_meter, warm, weighing }
 
 // Runs a command on a machine where the file `in` has just this source, and `day` and `night` have
 // these readings.
-fn run_source(source: Str, arguments: Str, readings: Str = "", night: Str = "") -> CommandResult {
+pub fn run_source(
+  source: Str,
+  arguments: Str,
+  readings: Str = "",
+  night: Str = "",
+) -> CommandResult {
   var result = CommandResult {}
   files = [("in", source), ("day", readings), ("night", night)]
   scenarios.run(main, autostart: false, files: files.map(x => (x.0, x.1.bytes)), () => {
@@ -16,37 +23,8 @@ fn run_source(source: Str, arguments: Str, readings: Str = "", night: Str = "") 
 }
 
 // The same, for a source that leaves its budget and costs to `with_costs`.
-fn run_with_costs(source: Str, arguments: Str, readings: Str = "") -> CommandResult {
+pub fn run_with_costs(source: Str, arguments: Str, readings: Str = "") -> CommandResult {
   run_source(with_costs(source), arguments, readings)
-}
-
-// A program's first three lines, with the costs of those in examples/, as `compile` prints them.
-// `saving` is the cost of a save, and also of a restore.
-fn cost_table(budget: Int = 100, saving: Int = 3, has_gauge: Bool = false) -> Text {
-  """
-    budget {budget}
-    cost load 1, store 2, add 1, multiply 4, divide 12, compare 1, logic 1, branch 1
-    cost wake 10, save {saving}, restore {saving}, commit 5{if has_gauge { ", gauge 2" } else { "" }}
-
-    """
-}
-
-// Here the gauge's cost has a fourth line to itself.
-const gauged_costs = cost_table() + "cost gauge 2\n"
-
-fn action_warning(line: Int, name: Str, is_in_block: Bool = false) -> Text {
-  danger = "isn't declared repeatable, and a power cut just after it would repeat it"
-  warning(line, "`{name}` {danger}", is_in_block)
-}
-
-fn sensor_warning(line: Int, name: Str, is_in_block: Bool = false) -> Text {
-  danger = "is unrepeatable, and a power cut just after reading it would lose the reading"
-  warning(line, "`{name}` {danger}", is_in_block)
-}
-
-fn warning(line: Int, danger: Str, is_in_block: Bool) -> Text {
-  ending = if is_in_block { ", but the charge can't run out there" } else { "" }
-  "in:{line}: warning: {danger}{ending}\n"
 }
 
 test "compile prints the steps" with scenarios {
@@ -81,86 +59,6 @@ test "a file that can't be read is reported" with scenarios {
     == CommandResult { exit_code: 2, stderr: "blackout: \"x\": no such file or folder\n" }
 }
 
-test "an action that isn't declared repeatable is flagged" with scenarios {
-  source = `
-    action pay() cost 1 action chill() cost 1 repeatable action unused() cost 1
-    if 1 { pay() }
-    chill()
-    pay()
-    `
-  result = run_with_costs(source, "compile in")
-  expect result.exit_code == 0
-  expect result.stderr == action_warning(2, "pay") + action_warning(4, "pay")
-  expect result.stdout.contains("pay()  // line 2, NOT SAFE TO REPEAT\n")
-  expect result.stdout.contains("chill()  // line 3\n")
-}
-
-const meter = cost_table() + `
-  sensor flow cost 20 unrepeatable
-  stored litres
-  while true {
-    var pulses = read(flow)
-    litres += pulses
-  }
-  `
-
-test "a read of an unrepeatable sensor is flagged" with scenarios {
-  stdout = cost_table() + `
-    sensor flow cost 20 unrepeatable
-    stored litres = 0
-    var pulses = 0
-
-    step 1 {  // needs at most 37
-      pulses = read(flow)  // line 7, NOT SAFE TO REPEAT
-      next 2
-    }
-
-    step 2 {  // needs at most 26
-      restore litres
-      save litres
-      litres = litres + pulses  // line 8
-      next 1
-    }
-
-    `
-  expect run_source(meter, "compile in")
-    == CommandResult { stdout, stderr: sensor_warning(7, "flow") }
-}
-
-// Line 2 runs last, and line 3 has its devices in the opposite order to their warnings.
-const two_meters = `
-  stored x sensor milk cost 1 unrepeatable sensor water cost 1 unrepeatable action pay() cost 1
-  fn rinse() { x = read(water) }
-  x = read(water); x = read(milk); x = read(milk); pay()
-  rinse() rinse()
-  `
-
-test "warnings are in line order, with actions first and then sensors as declared" with scenarios {
-  expect run_with_costs(two_meters, "{each("compile", "replay")} in").stderr
-    == sensor_warning(2, "water")
-      + action_warning(3, "pay")
-      + sensor_warning(3, "milk")
-      + sensor_warning(3, "water")
-}
-
-test "a read isn't flagged if it's left out, or its sensor lacks the word" with scenarios {
-  source = `
-    stored x sensor flow cost 1 unrepeatable sensor probe cost 1
-    fn unused() { x = read(flow) }
-    while x { break; x = read(flow) }
-    while true { x = read(probe) }
-    x = read(flow)
-    `
-  result = run_with_costs(source, "compile in")
-  expect result.exit_code == 0 and result.stderr == ""
-  expect not result.stdout.contains("NOT SAFE")
-}
-
-const weighing = `
-  stored total stored loads[9] stored unused[2] sensor scale cost 5
-  while true { var litres = read(scale); total += litres; loads[litres] += 1 }
-  `
-
 test "replay sets the two runs side by side" with scenarios {
   stdout = """
                  uninterrupted  interrupted
@@ -190,206 +88,6 @@ test "without the saves, the same kind of cut corrupts a total" with scenarios {
 test "--dark runs on one charge at a time" with scenarios {
   result = run_with_costs(weighing, "replay in --readings day --dark --budget 30", "scale 4 3 4")
   expect result.exit_code == 0 and result.stdout.contains("\n8 power cuts in ")
-}
-
-test "replay says when a flagged action was repeated" with scenarios {
-  source = "action chill() cost 1 repeatable action pay() cost 1\nchill()\npay()"
-  report = run_with_costs(source, "replay in --cut 2,6,8").stdout
-  expect report.contains("chill() calls              1            2\n")
-  expect report.contains("pay() calls                1            3\n")
-  expect report.contains("`pay` on line 3 isn't safe to repeat, but had 2 repeats.\n")
-  expect not report.contains("`chill`")
-  expect not run_with_costs(source, "replay in --cut 2,5,9").stdout.contains("safe to repeat")
-}
-
-test "it says so too when a step without its saves takes another path" with scenarios {
-  source = `
-    stored x action pay() cost 1 fn settle() { x += 1; pay() }
-    if x { settle() } else { settle() }
-    `
-  report = run_with_costs(source, "replay in --without-saves --cut 4").stdout
-  expect report.contains("pay() calls              1            2\n")
-  expect report.contains("`pay` on line 1 isn't safe to repeat, but had 1 repeat.\n")
-}
-
-fn loss(name: Str, line: Int, readings: Str) -> Text {
-  "`{name}` on line {line} is unrepeatable, so a real controller would have lost {readings}.\n"
-}
-
-test "replay counts the readings that a real controller would have lost" with scenarios {
-  (options, cuts, lost) = each(
-    ("--cut 2,4", "2 power cuts in 20", loss("flow", 7, "2 readings")),
-    ("--cut 3,5,11", "3 power cuts in 22", loss("flow", 7, "1 reading")),
-    ("--dark --budget 49", "5 power cuts in 32", loss("flow", 7, "2 readings")),
-    // The second cut comes before the sensor is read again.
-    ("--cut 2,3", "2 power cuts in 19", loss("flow", 7, "1 reading")),
-    ("--cut 2 --without-saves", "1 power cut in 15", loss("flow", 7, "1 reading")),
-    ("--cut 1,4", "2 power cuts in 18", ""),
-  )
-  stdout = """
-            uninterrupted  interrupted
-    litres             28           28
-
-    {cuts} operations.
-    Both runs ended when `flow` had no more readings.
-    {lost}The stored totals are the same.
-
-    """
-  expect run_source(meter, "replay in --readings day {options}", "flow 12 7 9\n")
-    == CommandResult { stdout, stderr: sensor_warning(7, "flow") }
-}
-
-test "a procedure's lost readings are added up, and come after repeated actions" with scenarios {
-  source = cost_table() + `
-    sensor flow cost 20 unrepeatable
-    sensor probe cost 20
-    action pay(cents) cost 30
-    stored litres
-    stored warmth
-    fn pour() {
-      var pulses = read(flow)
-      litres += pulses
-    }
-    pour()
-    warmth = read(probe)
-    pour()
-    pay(litres * 42)
-    `
-  result = run_source(source, "replay in --readings day --cut 2,8,15,21", "flow 12 7\nprobe 38\n")
-  expect result.exit_code == 0 and result.stderr.starts_with(sensor_warning(10, "flow"))
-  expect result.stdout == """
-                 uninterrupted  interrupted
-    litres                  19           19
-    warmth                  38           38
-    pay() calls              1            2
-
-    4 power cuts in 27 operations.
-    Both runs reached the end of the program.
-    `pay` on line 16 isn't safe to repeat, but had 1 repeat.
-    `flow` on line 10 is unrepeatable, so a real controller would have lost 2 readings.
-    The stored totals are the same.
-
-    """
-}
-
-test "lost readings are listed in the order of the warnings" with scenarios {
-  readings = "water 1 2 3\nmilk 4 5"
-  report = run_with_costs(two_meters, "replay in --readings day --cut 2,6,10,16", readings).stdout
-  expect report.ends_with(
-    loss("water", 2, "1 reading")
-      + loss("milk", 3, "2 readings")
-      + loss("water", 3, "1 reading")
-      + "The stored totals are the same.\n"
-  )
-}
-
-test "a cut between a read's save and the read loses nothing" with scenarios {
-  source = `stored x = 1 sensor flow cost 1 unrepeatable if x { x = read(flow) }`
-  expect not run_with_costs(source, "replay in --readings day --cut 3", "flow 5").stdout
-    .contains("lost")
-  expect run_with_costs(source, "replay in --readings day --cut 4", "flow 5").stdout
-    .contains(loss("flow", 1, "1 reading"))
-}
-
-test "a reading is lost even if a step without its saves never comes back to it" with scenarios {
-  source = `stored x sensor flow cost 1 unrepeatable if x == 0 { x = read(flow) }`
-  result = run_with_costs(source, "replay in --readings day --without-saves --cut 3", "flow 5")
-  expect result.exit_code == 0 and result.stdout.contains(loss("flow", 1, "1 reading"))
-}
-
-fn ran_out(times: Str, name: Str, line: Int) -> Text {
-  "The charge ran out {times} during `{name}` on line {line}, which isn't safe to repeat.\n"
-}
-
-const chiller: Str = embed "../examples/chiller.ctl"
-const morning: Str = embed "../examples/morning.txt"
-
-test "replay counts the receipts that the charge ran out in" with scenarios {
-  result = run_source(chiller, "replay in --readings day --dark", morning)
-  expect result.exit_code == 0
-  expect result.stdout == """
-                           uninterrupted  interrupted
-    litres                            28           28
-    owed[0]                          294          294
-    owed[2]                          882          882
-    deliveries                         3            3
-    average_litres                     9            9
-    warm_spells                        4            4
-    warmest                           85           85
-    compressor() calls                 5            6
-    print_receipt() calls              3            3
-
-    16 power cuts in 153 operations.
-    Both runs ended when `card` had no more readings.
-    The charge ran out 3 times during `print_receipt` on line 31, which isn't safe to repeat.
-    The stored totals are the same.
-
-    """
-}
-
-test "it counts reads too, unless a chosen cut came first or nothing was left" with scenarios {
-  (options, cuts, trouble) = each(
-    (
-      "--budget 71 --cut 2,8",
-      "3 power cuts in 20",
-      ran_out("1 time", "flow", 7) + loss("flow", 7, "1 reading"),
-    ),
-    ("--budget 50", "2 power cuts in 18", ""),
-    ("--budget 51", "2 power cuts in 18", ran_out("2 times", "flow", 7)),
-  )
-  result = run_source(meter, "replay in --readings day --dark {options}", "flow 12 7 9\n")
-  expect result.exit_code == 0
-  expect result.stdout == """
-            uninterrupted  interrupted
-    litres             28           28
-
-    {cuts} operations.
-    Both runs ended when `flow` had no more readings.
-    {trouble}The stored totals are the same.
-
-    """
-}
-
-test "those counts are in the order of the warnings, whichever came first" with scenarios {
-  source = `
-    stored x sensor flow cost 20 unrepeatable action ring() cost 20 action pay() cost 20
-    for i in 0..2 { x = read(flow); if i { pay() } else { ring() } }
-    `
-  result = run_with_costs(source, "replay in --readings day --dark --budget 43", "flow 1 2")
-  expect result.stderr
-    == action_warning(2, "pay") + action_warning(2, "ring") + sensor_warning(2, "flow")
-  expect result.stdout.ends_with(
-    "Both runs reached the end of the program.\n"
-      + ran_out("1 time", "pay", 2)
-      + ran_out("1 time", "ring", 2)
-      + ran_out("1 time", "flow", 2)
-      + loss("flow", 2, "1 reading")
-      + "The stored totals are the same.\n"
-  )
-}
-
-// Takes out all that `unrepeatable` should add to standard output.
-fn without_sensor_flags(stdout: Str) -> List<Text> {
-  added = ["is unrepeatable", "during `scale`"]
-  stdout.lines().filter(line => not added.any(words => line.contains(words))).map(line => {
-    unmarked = if line.contains("read(") { line.trim_suffix(", NOT SAFE TO REPEAT") } else { line }
-    "{unmarked.trim_suffix(" unrepeatable")}"
-  })
-}
-
-test "`unrepeatable` changes no step, total, verdict or exit code" (seed: Int) with scenarios {
-  var author = Author.new(seed)
-  source = author.source()
-  readings = author.readings()
-  marked = source.replace("scale cost 4", "scale cost 4 unrepeatable")
-  expect marked != source
-  replay = "replay in --readings day --trace --dark --budget 150 --max-operations 2000"
-  for command in ["compile in", replay, "{replay} --without-saves"] {
-    plain = run_with_costs(source, command, readings)
-    flagged = run_with_costs(marked, command, readings)
-    expect flagged.exit_code == plain.exit_code
-    expect without_sensor_flags(flagged.stdout) == plain.stdout.lines().map(line => "{line}")
-  }
 }
 
 test "a fault ends both runs" with scenarios {
@@ -488,37 +186,6 @@ test "how lines end makes no difference to either file" (seed: Int, ends: [LineE
       == run_with_costs(source, command, readings)
   }
 }
-
-const gauged_meter = gauged_costs + `
-  sensor flow cost 20 unrepeatable
-  stored litres
-  while true {
-    together {
-      var pulses = read(flow)
-      litres += pulses
-    }
-  }
-  `
-
-const warm = gauged_costs + `
-  sensor probe cost 10
-  action alarm(degrees) cost 20
-  stored rounds
-  stored checks
-  stored spells
-  stored done
-  fn warn() {
-    alarm(1)
-    spells += 1
-  }
-  rounds += 1
-  together {
-    checks += 1
-    var t = read(probe)
-    if t > 40 { warn() }
-  }
-  done = 1
-  `
 
 const both_files = "replay in --readings day --readings night"
 
@@ -732,30 +399,6 @@ test "--without-saves keeps each wait and its number" with scenarios {
          6  step 2: wait 64  // line 16
          7  step 2: checks = 1  // line 17
     """)
-}
-
-test "a warning in a block says that the charge can't run out there" with scenarios {
-  command = each("compile", "replay")
-  expect run_source(gauged_meter, "{command} in").stderr
-    == sensor_warning(9, "flow", is_in_block: true)
-  expect run_source(warm, "{command} in").stderr == action_warning(12, "alarm", is_in_block: true)
-}
-
-test "it says so only if every use of that action on that line is in a block" with scenarios {
-  (uses, is_in_block) = each(
-    (`together { settle() } together { settle() }`, true),
-    (`together { settle() } settle()`, false),
-    (`settle() together { settle() }`, false),
-    (`while true { together { settle() } } settle()`, true),
-  )
-  source = "cost gauge 2 action pay() cost 1 fn settle() \{ pay() }\n{uses}"
-  expect run_with_costs(source, "compile in").stderr == action_warning(1, "pay", is_in_block)
-}
-
-test "actions that share a line are told apart" with scenarios {
-  source = `cost gauge 2 action a() cost 1 action b() cost 1 together { a() b() } a()`
-  expect run_with_costs(source, "compile in").stderr
-    == action_warning(1, "a") + action_warning(1, "b", is_in_block: true)
 }
 
 const rollover = cost_table(saving: 6, has_gauge: true) + `
