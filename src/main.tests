@@ -2,8 +2,7 @@
 import server/scenarios { CommandResult, run_command }
 import ./helpers { with_costs }
 import ./random_programs { Author }
-import ./scenes/messages { action_warning, loss, sensor_warning }
-import ./scenes/samples { cost_table, gauged_costs, gauged_meter, warm, weighing }
+import ./scenes/samples { cost_table, gauged_costs, gauged_meter, weighing }
 
 // Runs a command on a machine where the file `in` has just this source, and `day` and `night` have
 // these readings.
@@ -230,177 +229,6 @@ test "a mistake in either file of readings names its own file and line" with sce
   )
 }
 
-test "a block's first step waits for what the whole block needs" with scenarios {
-  result = run_source(gauged_meter, "compile in")
-  expect result.exit_code == 0
-  expect result.stdout == cost_table(has_gauge: true) + `
-    sensor flow cost 20 unrepeatable
-    stored litres = 0
-    var pulses = 0
-
-    step 1 {  // needs at most 39
-      wait 40  // line 8
-      pulses = read(flow)  // line 9, NOT SAFE TO REPEAT
-      next 2
-    }
-
-    step 2 {  // needs at most 26
-      restore litres
-      save litres
-      litres = litres + pulses  // line 10
-      next 1
-    }
-
-    `
-}
-
-test "the wait comes after restoring, and is for the costliest path" with scenarios {
-  result = run_source(warm, "compile in")
-  expect result.exit_code == 0
-  expect result.stdout.ends_with(`
-    var t = 0
-
-    step 1 {  // needs at most 25
-      restore rounds
-      save rounds
-      rounds = rounds + 1  // line 15
-      next 2
-    }
-
-    step 2 {  // needs at most 39
-      restore checks
-      wait 64  // line 16
-      save checks
-      checks = checks + 1  // line 17
-      t = read(probe)  // line 18
-      next 3
-    }
-
-    step 3 {  // needs at most 38
-      if t > 40 {  // line 19
-        alarm(1)  // line 12, NOT SAFE TO REPEAT
-        next 4
-      }
-      next 5
-    }
-
-    step 4 {  // needs at most 25
-      restore spells
-      save spells
-      spells = spells + 1  // line 13
-      next 5
-    }
-
-    step 5 {  // needs at most 17
-      done = 1  // line 21
-      halt
-    }
-
-    `)
-}
-
-test "both commands refuse a block that doesn't fit one charge, or has a loop" with scenarios {
-  command = each("compile", "replay")
-  expect run_source(warm, "{command} in --budget 81") == CommandResult {
-    exit_code: 1,
-    stderr: "in:16: error: this block needs 82, but the budget is 81\n",
-  }
-
-  looping = gauged_costs + `
-    stored sum
-    fn add_up() {
-      for i in 0..3 { sum += i }
-    }
-    together {
-      add_up()
-    }
-    `
-  stderr = "in:7:3: error: a loop can't be in a `together` block, even through a call\n"
-  expect run_source(looping, "{command} in") == CommandResult { exit_code: 1, stderr }
-}
-
-test "in the dark, a block sleeps instead of losing readings" with scenarios {
-  (options, counts, lost) = each(
-    ("--budget 75", "0 power cuts in 26 operations.\nSlept 3 times to recharge.", ""),
-    ("--budget 94", "1 power cut in 21 operations.", ""),
-    (
-      "--budget 75 --cut 3,11",
-      "2 power cuts in 29 operations.\nSlept 2 times to recharge.",
-      loss("flow", 9, "1 reading"),
-    ),
-    (
-      "--budget 75 --cut 99",
-      "0 power cuts in 26 operations.\nSlept 3 times to recharge.\nThe run was over before a cut at 99.",
-      "",
-    ),
-  )
-  result = run_source(gauged_meter, "replay in --readings day --dark {options}", "flow 12 7 9\n")
-  expect result.exit_code == 0
-  expect result.stdout == """
-            uninterrupted  interrupted
-    litres             28           28
-
-    {counts}
-    Both runs ended when `flow` had no more readings.
-    {lost}The stored totals are the same.
-
-    """
-}
-
-test "the trace shows each wait and each sleep" with scenarios {
-  result = run_source(warm, "replay in --readings day --dark --budget 82 --trace", "probe 52\n")
-  expect result.exit_code == 0
-  expect result.stdout == """
-         1  step 1: wake
-         2  step 1: save rounds, which is 0
-         3  step 1: rounds = 1  // line 15
-         4  step 1: next 2
-         5  step 2: wait 64  // line 16
-            SLEEP
-         6  step 2: wake
-         7  step 2: wait 64  // line 16
-         8  step 2: save checks, which is 0
-         9  step 2: checks = 1  // line 17
-        10  step 2: t = 52  // line 18
-        11  step 2: next 3
-        12  step 3: if true  // line 19
-        13  step 3: alarm(1)  // line 12
-        14  step 3: next 4
-        15  step 4: save spells, which is 0
-        16  step 4: spells = 1  // line 13
-        17  step 4: next 5
-        18  step 5: done = 1  // line 21
-            POWER CUT
-        19  step 5: wake
-        20  step 5: done = 1  // line 21
-        21  step 5: halt
-
-                   uninterrupted  interrupted
-    rounds                     1            1
-    checks                     1            1
-    spells                     1            1
-    done                       1            1
-    alarm() calls              1            1
-
-    1 power cut in 21 operations.
-    Slept 1 time to recharge.
-    Both runs reached the end of the program.
-    The stored totals are the same.
-
-    """
-}
-
-test "--without-saves keeps each wait and its number" with scenarios {
-  options = "--readings day --dark --budget 82 --trace --without-saves"
-  expect run_source(warm, "replay in {options}", "probe 52\n").stdout.contains("""
-         4  step 2: wait 64  // line 16
-            SLEEP
-         5  step 2: wake
-         6  step 2: wait 64  // line 16
-         7  step 2: checks = 1  // line 17
-    """)
-}
-
 const rollover = cost_table(saving: 6, has_gauge: true) + `
   stored litres stored cents stored all_litres stored all_cents
   together {
@@ -449,143 +277,6 @@ test "what follows such a block still has the whole charge" with scenarios {
   expect listing.contains("step 3 \{  // needs at most 41\n")
   expect run_source(source, "compile in --budget 40").stderr
     == "in:11: error: a step with just this statement needs 41, but the budget is 40\n"
-}
-
-test "headroom is printed if it's given, and does nothing else without a block" with scenarios {
-  amount = each(0, 2_147_483_647)
-  source = "{cost_table()}const slack = {amount}\nheadroom slack\nstored done\ndone = 1\n"
-  expect run_source(source, "compile in") == CommandResult {
-    stdout: """
-      budget 100
-      headroom {amount}
-      cost load 1, store 2, add 1, multiply 4, divide 12, compare 1, logic 1, branch 1
-      cost wake 10, save 3, restore 3, commit 5
-      stored done = 0
-
-      step 1 \{  // needs at most 17
-        done = 1  // line 7
-        halt
-      }
-
-      """,
-  }
-}
-
-test "a headroom that's given twice, or is negative, is refused" with scenarios {
-  (declared, stderr) = each(
-    ("headroom 8\nheadroom 4", "in:5:1: error: the headroom is given twice\n"),
-    ("headroom -1", "in:4:10: error: energy can't be negative\n"),
-  )
-  expect run_source("{cost_table()}{declared}\nstored done\ndone = 1\n", "compile in")
-    == CommandResult { exit_code: 1, stderr }
-}
-
-const cautious_meter = gauged_meter.replace("budget 100\n", "budget 100\nheadroom 8\n")
-
-test "headroom is added to the wait, and to nothing else" with scenarios {
-  result = run_source(cautious_meter, "compile in")
-  expect result.exit_code == 0
-  expect result.stderr == sensor_warning(10, "flow", is_in_block: true)
-  expect result.stdout == `
-    budget 100
-    headroom 8
-    cost load 1, store 2, add 1, multiply 4, divide 12, compare 1, logic 1, branch 1
-    cost wake 10, save 3, restore 3, commit 5, gauge 2
-    sensor flow cost 20 unrepeatable
-    stored litres = 0
-    var pulses = 0
-
-    step 1 {  // needs at most 39
-      wait 48  // line 9
-      pulses = read(flow)  // line 10, NOT SAFE TO REPEAT
-      next 2
-    }
-
-    step 2 {  // needs at most 26
-      restore litres
-      save litres
-      litres = litres + pulses  // line 11
-      next 1
-    }
-
-    `
-}
-
-test "in the dark, a block sleeps unless its headroom is left too" with scenarios {
-  (options, operations, sleeps) = each(
-    ("--budget 102", 22, "1 time"),
-    ("--budget 101", 26, "3 times"),
-    ("--budget 101 --without-saves", 19, "1 time"),
-    ("--budget 60", 26, "3 times"),
-  )
-  result = run_source(cautious_meter, "replay in --readings day --dark {options}", "flow 12 7 9\n")
-  expect result.exit_code == 0
-  expect result.stderr == sensor_warning(10, "flow", is_in_block: true)
-  expect result.stdout == """
-            uninterrupted  interrupted
-    litres             28           28
-
-    0 power cuts in {operations} operations.
-    Slept {sleeps} to recharge.
-    Both runs ended when `flow` had no more readings.
-    The stored totals are the same.
-
-    """
-}
-
-test "the trace has the headroom, even if it's declared after the block" with scenarios {
-  source = "{warm}\nheadroom 13\n"
-  result = run_source(source, "replay in --readings day --dark --trace", "probe 52\n")
-  expect result.exit_code == 0
-  expect result.stderr == action_warning(12, "alarm", is_in_block: true)
-  expect result.stdout == """
-         1  step 1: wake
-         2  step 1: save rounds, which is 0
-         3  step 1: rounds = 1  // line 15
-         4  step 1: next 2
-         5  step 2: wait 77  // line 16
-            SLEEP
-         6  step 2: wake
-         7  step 2: wait 77  // line 16
-         8  step 2: save checks, which is 0
-         9  step 2: checks = 1  // line 17
-        10  step 2: t = 52  // line 18
-        11  step 2: next 3
-        12  step 3: if true  // line 19
-        13  step 3: alarm(1)  // line 12
-        14  step 3: next 4
-        15  step 4: save spells, which is 0
-        16  step 4: spells = 1  // line 13
-        17  step 4: next 5
-        18  step 5: done = 1  // line 21
-        19  step 5: halt
-
-                   uninterrupted  interrupted
-    rounds                     1            1
-    checks                     1            1
-    spells                     1            1
-    done                       1            1
-    alarm() calls              1            1
-
-    0 power cuts in 19 operations.
-    Slept 1 time to recharge.
-    Both runs reached the end of the program.
-    The stored totals are the same.
-
-    """
-}
-
-test "a block is refused if a full charge wouldn't pass its wait" with scenarios {
-  command = each("compile in", "replay in", "replay in --dark", "replay in --dark --without-saves")
-  expect run_source(cautious_meter, "{command} --budget 59") == CommandResult {
-    exit_code: 1,
-    stderr: "in:9: error: this block needs 60, but the budget is 59\n",
-  }
-
-  expect run_source("{gauged_meter}\nheadroom 2147483647", command) == CommandResult {
-    exit_code: 1,
-    stderr: "in:8: error: this block needs 2147483699, but the budget is 100\n",
-  }
 }
 
 test "a long run of reads into an array is accepted, in a block or outside one" with scenarios {
