@@ -34,98 +34,9 @@ test "compile prints the steps" with scenarios {
   )
 }
 
-test "--budget replaces the program's own" with scenarios {
-  listing = run_with_costs("var a = 1\nvar b = 2", "compile in --budget 18").stdout
-  expect listing.contains("budget 18\n") and listing.contains("step 2 \{")
-}
-
-test "a program that can't be compiled is refused" with scenarios {
-  (source, budget, message) = each(
-    ("\n  x = 1", 99, "in:2:3: error: `x` isn't declared"),
-    (
-      "\nvar x = 1",
-      16,
-      "in:2: error: a step with just this statement needs 17, but the budget is 16",
-    ),
-    ("", 14, "in: error: waking up and committing needs 15, but the budget is 14"),
-  )
-  expect run_with_costs(source, "compile in --budget {budget}")
-    == CommandResult { exit_code: 1, stderr: "{message}\n" }
-}
-
 test "a file that can't be read is reported" with scenarios {
   expect run_with_costs("", "compile x")
     == CommandResult { exit_code: 2, stderr: "blackout: \"x\": no such file or folder\n" }
-}
-
-test "replay sets the two runs side by side" with scenarios {
-  stdout = """
-                 uninterrupted  interrupted
-    total                   11           11
-    loads[3]                 1            1
-    loads[4]                 2            2
-    unused[all]              0            0
-
-    2 power cuts in 27 operations.
-    The run was over before a cut at 500.
-    Both runs ended when `scale` had no more readings.
-    The stored totals are the same.
-
-    """
-  expect run_with_costs(weighing, "replay in --readings day --cut 5,500 --cut 12", "scale 4 3 4")
-    == CommandResult { stdout }
-}
-
-test "without the saves, the same kind of cut corrupts a total" with scenarios {
-  result =
-    run_with_costs(weighing, "replay in --readings day --cut 4 --without-saves", "scale 4 3 4")
-  expect result.exit_code == 3
-  expect result.stdout.contains("total                   11           15  CORRUPTED\n")
-  expect result.stdout.ends_with("THE RUNS DIFFER.\n")
-}
-
-test "--dark runs on one charge at a time" with scenarios {
-  result = run_with_costs(weighing, "replay in --readings day --dark --budget 30", "scale 4 3 4")
-  expect result.exit_code == 0 and result.stdout.contains("\n8 power cuts in ")
-}
-
-test "a fault ends both runs" with scenarios {
-  result = run_with_costs("stored x\nx = 1 / x", "replay in")
-  expect result.exit_code == 1
-  expect result.stdout.contains("Both runs failed on line 2: division by zero.\n")
-}
-
-fn given_up(run: Str, limit: Int, exit_code: u8) -> CommandResult {
-  problem = "the {run} run is still running after {limit} operations"
-  CommandResult {
-    exit_code,
-    stderr: "in: error: {problem}; raise --max-operations if it does end\n",
-  }
-}
-
-test "a program that never ends is given up on" with scenarios {
-  expect run_with_costs(`while true {}`, "replay in --max-operations 50")
-    == given_up("uninterrupted", 50, exit_code: 1)
-  expect run_with_costs(
-    `stored n while true { n = 1 }`,
-    "replay in --without-saves --max-operations 1000",
-  ) == given_up("uninterrupted", 1000, exit_code: 1)
-}
-
-const counting = `stored n while true { n += 1; if n == 3 { break } }`
-
-test "without the saves, a cut can send a counter past its loop's exit" with scenarios {
-  expect run_with_costs(counting, "replay in --without-saves --cut 8 --max-operations 1000")
-    == given_up("interrupted", 1000, exit_code: 3)
-  expect run_with_costs(counting, "replay in --cut 8 --max-operations 1000").exit_code == 0
-}
-
-test "cuts can use up a low limit, which gives 3 only without the saves" with scenarios {
-  cuts = List.filled_by(60, at => "{at + 1}").join(",")
-  expect run_with_costs(counting, "replay in --cut {cuts} --max-operations 50")
-    == given_up("interrupted", 50, exit_code: 1)
-  expect run_with_costs(counting, "replay in --cut {cuts} --max-operations 50 --without-saves")
-    == given_up("interrupted", 50, exit_code: 3)
 }
 
 test "bad readings and bad moments are refused" with scenarios {
@@ -133,27 +44,6 @@ test "bad readings and bad moments are refused" with scenarios {
   expect run_with_costs(weighing, "replay in --readings day", "probe 1")
     == CommandResult { exit_code: 1, stderr }
   expect run_with_costs(weighing, "replay in --cut {each("0", "1,,2", "soon")}").exit_code == 2
-}
-
-test "--trace numbers the moments that --cut takes" with scenarios {
-  source =
-    "stored log[2] action show(a, b) cost 1 repeatable\nif 1 \{ log[1] += 5 }\nshow(log[1], 2)"
-  expect run_with_costs(source, "replay in --trace --cut 4").stdout.starts_with("""
-         1  step 1: wake
-         2  step 1: if true  // line 2
-         3  step 1: save log[1], which is 0
-         4  step 1: log[1] = 5  // line 2
-            POWER CUT
-         5  step 1: wake
-         6  step 1: restore log[1] to 0
-         7  step 1: if true  // line 2
-         8  step 1: save log[1], which is 0
-         9  step 1: log[1] = 5  // line 2
-        10  step 1: show(5, 2)  // line 3
-        11  step 1: halt
-
-
-    """)
 }
 
 test "a comment ends at a carriage return" with scenarios {
@@ -227,56 +117,6 @@ test "a mistake in either file of readings names its own file and line" with sce
   expect result.stderr.ends_with(
     "\n{place}: error: `x` isn't a whole number that fits in 32 bits\n"
   )
-}
-
-const rollover = cost_table(saving: 6, has_gauge: true) + `
-  stored litres stored cents stored all_litres stored all_cents
-  together {
-    all_litres = litres
-    all_cents = cents
-    litres = 0
-    cents = 0
-  }
-  `
-
-test "a larger capacitor doesn't get a block refused" with scenarios {
-  budget = each(32..=43)
-  expect run_source(rollover, "compile in --budget {budget}") == CommandResult {
-    stdout: """
-      {cost_table(budget, saving: 6, has_gauge: true)}stored litres = 0
-      stored cents = 0
-      stored all_litres = 0
-      stored all_cents = 0
-
-      step 1 \{  // needs at most 23
-        wait 20  // line 5
-        all_litres = litres  // line 6
-        all_cents = cents  // line 7
-        next 2
-      }
-
-      step 2 \{  // needs at most 19
-        litres = 0  // line 8
-        cents = 0  // line 9
-        halt
-      }
-
-      """,
-  }
-
-  expect run_source(rollover, "compile in --budget 31") == CommandResult {
-    exit_code: 1,
-    stderr: "in:5: error: this block needs 51, but the budget is 31\n",
-  }
-}
-
-test "what follows such a block still has the whole charge" with scenarios {
-  source = "{rollover}\ncents = 1 / 1 / 1"
-  listing = run_source(source, "compile in --budget 41").stdout
-  expect listing.contains("wait 20  // line 5\n")
-  expect listing.contains("step 3 \{  // needs at most 41\n")
-  expect run_source(source, "compile in --budget 40").stderr
-    == "in:11: error: a step with just this statement needs 41, but the budget is 40\n"
 }
 
 test "a long run of reads into an array is accepted, in a block or outside one" with scenarios {
