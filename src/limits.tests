@@ -103,3 +103,9 @@ test "so do signs and indexes" with scenarios {
   (open, close) = each(("- ", ""), ("!", ""), ("a[", "]"))
   expect_accepted_if(depth <= 1000, "x = {open.repeat(depth)}x{close.repeat(depth)}")
 }
+
+test "the error points at the value that's inside too many signs" with scenarios {
+  source = "{cost_table()}stored x\nx = {"!".repeat(1000)}x\nx = {"!".repeat(1001)}x\n"
+  expect run_source(source, "compile in --budget 5000")
+    == CommandResult { exit_code: 1, stderr: "in:6:1006: error: this is nested too deeply\n" }
+}

@@ -71,3 +71,67 @@ test "what follows such a block still has the whole charge" with scenarios {
   expect run_source(source, "compile in --budget 40").stderr
     == "in:11: error: a step with just this statement needs 41, but the budget is 40\n"
 }
+
+test "so does a second block" with scenarios {
+  costs = cost_table(budget: 43, saving: 6, has_gauge: true)
+  source = costs + `
+    stored a stored b stored old_a stored old_b
+    together {
+      old_a = a
+      old_b = b
+      a = 0
+      b = 0
+    }
+    together { a = 8 / 4 / 2 }
+    `
+  stdout = costs + `
+    stored a = 0
+    stored b = 0
+    stored old_a = 0
+    stored old_b = 0
+
+    step 1 {  // needs at most 23
+      wait 20  // line 5
+      old_a = a  // line 6
+      old_b = b  // line 7
+      next 2
+    }
+
+    step 2 {  // needs at most 19
+      a = 0  // line 8
+      b = 0  // line 9
+      next 3
+    }
+
+    step 3 {  // needs at most 43
+      wait 31  // line 11
+      a = 8 / 4 / 2  // line 11
+      halt
+    }
+
+    `
+  expect run_source(source, "compile in") == CommandResult { stdout }
+}
+
+test "a statement that's too costly gets the whole program a smaller budget's steps"
+    with scenarios {
+  costs = cost_table(budget: 23)
+  stdout = costs + `
+    stored x = 0
+    stored y = 0
+
+    step 1 {  // needs at most 21
+      y = 2 * 3  // line 6
+      next 2
+    }
+
+    step 2 {  // needs at most 21
+      x = 0  // line 7
+      x = x + 1  // line 8
+      halt
+    }
+
+    `
+  expect run_source("{costs}stored x\nstored y\ny = 2 * 3\nx = 0\nx += 1\n", "compile in")
+    == CommandResult { stdout }
+}

@@ -91,6 +91,39 @@ test "lost readings are listed in the order of the warnings" with scenarios {
   )
 }
 
+test "repeats are listed as they first came, and lost readings still as the warnings are"
+    with scenarios {
+  source = cost_table() + `
+    sensor flow cost 20 unrepeatable
+    action pay() cost 20
+    action ring() cost 20
+    stored litres
+    fn finish() { litres = read(flow); pay() }
+    litres = read(flow)
+    ring()
+    finish()
+    `
+  stdout = """
+                  uninterrupted  interrupted
+    litres                    7            7
+    pay() calls               1            2
+    ring() calls              1            2
+
+    4 power cuts in 17 operations.
+    Both runs reached the end of the program.
+    `ring` on line 10 isn't safe to repeat, but had 1 repeat.
+    `pay` on line 8 isn't safe to repeat, but had 1 repeat.
+    {loss("flow", 8, "1 reading")}{loss("flow", 9, "1 reading")}The stored totals are the same.
+
+    """
+  stderr = action_warning(8, "pay")
+    + sensor_warning(8, "flow")
+    + sensor_warning(9, "flow")
+    + action_warning(10, "ring")
+  expect run_source(source, "replay in --readings day --cut 2,6,10,14", "flow 5 7\n")
+    == CommandResult { stdout, stderr }
+}
+
 test "a cut between a read's save and the read loses nothing" with scenarios {
   source = `stored x = 1 sensor flow cost 1 unrepeatable if x { x = read(flow) }`
   expect not run_with_costs(source, "replay in --readings day --cut 3", "flow 5").stdout
@@ -170,4 +203,24 @@ test "those counts are in the order of the warnings, whichever came first" with 
       + loss("flow", 2, "1 reading")
       + "The stored totals are the same.\n"
   )
+}
+
+test "two actions on a line aren't listed as they were declared, or as they ran" with scenarios {
+  source = cost_table(budget: 41) + `
+    action ring() cost 20
+    action pay() cost 20
+    for i in 0..2 { if i { pay() } else { ring() } }
+    `
+  stdout = """
+                  uninterrupted  interrupted
+    ring() calls              1            1
+    pay() calls               1            1
+
+    4 power cuts in 27 operations.
+    Both runs reached the end of the program.
+    {ran_out("1 time", "pay", 6)}{ran_out("1 time", "ring", 6)}The stored totals are the same.
+
+    """
+  expect run_source(source, "replay in --dark")
+    == CommandResult { stdout, stderr: action_warning(6, "pay") + action_warning(6, "ring") }
 }

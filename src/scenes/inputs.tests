@@ -3,7 +3,7 @@ import server/scenarios { CommandResult }
 import /src/helpers { with_costs }
 import /src/main { run_source, run_with_costs }
 import /src/random_programs { Author }
-import ./samples { gauged_meter, weighing }
+import ./samples { cost_table, gauged_meter, weighing }
 
 test "a file that can't be read is reported" with scenarios {
   expect run_with_costs("", "compile x")
@@ -15,6 +15,29 @@ test "bad readings and bad moments are refused" with scenarios {
   expect run_with_costs(weighing, "replay in --readings day", "probe 1")
     == CommandResult { exit_code: 1, stderr }
   expect run_with_costs(weighing, "replay in --cut {each("0", "1,,2", "soon")}").exit_code == 2
+}
+
+test "every comma in --cut starts another moment" with scenarios {
+  source = cost_table() + `
+    stored litres = 28
+    stored deliveries = 3
+    stored owed[4]
+    deliveries = 0
+    owed[0] = litres / deliveries
+    `
+  stdout = """
+                uninterrupted  interrupted
+    litres                 28           28
+    deliveries              0            0
+    owed[all]               0            0
+
+    1 power cut in 3 operations.
+    The run was over before a cut at 50.
+    Both runs failed on line 8: division by zero.
+    The stored totals are the same.
+
+    """
+  expect run_source(source, "replay in --cut 1,050") == CommandResult { exit_code: 1, stdout }
 }
 
 test "a comment ends at a carriage return" with scenarios {
@@ -88,4 +111,11 @@ test "a mistake in either file of readings names its own file and line" with sce
   expect result.stderr.ends_with(
     "\n{place}: error: `x` isn't a whole number that fits in 32 bits\n"
   )
+}
+
+test "a reading with a fraction is refused" with scenarios {
+  source = cost_table() + `sensor probe cost 20 stored last while true { last = read(probe) }`
+  stderr = "night:2: error: `3.9` isn't a whole number that fits in 32 bits\n"
+  expect run_source(source, both_files, "probe 41\nprobe 39\nprobe 38\n", "probe 40\nprobe 3.9\n")
+    == CommandResult { exit_code: 1, stderr }
 }

@@ -1,7 +1,7 @@
 // A replay's table, trace and verdict, and the ways in which its runs can end.
 import server/scenarios { CommandResult }
-import /src/main { run_with_costs }
-import ./samples { weighing }
+import /src/main { run_source, run_with_costs }
+import ./samples { cost_table, weighing }
 
 test "replay sets the two runs side by side" with scenarios {
   stdout = """
@@ -27,6 +27,22 @@ test "without the saves, the same kind of cut corrupts a total" with scenarios {
   expect result.exit_code == 3
   expect result.stdout.contains("total                   11           15  CORRUPTED\n")
   expect result.stdout.ends_with("THE RUNS DIFFER.\n")
+}
+
+test "only the totals that differ are marked" with scenarios {
+  source = cost_table() + "stored litres\nstored loads[3]\nlitres += 12\nloads[1] += 1\n"
+  stdout = """
+              uninterrupted  interrupted
+    litres               12           24  CORRUPTED
+    loads[1]              1            1
+
+    1 power cut in 6 operations.
+    Both runs reached the end of the program.
+    THE RUNS DIFFER.
+
+    """
+  expect run_source(source, "replay in --cut 2 --without-saves")
+    == CommandResult { exit_code: 3, stdout }
 }
 
 test "--dark runs on one charge at a time" with scenarios {

@@ -63,6 +63,16 @@ test "warnings are in line order, with actions first and then sensors as declare
       + sensor_warning(3, "water")
 }
 
+test "actions that share a line are in the order of the printed program" with scenarios {
+  // A reading ends its step, so `b` is printed in a later one than `a`.
+  source = `
+    stored x sensor probe cost 1 action b() cost 1 action a() cost 1
+    if x { x = read(probe); b() } else { a() }
+    `
+  expect run_with_costs(source, "compile in").stderr
+    == action_warning(2, "a") + action_warning(2, "b")
+}
+
 test "a warning in a block says that the charge can't run out there" with scenarios {
   command = each("compile", "replay")
   expect run_source(gauged_meter, "{command} in").stderr
