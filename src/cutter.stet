@@ -48,7 +48,7 @@ type Cutter {
   // These narrow the search for a smaller budget.
   fullest: Int = 0,  // Each budget from this up to `budget` ends the steps in the same places.
   least_budget: Int = 0,  // Once something is too costly, no budget below this could work.
-  assigned_at: Map<Variable, Int> = Map(),  // the progress just before each was last set whole
+  assigned_at: Map<Variable, Int> = Map(),  // the most progress at which each was set whole
 }
 
 pub fn cut(program: Program) -> List<Step> fails TooCostly | TooDeep {
@@ -181,7 +181,8 @@ fn Cutter.add(edit self, kind: Kind, line: Int, take ends: Ends) -> OpenStep {
 
   @fullest = max(@fullest, needs)
   if kind is :assign(place, _) and place.variable.length == 1 {
-    @assigned_at[place.variable] = open.progress
+    edit furthest = @assigned_at.get_or_insert(place.variable, 0)
+    furthest = max(furthest, open.progress)
   }
 
   instruction.saves = open.usage.must_save(kind)

@@ -72,6 +72,13 @@ test "a larger budget doesn't part a statement from the write that spares it a s
   expect outline(source, 26) == "23: 2 3 >1 | 26: 4 >end"
 }
 
+test "nor does a write in an arm that never reaches the statement hide that one" {
+  dead_end = each("x = 0; break", `while true { x = 0 }`)
+  source =
+    "stored x stored y while true \{ if y \{ y = 1 * 1\nx = 0 } else \{ {dead_end} }\nx += 1 }"
+  expect outline(source, 25) == outline(source, 24)
+}
+
 test "a branch costs as much as its costlier arm" {
   source = `
     if 1 {
@@ -203,8 +210,16 @@ fn crowded_statements(edit rng: random.Rng, depth: Int, is_together: Bool) -> Te
   text
 }
 
+// A statement that one arm of a branch may spare its save, while the other arm leaves the loop.
+fn forked_statements(edit rng: random.Rng) -> Text {
+  parts = List.filled_by(5, _ => crowded_statements(edit rng, 0, false))
+  (going_on, leaving) = ("\{ {parts[0]} x = 0 {parts[1]} }", "\{ {parts[2]} x = 0; break }")
+  arms = if rng.below(4) == 0 { "{leaving} else {going_on}" } else { "{going_on} else {leaving}" }
+  "while true \{ {parts[3]} if y {arms} {parts[4]} x += 1 }"
+}
+
 // Saving may cost next to nothing, or much more than a statement.
-fn crowded_program(seed: Int) -> Program {
+fn crowded_program(seed: Int, is_forked: Bool) -> Program {
   var rng = random.new(seed)
   parser.parse("""
     budget 0 headroom {rng.below(2) * rng.below(12)}
@@ -213,7 +228,7 @@ fn crowded_program(seed: Int) -> Program {
     cost save {rng.below(20)}, restore {rng.below(20)}
     stored x stored y stored z stored a[2] action ring() cost 2
     fn copy_and_zero() \{ z = x; y = 1; x = 0 }
-    {crowded_statements(edit rng, 2, false)}
+    {if is_forked { forked_statements(edit rng) } else { crowded_statements(edit rng, 2, false) }}
     """)
 }
 
@@ -228,10 +243,12 @@ fn is_accepted(program: Program) -> Bool {
 
 test "a program that's accepted at one budget is accepted at every larger one" (seed: Int) {
   set_time_limit(120s)
-  var program = crowded_program(seed), was_accepted = false
-  for budget in 0..120 {
-    program.board.budget = budget
-    if was_accepted { expect is_accepted(program) } else { was_accepted = is_accepted(program) }
+  for is_forked in [false, true] {
+    var program = crowded_program(seed, is_forked), was_accepted = false
+    for budget in 0..120 {
+      program.board.budget = budget
+      if was_accepted { expect is_accepted(program) } else { was_accepted = is_accepted(program) }
+    }
   }
 }
 
