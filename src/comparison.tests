@@ -1,10 +1,11 @@
 // Checks the whole compiler on made-up programs, against a run of their source.
-import ./cutter { TooCostly }
+import ./cutter
 import ./hazards
 import ./helpers { with_costs }
 import ./parser
 import ./random_programs { Author }
 import ./runs { ActionCall }
+import ./search { TooCostly }
 
 const limit = 1_000_000
 

@@ -1,9 +1,7 @@
 // Cuts a program into steps. It adds statements to the current step until the next one wouldn't
 // fit. A step also ends at a reading or an action, at the top of a loop, and where paths from
-// different steps meet. A `together` block has steps of its own.
-//
-// A step that ends sooner can spare a save, so a cut for a smaller budget may work where this one
-// doesn't. Its steps fit the larger charge too, so nothing is refused until those have been tried.
+// different steps meet. A `together` block has steps of its own, and is all that "block" means
+// here.
 import ./blocks
 import ./energy
 import ./expressions { Expression, Variable }
@@ -11,16 +9,12 @@ import ./fidelity
 import ./hazards
 import ./program { Board, Program, Statement, max_nesting }
 import ./saving { Usage }
+import ./search { Overrun, TooCostly }
 import ./steps { Instruction, Kind, Needs, Outside, Step }
 
 // Placing a step's saves, and checking them, takes time that grows with the square of its length.
 // So a step takes no more statements once it has this many instructions, whatever the budget.
 const long_step = 1000
-
-// What exceeds the budget: a step with no statement or with just one, or a whole `together` block.
-pub type Work = empty_step | statement(line: Int) | block(line: Int)
-
-pub data TooCostly { work: Work, needs: Int }
 
 // A step that can take more code. `used` is for the costliest path to that point, and always leaves
 // room for a commit. `progress` is for the costliest path from the program's start, counting only
@@ -37,19 +31,25 @@ fn Ends.progress(self) -> Int {
   max(@open?.progress else 0, @exits.map(exit => exit.progress).max() else 0)
 }
 
+// Makes one attempt, with one budget, at either the whole program or one block.
 type Cutter {
   board: read Board,
   procedures: [List<Statement>],
   budget: Int,
+  is_together: Bool = false,  // It's cutting a block.
   steps: List<Step> = [],
   breaks: List<LooseExit> = [],  // out of the loops that are being cut
-  is_together: Bool = false,     // A `together` block is being cut.
+  has_retried_a_block: Bool = false,
 
   // These narrow the search for a smaller budget.
   fullest: Int = 0,  // Each budget from this up to `budget` ends the steps in the same places.
-  least_budget: Int = 0,  // Once something is too costly, no budget below this could work.
   assigned_at: Map<Variable, Int> = Map(),  // the most progress at which each was set whole
 }
+
+type ProgramCut { steps: List<Step>, has_retried_a_block: Bool }
+
+// A block's steps, numbered from 0, and the charge that it needs.
+type BlockCut { steps: List<Step>, exits: List<LooseExit>, needs: Int }
 
 pub fn cut(program: Program) -> List<Step> fails TooCostly | TooDeep {
   claim if succeeds {
@@ -89,51 +89,21 @@ fn propose_steps(program: Program) -> List<Step> {
   needs = costs.of(:wake) + costs.of(:commit)
   if needs > program.board.budget { fail TooCostly { work: :empty_step, needs } }
 
-  var cutter = Cutter {
-    board: program.board,
-    procedures: program.procedures,
-    budget: program.board.budget,
+  found = cut_program(program, program.board.budget) catch Overrun(overrun) {
+    search.retry(overrun, budget => cut_program(program, budget)) else fail overrun.problem
   }
 
-  cutter.whole(program.body) catch TooCostly(problem) {
-    budget = cutter.smaller_budget(trial => trial.whole(program.body)) else fail problem
-    var tighter = cutter.afresh(budget)
-    tighter.whole(program.body)
-    return tighter.steps
-  }
-
-  cutter.steps
+  found.steps
 }
 
-fn Cutter.afresh(self, budget: Int) -> Cutter {
-  Cutter { board: @board, procedures: @procedures, budget }
+fn cut_program(program: Program, budget: Int) -> ProgramCut {
+  var cutter = Cutter { board: program.board, procedures: program.procedures, budget }
+  start = Ends { open: cutter.start_step(Ends {}) }
+  _ = cutter.close(cutter.statements(program.body, start))  // A loose exit ends the program.
+  ProgramCut { steps: cutter.steps, has_retried_a_block: cutter.has_retried_a_block }
 }
 
-// This cutter has found something too costly. Returns the largest smaller budget on which a new one
-// can do the work.
-fn Cutter.smaller_budget(self, work: fn(edit Cutter) fails TooCostly | TooDeep) -> Int? {
-  var budget = @fullest - 1, least = @least_budget
-  while budget >= least {
-    var trial = @afresh(budget)
-    work(edit trial) catch failure {
-      if failure is TooDeep(_) { return none }  // No budget would help.
-      budget = trial.fullest - 1
-      least = max(least, trial.least_budget)
-      continue
-    }
-
-    return budget
-  }
-
-  none
-}
-
-fn Cutter.whole(edit self, body: [Statement]) {
-  start = Ends { open: @start_step(Ends {}) }
-  _ = @close(@block(body, start))  // An exit that's left loose ends the program.
-}
-
-fn Cutter.block(edit self, body: [Statement], take ends: Ends) -> Ends {
+fn Cutter.statements(edit self, body: [Statement], take ends: Ends) -> Ends {
   max_depth max_nesting + 1  // The program's body isn't nested. The parser doesn't count calls.
 
   for statement in body {
@@ -153,7 +123,7 @@ fn Cutter.statement(edit self, statement: Statement, take ends: Ends) -> Ends {
     :branch(condition, then, otherwise) => @branch(condition, then, otherwise, line, ends)
     :repeat(condition, body) => @repeat(condition, body, line, ends)
     :together(body) => @together(body, line, ends)
-    :call(procedure) => @block(@procedures[procedure], ends)
+    :call(procedure) => @statements(@procedures[procedure], ends)
     :leave_loop => {
       @breaks.append(@close(ends))
       Ends {}
@@ -175,8 +145,11 @@ fn Cutter.add(edit self, kind: Kind, line: Int, take ends: Ends) -> OpenStep {
 
   needs = @needs(open, instruction)
   if needs > @budget {
-    @least_budget = min(needs, @least_without_save(open, instruction) else needs)
-    fail TooCostly { work: :statement(line), needs }
+    fail Overrun {
+      problem: TooCostly { work: :statement(line), needs },
+      least: min(needs, @least_without_save(open, instruction) else needs),
+      most: @fullest - 1,
+    }
   }
 
   @fullest = max(@fullest, needs)
@@ -267,14 +240,14 @@ fn Cutter.branch(
 ) -> Ends {
   open = @add(:branch(condition, 0), line, ends)
   var jump: Size = @steps[open.step].code.size - 1
-  first = @block(then, Ends { open })
+  first = @statements(then, Ends { open })
   if not otherwise.is_empty() {
     over_second = @add_free(open.step, :otherwise(0))
     @land_jump(open.step, jump)
     jump = over_second
   }
 
-  second = @block(otherwise, Ends { open })
+  second = @statements(otherwise, Ends { open })
   @land_jump(open.step, jump)
   _ = @add_free(open.step, :end_branch)
   @join(first, second)
@@ -301,77 +274,82 @@ fn Cutter.repeat(
   outer_breaks = @breaks.size
   top = @start_step(ends)
   if condition is :number(value) and value != 0 {
-    @connect(@block(body, Ends { open: top }), top.step)
+    @connect(@statements(body, Ends { open: top }), top.step)
     return Ends { exits: @breaks.split_off(outer_breaks) }
   }
 
   open = @add(:branch(condition, 0), line, Ends { open: top })
-  @connect(@block(body, Ends { open }), top.step)
+  @connect(@statements(body, Ends { open }), top.step)
   @land_jump(top.step, 0)
   _ = @add_free(top.step, :end_branch)
   Ends { open, exits: @breaks.split_off(outer_breaks) }
 }
 
 fn Cutter.together(edit self, body: [Statement], line: Int, take ends: Ends) -> Ends {
-  if @is_together { return @block(body, ends) }
+  if @is_together { return @statements(body, ends) }
   open = @start_step(ends)
-  (exits, _) = @outer_block(body, line, open) catch TooCostly(_) {
-    budget = @smaller_budget(trial => { _ = trial.lone_block(body, line) }) else {
+  block = @cut_block(body, line, @budget) catch Overrun(overrun) {
+    @has_retried_a_block = true
+    search.retry(overrun, budget => @cut_block(body, line, budget)) else {
       // Steps that ended for lack of charge add commits that a large enough budget wouldn't need.
-      var ample = @afresh(Int.max_value())
-      needs = ample.lone_block(body, line)
-      @least_budget = needs
+      needs = @cut_block(body, line, Int.max_value()).needs
       fail TooCostly { work: :block(line), needs }
     }
-
-    @steps.truncate(open.step)
-    @steps.push(Step {})
-    outer_budget = replace(edit @budget, budget)
-    cut_again = @outer_block(body, line, open)
-    @budget = outer_budget
-    cut_again
   }
 
-  Ends { exits }
+  @place_block(block, open)
 }
 
-// Cuts a `together` block with nothing around it, and returns the charge that it needs.
-fn Cutter.lone_block(edit self, body: [Statement], line: Int) -> Int {
-  @outer_block(body, line, @start_step(Ends {})).1
-}
-
-// Cuts a `together` block that isn't in another, from an empty step. Returns its exits, and the
-// charge that it needs.
-fn Cutter.outer_block(
-  edit self,
-  body: [Statement],
-  line: Int,
-  take open: OpenStep,
-) -> (List<LooseExit>, Int) {
-  first = open.step
-  @steps[first].role = :first(line, Needs {})
-  starting = energy.for_starting(@steps[first].role, @board.costs)
+// Cuts a block that isn't in another. Nothing around it shares its steps, so it gets a new cutter,
+// whose budget may be another.
+fn Cutter.cut_block(self, body: [Statement], line: Int, budget: Int) -> BlockCut {
+  var cutter = Cutter { board: @board, procedures: @procedures, budget, is_together: true }
+  var open = cutter.start_step(Ends {})
+  cutter.steps[0].role = :first(line, Needs {})
+  starting = energy.for_starting(cutter.steps[0].role, @board.costs)
   open.used = starting
-
-  @is_together = true
-  ends = @block(body, Ends { open })
-  statements = ends.progress() - open.progress
-  exits = @close(ends)
-  @is_together = false
+  ends = cutter.statements(body, Ends { open })
+  statements = ends.progress()
+  exits = cutter.close(ends)
 
   // A block has no loops, so each of its steps leads only to later ones.
-  for step in reverse first + 1..@steps.size { @steps[step].role = :later(@needs_from(step)) }
-  whole = @needs_from(first)
-  @steps[first].role = :first(line, whole)
+  for step in reverse 1..cutter.steps.size {
+    cutter.steps[step].role = :later(cutter.needs_from(step))
+  }
+
+  whole = cutter.needs_from(0)
+  cutter.steps[0].role = :first(line, whole)
 
   // A full charge has to pass the `wait`, or the controller would sleep for ever.
   needs = starting + max(whole.with_restoring, energy.to_wait_for(whole, @board))
-  if needs > @budget {
-    @least_budget = starting + statements + @board.costs.of(:commit) + @board.headroom
-    fail TooCostly { work: :block(line), needs }
+  if needs > budget {
+    fail Overrun {
+      problem: TooCostly { work: :block(line), needs },
+      least: starting + statements + @board.costs.of(:commit) + @board.headroom,
+      most: cutter.fullest - 1,
+    }
   }
 
-  (exits, needs)
+  BlockCut { steps: cutter.steps, exits, needs }
+}
+
+// Puts a block's steps in place of the last step, which is empty, and numbers them to match.
+fn Cutter.place_block(edit self, take block: BlockCut, open: OpenStep) -> Ends {
+  first = open.step
+  for edit step in block.steps {
+    for edit instruction in step.code {
+      if edit instruction.kind is :exit(_, some(next)) { next += first }
+    }
+  }
+
+  for edit exit in block.exits {
+    exit.step += first
+    exit.progress += open.progress
+  }
+
+  @steps.truncate(first)
+  @steps.append(take block.steps)
+  Ends { exits: block.exits }
 }
 
 fn Cutter.needs_from(self, step: Size) -> Needs {

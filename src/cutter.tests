@@ -256,20 +256,19 @@ test "headroom changes no step, unless a smaller budget has to be tried" (seed: 
   var author = Author.new(seed, has_blocks: true)
   var program = parser.parse(with_costs(author.source(), budget: 20 + author.below(200)))
   loop {
-    var cutter = Cutter {
-      board: program.board,
-      procedures: program.procedures,
-      budget: program.board.budget,
-    }
+    found = cut_program(program, program.board.budget) catch failure {
+      program.board.budget = match failure {
+        Overrun(overrun) => overrun.problem.needs
+        TooCostly(problem) => problem.needs
+        TooDeep(too_deep) => fail too_deep
+      }
 
-    cutter.whole(program.body) catch TooCostly(problem) {
-      program.board.budget = problem.needs
       continue
     }
 
-    was_too_costly = cutter.least_budget > 0
-    without = Program { ..program, board: Board { ..program.board, headroom: 0 } }
-    expect was_too_costly or cut(without) == cut(program)
+    var without = copy program
+    without.board.headroom = 0
+    expect found.has_retried_a_block or cut(without) == cut(program)
     return
   }
 }

@@ -4,7 +4,7 @@ import io
 import system
 import ./blocks
 import ./comparison { Comparison, GivenUp }
-import ./cutter { TooCostly }
+import ./cutter
 import ./energy
 import ./fidelity
 import ./flags
@@ -13,6 +13,7 @@ import ./parser
 import ./program { Board, Energy, Program }
 import ./readings { Readings }
 import ./replay
+import ./search { TooCostly }
 import ./steps { Step }
 import ./supply { Weather }
 import ./timeline

@@ -2,6 +2,7 @@ import ./cutter
 import ./helpers { with_costs }
 import ./listing
 import ./parser
+import ./search { TooCostly }
 
 // Returns what each step saves, in order, with `|` between steps.
 fn saves(source: Str, budget: Int = 1000) -> Text {
@@ -52,4 +53,4 @@ test "a commit between the read and the write makes the save needless" {
   expect saves("y = x; x = 0", budget: 26) == "|"
 }
 
-expect saves("x += 1", budget: 25) fails cutter.TooCostly { work: :statement(1), needs: 26 }
+expect saves("x += 1", budget: 25) fails TooCostly { work: :statement(1), needs: 26 }
