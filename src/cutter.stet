@@ -4,32 +4,30 @@
 // here.
 import ./blocks
 import ./energy
-import ./expressions { Expression, Variable }
+import ./expressions { Expression }
 import ./fidelity
 import ./hazards
 import ./program { Board, Program, Statement, max_nesting }
 import ./saving { Usage }
-import ./search { Overrun, TooCostly }
+import ./search { Overrun, TooCostly, Work }
 import ./steps { Instruction, Kind, Needs, Outside, Step }
+import ./trail { Trail }
 
 // Placing a step's saves, and checking them, takes time that grows with the square of its length.
 // So a step takes no more statements once it has this many instructions, whatever the budget.
 const long_step = 1000
 
 // A step that can take more code. `used` is for the costliest path to that point, and always leaves
-// room for a commit. `progress` is for the costliest path from the program's start, counting only
-// the statements themselves, so it's the same however the program is cut.
-type OpenStep { step: Size, used: Int, usage: Usage, progress: Int }
+// room for a commit.
+type OpenStep { step: Size, used: Int, usage: Usage }
 
 // An exit whose next step isn't known yet.
-type LooseExit { step: Size, at: Size, progress: Int }
+type LooseExit { step: Size, at: Size }
 
 // All the ways to reach the next statement.
 type Ends { open: OpenStep? = none, exits: List<LooseExit> = [] }
 
-fn Ends.progress(self) -> Int {
-  max(@open?.progress else 0, @exits.map(exit => exit.progress).max() else 0)
-}
+fn Ends.is_unreachable(self) -> Bool { @open is none and @exits.is_empty() }
 
 // Makes one attempt, with one budget, at either the whole program or one block.
 type Cutter {
@@ -41,9 +39,9 @@ type Cutter {
   breaks: List<LooseExit> = [],  // out of the loops that are being cut
   has_retried_a_block: Bool = false,
 
-  // These narrow the search for a smaller budget.
-  fullest: Int = 0,  // Each budget from this up to `budget` ends the steps in the same places.
-  assigned_at: Map<Variable, Int> = Map(),  // the most progress at which each was set whole
+  // These are only for an Overrun.
+  fullest: Int = 0,  // the most that any step needs so far
+  trail: Trail = Trail.new(),
 }
 
 type ProgramCut { steps: List<Step>, has_retried_a_block: Bool }
@@ -107,7 +105,7 @@ fn Cutter.statements(edit self, body: [Statement], take ends: Ends) -> Ends {
   max_depth max_nesting + 1  // The program's body isn't nested. The parser doesn't count calls.
 
   for statement in body {
-    if ends.open is none and ends.exits.is_empty() { break }  // The rest can never run.
+    if ends.is_unreachable() { break }
     ends = @statement(statement, ends)
   }
 
@@ -116,7 +114,7 @@ fn Cutter.statements(edit self, body: [Statement], take ends: Ends) -> Ends {
 
 fn Cutter.statement(edit self, statement: Statement, take ends: Ends) -> Ends {
   line = statement.line
-  match statement.kind {
+  after = match statement.kind {
     :assign(place, value) => Ends { open: @add(:assign(place, value), line, ends) }
     :sense(place, sensor) => @add_exit(:sense(place, sensor), line, ends)
     :act(action, arguments) => @add_exit(:act(action, arguments), line, ends)
@@ -129,6 +127,11 @@ fn Cutter.statement(edit self, statement: Statement, take ends: Ends) -> Ends {
       Ends {}
     }
   }
+
+  // At no budget can a write in or before a loop or a block spare a save after it. So on the trail,
+  // each counts as a whole charge.
+  if statement.kind is :repeat(_, _) | :together(_) and not @is_together { @trail.spend(@budget) }
+  after
 }
 
 // Adds an instruction to the open step, or else to a new one.
@@ -145,23 +148,14 @@ fn Cutter.add(edit self, kind: Kind, line: Int, take ends: Ends) -> OpenStep {
 
   needs = @needs(open, instruction)
   if needs > @budget {
-    fail Overrun {
-      problem: TooCostly { work: :statement(line), needs },
-      least: min(needs, @least_without_save(open, instruction) else needs),
-      most: @fullest - 1,
-    }
+    fail @overrun(:statement(line), needs, least: @least_for_statement(instruction, needs))
   }
 
   @fullest = max(@fullest, needs)
-  if kind is :assign(place, _) and place.variable.length == 1 {
-    edit furthest = @assigned_at.get_or_insert(place.variable, 0)
-    furthest = max(furthest, open.progress)
-  }
-
+  @trail.add(instruction)
   instruction.saves = open.usage.must_save(kind)
   open.usage.record(kind)
   open.used += energy.with_saving(instruction, @board.costs)
-  open.progress += instruction.energy
   @steps[open.step].code.push(instruction)
   open
 }
@@ -173,16 +167,9 @@ fn Cutter.needs(self, open: OpenStep, instruction: Instruction) -> Int {
   open.used + energy.with_saving(as_placed, @board.costs) + @board.costs.of(:commit)
 }
 
-// An instruction is spared its save in a step that has already set its variable. Such a step holds
-// all that came since, so this returns the least that it could cost.
-fn Cutter.least_without_save(self, open: OpenStep, instruction: Instruction) -> Int? {
-  since = open.progress - try @assigned_at.get((try instruction.kind.target()).variable)
-  @board.costs.of(:wake) + max(since, 0) + instruction.energy + @board.costs.of(:commit)
-}
-
 fn Cutter.add_exit(edit self, outside: Outside, line: Int, take ends: Ends) -> Ends {
-  OpenStep { step, progress, .. } = @add(:exit(outside, none), line, ends)
-  Ends { exits: [LooseExit { step, at: @steps[step].code.size - 1, progress }] }
+  step = @add(:exit(outside, none), line, ends).step
+  Ends { exits: [LooseExit { step, at: @steps[step].code.size - 1 }] }
 }
 
 // Adds an instruction that stands for no statement, and returns its position.
@@ -204,7 +191,7 @@ fn Cutter.land_jump(edit self, step: Size, at: Size) {
 fn Cutter.close(edit self, take ends: Ends) -> List<LooseExit> {
   if ends.open is some(open) {
     at = @add_free(open.step, :exit(:nothing, none))
-    ends.exits.push(LooseExit { step: open.step, at, progress: open.progress })
+    ends.exits.push(LooseExit { step: open.step, at })
   }
 
   ends.exits
@@ -224,10 +211,9 @@ fn Cutter.start_step(edit self, take ends: Ends) -> OpenStep {
   }
 
   step = @steps.size
-  progress = ends.progress()
   @connect(ends, step)
   @steps.push(Step {})
-  OpenStep { step, used: @board.costs.of(:wake), usage: Usage.new(), progress }
+  OpenStep { step, used: @board.costs.of(:wake), usage: Usage.new() }
 }
 
 fn Cutter.branch(
@@ -240,24 +226,32 @@ fn Cutter.branch(
 ) -> Ends {
   open = @add(:branch(condition, 0), line, ends)
   var jump: Size = @steps[open.step].code.size - 1
-  first = @statements(then, Ends { open })
+  (first, first_energy) = @arm(then, open)
   if not otherwise.is_empty() {
     over_second = @add_free(open.step, :otherwise(0))
     @land_jump(open.step, jump)
     jump = over_second
   }
 
-  second = @statements(otherwise, Ends { open })
+  (second, second_energy) = @arm(otherwise, open)
   @land_jump(open.step, jump)
   _ = @add_free(open.step, :end_branch)
+  @trail.spend(max(first_energy, second_energy))
   @join(first, second)
+}
+
+// Cuts one arm of a branch. Returns its ends, and the energy that it would add to the trail.
+fn Cutter.arm(edit self, body: [Statement], take open: OpenStep) -> (Ends, Int) {
+  fork = @trail.fork()
+  ends = @statements(body, Ends { open })
+  spent = @trail.end_arm(fork, goes_on: not ends.is_unreachable())
+  (ends, spent)
 }
 
 fn Cutter.join(edit self, take first: Ends, take second: Ends) -> Ends {
   if edit first.open is some(a) and second.open is some(b) {
     if a.step != b.step { return Ends { exits: @close(first) + @close(second) } }
     a.used = max(a.used, b.used)
-    a.progress = max(a.progress, b.progress)
     a.usage.merge(b.usage)
   }
 
@@ -287,7 +281,7 @@ fn Cutter.repeat(
 
 fn Cutter.together(edit self, body: [Statement], line: Int, take ends: Ends) -> Ends {
   if @is_together { return @statements(body, ends) }
-  open = @start_step(ends)
+  first = @start_step(ends).step
   block = @cut_block(body, line, @budget) catch Overrun(overrun) {
     @has_retried_a_block = true
     search.retry(overrun, budget => @cut_block(body, line, budget)) else {
@@ -297,7 +291,7 @@ fn Cutter.together(edit self, body: [Statement], line: Int, take ends: Ends) -> 
     }
   }
 
-  @place_block(block, open)
+  @place_block(block, first)
 }
 
 // Cuts a block that isn't in another. Nothing around it shares its steps, so it gets a new cutter,
@@ -308,9 +302,7 @@ fn Cutter.cut_block(self, body: [Statement], line: Int, budget: Int) -> BlockCut
   cutter.steps[0].role = :first(line, Needs {})
   starting = energy.for_starting(cutter.steps[0].role, @board.costs)
   open.used = starting
-  ends = cutter.statements(body, Ends { open })
-  statements = ends.progress()
-  exits = cutter.close(ends)
+  exits = cutter.close(cutter.statements(body, Ends { open }))
 
   // A block has no loops, so each of its steps leads only to later ones.
   for step in reverse 1..cutter.steps.size {
@@ -323,30 +315,21 @@ fn Cutter.cut_block(self, body: [Statement], line: Int, budget: Int) -> BlockCut
   // A full charge has to pass the `wait`, or the controller would sleep for ever.
   needs = starting + max(whole.with_restoring, energy.to_wait_for(whole, @board))
   if needs > budget {
-    fail Overrun {
-      problem: TooCostly { work: :block(line), needs },
-      least: starting + statements + @board.costs.of(:commit) + @board.headroom,
-      most: cutter.fullest - 1,
-    }
+    fail cutter.overrun(:block(line), needs, least: cutter.least_for_block(starting))
   }
 
   BlockCut { steps: cutter.steps, exits, needs }
 }
 
 // Puts a block's steps in place of the last step, which is empty, and numbers them to match.
-fn Cutter.place_block(edit self, take block: BlockCut, open: OpenStep) -> Ends {
-  first = open.step
+fn Cutter.place_block(edit self, take block: BlockCut, first: Size) -> Ends {
   for edit step in block.steps {
     for edit instruction in step.code {
       if edit instruction.kind is :exit(_, some(next)) { next += first }
     }
   }
 
-  for edit exit in block.exits {
-    exit.step += first
-    exit.progress += open.progress
-  }
-
+  for edit exit in block.exits { exit.step += first }
   @steps.truncate(first)
   @steps.append(take block.steps)
   Ends { exits: block.exits }
@@ -355,4 +338,23 @@ fn Cutter.place_block(edit self, take block: BlockCut, open: OpenStep) -> Ends {
 fn Cutter.needs_from(self, step: Size) -> Needs {
   energy.needs_in_block(@steps[step].code, @steps, @board)
     else panic("every path through a step commits")
+}
+
+// The budget only decides whether a statement fits, and all that did would still fit `fullest`. So
+// every budget from that up to this one makes the same steps, and fails too.
+fn Cutter.overrun(self, work: Work, needs: Int, least: Int) -> Overrun {
+  Overrun { problem: TooCostly { work, needs }, least, most: @fullest - 1 }
+}
+
+// This instruction `needs` too much in a step of its own. Sharing a step only adds to that, unless
+// it spares the instruction its save.
+fn Cutter.least_for_statement(self, instruction: Instruction, needs: Int) -> Int {
+  before = @trail.least_to_spare(instruction) else return needs
+  min(needs, @board.costs.of(:wake) + before + instruction.energy + @board.costs.of(:commit))
+}
+
+// However the block is cut, its `wait` is for its costliest path, at least one commit and the
+// headroom, and a full charge has to pass that after `starting`.
+fn Cutter.least_for_block(self, starting: Int) -> Int {
+  starting + @trail.spent + @board.costs.of(:commit) + @board.headroom
 }

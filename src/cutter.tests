@@ -252,6 +252,24 @@ test "a program that's accepted at one budget is accepted at every larger one" (
   }
 }
 
+test "no budget works that an overrun rules out" (seed: Int, is_forked: Bool) {
+  set_time_limit(120s)
+  program = crowded_program(seed, is_forked)
+  costs = program.board.costs
+  var working = List<Int>()
+  for budget in costs.of(:wake) + costs.of(:commit)..60 {
+    _ = cut_program(program, budget) catch failure {
+      expect working.all(smaller => {
+        failure is Overrun(overrun) and overrun.least <= smaller <= overrun.most
+      })
+
+      continue
+    }
+
+    working.push(budget)
+  }
+}
+
 test "headroom changes no step, unless a smaller budget has to be tried" (seed: Int) {
   var author = Author.new(seed, has_blocks: true)
   var program = parser.parse(with_costs(author.source(), budget: 20 + author.below(200)))
