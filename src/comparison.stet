@@ -4,7 +4,6 @@ import ./blocks
 import ./chain { State }
 import ./expressions { Variable }
 import ./fidelity
-import ./flags { Flag }
 import ./machine
 import ./meaning
 import ./memory { Cell, word_at }
@@ -15,29 +14,13 @@ import ./replay
 import ./runs { Ending, Outcome, TooLong, World, initial_memory }
 import ./steps { Step }
 import ./supply { Entry, Weather }
-
-// One number from each run.
-pub data Pair { uninterrupted: Int = 0, interrupted: Int = 0 }
+import ./tally { Pair, Tally }
 
 pub data Comparison {
   uninterrupted: Outcome,
   interrupted: Outcome,
   tally: Tally,
   late_cuts: List<Int>,  // The run was over before these.
-}
-
-pub data Tally {
-  calls: List<Pair>,                // of each action
-  repeats: Map<Flag, Int> = Map(),  // of the actions that aren't repeatable
-  cut_count: Int = 0,
-  sleep_count: Int = 0,
-  operation_count: Int = 0,
-  uncommitted: Set<Flag> = Set(),  // the flagged actions that were done since the last commit
-  lost_readings: Map<Flag, Int> = Map(),
-  reading_at_risk: Flag? = none,  // a flagged read that's neither committed nor lost yet
-
-  // How often the charge ran out during each flagged action and read, in the order of the warnings.
-  half_done: Map<Flag, Int> = Map(),
 }
 
 pub type Run = uninterrupted | interrupted
@@ -67,20 +50,16 @@ pub fn compare(
   claim (fails GivenUp { run: :uninterrupted }) == (source.flow is :unfinished)
 
   board = program.board
-  var tally = Tally {
-    calls: List.filled(board.actions.size, Pair {}),
-    half_done: Map.of(flags.in_steps(steps, board), flag => (flag, 0)),
-  }
-
+  var tally = Tally.new(board, steps)
   var waiting = Set.of(weather.cuts)
   uninterrupted = plain.run(program, readings, max_operations, call => {
-    tally.calls[call.action].uninterrupted += 1
+    tally.count_uninterrupted(call)
   }) catch TooLong(_) {
     fail GivenUp { run: :uninterrupted }
   }
 
   interrupted = replay.run(board, steps, readings, weather, max_operations, entry => {
-    tally.count(entry, board, steps)
+    tally.count_interrupted(entry, board, steps)
     if entry.happening is :power_cut(_) { waiting.swap_remove(entry.moment) }
     observe(entry)
   }) catch TooLong(_) {
@@ -98,35 +77,6 @@ pub fn compare(
   }
 
   Comparison { uninterrupted, interrupted, tally, late_cuts: waiting.keys().sorted() }
-}
-
-fn Tally.count(edit self, entry: Entry, board: Board, steps: [Step]) {
-  @operation_count = entry.moment
-  match entry.happening {
-    :power_cut(during) => {
-      @cut_count += 1
-      if during is some(:perform(at, _))
-          and flags.flag_for(steps[entry.step].code[at], board) is some(flag) {
-        @half_done.increment(flag)
-      }
-
-      if @reading_at_risk.take() is some(flag) { @lost_readings.increment(flag) }
-    }
-    :sleep => @sleep_count += 1
-    :operation(:commit(_)) => {
-      @uncommitted.clear()
-      @reading_at_risk = none
-    }
-    // A read is a write, and the last thing that its step does before the commit.
-    :operation(:perform(at, :write(_, _))) =>
-      @reading_at_risk = flags.flag_for(steps[entry.step].code[at], board)
-    :operation(:perform(at, :act(call))) => {
-      @calls[call.action].interrupted += 1
-      flag = flags.flag_for(steps[entry.step].code[at], board)
-      if flag is some(unsafe) and not @uncommitted.add(unsafe) { @repeats.increment(unsafe) }
-    }
-    else => {}
-  }
 }
 
 // Lists every stored variable, and the elements of arrays that aren't 0 in both runs.
@@ -233,21 +183,23 @@ fn Comparison.details(self, board: Board) -> Text {
     text.add("The interrupted run {describe(@interrupted.ending, board)}.\n")
   }
 
-  for flag, count in @tally.half_done {
-    if count == 0 { continue }
+  for flag in @tally.in_warning_order {
+    count = @tally.half_done.get(flag) else continue
     work = "`{flag.name(board)}` on line {flag.line}, which isn't safe to repeat"
     text.add("The charge ran out {count.with_noun("time")} during {work}.\n")
   }
 
-  for flag, count in @tally.repeats {
+  for flag in @tally.by_first_repeat {
+    count = @tally.repeats[flag]
     name = flag.name(board)
     text.add(
       "`{name}` on line {flag.line} isn't safe to repeat, but had {count.with_noun("repeat")}.\n"
     )
   }
 
-  for flag in @tally.lost_readings.keys().sorted_by(flag => flag.order()) {
-    loss = "a real controller would have lost {@tally.lost_readings[flag].with_noun("reading")}"
+  for flag in @tally.in_warning_order {
+    count = @tally.lost_readings.get(flag) else continue
+    loss = "a real controller would have lost {count.with_noun("reading")}"
     text.add("`{flag.name(board)}` on line {flag.line} is unrepeatable, so {loss}.\n")
   }
 

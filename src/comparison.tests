@@ -1,5 +1,6 @@
 // Checks the whole compiler on made-up programs, against a run of their source.
 import ./cutter
+import ./flags { Flag }
 import ./hazards
 import ./helpers { with_costs }
 import ./parser
@@ -134,7 +135,7 @@ test "headroom changes no stored total" (seed: Int, is_dark: Bool) {
   result = Comparison {
     uninterrupted: replay.run(without.board, steps, case.readings, weather, limit, _ => {}),
     interrupted: replay.run(case.program.board, case.steps, case.readings, weather, limit, _ => {}),
-    tally: Tally { calls: [] },
+    tally: Tally.new(without.board, steps),
     late_cuts: [],
   }
 
@@ -309,18 +310,12 @@ test "damaged source is either refused or compiled correctly" (seed: Int, new_by
   expect result.runs_agree(program.board)
 }
 
-// Sets the results of two different programs side by side, as if they were the two runs.
+// Compares one program's source with the steps of another.
 fn verdict(first: Str, second: Str) -> (u8, Text) {
   programs =
     [first, second].map(body => parser.parse(with_costs("stored x stored a[9] var w = 0\n{body}")))
-  outcomes = programs.map(program => plain.run(program, Readings.empty([]), limit, _ => {}))
-  result = Comparison {
-    uninterrupted: outcomes[0],
-    interrupted: outcomes[1],
-    tally: Tally { calls: [] },
-    late_cuts: [],
-  }
-
+  steps = cutter.cut(programs[1])
+  result = compare(programs[0], steps, Readings.empty([]), Weather {}, limit, _ => {})
   report = result.report(programs[0].board)
   (result.exit_code(programs[0].board), report.lines().last() else "")
 }

@@ -17,8 +17,9 @@ pub fn Flag.name(self, board: Board) -> Str {
   }
 }
 
-// A key to sort by. On a shared line, actions come first, and then sensors as they're declared.
-pub fn Flag.order(self) -> (Int, Int) {
+// The warnings are sorted by this key: by line, with actions first, and then sensors as they're
+// declared. Two actions on one line tie, and `in_steps` settles that.
+fn Flag.order(self) -> (Int, Int) {
   (@line, if @device is :sensor(id) { 1 + id } else { 0 })
 }
 
@@ -116,6 +117,8 @@ pub fn in_steps(steps: [Step], board: Board) -> List<Flag> {
     add_flags(edit flags, step.code, board)
   }
 
+  // The set has its flags in the order that the steps first use them, and the sort is stable. So of
+  // two actions on one line, the one that's printed first comes first.
   flags.keys().sorted_by(flag => flag.order())
 }
 
