@@ -4,9 +4,12 @@ import ./flags { Flag }
 import ./hazards
 import ./helpers { with_costs }
 import ./parser
+import ./program { Board }
 import ./random_programs { Author }
+import ./report
 import ./runs { ActionCall }
 import ./search { TooCostly }
+import ./verdict
 
 const limit = 1_000_000
 
@@ -25,6 +28,10 @@ fn make_case(edit author: Author) -> Case {
 
     return Case { program, steps, readings }
   }
+}
+
+fn Comparison.has_same_result(self, board: Board) -> Bool {
+  verdict.runs_agree(@uninterrupted, @interrupted, board)
 }
 
 // Checks one interrupted run, and returns how many operations it took.
@@ -89,7 +96,7 @@ test "adding blocks changes no stored total" (seed: Int) {
   without =
     parser.parse(with_costs(source.replace("together", "if true"), case.program.board.budget))
   result = compare(without, case.steps, case.readings, Weather { is_dark: true }, limit, _ => {})
-  expect result.runs_agree(without.board)
+  expect result.has_same_result(without.board)
 }
 
 test "the charge never runs out in a block, and a full one never sleeps" (
@@ -132,14 +139,9 @@ test "headroom changes no stored total" (seed: Int, is_dark: Bool) {
   steps = cutter.cut(without)
 
   weather = Weather { cuts: List.filled_by(author.below(20), _ => 1 + author.below(400)), is_dark }
-  result = Comparison {
-    uninterrupted: replay.run(without.board, steps, case.readings, weather, limit, _ => {}),
-    interrupted: replay.run(case.program.board, case.steps, case.readings, weather, limit, _ => {}),
-    tally: Tally.new(without.board, steps),
-    late_cuts: [],
-  }
-
-  expect result.runs_agree(without.board)
+  bare = replay.run(without.board, steps, case.readings, weather, limit, _ => {})
+  roomy = replay.run(case.program.board, case.steps, case.readings, weather, limit, _ => {})
+  expect verdict.runs_agree(bare, roomy, without.board)
 }
 
 test "a block that no chosen cut falls in ends with the headroom left" (
@@ -186,11 +188,11 @@ test "the made-up programs do need their saves, and the comparison notices" {
     weather = Weather { is_dark: true }
     board = case.program.board
     expect compare(case.program, case.steps, case.readings, weather, limit, _ => {})
-      .runs_agree(board)
+      .has_same_result(board)
 
     for edit step in case.steps { step.remove_saves() }
     result = compare(case.program, case.steps, case.readings, weather, limit, _ => {})
-    if not result.runs_agree(board) { corrupted += 1 }
+    if not result.has_same_result(board) { corrupted += 1 }
   }
 
   expect corrupted >= 20
@@ -307,25 +309,26 @@ test "damaged source is either refused or compiled correctly" (seed: Int, new_by
     return
   }
 
-  expect result.runs_agree(program.board)
+  expect result.has_same_result(program.board)
 }
 
 // Compares one program's source with the steps of another.
-fn verdict(first: Str, second: Str) -> (u8, Text) {
+fn verdict_on(first: Str, second: Str) -> (u8, Text) {
   programs =
     [first, second].map(body => parser.parse(with_costs("stored x stored a[9] var w = 0\n{body}")))
   steps = cutter.cut(programs[1])
   result = compare(programs[0], steps, Readings.empty([]), Weather {}, limit, _ => {})
-  report = result.report(programs[0].board)
-  (result.exit_code(programs[0].board), report.lines().last() else "")
+  board = programs[0].board
+  code = verdict.exit_code(result.uninterrupted, result.interrupted, board)
+  (code, report.render(result, board).lines().last() else "")
 }
 
 test "the runs differ if any stored word does, or the ending" {
   other = each("x = 1", "a[8] = -1", "w = 1 / 0")
-  expect verdict("", other) == (3, "THE RUNS DIFFER.")
-  expect verdict(other, "") == (3, "THE RUNS DIFFER.")
+  expect verdict_on("", other) == (3, "THE RUNS DIFFER.")
+  expect verdict_on(other, "") == (3, "THE RUNS DIFFER.")
 }
 
 test "a working variable isn't a total, and a word that was set to 0 is like any other 0" {
-  expect verdict("w = 5", "a[2] = 0") == (0, "The stored totals are the same.")
+  expect verdict_on("w = 5", "a[2] = 0") == (0, "The stored totals are the same.")
 }

@@ -13,10 +13,12 @@ import ./parser
 import ./program { Board, Energy, Program }
 import ./readings { Readings }
 import ./replay
+import ./report
 import ./search { TooCostly }
 import ./steps { Step }
 import ./supply { Weather }
 import ./timeline
+import ./verdict
 
 // Cuts a controller program into steps that survive power cuts.
 type Command =
@@ -81,13 +83,7 @@ fn load(file: cli.File, budget: Energy?) -> Compiled {
 
   unprotected = flags.outside_blocks(steps, program.board)
   for flag in flags.find(steps, program) {
-    danger = match flag.device {
-      :action(_) => "isn't declared repeatable, and a power cut just after it would repeat it"
-      :sensor(_) => "is unrepeatable, and a power cut just after reading it would lose the reading"
-    }
-
-    ending = if unprotected.has(flag) { "" } else { ", but the charge can't run out there" }
-    warning = "`{flag.name(program.board)}` {danger}{ending}"
+    warning = report.warning(flag, is_in_block: not unprotected.has(flag), program.board)
     Log.line(system.unquoted_line("{file.text()}:{flag.line}: warning: {warning}"))
   }
 
@@ -183,12 +179,13 @@ fn replay_command(file: cli.File, options: ReplayOptions) -> u8 {
 
 fn give_verdict(runs: Comparison, board: Board) -> u8 {
   claim if succeeds {
-    io.printed() == runs.report(board).bytes and result == runs.exit_code(board)
+    io.printed() == report.render(runs, board).bytes
+      and result == verdict.exit_code(runs.uninterrupted, runs.interrupted, board)
   }
 
-  report = runs.report(board)
-  io.with_stdout(print => print(report))
-  runs.exit_code(board)
+  text = report.render(runs, board)
+  io.with_stdout(print => print(text))
+  verdict.exit_code(runs.uninterrupted, runs.interrupted, board)
 }
 
 fn main() -> u8 {
