@@ -15,8 +15,18 @@ const limit = 1_000_000
 
 type Case { program: Program, steps: List<Step>, readings: Readings }
 
+fn Case.new(
+  take program: Program,
+  take steps: List<Step>,
+  take readings: Readings,
+  has_saves: Bool,
+) -> Case {
+  if not has_saves { replay.remove_saves(edit steps, program.board) }
+  Case { program, steps, readings }
+}
+
 // Starts from a tight budget, and raises it only as far as the program needs.
-fn make_case(edit author: Author) -> Case {
+fn make_case(edit author: Author, has_saves: Bool = true) -> Case {
   var program = parser.parse(with_costs(author.source(), budget: 20 + author.below(200)))
   readings = Readings.parse(author.readings(), program.board.sensors)
   loop {
@@ -26,8 +36,13 @@ fn make_case(edit author: Author) -> Case {
       continue
     }
 
-    return Case { program, steps, readings }
+    return Case.new(program, steps, readings, has_saves)
   }
+}
+
+// Draws the moments for some cuts.
+fn draw_cuts(edit author: Author, count: Int, latest: Int = 400) -> List<Int> {
+  List.filled_by(count, _ => 1 + author.below(latest))
 }
 
 fn Comparison.has_same_result(self, board: Board) -> Bool {
@@ -84,7 +99,7 @@ test "nor do cuts and sleeps in a program with blocks" (seed: Int) {
   case = make_case(edit author)
   length = case.check(Weather { is_dark: true })
   for count in [1, 1, 1, 5, 20, 100] {
-    cuts = List.filled_by(count, _ => 1 + author.below(length + count))
+    cuts = draw_cuts(edit author, count, latest: length + count)
     _ = case.check(Weather { cuts, is_dark: author.below(4) > 0 })
   }
 }
@@ -104,10 +119,8 @@ test "the charge never runs out in a block, and a full one never sleeps" (
   has_saves: Bool,
 ) {
   var author = Author.new(seed, has_blocks: true)
-  var case = make_case(edit author)
-  if not has_saves { replay.remove_saves(edit case.steps, case.program.board) }
-
-  cuts = List.filled_by(author.below(60), _ => 1 + author.below(400))
+  case = make_case(edit author, has_saves)
+  cuts = draw_cuts(edit author, author.below(60))
   var has_waited = false, woke_at = 0
   _ = replay.run(
     case.program.board,
@@ -138,7 +151,7 @@ test "headroom changes no stored total" (seed: Int, is_dark: Bool) {
   without.board.headroom = 0
   steps = cutter.cut(without)
 
-  weather = Weather { cuts: List.filled_by(author.below(20), _ => 1 + author.below(400)), is_dark }
+  weather = Weather { cuts: draw_cuts(edit author, author.below(20)), is_dark }
   bare = replay.run(without.board, steps, case.readings, weather, limit, _ => {})
   roomy = replay.run(case.program.board, case.steps, case.readings, weather, limit, _ => {})
   expect verdict.runs_agree(bare, roomy, without.board)
@@ -149,12 +162,11 @@ test "a block that no chosen cut falls in ends with the headroom left" (
   has_saves: Bool,
 ) {
   var author = Author.new(seed, has_blocks: true)
-  var case = make_case(edit author)
-  if not has_saves { replay.remove_saves(edit case.steps, case.program.board) }
+  case = make_case(edit author, has_saves)
 
   // This keeps its own account of the charge.
   board = case.program.board
-  cuts = List.filled_by(author.below(20), _ => 1 + author.below(400))
+  cuts = draw_cuts(edit author, author.below(20))
   var charge = 0, is_uncut_block = false
   weather = Weather { cuts, is_dark: true }
   _ = replay.run(board, case.steps, case.readings, weather, 10_000, entry => {
@@ -183,16 +195,14 @@ test "a block that no chosen cut falls in ends with the headroom left" (
 test "the made-up programs do need their saves, and the comparison notices" {
   var corrupted = 0
   for seed in 0..100 {
-    var author = Author.new(seed)
-    var case = make_case(edit author)
-    weather = Weather { is_dark: true }
-    board = case.program.board
-    expect compare(case.program, case.steps, case.readings, weather, limit, _ => {})
-      .has_same_result(board)
-
-    for edit step in case.steps { step.remove_saves() }
-    result = compare(case.program, case.steps, case.readings, weather, limit, _ => {})
-    if not result.has_same_result(board) { corrupted += 1 }
+    for has_saves in [true, false] {
+      var author = Author.new(seed)
+      case = make_case(edit author, has_saves)
+      weather = Weather { is_dark: true }
+      result = compare(case.program, case.steps, case.readings, weather, limit, _ => {})
+      is_same = result.has_same_result(case.program.board)
+      if has_saves { expect is_same } else if not is_same { corrupted += 1 }
+    }
   }
 
   expect corrupted >= 20
@@ -216,20 +226,16 @@ fn shifting_source(edit author: Author) -> Text {
 test "every repeat of a flagged action is counted" (seed: Int, has_saves: Bool) {
   var author = Author.new(seed)
   program = parser.parse(with_costs(shifting_source(edit author)))
-  var steps = cutter.cut(program)
-  if not has_saves {
-    for edit step in steps { step.remove_saves() }
-  }
-
-  weather = Weather { cuts: List.filled_by(100, _ => 1 + author.below(400)) }
+  case = Case.new(program, cutter.cut(program), Readings.empty([]), has_saves)
+  weather = Weather { cuts: draw_cuts(edit author, 100) }
 
   // Each unsafe action that was done, with the number of commits before it.
   var done = List<(Flag, Int)>(), commits = 0
-  result = compare(program, steps, Readings.empty([]), weather, limit, entry => {
+  result = compare(program, case.steps, case.readings, weather, limit, entry => {
     if entry.happening is :operation(:commit(_)) { commits += 1 }
     if entry.happening is :operation(:perform(at, :act(call)))
         and not program.board.actions[call.action].is_repeatable {
-      line = steps[entry.step].code[at].line
+      line = case.steps[entry.step].code[at].line
       done.push((Flag { line, device: :action(call.action) }, commits))
     }
   })
@@ -248,15 +254,12 @@ test "every reading that's taken is either used or counted as lost" (
   is_dark: Bool,
 ) {
   var author = Author.new(seed)
-  var case = make_case(edit author)
+  var case = make_case(edit author, has_saves)
   for edit sensor in case.program.board.sensors { sensor.is_unrepeatable = true }
-  if not has_saves {
-    for edit step in case.steps { step.remove_saves() }
-  }
 
   // This adds each read and takes off each one that's committed, without looking at the cuts.
   var unused = Map<Flag, Int>()
-  weather = Weather { cuts: List.filled_by(100, _ => 1 + author.below(400)), is_dark }
+  weather = Weather { cuts: draw_cuts(edit author, 100), is_dark }
   result = compare(case.program, case.steps, case.readings, weather, 10_000, entry => {
     :operation(event) = entry.happening else return
     (at, change) = match event {
