@@ -1,21 +1,19 @@
 // Checks the whole compiler on made-up programs, against a run of their source.
 import ./cutter
-import ./flags { Flag }
 import ./hazards
 import ./helpers { with_costs }
 import ./parser
 import ./program { Board }
 import ./random_programs { Author }
-import ./report
 import ./runs { ActionCall }
 import ./search { TooCostly }
 import ./verdict
 
-const limit = 1_000_000
+pub const limit = 1_000_000
 
-type Case { program: Program, steps: List<Step>, readings: Readings }
+pub data Case { program: Program, steps: List<Step>, readings: Readings }
 
-fn Case.new(
+pub fn Case.new(
   take program: Program,
   take steps: List<Step>,
   take readings: Readings,
@@ -26,7 +24,7 @@ fn Case.new(
 }
 
 // Starts from a tight budget, and raises it only as far as the program needs.
-fn make_case(edit author: Author, has_saves: Bool = true) -> Case {
+pub fn make_case(edit author: Author, has_saves: Bool = true) -> Case {
   var program = parser.parse(with_costs(author.source(), budget: 20 + author.below(200)))
   readings = Readings.parse(author.readings(), program.board.sensors)
   loop {
@@ -41,7 +39,7 @@ fn make_case(edit author: Author, has_saves: Bool = true) -> Case {
 }
 
 // Draws the moments for some cuts.
-fn draw_cuts(edit author: Author, count: Int, latest: Int = 400) -> List<Int> {
+pub fn draw_cuts(edit author: Author, count: Int, latest: Int = 400) -> List<Int> {
   List.filled_by(count, _ => 1 + author.below(latest))
 }
 
@@ -208,78 +206,6 @@ test "the made-up programs do need their saves, and the comparison notices" {
   expect corrupted >= 20
 }
 
-// Without its save, `x` sends each attempt at a step down another arm.
-fn shifting_source(edit author: Author) -> Text {
-  choices = ["settle()", "pay()", "ring()", "chill()", ""]
-  arms = List.filled_by(3, _ => choices[author.below(choices.size)])
-  """
-    stored x action pay() cost 1 action ring() cost 1 action chill() cost 1 repeatable
-    fn settle() \{ pay() }
-    for _round in 0..9 \{
-      x += 1
-      if x % 3 == 0 \{ {arms[0]} } else if x % 3 == 1 \{ {arms[1]} }
-      else \{ {arms[2]} }
-    }
-    """
-}
-
-test "every repeat of a flagged action is counted" (seed: Int, has_saves: Bool) {
-  var author = Author.new(seed)
-  program = parser.parse(with_costs(shifting_source(edit author)))
-  case = Case.new(program, cutter.cut(program), Readings.empty([]), has_saves)
-  weather = Weather { cuts: draw_cuts(edit author, 100) }
-
-  // Each unsafe action that was done, with the number of commits before it.
-  var done = List<(Flag, Int)>(), commits = 0
-  result = compare(program, case.steps, case.readings, weather, limit, entry => {
-    if entry.happening is :operation(:commit(_)) { commits += 1 }
-    if entry.happening is :operation(:perform(at, :act(call)))
-        and not program.board.actions[call.action].is_repeatable {
-      line = case.steps[entry.step].code[at].line
-      done.push((Flag { line, device: :action(call.action) }, commits))
-    }
-  })
-
-  var repeats = Map<Flag, Int>()
-  for at, (flag, before) in done {
-    if done[..at].has((flag, before)) { repeats.increment(flag) }
-  }
-
-  expect result.tally.repeats == repeats
-}
-
-test "every reading that's taken is either used or counted as lost" (
-  seed: Int,
-  has_saves: Bool,
-  is_dark: Bool,
-) {
-  var author = Author.new(seed)
-  var case = make_case(edit author, has_saves)
-  for edit sensor in case.program.board.sensors { sensor.is_unrepeatable = true }
-
-  // This adds each read and takes off each one that's committed, without looking at the cuts.
-  var unused = Map<Flag, Int>()
-  weather = Weather { cuts: draw_cuts(edit author, 100), is_dark }
-  result = compare(case.program, case.steps, case.readings, weather, 10_000, entry => {
-    :operation(event) = entry.happening else return
-    (at, change) = match event {
-      :perform(position, _) => (position, 1)
-      :commit(position) => (position, -1)
-      else => return
-    }
-
-    instruction = case.steps[entry.step].code[at]
-    if instruction.kind is :exit(:sense(_, sensor), _) {
-      unused.get_or_insert(Flag { line: instruction.line, device: :sensor(sensor) }, 0) += change
-    }
-  }) catch GivenUp(_) {
-    return
-  }
-
-  unused.retain((_, count) => count != 0)
-  expect result.tally.lost_readings == unused
-}
-
 test "without any one save, some path would read a value and then lose it" (seed: Int) {
   var author = Author.new(seed)
   for step in make_case(edit author).steps {
@@ -313,25 +239,4 @@ test "damaged source is either refused or compiled correctly" (seed: Int, new_by
   }
 
   expect result.has_same_result(program.board)
-}
-
-// Compares one program's source with the steps of another.
-fn verdict_on(first: Str, second: Str) -> (u8, Text) {
-  programs =
-    [first, second].map(body => parser.parse(with_costs("stored x stored a[9] var w = 0\n{body}")))
-  steps = cutter.cut(programs[1])
-  result = compare(programs[0], steps, Readings.empty([]), Weather {}, limit, _ => {})
-  board = programs[0].board
-  code = verdict.exit_code(result.uninterrupted, result.interrupted, board)
-  (code, report.render(result, board).lines().last() else "")
-}
-
-test "the runs differ if any stored word does, or the ending" {
-  other = each("x = 1", "a[8] = -1", "w = 1 / 0")
-  expect verdict_on("", other) == (3, "THE RUNS DIFFER.")
-  expect verdict_on(other, "") == (3, "THE RUNS DIFFER.")
-}
-
-test "a working variable isn't a total, and a word that was set to 0 is like any other 0" {
-  expect verdict_on("w = 5", "a[2] = 0") == (0, "The stored totals are the same.")
 }
