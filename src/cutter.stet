@@ -7,7 +7,8 @@ import ./energy
 import ./expressions { Expression }
 import ./fidelity
 import ./hazards
-import ./program { Board, Program, Statement, max_nesting }
+import ./limits
+import ./program { Board, Program, Statement }
 import ./saving { Usage }
 import ./search { Overrun, TooCostly, Work }
 import ./steps { Instruction, Kind, Needs, Outside, Step }
@@ -102,7 +103,7 @@ fn cut_program(program: Program, budget: Int) -> ProgramCut {
 }
 
 fn Cutter.statements(edit self, body: [Statement], take ends: Ends) -> Ends {
-  max_depth max_nesting + 1  // The program's body isn't nested. The parser doesn't count calls.
+  max_depth limits.max_nesting + 1  // The program's body isn't nested.
 
   for statement in body {
     if ends.is_unreachable() { break }

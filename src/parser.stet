@@ -1,10 +1,10 @@
 // Reads a controller program. Every name has to be declared before it's used.
 import scan
 import ./expressions { Expression, Length, Operator, Place, Variable, Word }
+import ./limits
 import ./memory { Memory }
 import ./program {
   Action, Board, Costs, Declared, Energy, Operation, Program, Sensor, Statement, StatementKind,
-  max_nesting,
 }
 
 part parser/declarations, parser/expressions, parser/statements
@@ -36,7 +36,6 @@ type Parser {
   actions: List<Action> = [],
   variables: List<Declared> = [],
   procedures: List<List<Statement>> = [],
-  depth: Int = 0,  // of the blocks and `else if`s around what's being read
   loop_depth: Int = 0,
   first_loop: Size? = none,  // where it starts, in this procedure or body so far, or in its calls
   first_together: Size? = none,  // where it starts, in the whole program

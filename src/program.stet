@@ -52,10 +52,6 @@ pub data Board {
   variables: List<Declared>,
 }
 
-// How deeply blocks, `else if`s and calls can nest, all counted together. Statements are walked by
-// recursion, so this keeps that within the stack.
-pub const max_nesting = 2500
-
 pub data Statement { line: Int, kind: StatementKind }
 
 pub type StatementKind =

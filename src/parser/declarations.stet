@@ -108,7 +108,7 @@ fn Parser.procedure(edit self) {
 
   outer_size = replace(edit @size, 0)
   outer_loop = @first_loop.take()
-  body = @block()
+  body = @nested(:braces)
   size = replace(edit @size, outer_size)
   first_loop = replace(edit @first_loop, outer_loop)
   @forget_names_after(outer_names)

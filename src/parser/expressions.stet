@@ -1,8 +1,5 @@
 part of parser
 
-// Later passes walk an expression by recursion, so this keeps them within the stack.
-const max_operators = 1000
-
 fn Parser.expression(edit self) -> Expression {
   var operator_count = 0
   @operands_above(0, edit operator_count)
@@ -32,8 +29,8 @@ fn Parser.operands_above(edit self, level: Int, edit operator_count: Int) -> Exp
     @refuse_decrement()
     @input.expect_token(operator.symbol)
     operator_count += 1
-    if operator_count > max_operators {
-      fail @input.error("an expression can have at most {max_operators} operators")
+    if operator_count > limits.max_operators {
+      fail @input.error("an expression can have at most {limits.max_operators} operators")
     }
 
     left = :binary(operator, left, @operands_above(operator.level, edit operator_count))
@@ -66,7 +63,7 @@ fn Parser.operand(edit self, edit operator_count: Int) -> Expression {
 }
 
 fn Parser.parenthesized(edit self, edit operator_count: Int) -> Expression {
-  max_depth 1000
+  max_depth limits.max_parentheses
 
   @input.expect_token("(")
   inner = @operands_above(0, edit operator_count)
@@ -75,7 +72,7 @@ fn Parser.parenthesized(edit self, edit operator_count: Int) -> Expression {
 }
 
 fn Parser.bare_operand(edit self, edit operator_count: Int) -> Expression {
-  max_depth 1001  // a value inside 1,000 signs and indexes
+  max_depth limits.max_signs_and_indexes + 1  // The value inside them is an operand too.
 
   start = @token_start()
   @refuse_decrement()

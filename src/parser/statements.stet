@@ -2,9 +2,6 @@ part of parser
 
 const reading_stands_alone = "a reading needs a statement of its own, as in `x = read(sensor)`"
 
-// The cutter copies a procedure to each call, so a few lines can stand for more than memory holds.
-const max_size = 10_000_000
-
 // Reads one statement, and adds what it stands for to `body`.
 fn Parser.statement(edit self, edit body: List<Statement>) {
   start = @token_start()
@@ -42,10 +39,21 @@ fn Parser.statement(edit self, edit body: List<Statement>) {
   body.push(Statement { line, kind })
 }
 
-fn Parser.block(edit self) -> List<Statement> {
-  max_depth 1000
+// The two ways in which the source puts statements inside another.
+type Nesting = braces | else_if(line: Int)
 
-  @go_deeper()
+fn Parser.nested(edit self, nesting: Nesting) -> List<Statement> {
+  max_depth limits.max_nesting
+
+  match nesting {
+    :braces => @braces()
+    :else_if(line) => [Statement { line, kind: @branch() }]
+  }
+}
+
+fn Parser.braces(edit self) -> List<Statement> {
+  max_depth limits.max_braces
+
   @input.expect_token("\{")
   outer_names = @names.size
   var body = List<Statement>()
@@ -55,13 +63,7 @@ fn Parser.block(edit self) -> List<Statement> {
   }
 
   @forget_names_after(outer_names)
-  @depth -= 1
   body
-}
-
-fn Parser.go_deeper(edit self) {
-  @depth += 1
-  if @depth > max_nesting { fail TooDeep {} }
 }
 
 fn Parser.forget_names_after(edit self, count: Size) {
@@ -71,7 +73,7 @@ fn Parser.forget_names_after(edit self, count: Size) {
 fn Parser.together(edit self, start: Size) -> StatementKind {
   @first_together = @first_together else start
   was_together = replace(edit @is_together, true)
-  body = @block()
+  body = @nested(:braces)
   @is_together = was_together
   :together(body)
 }
@@ -87,7 +89,7 @@ fn Parser.note_loop(edit self, start: Size) {
 
 fn Parser.loop_body(edit self) -> List<Statement> {
   @loop_depth += 1
-  body = @block()
+  body = @nested(:braces)
   @loop_depth -= 1
   body
 }
@@ -115,18 +117,12 @@ fn Parser.counting_loop(edit self, line: Int, edit body: List<Statement>) -> Sta
 
 fn Parser.branch(edit self) -> StatementKind {
   condition = @expression()
-  then = @block()
+  then = @nested(:braces)
   if not @eat_keyword("else") { return :branch(condition, then, []) }
 
   line = @lines.line_at(@token_start())
-  if @eat_keyword("if") {
-    @go_deeper()
-    rest = Statement { line, kind: @branch() }
-    @depth -= 1
-    return :branch(condition, then, [rest])
-  }
-
-  :branch(condition, then, @block())
+  nesting: Nesting = if @eat_keyword("if") { :else_if(line) } else { :braces }
+  :branch(condition, then, @nested(nesting))
 }
 
 fn Parser.working_variable(edit self) -> StatementKind {
@@ -174,8 +170,8 @@ fn Parser.named_statement(edit self, start: Size, edit body: List<Statement>) ->
 
 fn Parser.count_copy(edit self, name: Str, size: Int, start: Size) {
   @size += size
-  if @size > max_size {
-    excess = "more than {max_size.with_commas()} statements and values"
+  if @size > limits.max_size {
+    excess = "more than {limits.max_size.with_commas()} statements and values"
     fail @input.error_at(start, "with a copy of `{name}` for this call, there would be {excess}")
   }
 }
