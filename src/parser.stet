@@ -36,6 +36,7 @@ type Parser {
   actions: List<Action> = [],
   variables: List<Declared> = [],
   procedures: List<List<Statement>> = [],
+  operator_count: Int = 0,  // in the expression that's being read
   loop_depth: Int = 0,
   first_loop: Size? = none,  // where it starts, in this procedure or body so far, or in its calls
   first_together: Size? = none,  // where it starts, in the whole program

@@ -1,8 +1,9 @@
 part of parser
 
+// Every expression is read from here, so none is charged for the operators of the one before.
 fn Parser.expression(edit self) -> Expression {
-  var operator_count = 0
-  @operands_above(0, edit operator_count)
+  @operator_count = 0
+  @operands_above(0)
 }
 
 // Reads an expression whose value is known now.
@@ -21,19 +22,18 @@ fn is_constant(expression: Expression) -> Bool {
   }
 }
 
-// Reads operands for as long as they're joined by operators above this level. The count is for the
-// whole expression that they're part of.
-fn Parser.operands_above(edit self, level: Int, edit operator_count: Int) -> Expression {
-  var left = @operand(edit operator_count)
+// Reads operands for as long as they're joined by operators above this level.
+fn Parser.operands_above(edit self, level: Int) -> Expression {
+  var left = @operand()
   while @next_operator() is some(operator) and operator.level > level {
     @refuse_decrement()
     @input.expect_token(operator.symbol)
-    operator_count += 1
-    if operator_count > limits.max_operators {
+    @operator_count += 1
+    if @operator_count > limits.max_operators {
       fail @input.error("an expression can have at most {limits.max_operators} operators")
     }
 
-    left = :binary(operator, left, @operands_above(operator.level, edit operator_count))
+    left = :binary(operator, left, @operands_above(operator.level))
   }
 
   left
@@ -53,38 +53,28 @@ fn Parser.refuse_decrement(self) {
   }
 }
 
-fn Parser.operand(edit self, edit operator_count: Int) -> Expression {
+fn Parser.operand(edit self) -> Expression {
   @size += 1
-  if @input.skip_to_token() == '(' {
-    @parenthesized(edit operator_count)
-  } else {
-    @bare_operand(edit operator_count)
-  }
+  if @input.skip_to_token() == '(' { @parenthesized() } else { @bare_operand() }
 }
 
-fn Parser.parenthesized(edit self, edit operator_count: Int) -> Expression {
+fn Parser.parenthesized(edit self) -> Expression {
   max_depth limits.max_parentheses
 
   @input.expect_token("(")
-  inner = @operands_above(0, edit operator_count)
+  inner = @operands_above(0)
   @input.expect_token(")")
   inner
 }
 
-fn Parser.bare_operand(edit self, edit operator_count: Int) -> Expression {
+fn Parser.bare_operand(edit self) -> Expression {
   max_depth limits.max_signs_and_indexes + 1  // The value inside them is an operand too.
 
   start = @token_start()
   @refuse_decrement()
   if @input.rest.trim_prefix("-").get(0) is some('0'..='9') { return :number(@number()) }
-  if @input.eat("-") {
-    return :binary(:subtract, :number(0), @operand(edit operator_count))
-  }
-
-  if @input.eat("!") {
-    return :binary(:equal, @operand(edit operator_count), :number(0))
-  }
-
+  if @input.eat("-") { return :binary(:subtract, :number(0), @operand()) }
+  if @input.eat("!") { return :binary(:equal, @operand(), :number(0)) }
   if @eat_keyword("true") { return :number(1) }
   if @eat_keyword("false") { return :number(0) }
   if @eat_keyword("read") { fail @input.error_at(start, reading_stands_alone) }
@@ -95,7 +85,7 @@ fn Parser.bare_operand(edit self, edit operator_count: Int) -> Expression {
   (name, meaning) = @known_name()
   match meaning {
     :constant(value) => :number(value)
-    :variable(id) => :load(@place(id, start, edit operator_count))
+    :variable(id) => :load(@place(id, start, is_target: false))
     :sensor(_) | :action(_) | :procedure(_, _, _, _) =>
       fail @input.error_at(start, "`{name}` isn't a variable")
   }
@@ -122,8 +112,9 @@ fn Parser.number(edit self) -> Word {
   fail @input.error_at(start, "this number doesn't fit in 32 bits")
 }
 
-// Reads what follows the name of a variable, which began at `start`.
-fn Parser.place(edit self, id: Size, start: Size, edit operator_count: Int) -> Place {
+// Reads what follows the name of a variable, which began at `start`. The index of an assignment's
+// target is an expression of its own, and any other is part of the one around it.
+fn Parser.place(edit self, id: Size, start: Size, is_target: Bool) -> Place {
   declared = copy @variables[id]
   if @input.eat_token("[") != declared.is_array {
     problem = if declared.is_array { "is an array, and needs an index" } else { "isn't an array" }
@@ -131,7 +122,7 @@ fn Parser.place(edit self, id: Size, start: Size, edit operator_count: Int) -> P
   }
 
   if not declared.is_array { return Place { variable: declared.variable } }
-  index = @operands_above(0, edit operator_count)
+  index = if is_target { @expression() } else { @operands_above(0) }
   @input.expect_token("]")
   Place { variable: declared.variable, index }
 }

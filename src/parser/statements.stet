@@ -148,10 +148,7 @@ fn Parser.named_statement(edit self, start: Size, edit body: List<Statement>) ->
 
   (name, meaning) = @known_name()
   match meaning {
-    :variable(id) => {
-      var operator_count = 0  // Its index is an expression of its own.
-      @update(@place(id, start, edit operator_count))
-    }
+    :variable(id) => @update(@place(id, start, is_target: true))
     :action(id) => :act(id, @arguments(name, @actions[id].parameters.size, start))
     :procedure(id, parameters, size, first_loop) => {
       line = @lines.line_at(start)
