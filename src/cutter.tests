@@ -117,13 +117,6 @@ test "a procedure is copied to each call" {
   expect outline("fn f(a) \{\na = 1 }\nf(1)\nf(2)", 99) == "23: 3 2 4 2 >end"
 }
 
-test "calls that would overflow the stack are refused" {
-  var source = `fn f0() {}`
-  for level in 1..3000 { source.add(" fn f{level}() \{ f{level - 1}() }") }
-  expect outline("{source} f2400()", 99) == "15: >end"
-  expect outline("{source} f2999()", 99) fails TooDeep {}
-}
-
 // A `wait` costs 2.
 fn block_outline(source: Str, budget: Int = 999) -> Text {
   outline("cost gauge 2 stored x stored y action ring() cost 20 {source}", budget)

@@ -1,14 +1,14 @@
 import ./helpers { with_costs }
 
-fn problem(source: Str) -> Text {
+pub fn problem(source: Str) -> Text {
   _ = parse(source) catch e { return "{e.line}:{e.column}: {e.message}" }
   "none"
 }
 
 // The source starts on line 2, after the costs.
-fn problem_in(source: Str) -> Text { problem(with_costs("\n{source}")) }
+pub fn problem_in(source: Str) -> Text { problem(with_costs("\n{source}")) }
 
-fn value_of(expression: Str) -> Word {
+pub fn value_of(expression: Str) -> Word {
   parse(with_costs("stored x = {expression}")).board.variables[0].initial
 }
 
@@ -119,61 +119,6 @@ test "a mistake in a declaration is pointed out" {
   expect problem_in("action pay(a b) cost 1") == "2:14: expected `,` or `)`"
 }
 
-test "an expression that would overflow the stack is refused" {
-  expect value_of("0" + " + 1".repeat(1000)) == 1000
-  expect problem_in("const x = 0" + " + 1".repeat(1001)).ends_with("at most 1000 operators")
-  expect problem_in("const x = " + "(".repeat(5000)).ends_with("this is nested too deeply")
-}
-
-test "an index that's assigned to isn't charged for the statement before it" {
-  before = "stored a[2] stored x x = 0{" + 1".repeat(1000)}"
-  expect problem_in("{before}\na[0 + 1] = 5") == "none"
-  expect problem_in("{before}\ncost gauge 1 together \{ a[0 + 1] = 5 }") == "none"
-}
-
-// Everywhere that an expression can stand, with # in its place.
-table Site    | pattern: Str {
-  value       | "x = #"
-  update      | "x += #"
-  working     | "if 1 \{ var v = # }"
-  target      | "a[#] = 1"
-  both_sides  | "a[#] += #"
-  read_target | "a[#] = read(s)"
-  element     | "x = a[#]"
-  condition   | "if # \{} else if # \{}"
-  loop_test   | "while # \{}"
-  loop_range  | "for i in #..# \{}"
-  arguments   | "pay(#, #)"
-  parameter   | "f(#)"
-  in_block    | "together \{ a[#] = read(s) }"
-  declaration | "const c@ = #"
-}
-
-table Bulk  | operators: Size {
-  empty     | 0
-  small     | 1
-  half      | 501
-  full      | 1000
-  excessive | 1001
-}
-
-test "an expression is refused just for its own operators, whatever comes before it" (
-  statements: [(Site, Bulk); 4],
-) {
-  lines = List.filled_by(statements.size, at => {
-    (site, bulk) = statements[at]
-    site.pattern.replace("#", "0" + " + 0".repeat(bulk.operators)).replace("@", "{at}")
-  })
-
-  head = `cost gauge 1 stored x stored a[2] sensor s cost 1 action pay(b, c) cost 1 fn f(p) {}`
-  found = problem_in("{head}\n{lines.join("\n")}")
-  if statements.find_where(((_, bulk)) => bulk is :excessive) is some(at) {
-    expect found.starts_with("{at + 3}:") and found.ends_with("at most 1000 operators")
-  } else {
-    expect found == "none"
-  }
-}
-
 fn body_of(source: Str) -> List<Statement> { parse(with_costs(source)).body }
 
 test "statements know their lines" {
@@ -270,11 +215,6 @@ test "a reading can't be part of an expression" {
   expect problem_in("sensor s cost 1 stored x {statement}").ends_with(reading_stands_alone)
 }
 
-test "blocks that would overflow the stack are refused" {
-  source = each("while 1 \{", "if 1 \{} else ", "together \{").repeat(5000)
-  expect problem_in(source).ends_with("this is nested too deeply")
-}
-
 test "a procedure can't call itself, or reach into its caller" {
   expect problem_in(`fn f() { f() }`) == "2:10: `f` isn't declared"
   expect problem_in(`fn f() { break } while 1 { f() }`) == "2:10: `break` is only for inside a loop"
@@ -284,51 +224,4 @@ test "a procedure can't call itself, or reach into its caller" {
 
 test "a file from a Windows editor is read" {
   expect problem("\u{feff}{with_costs("\r\nstored x\r\nx = 1\r\n")}") == "none"
-}
-
-test "calls that would fill the memory with copies are refused" {
-  var source = "stored x fn f0() \{ x += 1 }"
-  for level in 1..=30 {
-    source.add("\nfn f{level}() \{ f{level - 1}() f{level - 1}() }")
-  }
-
-  expect problem_in("{source} f30()")
-    == "24:18: with a copy of `f21` for this call, there would be more than "
-      + "10,000,000 statements and values"
-}
-
-type Few = Int where 0 <= it <= 40
-type Setting = bare | in_branch | in_second_arm | in_loop
-
-// Some calls of the procedure before, and an assignment with some operators.
-data Layer { calls: Few, setting: Setting, operators: Few }
-
-test "a program is refused just when its copies would be too large" (
-  layers: [Layer; 7],
-  last: Few,
-) {
-  var source = "stored x fn f0(p) \{}", size = 0, largest = 0
-  for index, layer in layers {
-    calls = "f{index}(x) ".repeat(layer.calls)
-    wrapped = match layer.setting {
-      :bare => calls
-      :in_branch => "if x \{ {calls} }"
-      :in_second_arm => "if x \{} else \{ {calls} }"
-      :in_loop => "while x \{ {calls} }"
-    }
-
-    source.add("\nfn f{index + 1}(p) \{ x = p{" + 1".repeat(layer.operators)}; {wrapped} }")
-    size = 2
-      + layer.operators
-      + layer.calls * (2 + size)
-      + if layer.setting is :bare { 0 } else { 2 }
-    largest = max(largest, size)
-  }
-
-  source.add("\n{"f7(x) ".repeat(last)} {with_costs("")}")
-  if max(largest, last * (2 + size)) > 10_000_000 {
-    expect problem(source).ends_with("more than 10,000,000 statements and values")
-  } else {
-    expect problem(source) == "none"
-  }
 }
