@@ -1,9 +1,9 @@
 #!/usr/bin/env python3
 """Checks that a program eight times as long takes about eight times the work, whatever the budget."""
-import os
 import pathlib
 import resource
-import subprocess
+
+from command import blackout
 
 HEAD = """
 budget 100
@@ -40,7 +40,7 @@ def seconds(shape, count, budget):
 
     before = resource.getrusage(resource.RUSAGE_CHILDREN).ru_utime
     for command in ("compile", "replay"):
-        subprocess.run([os.environ["PROGRAM"], command, "in", "--budget", str(budget)], check=True, capture_output=True)
+        blackout(command, "in", "--budget", budget, check=True)
     return resource.getrusage(resource.RUSAGE_CHILDREN).ru_utime - before
 
 

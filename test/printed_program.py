@@ -4,11 +4,10 @@
 It prices every path from the printed text, and runs that text with a cut at each moment. Both have
 to agree with what the built program says.
 """
-import os
 import pathlib
 import re
-import subprocess
 
+from command import blackout
 from listing import Listing
 
 EXAMPLES = pathlib.Path(__file__).resolve().parent.parent / "examples"
@@ -34,13 +33,8 @@ show(sample[0] - (score - swaps))
 """
 
 
-def blackout(*arguments):
-    command = [os.environ["PROGRAM"], *map(str, arguments)]
-    return subprocess.run(command, check=True, capture_output=True, text=True).stdout
-
-
 def check(source, readings_file, budget):
-    listing = Listing(blackout("compile", source, "--budget", budget))
+    listing = Listing(blackout("compile", source, "--budget", budget, check=True).stdout)
     listing.check_prices(budget)
 
     readings = [line for line in readings_file.read_text().splitlines() if not line.startswith("//")]
@@ -48,7 +42,8 @@ def check(source, readings_file, budget):
     for cut in range(1, length):
         memory, operations, *_ = listing.run(readings, cut)
         assert memory == steady, cut
-        report = blackout("replay", source, "--budget", budget, "--readings", readings_file, "--cut", cut)
+        options = "--budget", budget, "--readings", readings_file, "--cut", cut
+        report = blackout("replay", source, *options, check=True).stdout
         assert f"1 power cut in {operations} operations" in report, report
         totals = re.findall(r"^(\w+)(?:\[(\d+)\])? +(-?\d+) +(-?\d+)$", report, re.MULTILINE)
         assert len(totals) >= 6, report

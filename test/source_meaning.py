@@ -7,14 +7,10 @@ import collections
 import os
 import pathlib
 import re
-import subprocess
 
+from command import blackout
 from listing import Listing
 from made_up import ACTIONS, Author, Run, TooLong, reachable_devices
-
-
-def blackout(*arguments):
-    return subprocess.run([os.environ["PROGRAM"], *map(str, arguments)], capture_output=True, text=True)
 
 
 def compile_tightly(author, slack):
