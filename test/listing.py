@@ -1,5 +1,8 @@
 """Prices and runs the text that `compile` prints, using none of the compiler's code."""
+import contextlib
 import re
+from dataclasses import dataclass
+from typing import NamedTuple
 
 # Each operator's level, the name of its cost, and what it does.
 OPERATORS = {
@@ -34,30 +37,43 @@ def expression(text):
     return above(0)
 
 
-def block(lines):
-    """Reads statements up to a closing brace, and returns them with that line."""
+class Statement(NamedTuple):
+    """One line of a step. It has just the fields that its word calls for."""
+    word: str  # "set", "read", "act", or else the word that the line starts with
+    place: tuple | None = None  # what's written or saved
+    values: tuple = ()  # the value that's written, the condition or the arguments
+    arms: tuple = ()  # the two lists of statements under an `if`
+    device: str | None = None  # the sensor or the action
+    flagged_line: int | None = None  # its line in the source, if it's marked NOT SAFE TO REPEAT
+    number: int | None = None  # what follows `wait` or `next`
+    names: tuple = ()  # what follows `restore`
+
+
+def statements(lines):
+    """Reads statements up to a closing brace, and returns them and whether an `else` follows."""
     body = []
     while not (commented := next(lines)).startswith("}"):
         line, _, comment = commented.partition("  // ")
         flagged_line = int(mark[1]) if (mark := re.fullmatch(r"line (\d+), NOT SAFE TO REPEAT", comment)) else None
+        word, _, rest = line.partition(" ")
         if match := re.fullmatch(r"if (.*) \{", line):
-            then, closing = block(lines)
-            otherwise = block(lines)[0] if "else" in closing else []
-            body.append(("if", expression(match[1]), then, otherwise))
+            then, has_else = statements(lines)
+            otherwise, _ = statements(lines) if has_else else ([], False)
+            body.append(Statement("if", values=(expression(match[1]),), arms=(then, otherwise)))
         elif match := re.fullmatch(r"(.*) = read\((\w+)\)", line):
-            body.append(("read", expression(match[1]), match[2], flagged_line))
+            body.append(Statement("read", place=expression(match[1]), device=match[2], flagged_line=flagged_line))
         elif match := re.fullmatch(r"(.*) = (.*)", line):
-            body.append(("set", expression(match[1]), expression(match[2])))
+            body.append(Statement("set", place=expression(match[1]), values=(expression(match[2]),)))
         elif match := re.fullmatch(r"(\w+)\((.*)\)", line):
-            body.append(("act", match[1], [expression(each) for each in match[2].split(", ") if each], flagged_line))
+            arguments = tuple(expression(each) for each in match[2].split(", ") if each)
+            body.append(Statement("act", values=arguments, device=match[1], flagged_line=flagged_line))
+        elif word == "save":
+            body.append(Statement(word, place=expression(rest)))
+        elif word == "restore":
+            body.append(Statement(word, names=tuple(rest.split(", "))))
         else:
-            word, _, rest = line.partition(" ")
-            body.append((word, expression(rest) if word == "save" else rest))
-    return body, commented
-
-
-class PowerCut(Exception):
-    pass
+            body.append(Statement(word, number=None if word == "halt" else int(rest)))
+    return body, "else" in commented
 
 
 class Listing:
@@ -71,7 +87,11 @@ class Listing:
             for wait in re.findall(r"^step (\d+) .*\n(?:  restore .*\n)?  wait (\d+)  // line (\d+)$", text, re.MULTILINE)
         ]
         lines = map(str.strip, text.splitlines())
-        self.steps = [block(lines)[0] for line in lines if line.startswith("step ")]
+        self.steps = []
+        for line in lines:
+            if line.startswith("step "):
+                body, _ = statements(lines)
+                self.steps.append(body)
 
     def price(self, node):
         if isinstance(node, int):
@@ -79,30 +99,27 @@ class Listing:
         own = self.costs["load"] if len(node) == 2 else self.costs[OPERATORS[node[0]][1]]
         return own + sum(map(self.price, node[1:]))
 
-    def energy(self, word, parts):
+    def energy(self, statement):
         """Returns what one operation takes."""
         costs = self.costs
-        return {
-            "restore": lambda: costs["restore"],
-            "wait": lambda: costs["gauge"],
-            "save": lambda: costs["save"],
-            "if": lambda: self.price(parts[0]) + costs["branch"],
-            "set": lambda: self.price(parts[0][1]) + self.price(parts[1]) + costs["store"],
-            "read": lambda: self.price(parts[0][1]) + costs[parts[1]] + costs["store"],
-            "act": lambda: costs[parts[0]] + sum(map(self.price, parts[1])),
-            "next": lambda: costs["commit"],
-            "halt": lambda: costs["commit"],
-        }[word]()
+        values = sum(map(self.price, statement.values))
+        if statement.word in ("set", "read"):
+            _, index = statement.place
+            return self.price(index) + (costs[statement.device] if statement.word == "read" else values) + costs["store"]
+        return values + costs[{
+            "restore": "restore", "wait": "gauge", "save": "save", "if": "branch", "act": statement.device,
+            "next": "commit", "halt": "commit",
+        }[statement.word]]
 
     def paths(self, body):
         """Returns the energy of every path from here to a commit."""
-        (word, *parts), rest, costs = body[0], body[1:], self.costs
-        if word in ("next", "halt"):
-            return [costs["commit"]]
-        if word == "if":
-            own = self.energy(word, parts)
-            return [own + path for arm in parts[1:] for path in self.paths(arm + rest)]
-        own = {"restore": 0, "save": costs["save"] + costs["restore"]}.get(word, self.energy(word, parts))
+        statement, *rest = body
+        own = self.energy(statement)
+        if statement.word in ("next", "halt"):
+            return [own]
+        if statement.word == "if":
+            return [own + path for arm in statement.arms for path in self.paths(arm + rest)]
+        own = {"restore": 0, "save": own + self.costs["restore"]}.get(statement.word, own)
         return [own + path for path in self.paths(rest)]
 
     def check_prices(self, budget):
@@ -117,19 +134,20 @@ class Listing:
             inner = parts[0] if word == "together" else [("set",)] * len(parts[1]) + procedures[parts[0]][1]
             source = inner + source
 
-        (word, *parts), rest = body[0], body[1:]
+        statement, *rest = body
+        word = statement.word
         if word == "restore":
             return self.block_paths(rest, source, procedures)
         if word in ("next", "halt"):
-            ways = [(self.steps[int(parts[0]) - 1], source)] if source else []
+            ways = [(self.steps[statement.number - 1], source)] if source else []
         elif word == "save":
             ways = [(rest, source)]
         else:
             assert source and source[0][0] == word, (source, body)
-            arms = zip(parts[1:], source[0][3:]) if word == "if" else [([], [])]
+            arms = zip(statement.arms, source[0][3:]) if word == "if" else [([], [])]
             ways = [(arm + rest, source_arm + source[1:]) for arm, source_arm in arms]
         later = {path for way in ways for path in self.block_paths(*way, procedures)} or {(0, 0)}
-        return {(self.energy(word, parts) + energy, saves + (word == "save")) for energy, saves in later}
+        return {(self.energy(statement) + energy, saves + (word == "save")) for energy, saves in later}
 
     def check_blocks(self, author):
         """Checks the number of each wait, and returns the charge that the block on each line needs."""
@@ -138,79 +156,126 @@ class Listing:
         assert len(self.waits) == str(self.steps).count("'wait'")
         for step, number, line in self.waits:
             body = self.steps[step - 1]
-            paths = self.block_paths(body[body.index(("wait", str(number))) + 1:], author.blocks[line], author.procedures)
+            paths = self.block_paths(body[body.index(Statement("wait", number=number)) + 1:], author.blocks[line], author.procedures)
             assert number == max(energy for energy, _ in paths) + (author.headroom or 0), (step, paths)
             with_restoring = max(energy + saves * costs["restore"] for energy, saves in paths)
             needs[line] = costs["wake"] + costs["gauge"] + max(with_restoring, number)
             assert needs[line] <= costs["budget"], step
         return needs
 
-    def run(self, readings, cut, is_dark=False):
-        """Returns the memory at the end, the number of operations, each cut or sleep with its moment,
-        and the line and name of each flagged action or read that was begun and not finished."""
-        memory, log, step, moment, cuts, half_done = dict(self.initial), [], 1, 1, [], []
-        charge = full = self.costs["budget"] - self.costs["wake"]
-        waiting = {name: list(map(int, values)) for name, *values in map(str.split, readings)}
+    def run(self, readings, cut=None, is_dark=False):
+        """Runs the steps to their end, with a power cut just after the operation `cut`."""
+        controller = Controller(self, readings, cut, is_dark)
+        controller.run()
+        return Outcome(controller.memory, controller.operations, controller.stops, controller.half_done)
 
-        def cell(place):
-            return place[0], value(place[1])
 
-        def value(node):
-            if isinstance(node, int):
+class Stop(NamedTuple):
+    moment: int  # the number of the operation before it
+    kind: str  # "POWER CUT" or "SLEEP", as in a trace
+
+
+@dataclass
+class Outcome:
+    memory: dict  # by name and index
+    operations: int
+    stops: list[Stop]
+    half_done: list  # the line and name of each flagged action or read that was begun and not finished
+
+
+class Restart(Exception):
+    """The controller has woken, from a power cut or a sleep, at the top of its step."""
+
+
+class Controller:
+    def __init__(self, listing, readings, cut, is_dark):
+        self.listing, self.cut, self.is_dark = listing, cut, is_dark
+        self.readings = {name: list(map(int, values)) for name, *values in map(str.split, readings)}
+        self.memory, self.undo_log = dict(listing.initial), []
+        self.operations, self.stops, self.half_done = 0, [], []
+        self.wake()
+
+    def wake(self):
+        self.operations += 1
+        self.charge = self.listing.costs["budget"] - self.listing.costs["wake"]
+
+    def stop(self, kind):
+        self.stops.append(Stop(self.operations, kind))
+        self.wake()
+        raise Restart
+
+    def pay_for(self, statement):
+        """Counts one operation, unless the power fails before it's done."""
+        energy = self.listing.energy(statement)
+        if self.operations == self.cut:
+            self.stop("POWER CUT")
+        if self.is_dark and energy > self.charge:
+            if self.charge > 0 and statement.flagged_line is not None:
+                self.half_done.append((statement.flagged_line, statement.device))
+            self.stop("POWER CUT")
+        self.operations += 1
+        self.charge -= energy
+
+    def cell(self, place):
+        name, index = place
+        return name, self.value(index)
+
+    def value(self, node):
+        match node:
+            case int():
                 return node
-            if len(node) == 2:
-                return memory.get(cell(node), 0)
-            left = value(node[1])
-            if node[0] == ("||" if left else "&&"):
-                return int(bool(left))
-            return int(OPERATORS[node[0]][2](left, value(node[2])))
+            case (_, _):
+                return self.memory.get(self.cell(node), 0)
+            case (symbol, left, right):
+                first = self.value(left)
+                if symbol == ("||" if first else "&&"):
+                    return int(bool(first))
+                _, _, calculate = OPERATORS[symbol]
+                return int(calculate(first, self.value(right)))
 
-        def operate(word, parts):
-            nonlocal moment, charge
-            moment += 1
-            has_begun = charge > 0 and moment - 1 != cut
-            charge -= self.energy(word, parts)
-            if moment - 1 == cut or (is_dark and charge < 0):
-                if has_begun and word in ("act", "read") and parts[2]:
-                    half_done.append((parts[2], parts[0] if word == "act" else parts[1]))
-                cuts.append((moment - 1, "POWER CUT"))
-                charge = full
-                raise PowerCut  # The moment that was just counted goes to waking up.
+    def restore(self, statement):
+        while self.undo_log:
+            self.pay_for(statement)
+            (name, index), old_value = self.undo_log.pop()
+            assert name in statement.names
+            self.memory[name, index] = old_value
 
+    def run(self):
+        step = 1
+        while step is not None:
+            with contextlib.suppress(Restart):
+                step = self.run_step(self.listing.steps[step - 1])
+
+    def run_step(self, body):
+        """Returns the number of the next step, or None if the run is over."""
+        rest, sensor = body, None
         while True:
-            rest, sensor = list(self.steps[step - 1]), None
-            try:
-                while True:
-                    word, *parts = rest.pop(0)
-                    if word == "restore":
-                        while log:
-                            operate(word, parts)
-                            assert log[-1][0][0] in parts[0].split(", ")
-                            memory.update([log.pop()])
-                        continue
-                    statement = rest[0] if word == "save" else (word, *parts)
-                    if statement[0] == "read" and not waiting[statement[2]]:
-                        return memory, moment, cuts, half_done
-                    operate(word, parts)
-                    if word == "wait" and is_dark and charge < int(parts[0]):
-                        cuts.append((moment, "POWER CUT" if moment == cut else "SLEEP"))
-                        moment, charge = moment + 1, full
-                        raise PowerCut
-                    if word == "if":
-                        rest = parts[1 if value(parts[0]) else 2] + rest
-                    elif word == "save":
-                        log.append((cell(parts[0]), value(parts[0])))
-                    elif word == "set":
-                        memory[cell(parts[0])] = value(parts[1])
-                    elif word == "read":
-                        sensor = parts[1]
-                        memory[cell(parts[0])] = waiting[sensor][0]
-                    elif word == "halt":
-                        return memory, moment, cuts, half_done
-                    elif word == "next":
-                        step, log = int(parts[0]), []
-                        if sensor:
-                            waiting[sensor].pop(0)
-                        break
-            except PowerCut:
-                pass
+            statement, *rest = rest
+            if statement.word == "restore":
+                self.restore(statement)
+                continue
+
+            # A read that has no reading ends the run, and neither it nor its save is an operation.
+            coming = rest[0] if statement.word == "save" else statement
+            if coming.word == "read" and not self.readings[coming.device]:
+                return None
+
+            self.pay_for(statement)
+            match statement.word:
+                case "wait" if self.is_dark and self.charge < statement.number:
+                    self.stop("POWER CUT" if self.operations == self.cut else "SLEEP")
+                case "if":
+                    then, otherwise = statement.arms
+                    rest = (then if self.value(*statement.values) else otherwise) + rest
+                case "save":
+                    self.undo_log.append((self.cell(statement.place), self.value(statement.place)))
+                case "set":
+                    self.memory[self.cell(statement.place)] = self.value(*statement.values)
+                case "read":
+                    sensor = statement.device
+                    self.memory[self.cell(statement.place)] = self.readings[sensor][0]
+                case "next" | "halt":
+                    self.undo_log.clear()
+                    if sensor:
+                        self.readings[sensor].pop(0)
+                    return statement.number

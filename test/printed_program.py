@@ -38,17 +38,17 @@ def check(source, readings_file, budget):
     listing.check_prices(budget)
 
     readings = [line for line in readings_file.read_text().splitlines() if not line.startswith("//")]
-    steady, length, *_ = listing.run(readings, cut=None)
-    for cut in range(1, length):
-        memory, operations, *_ = listing.run(readings, cut)
-        assert memory == steady, cut
+    steady = listing.run(readings)
+    for cut in range(1, steady.operations):
+        outcome = listing.run(readings, cut)
+        assert outcome.memory == steady.memory, cut
         options = "--budget", budget, "--readings", readings_file, "--cut", cut
         report = blackout("replay", source, *options, check=True).stdout
-        assert f"1 power cut in {operations} operations" in report, report
+        assert f"1 power cut in {outcome.operations} operations" in report, report
         totals = re.findall(r"^(\w+)(?:\[(\d+)\])? +(-?\d+) +(-?\d+)$", report, re.MULTILINE)
         assert len(totals) >= 6, report
         for name, index, uninterrupted, interrupted in totals:
-            assert memory[name, int(index or 0)] == int(uninterrupted) == int(interrupted), report
+            assert outcome.memory[name, int(index or 0)] == int(uninterrupted) == int(interrupted), report
 
 
 for budget in (77, 100, 1000):

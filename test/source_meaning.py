@@ -86,9 +86,9 @@ def check_flags(author, compiled):
 
 def check_printed_run(listing, author, readings, expected):
     """Runs the printed text with steady power, and with a cut at each of a few moments."""
-    length = listing.run(readings, cut=None)[1]
+    length = listing.run(readings).operations
     for cut in [None, *(author.rng.randint(1, length) for _ in range(10))]:
-        memory = listing.run(readings, cut)[0]
+        memory = listing.run(readings, cut).memory
         for total, value in expected.totals.items():
             name, _, index = total.rstrip("]").partition("[")
             assert memory.get((name, int(index or 0)), 0) == value, (total, cut)
@@ -97,16 +97,17 @@ def check_printed_run(listing, author, readings, expected):
 def check_dark_cuts(listing, readings, report, cut=None):
     """The printed text, run on one charge at a time, has to lose power and sleep at the same moments,
     and during the same flagged actions and reads."""
-    _, operations, stops, half_done = listing.run(readings, cut, is_dark=True)
+    outcome = listing.run(readings, cut, is_dark=True)
     assert re.findall(r"^The charge ran out.*$", report, re.MULTILINE) == [
         f"The charge ran out {count:,} time{'s' * (count != 1)} during `{name}` on line {line}, which isn't safe to repeat."
-        for (line, name), count in sorted(collections.Counter(half_done).items())
+        for (line, name), count in sorted(collections.Counter(outcome.half_done).items())
     ], report
     traced = re.findall(r"^ *(\d+)  step .*\n +(POWER CUT|SLEEP)$", report, re.MULTILINE)
-    assert [(int(moment), what) for moment, what in traced] == stops, report
-    sleeps = sum(what == "SLEEP" for _, what in stops)
+    assert [(int(moment), what) for moment, what in traced] == outcome.stops, report
+    sleeps = sum(stop.kind == "SLEEP" for stop in outcome.stops)
+    cuts, operations = len(outcome.stops) - sleeps, outcome.operations
     slept = f"Slept {sleeps:,} time{'s' * (sleeps != 1)} to recharge.\n" if sleeps else "(?!Slept)"
-    assert re.search(rf"^{len(stops) - sleeps:,} power cuts? in {operations:,} operations?\.\n{slept}", report, re.MULTILINE), report
+    assert re.search(rf"^{cuts:,} power cuts? in {operations:,} operations?\.\n{slept}", report, re.MULTILINE), report
     return operations
 
 
