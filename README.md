@@ -1,66 +1,126 @@
 # blackout
 
-A compiler for controllers that lose power but keep their memory. You write ordinary code and say
-what each operation costs. It cuts the code into steps that each fit one charge of the backup
-capacitor, saves the values that a restarted step would corrupt, and flags the outside actions and
-reads of sensors that aren't safe to repeat. Then it replays the result with power cuts wherever you
-like.
+`blackout` is a compiler for controllers that can lose power at any moment but keep their memory,
+such as the one on a solar milk chiller. You write ordinary code and say how much energy each
+operation costs. It divides the code into steps that each fit one charge of the backup capacitor,
+and saves the values that a restarted step would corrupt. It warns you of outside actions and reads
+of sensors that aren't safe to repeat. It can then replay the result with power cuts wherever you
+like, to show that the totals come out the same.
 
-Build it with `stet build -o tmp/blackout`.
+## A first example
 
-## Compiling
+Build the command from the top of this project:
 
-    tmp/blackout compile examples/chiller.ctl
+    stet build -o tmp/blackout
 
-This prints the new program, and warns that `print_receipt` isn't declared repeatable. Here is one
-of its steps:
+The program in examples/litres.ctl keeps one total. Its `budget` is the energy in one charge.
 
-    step 3 {  // needs at most 78
-      restore litres, owed, deliveries
-      farmer = farmer.2  // line 38
-      poured = poured.2  // line 38
-      cents = poured * 42  // line 26
-      save litres
-      litres = litres + poured  // line 27
-      save owed[farmer]
-      owed[farmer] = owed[farmer] + cents  // line 28
-      save deliveries
-      deliveries = deliveries + 1  // line 29
-      average_litres = litres / deliveries  // line 30
-      next 4
+    // Adds up the litres of milk that are poured onto a scale.
+    budget 100
+    cost load 1, store 2, add 1, multiply 4, divide 12, compare 1, logic 1, branch 1
+    cost wake 10, save 3, restore 3, commit 5
+    sensor scale cost 30
+    stored litres
+    while true {
+      var poured = read(scale)
+      litres += poured
     }
 
+Compile it:
+
+    tmp/blackout compile examples/litres.ctl
+
+That prints the declarations again, and then these steps:
+
+    step 1 {  // needs at most 47
+      poured = read(scale)  // line 8
+      next 2
+    }
+
+    step 2 {  // needs at most 26
+      restore litres
+      save litres
+      litres = litres + poured  // line 9
+      next 1
+    }
+
+After a power cut, the controller wakes at the top of the step that it was in. Step 2 could then add
+the same milk twice, so the compiler has protected it.
 - `save` adds one word's old value to an undo log.
-- `next` and `halt` commit: in one move, they empty the log and record which step comes next.
-- After a power cut, the controller wakes at the top of the recorded step. `restore` undoes whatever
-  is in the log, newest first.
-- `farmer.2` is the second variable in the source that's named `farmer`.
+- `restore` undoes whatever is in the log, newest first.
+- `next` commits the step. In one move, it empties the log and records which step comes next. `halt`
+  does the same at the end of a program.
 
-An action that isn't declared `repeatable`, or a read of an `unrepeatable` sensor, gets a warning
-from both commands, and its comment says `NOT SAFE TO REPEAT`. That doesn't change the exit code.
+Now replay it with the readings in examples/litres.txt, which are `scale 12 7 9`. The fifth
+operation is the first write to `litres`, so cut the power just after that:
 
-`--budget 150` tries another size of capacitor. A larger one never gets a program refused: if longer
-steps would need too many saves, the compiler keeps the steps of a smaller budget.
+    tmp/blackout replay examples/litres.ctl --readings examples/litres.txt --cut 5
 
-## Replaying
+The report sets your source, run with steady power, beside the steps, run with the cut:
+
+            uninterrupted  interrupted
+    litres             28           28
+
+    1 power cut in 20 operations.
+    Both runs ended when `scale` had no more readings.
+    The stored totals are the same.
+
+To see what the save prevents, leave it out. The write is then the fourth operation:
+
+    tmp/blackout replay examples/litres.ctl --readings examples/litres.txt --cut 4 --without-saves
+
+The first 12 litres are now counted twice:
+
+            uninterrupted  interrupted
+    litres             28           40  CORRUPTED
+
+    1 power cut in 15 operations.
+    Both runs ended when `scale` had no more readings.
+    THE RUNS DIFFER.
+
+If two variables in a source have the same name, such as `farmer`, the second is printed as
+`farmer.2`.
+
+## Options and exit codes
+
+`compile` takes only `--budget`, and `replay` takes all of these.
+
+| Option | Effect |
+|-|-|
+| `--budget 150` | Tries another size of capacitor. A larger one never gets a program refused: if longer steps would need too many saves, the compiler keeps the steps of a smaller budget. |
+| `--readings FILE` | Gives the sensors their values. Each line has a sensor's name and some values, and a run ends when it needs one that isn't there. Give it again to add another file, whose lines follow those of the one before. |
+| `--cut 13,28` | Cuts the power after those operations, counting the ones that are redone. Every comma starts another number, so `--cut 1,050` is two cuts, at 1 and 50. |
+| `--trace` | Prints every operation with its number. |
+| `--dark` | Gives the controller one charge at a time, and cuts the power whenever it runs out. |
+| `--without-saves` | Shows what the saves prevent. The report compares totals, so an action's corrupted arguments show only in the trace. |
+| `--max-operations N` | Gives up on a run that doesn't end, and says which run it was. It's 100,000,000 by default. A statement counts as one however long it is, and the limit is only roughly the report's count. |
+
+On this page, a *chosen cut* is one that you ask for with `--cut`, and *in the dark* means with
+`--dark`.
+
+| Exit code | Meaning |
+|-|-|
+| 0 | The command succeeded. |
+| 1 | There's a mistake in the program or the readings, or a run was given up on. |
+| 2 | An option is bad, or a file can't be read or written. |
+| 3 | The two runs differ. |
+
+The code is also 3 if, with `--without-saves`, only the interrupted run is given up on, since a cut
+can send a counter past its loop's exit. Too low a `--max-operations` can cause that 3 as well.
+
+## Actions and reads that aren't safe to repeat
+
+A save can't undo a printed receipt, or give a pulse counter its pulses back. So the compiler flags
+each action that isn't declared `repeatable`, and each read of an `unrepeatable` sensor. Both
+commands print a warning for it, and its comment in the steps says `NOT SAFE TO REPEAT`. That
+doesn't change the exit code.
+
+The whole chiller, in examples/chiller.ctl, has such an action:
 
     tmp/blackout replay examples/chiller.ctl --readings examples/morning.txt --cut 13,28
 
-This runs your source with steady power, and the steps with cuts after operations 13 and 28:
+The totals survive those two cuts, but the report ends by saying that a receipt was printed twice:
 
-                           uninterrupted  interrupted
-    litres                            28           28
-    owed[0]                          294          294
-    owed[2]                          882          882
-    deliveries                         3            3
-    average_litres                     9            9
-    warm_spells                        4            4
-    warmest                           85           85
-    compressor() calls                 5            5
-    print_receipt() calls              3            4
-
-    2 power cuts in 115 operations.
-    Both runs ended when `card` had no more readings.
     `print_receipt` on line 31 isn't safe to repeat, but had 1 repeat.
     The stored totals are the same.
 
@@ -77,27 +137,15 @@ first:
 
 A replay can't tell what such a half-done operation did: a real printer may have printed part of a
 receipt, and a real meter may have used up its reading. The trace, the other counts, the verdict and
-the exit code all take it that the operation never began. A `together` block prevents this.
-
-| Option | Effect |
-|-|-|
-| `--readings FILE` | Each line has a sensor's name and some values. A run ends when it needs one that isn't there. Give it again to add another file, whose lines follow those of the one before. |
-| `--cut 13,28` | Cuts the power after those operations, counting the ones that are redone. |
-| `--trace` | Prints every operation with its number. |
-| `--dark` | Gives the controller one charge at a time, and cuts the power whenever it runs out. |
-| `--without-saves` | Shows what the saves prevent. With `--cut 13`, the 28 litres become 40. |
-| `--max-operations N` | Gives up on a run that doesn't end, and says which run it was. It's 100,000,000 by default. A statement counts as one however long it is, and the limit is only roughly the report's count. |
-
-The exit code is 0 for success, 1 for a mistake in the program or the readings or for a run that's
-given up on, 2 for a bad option or a file that can't be read or written, and 3 if the two runs
-differ. It's also 3 if, with `--without-saves`, only the interrupted run is given up on, since a cut
-can send a counter past its loop's exit. Too low a `--max-operations` can cause that 3 as well.
+the exit code all take it that the operation never began. A `together` block, which is described
+next, prevents this.
 
 ## Work that must be done on one charge
 
 In the dark, a step starts on whatever charge is left, so it may print a receipt twice or act on a
 reading from before a blackout. If your board can measure its capacitor, give `cost gauge` and put
-that work in a block, as examples/meter.ctl does:
+that work in a `together` block, as examples/meter.ctl does. On this page, a *block* is always one
+of these, and never just any pair of braces.
 
     together {
       var pulses = read(flow)
@@ -119,8 +167,8 @@ The block gets steps of its own, and the first one waits for enough charge:
       next 1
     }
 
-- 40 is the costliest path from just after the `wait` through the commit that leaves the block,
-  counting saves and commits but no restoring.
+- The 40 is the energy for the costliest path from just after the `wait` through the commit that
+  leaves the block, counting saves and commits but no restoring.
 - A `wait` costs `gauge`. If less than its number is then left, the controller sleeps, and wakes at
   the top of the step with a full charge. A replay sleeps only with `--dark`. Its trace shows
   `SLEEP`, and its report says `Slept 3 times to recharge.` `--without-saves` keeps each `wait`.
@@ -150,28 +198,46 @@ Declare each name before you use it. Semicolons are optional, and `//` starts a 
 | `headroom 8` | How far too high the gauge may read. It's added to the number in every `wait`, and is 0 if you don't give it. |
 | `cost load 1, store 2` | What operations cost. Give all of `load`, `store`, `add` (and subtract), `multiply`, `divide` (and remainder), `compare`, `logic`, `branch`, `wake`, `save`, `restore` and `commit`. |
 | `cost gauge 2` | What it costs to measure the charge. Only a program with a `together` block has to give it. |
-| `sensor probe cost 20` | An input, which is read by `t = read(probe)`. Add `unrepeatable` if reading it uses the value up, as with a pulse counter. A sensor without that word is taken to be safe to read again. |
+| `sensor probe cost 20` | An input, which is read by `t = read(probe)`. Add `unrepeatable` if reading it uses the value up, as with a pulse counter. A sensor without that word is taken to be safe to read again. The word changes no step, save or energy. |
 | `action pay(who, cents) cost 60` | An output, which is called as `pay(1, 500)`. Add `repeatable` if doing it twice is harmless. |
 | `const price = 42` | A constant. |
 | `stored litres`, `stored low = 99`, `stored owed[4]` | The totals to keep. They start at 0 unless you say otherwise. |
-| `var cents = poured * price` | A working variable, until the end of its block. |
+| `var cents = poured * price` | A working variable, which lasts until the braces around it close. |
 | `fn accept(farmer, poured) { … }` | A procedure. It has no result, and can't call itself. |
 | `if … { … } else { … }`, `while … { … }`, `for i in 0..n { … }`, `break` | Branches and loops. `for` stops before `n`. |
 | `together { … }` | Work that must be done on one charge. It has its own scope, and can't hold a loop or a `break`, even through a call. A block inside another is just part of the outer one. |
 | `= += -= *= /= %=` | Assignments. |
 | `+ - * / % == != < <= > >= && \|\| !`, `true`, `false` | Expressions, as in C, on 32-bit integers. Overflow, division by zero or a bad index ends the run. |
 
-Blocks nest at most 1,000 deep. An `else if` doesn't count towards that, but blocks, `else if`s and
-calls together nest at most 2,500 deep. So a chain that's in no other block can have 2,500 arms.
+Braces nest at most 1,000 deep. An `else if` doesn't count towards that, but braces, `else if`s and
+calls together nest at most 2,500 deep. So a chain that's inside no braces can have 2,500 arms.
 
-## How far it can be trusted
+Code that can't run, such as whatever follows an endless loop, is dropped with no warning. NOTES.md
+says which code that is, and gives the finer rules and the other limits.
+
+## What's proved, and what's only tested
+
+These four things are proved for every program that compiles.
+- A replay that ends has the same totals as an uninterrupted run, wherever the power cuts fall,
+  unless you leave out the saves. It does the same actions too, though it may repeat one that wasn't
+  yet committed.
+- No path through a step needs more energy than one charge holds.
+- Every action or read that can run and isn't safe to repeat is found, to be flagged.
+- Once a block's `wait` has passed, the charge doesn't run out before the block ends.
+
+The code that makes the steps isn't proved itself. Instead, proved checks judge its work on every
+compile. It's only tested that a program which should compile does, and that each block gets its
+`wait`. Reading the source and the readings is only tested too, and so is printing the steps, the
+warnings and all of the report but its verdict.
 
 The proofs start from the parsed program and readings, and src/meaning.stet says what its statements
 mean. They're about a replay, so they carry over to a real board only as far as the assumptions at
-the end hold.
+the end of this page hold. The rest of this part gives the exact terms.
 
-**Checked on every compile.** The code that cuts a program into steps isn't proved, so four proved
-functions check its work. If a check failed, the compiler would stop, and print no program.
+### Checked on every compile
+
+Four proved functions check the steps. If a check failed, the compiler would stop, and print no
+program.
 - The steps do what the source does, with any readings. They reach the same memory, by the same
   readings and actions, and end in the same way if the source ends.
 - Every path through a step ends in a commit, and none exceeds the budget, counting waking,
@@ -184,26 +250,32 @@ functions check its work. If a check failed, the compiler would stop, and print 
 Here and in what's proved, a block is a `wait` and the steps that the compiler put under it. That
 each `together` gets a `wait`, with all of its statements under it and no others, is only tested.
 
-**Proved,** for every program that passes those checks. A chosen cut is one that you ask for with
-`--cut`, and "in the dark" means with `--dark`. `--without-saves` gives up only the first two rules.
+### Proved
+
+These rules hold for every program that passes those checks. `--without-saves` gives up only the
+first two, which are on totals and actions.
 - Wherever and however often the power fails, even while values are being restored, a replay that
   ends has the same value in every word of memory as a run of the source. It has used the same
   readings, and it ends for the same reason. Blocks and headroom make no difference to the source's
   run.
-- It has also done the same actions, in the same order and with the same arguments. The only extra
-  ones are exact repeats of an action that wasn't yet committed.
+- That replay has also done the same actions, in the same order and with the same arguments. The
+  only extra ones are exact repeats of an action that wasn't yet committed.
 - From waking up to the next commit, a replay never asks for more energy than one charge holds,
   restoring included.
+- The power fails only for a chosen cut, or in the dark when an operation needs more than is left.
+  Being one unit short is enough.
 - A step is started again at most once for each chosen cut, and once more for lack of charge. A
   block's first step may also sleep once after each chosen cut, since restoring uses some charge.
+
+These are about blocks.
 - Once a block's `wait` has passed, only a chosen cut can make any of the block start again. So
   darkness alone never repeats its actions or reads.
 - In the dark, a block ends with at least the headroom left, unless a chosen cut has come since its
   `wait` passed.
 - A `wait` lets the step go on unless a chosen cut comes first, or it's dark and less than its
   number would be left. With a full charge, enough is always left.
-- The power fails only for a chosen cut, or in the dark when an operation needs more than is left.
-  Being one unit short is enough.
+
+These are about the flags, the verdict and the arithmetic.
 - Every action that can run and isn't `repeatable` is flagged at its line, and so is every read that
   can run of an `unrepeatable` sensor. Nothing is flagged but such actions and reads in the steps.
   A flag counts as being in a block only if all of its uses are. Printing the flags is only tested.
@@ -216,10 +288,13 @@ each `together` gets a `wait`, with all of its statements under it and no others
 - Each operator gives C's answer, or a fault if there's none that fits in 32 bits. `&&` and `||`
   skip their right side just when C does.
 
-**Only tested,** mostly on made-up programs. The Python in test/ shares no code with the compiler,
+### Only tested
+
+Most of these are tested on made-up programs. The Python in test/ shares no code with the compiler,
 and works out for itself what a source should do, and what a printed program does and costs.
-- The parser, including how `for`, `+=`, `-x`, `!x` and arguments become plain statements, the
-  variables' first values, looking up a cost, and reading the files of readings.
+- The source is parsed correctly, and `for`, `+=`, `-x`, `!x` and arguments become the right plain
+  statements. Variables get their first values, each cost is looked up correctly, and the files of
+  readings are read correctly.
 - A program within the limits here and in NOTES.md whose statements and blocks each fit a charge is
   accepted, and passes the four checks. The time that compiling takes grows in step with the
   program's length, calls written out.
@@ -230,7 +305,7 @@ and works out for itself what a source should do, and what a printed program doe
   refused. A program has the same totals with its blocks as without them. Headroom changes no step
   or save, unless a smaller budget has to be tried.
 - Nothing is saved unless some path reads its variable first, and no action or read is flagged that
-  NOTES.md says is left out.
+  NOTES.md says can't run.
 - A replay ends if the source does, given enough `--max-operations`. It asks for power for each of
   its operations, and `--budget`, `--cut`, `--dark` and `--max-operations` are read and passed on
   correctly.
@@ -241,7 +316,9 @@ and works out for itself what a source should do, and what a printed program doe
   order, with the right ending. The trace, the messages and the rest of the report, including its
   table and its count of sleeps, are right.
 
-**Assumed of the hardware**
+### Assumed of the hardware
+
+Neither the proofs nor the tests can show that a real board does these things.
 - Writing one word, adding or removing one log entry, and committing each happen whole or not at all.
 - An action or a read that the charge runs out during does nothing. A real one may be half done.
 - Your costs aren't too low, and the controller wakes only when it has a full charge.
@@ -250,3 +327,9 @@ and works out for itself what a source should do, and what a printed program doe
 - The gauge never reads too high by more than the headroom, and never so low that a full charge
   fails a `wait`, which would leave the controller asleep for ever. A replay's gauge is exact, so
   nothing is proved or tested with one that's wrong.
+
+## Changing the compiler
+
+`stet prove --thorough` proves the claims, and `stet test --thorough --scripts` runs the tests. A
+module's tests are beside it in src/, those of the whole command are in src/scenes/ by subject, and
+the scripts in test/ try the built program. NOTES.md has the rules that a change has to keep.

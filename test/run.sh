@@ -23,7 +23,22 @@ replay_morning() {
   "$PROGRAM" replay "$examples/chiller.ctl" --readings "$examples/morning.txt" "$@"
 }
 
+replay_litres() {
+  "$PROGRAM" replay "$examples/litres.ctl" --readings "$examples/litres.txt" "$@"
+}
+
 # The examples in README.md.
+expect_exit 0 "$PROGRAM" compile "$examples/litres.ctl"
+expect_text out 'step 1 {  // needs at most 47'
+expect_text out 'litres = litres + poured  // line 9'
+
+expect_exit 0 replay_litres --cut 5
+expect_text out 'litres             28           28'
+expect_text out '1 power cut in 20 operations.'
+
+expect_exit 3 replay_litres --cut 4 --without-saves
+expect_text out 'litres             28           40  CORRUPTED'
+
 expect_exit 0 "$PROGRAM" compile "$examples/chiller.ctl"
 expect_text out 'restore litres, owed, deliveries'
 expect_text err 'chiller.ctl:31: warning: `print_receipt`'

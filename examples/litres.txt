@@ -1,0 +1,1 @@
+scale 12 7 9
