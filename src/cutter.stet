@@ -342,7 +342,8 @@ fn Cutter.needs_from(self, step: Size) -> Needs {
 }
 
 // The budget only decides whether a statement fits, and all that did would still fit `fullest`. So
-// every budget from that up to this one makes the same steps, and fails too.
+// every budget from that up to this one makes the same steps, and fails too. A block on the way
+// might be cut otherwise, or refused, but that changes no step around it.
 fn Cutter.overrun(self, work: Work, needs: Int, least: Int) -> Overrun {
   Overrun { problem: TooCostly { work, needs }, least, most: @fullest - 1 }
 }
