@@ -45,6 +45,7 @@ type Cutter {
   trail: Trail = Trail.new(),
 }
 
+// Headroom can change the steps only by having a block retried, so its test needs to know of that.
 type ProgramCut { steps: List<Step>, has_retried_a_block: Bool }
 
 // A block's steps, numbered from 0, and the charge that it needs.
